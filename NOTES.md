@@ -1,0 +1,13 @@
+# Notes
+
+## Open questions about the spec
+- **Can a planner forget?** The spec doesn't say. We assume not: a decision knows every earlier choice, and everything that was observed before it or before an earlier decision. Eliminating variables one by one is only right on that assumption, so two people who decide without sharing what they know can't be modeled.
+- **Does a decision influence a variable whose table lists it, but has the same numbers for each option?** We say that it does. A refusal then depends on the network's shape alone, and doesn't come and go as an estimate is revised.
+
+## Rules that must always hold
+1. No other way of choosing earns more on average than the policy I'm given, and following it earns exactly the expected payoff I'm told.
+2. I'm never told to act on something that I won't know when I make that decision.
+3. The value of an observation is exactly what I'd gain by having it for free, and is never negative.
+4. I can't observe something before a decision that influences it, directly or through other variables. Any other observation is allowed.
+5. Every result is an exact fraction. Nothing is rounded, and nothing overflows.
+6. A table with a mistake in it is refused, never repaired, and a refusal leaves my network as it was.
