@@ -1,0 +1,142 @@
+// The shape of a network: what influences what, and what is known at each decision.
+//
+// A variable is a decision or a chance variable, and is numbered in the order that it was added.
+// So a cause has a lower number than its effect, and decisions are made in numerical order.
+
+data Node {
+  is_decision: Bool,
+  causes: List<Size> = [],
+  // The last decision that influences this variable, or the variable itself if it's a decision.
+  settled_by: Size? = none,
+  // The first decision at which this chance variable is known.
+  observed_before: Size? = none,
+}
+
+internal type Timeline { nodes: List<Node> }
+  claim every variable in 0..@nodes.size { is_linked(@nodes, variable) }
+  claim every node in @nodes {
+    if node.observed_before is some(first) and node.settled_by is some(last) { last < first }
+  }
+
+// The decision that stands in the way of an observation.
+internal data Influenced { by: Size }
+
+internal fn Timeline.new() -> Timeline { Timeline { nodes: [] } }
+
+internal fn Timeline.size(self) -> Size { @nodes.size }
+
+internal fn Timeline.is_decision(self, variable: Size) -> Bool { @nodes[variable].is_decision }
+
+internal fn Timeline.causes(self, variable: Size) -> [Size] { @nodes[variable].causes }
+
+// Nothing is forgotten, so a decision knows all the earlier choices and observations.
+internal fn Timeline.is_known(self, variable: Size, at: Size) -> Bool {
+  node = @nodes[variable]
+  if node.is_decision { variable < at } else { node.observed_before is some(first) and first <= at }
+}
+
+internal fn Timeline.add_decision(edit self) {
+  @nodes.push(Node { is_decision: true, settled_by: @nodes.size })
+}
+
+internal fn Timeline.add_chance(edit self, take causes: List<Size>) {
+  require every cause in causes { cause < @nodes.size }
+
+  settled_by = last_settling(@nodes, causes)
+  @nodes.push(Node { is_decision: false, causes, settled_by })
+}
+
+fn last_settling(nodes: [Node], causes: [Size]) -> Size? {
+  proved require every cause in causes { cause < nodes.size }
+  claim every cause in causes { is_no_later(nodes[cause].settled_by, result) }
+  claim result is none or any cause in causes { nodes[cause].settled_by == result }
+
+  var last: Size? = none
+  for cause in causes {
+    if nodes[cause].settled_by is some(decision) { last = max(decision, last else decision) }
+  }
+
+  last
+}
+
+// Makes a chance variable known from a decision onward.
+internal fn Timeline.observe(edit self, variable: Size, before: Size) fails Influenced {
+  require variable < @nodes.size and not @nodes[variable].is_decision
+  claim fails
+    == any decision in before..(old @nodes.size) { leads_to(old @nodes, decision, variable) }
+  claim if succeeds { @is_known(variable, before) } else { identical(self, old self) }
+
+  prove every decision in 0..@nodes.size { is_tracked(@nodes, decision, variable) } by {
+    settled_by_is_the_last_influence(@nodes, decision, variable)
+  }
+
+  if @nodes[variable].settled_by is some(last) and last >= before {
+    proof settled_by_is_the_last_influence(@nodes, last, variable)
+    prove last < @nodes.size and leads_to(@nodes, last, variable)
+    fail Influenced { by: last }
+  }
+
+  edit node = @nodes[variable]
+  node.observed_before = min(before, node.observed_before else before)
+}
+
+// However a timeline was built, nothing is known at a decision that influences it, or before one.
+internal proof fn nothing_is_known_too_early(
+  timeline: Timeline,
+  variable: Size,
+  at: Size,
+  decision: Size,
+) {
+  require variable < timeline.nodes.size and timeline.is_known(variable, at)
+  require leads_to(timeline.nodes, decision, variable)
+  claim decision < at
+
+  settled_by_is_the_last_influence(timeline.nodes, decision, variable)
+}
+
+// Whether a chain of causes, which may be empty, runs from a decision to a variable.
+spec fn leads_to(nodes: [Node], decision: Int, variable: Int) -> Bool {
+  decreases max(variable, 0)
+
+  node = nodes.get(variable) else return false
+  if node.is_decision { return variable == decision }
+  any cause in node.causes { cause < variable and leads_to(nodes, decision, cause) }
+}
+
+// Whether a variable's `settled_by` tells the truth about one decision.
+spec fn is_tracked(nodes: [Node], decision: Int, variable: Int) -> Bool {
+  node = nodes.get(variable) else return false
+  last = node.settled_by else return not leads_to(nodes, decision, variable)
+  last <= variable
+    and if leads_to(nodes, decision, variable) { decision <= last } else { decision != last }
+}
+
+proof fn settled_by_is_the_last_influence(nodes: [Node], decision: Int, variable: Int) {
+  require 0 <= variable < nodes.size
+  require every other in 0..nodes.size { is_linked(nodes, other) }
+  claim is_tracked(nodes, decision, variable)
+  decreases variable
+
+  prove is_linked(nodes, variable)
+  prove every cause in nodes[variable].causes { is_tracked(nodes, decision, cause) } by {
+    settled_by_is_the_last_influence(nodes, decision, cause)
+  }
+}
+
+spec fn is_no_later(a: Size?, b: Size?) -> Bool {
+  if a is some(first) { b is some(second) and first <= second } else { true }
+}
+
+// Whether a node's causes come before it, and its `settled_by` follows from theirs.
+spec fn is_linked(nodes: [Node], variable: Int) -> Bool {
+  node = nodes.get(variable) else return false
+  if node.is_decision {
+    return node.causes.size == 0 and node.settled_by is some(last) and last == variable
+  }
+
+  (every cause in node.causes {
+    cause < variable and is_no_later(nodes[cause].settled_by, node.settled_by)
+  })
+    and (node.settled_by is none
+      or any cause in node.causes { nodes[cause].settled_by == node.settled_by })
+}

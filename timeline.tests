@@ -1,0 +1,41 @@
+const weather = 0
+const plant = 1
+const growth = 2
+const spray = 3
+const pests = 4
+const harvest = 5
+const sell = 6
+
+// The harvest depends on the spraying only through the pests.
+fn farm() -> Timeline {
+  var timeline = Timeline.new()
+  timeline.add_chance([])
+  timeline.add_decision()
+  timeline.add_chance([weather, plant])
+  timeline.add_decision()
+  timeline.add_chance([spray])
+  timeline.add_chance([pests, growth])
+  timeline.add_decision()
+  timeline
+}
+
+test "an observation is refused before any decision that leads to it" {
+  var timeline = farm()
+  expect timeline.observe(growth, before: plant) fails Influenced { by: 1 }
+  expect timeline.observe(harvest, before: spray) fails Influenced { by: 3 }
+  expect timeline.observe(pests, before: plant) fails Influenced { by: 3 }
+  expect timeline == farm()
+}
+
+test "choices and observations are known from then on, and no sooner" {
+  var timeline = farm()
+  timeline.observe(growth, before: spray)
+  timeline.observe(growth, before: sell)
+  timeline.observe(harvest, before: sell)
+
+  everything = [weather, plant, growth, spray, pests, harvest, sell]
+  expect everything.filter(variable => timeline.is_known(variable, plant)).is_empty()
+  expect everything.filter(variable => timeline.is_known(variable, spray)) == [plant, growth]
+  expect everything.filter(variable => timeline.is_known(variable, sell))
+    == [plant, growth, spray, harvest]
+}
