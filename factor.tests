@@ -1,0 +1,39 @@
+const coin = Axis { variable: 0, size: 2 }
+const color = Axis { variable: 1, size: 3 }
+
+fn factor(axes: [Axis], values: [Int]) -> Factor {
+  Factor { axes, values: values.map(value => Fraction.whole(value)) }
+}
+
+test "combinations come in reading order" {
+  var states = [0, 0], seen = "00"
+  while advance(edit states, [coin, color]) { seen.add(" {states[0]}{states[1]}") }
+  expect seen == "00 01 02 10 11 12"
+}
+
+test "spreading reorders axes and repeats values" {
+  both = factor([coin, color], [1, 2, 3, 4, 5, 6])
+  expect both.spread([color, coin]) == factor([color, coin], [1, 4, 2, 5, 3, 6])
+  expect factor([coin], [7, 8]).spread([coin, color]) == factor([coin, color], [7, 7, 7, 8, 8, 8])
+  expect Factor.constant(Fraction.whole(9)).spread([coin]) == factor([coin], [9, 9])
+}
+
+test "merging lines up cells by their states" {
+  var both = factor([coin, color], [1, 2, 3, 4, 5, 6])
+  both.merge(factor([color], [10, 20, 30]), (a, b) => a.add(b))
+  expect both == factor([coin, color], [11, 22, 33, 14, 25, 36])
+}
+
+test "an axis is dropped by collapsing it or by fixing its state" {
+  both = factor([coin, color], [1, 2, 3, 4, 5, 6])
+  expect both.collapse(run => run[0].add(run[2])) == factor([coin], [4, 10])
+  expect both.at_first_state(coin.variable) == factor([color], [1, 2, 3])
+  expect both.at_first_state(color.variable) == factor([coin], [1, 4])
+}
+
+test "trimming drops just the axes that make no difference" {
+  expect factor([coin, color], [1, 2, 3, 1, 2, 3]).trimmed() == factor([color], [1, 2, 3])
+  expect factor([coin, color], [1, 1, 1, 2, 2, 2]).trimmed() == factor([coin], [1, 2])
+  expect factor([coin, color], [5, 5, 5, 5, 5, 5]).trimmed() == factor([], [5])
+  expect factor([coin, color], [5, 5, 5, 5, 5, 6]).trimmed().axes == [coin, color]
+}
