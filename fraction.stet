@@ -101,6 +101,12 @@ pub fn Fraction.add(self, other: Fraction) -> Fraction {
   }
 }
 
+pub fn Fraction.sum(fractions: [Fraction]) -> Fraction {
+  var total = Fraction.whole(0)
+  for fraction in fractions { total = total.add(fraction) }
+  total
+}
+
 pub fn Fraction.sub(self, other: Fraction) -> Fraction {
   claim result.is_ratio(
     @top() * other.bottom() - other.top() * @bottom(),
@@ -140,7 +146,10 @@ fn cancel(left: Integer, right: Integer) -> Canceled {
   claim right.value() == result.right.value() * result.common.value()
 
   common = left.magnitude.gcd(right.magnitude).to_integer()
-  if common.to_int() == 1 { return Canceled { common, left, right } }
+  if common.to_int() == 1 {
+    return Canceled { common, left: copy left, right: copy right }
+  }
+
   Canceled { left: divide_exactly(left, common), right: divide_exactly(right, common), common }
 }
 

@@ -4,5 +4,11 @@
 pub module
 
 import ./fraction
+import ./network
+import ./problem
+import ./rows
 
 pub type Fraction = fraction.Fraction
+pub type Network = network.Network
+pub type Problem = problem.Problem
+pub type Row = rows.Row
