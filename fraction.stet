@@ -20,6 +20,10 @@ pub spec fn Fraction.is_ratio(self, top: Int, bottom: Int) -> Bool {
   @top() * bottom == top * @bottom()
 }
 
+pub spec fn Fraction.is_below(self, other: Fraction) -> Bool {
+  @top() * other.bottom() < other.top() * @bottom()
+}
+
 pub spec fn Fraction.top(self) -> Int { @numerator.value() }
 pub spec fn Fraction.bottom(self) -> Int { @denominator.value() }
 
@@ -79,7 +83,7 @@ pub fn Fraction.is_negative(self) -> Bool {
 }
 
 pub fn Fraction.is_less_than(self, other: Fraction) -> Bool {
-  claim result == (@top() * other.bottom() < other.top() * @bottom())
+  claim result == @is_below(other)
 
   @numerator.mul(other.denominator).compare(other.numerator.mul(@denominator)) < 0
 }
