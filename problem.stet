@@ -18,6 +18,8 @@ pub type Problem =
   | not_a_decision(name: Text)
   | not_a_chance_variable(name: Text)
   | influenced(variable: Text, by: Text)
+  | missing_fact(decision: Text, variable: Text)
+  | impossible_situation(decision: Text, situation: List<Text>)
 
 Problem is Shown {
   fn text(self) -> Text {
@@ -39,6 +41,9 @@ Problem is Shown {
       :not_a_chance_variable(name) => "{name} isn't a chance variable"
       :influenced(variable, by) =>
         "{variable} can't be observed until after {by}, which influences it"
+      :missing_fact(decision, variable) => "the choice at {decision} depends on {variable}"
+      :impossible_situation(decision, situation) =>
+        "the situation [{situation.join(", ")}] can't arise at {decision}"
     }
   }
 }

@@ -27,7 +27,21 @@ internal fn Timeline.size(self) -> Size { @nodes.size }
 
 internal fn Timeline.is_decision(self, variable: Size) -> Bool { @nodes[variable].is_decision }
 
-internal fn Timeline.causes(self, variable: Size) -> [Size] { @nodes[variable].causes }
+internal fn Timeline.observed_before(self, variable: Size) -> Size? {
+  @nodes[variable].observed_before
+}
+
+// Lists some variables and all that influences them, in order.
+internal fn Timeline.with_ancestors(self, variables: [Size]) -> List<Size> {
+  var wanted = Set.of(variables), found = List<Size>()
+  for variable, node in reverse @nodes {
+    if not wanted.has(variable) { continue }
+    found.push(variable)
+    wanted.extend(node.causes)
+  }
+
+  found.reversed()
+}
 
 // Nothing is forgotten, so a decision knows all the earlier choices and observations.
 internal fn Timeline.is_known(self, variable: Size, at: Size) -> Bool {

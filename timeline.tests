@@ -39,3 +39,8 @@ test "choices and observations are known from then on, and no sooner" {
   expect everything.filter(variable => timeline.is_known(variable, sell))
     == [plant, growth, spray, harvest]
 }
+
+test "ancestors are found through chains of causes" {
+  expect farm().with_ancestors([harvest]) == [weather, plant, growth, spray, pests, harvest]
+  expect farm().with_ancestors([sell, pests]) == [spray, pests, sell]
+}

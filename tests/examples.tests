@@ -1,0 +1,67 @@
+// Networks whose answers are well known, for other tests to use.
+
+import influence { Fraction, Network, Row }
+
+pub fn number(text: Str) -> Fraction { Fraction.parse(text) else panic("{text} isn't a number") }
+
+// Raiffa's oil wildcatter, who may pay for a seismic test before choosing whether to drill.
+pub fn wildcatter() -> Network {
+  var network = Network.new()
+  network.add_chance("Oil", ["dry", "wet", "soaking"], [], [Row([], ["0.5", "0.3", "0.2"])])
+  network.add_decision("Test", ["yes", "no"])
+  network.add_chance(
+    "Result",
+    ["diffuse", "open", "closed", "none"],
+    ["Test", "Oil"],
+    [
+      Row(["yes", "dry"], ["0.6", "0.3", "0.1", "0"]),
+      Row(["yes", "wet"], ["0.3", "0.4", "0.3", "0"]),
+      Row(["yes", "soaking"], ["0.1", "0.4", "0.5", "0"]),
+      Row(["no", "dry"], ["0", "0", "0", "1"]),
+      Row(["no", "wet"], ["0", "0", "0", "1"]),
+      Row(["no", "soaking"], ["0", "0", "0", "1"]),
+    ],
+  )
+  network.add_decision("Drill", ["yes", "no"])
+  network.observe("Result", before: "Drill")
+  network.add_payoff("Fee", ["Test"], [Row(["yes"], ["-10"]), Row(["no"], ["0"])])
+  network.add_payoff(
+    "Profit",
+    ["Drill", "Oil"],
+    [
+      Row(["yes", "dry"], ["-70"]),
+      Row(["yes", "wet"], ["50"]),
+      Row(["yes", "soaking"], ["200"]),
+      Row(["no", "dry"], ["0"]),
+      Row(["no", "wet"], ["0"]),
+      Row(["no", "soaking"], ["0"]),
+    ],
+  )
+  network
+}
+
+// The host opens a door that hides a goat and wasn't picked. Nobody has been told to look at it.
+pub fn monty_hall() -> Network {
+  doors: List<Text> = ["1", "2", "3"]
+  var opening = List<Row>(), winning = List<Row>()
+  for car in doors {
+    for pick in doors {
+      odds = if car == pick { "1/2" } else { "1" }
+      opening.push(Row([car, pick], doors.map(door => if door == car or door == pick {
+        "0"
+      } else {
+        odds
+      })))
+
+      winning.push(Row([car, pick], [if car == pick { "1" } else { "0" }]))
+    }
+  }
+
+  var network = Network.new()
+  network.add_chance("Car", doors, [], [Row([], ["1/3", "1/3", "1/3"])])
+  network.add_decision("First", doors)
+  network.add_chance("Opened", doors, ["Car", "First"], opening)
+  network.add_decision("Second", doors)
+  network.add_payoff("Prize", ["Car", "Second"], winning)
+  network
+}
