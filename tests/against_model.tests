@@ -1,0 +1,51 @@
+import influence { Solution, solve }
+import ./model { Model, World, name, random_model, state_name }
+
+// Whether every choice in this world is the one that the solution gives, told only what's known.
+fn follows(model: Model, world: World, solution: Solution) -> Bool {
+  for decision in model.decisions() {
+    facts =
+      Map.of(model.known_at(decision), known => (name(known), state_name(world.states[known])))
+    if solution.choose(name(decision), facts) != state_name(world.states[decision]) { return false }
+  }
+
+  true
+}
+
+test "the expected payoff is the best that the decision tree allows" (seed: u64) {
+  model = random_model(seed)
+  expect solve(model.network()).expected_payoff == model.best_payoff()
+}
+
+test "following the policies earns the expected payoff" (seed: u64) {
+  model = random_model(seed)
+  solution = solve(model.network())
+  var total = 0
+  for world in model.worlds() {
+    if follows(model, world, solution) { total += world.weight * world.payoff }
+  }
+
+  expect model.expectation(total) == solution.expected_payoff
+}
+
+test "a policy depends only on what is known" (seed: u64) {
+  model = random_model(seed)
+  policies = solve(model.network()).policies
+  expect policies.map(policy => policy.decision) == model.decisions().map(name)
+  for at, decision in model.decisions() {
+    known = model.known_at(decision).map(name)
+    expect policies[at].depends_on.all(variable => known.has(variable))
+  }
+}
+
+test "an observation is refused exactly when it would come before its cause" (seed: u64) {
+  model = random_model(seed)
+  for request in model.requests() {
+    var network = model.network()
+    if model.allows(request) {
+      network.observe(name(request.chance), name(request.before))
+    } else {
+      expect network.observe(name(request.chance), name(request.before)) fails :influenced(_, _)
+    }
+  }
+}

@@ -1,0 +1,159 @@
+// Random small networks, and the plainest way to solve one: list every way that things could turn
+// out, and roll back the decision tree. It works in Ints, and shares no code with the solver.
+
+import influence { Fraction, Network, Row }
+import random
+
+// Every probability is a whole number of sixths.
+const whole = 6
+
+// A decision has no `given` and no `sixths`. Names are positions: "v2" is the third variable.
+pub data Variable {
+  is_decision: Bool,
+  size: Int,
+  given: List<Int>,
+  sixths: Map<List<Int>, List<Int>>,
+}
+
+pub data Payoff { given: List<Int>, amounts: Map<List<Int>, Int> }
+pub data Observation { chance: Int, before: Int }
+pub data Model { variables: List<Variable>, payoffs: List<Payoff>, observations: List<Observation> }
+
+// One state for each variable. Its weight is out of `whole` for each chance variable.
+pub data World { states: List<Int>, weight: Int, payoff: Int }
+
+pub fn name(variable: Int) -> Text { "v{variable}" }
+pub fn state_name(state: Int) -> Text { "s{state}" }
+pub fn pick(states: [Int], variables: [Int]) -> List<Int> { variables.map(at => states[at]) }
+
+// Zeros, ties and variables with a single state are all common.
+pub fn random_model(seed: u64) -> Model {
+  var rng = random.new(seed), model = Model { variables: [], payoffs: [], observations: [] }
+  for _ in 0..2 + rng.below(6) {
+    size = [1, 2, 2, 2, 2, 3, 3][rng.below(7)]
+    is_decision = rng.below(5) < 2
+    given = if is_decision { List<Int>() } else { model.random_given(edit rng) }
+    var sixths = Map<List<Int>, List<Int>>()
+    if not is_decision {
+      for states in model.combinations(given) { sixths[states] = random_sixths(size, edit rng) }
+    }
+
+    model.variables.push(Variable { is_decision, size, given, sixths })
+  }
+
+  for _ in 0..1 + rng.below(4) {
+    given = model.random_given(edit rng)
+    var amounts = Map<List<Int>, Int>()
+    for states in model.combinations(given) { amounts[states] = rng.below(11) - 5 }
+    model.payoffs.push(Payoff { given, amounts })
+  }
+
+  for observation in model.requests() {
+    if model.allows(observation) and rng.below(3) == 0 { model.observations.push(observation) }
+  }
+
+  model
+}
+
+fn Model.random_given(self, edit rng: random.Rng) -> List<Int> {
+  var all = @all_variables()
+  rng.shuffle(edit all)
+  all.first_items([0, 1, 2, 2, 3, 3][rng.below(6)])
+}
+
+fn random_sixths(size: Int, edit rng: random.Rng) -> List<Int> {
+  var sixths = List.filled(size, 0)
+  share = [1, 1, 2, 3, 6][rng.below(5)]
+  for _ in 0..whole / share { sixths[rng.below(size)] += share }
+  sixths
+}
+
+pub fn Model.network(self) -> Network {
+  var network = Network.new()
+  for at, variable in @variables {
+    states = List.filled_by(variable.size, state => state_name(state))
+    if variable.is_decision {
+      network.add_decision(name(at), states)
+    } else {
+      rows =
+        variable.sixths.map((when, sixths) => row(when, sixths.map(count => "{count}/{whole}")))
+      network.add_chance(name(at), states, variable.given.map(name), rows.reversed())
+    }
+  }
+
+  for at, payoff in @payoffs {
+    rows = payoff.amounts.map((when, amount) => row(when, ["{amount}"]))
+    network.add_payoff("payoff {at}", payoff.given.map(name), rows)
+  }
+
+  for each in @observations { network.observe(name(each.chance), name(each.before)) }
+  network
+}
+
+fn row(when: [Int], numbers: [Text]) -> Row { Row(when.map(state_name), numbers) }
+
+fn Model.all_variables(self) -> List<Int> { List.filled_by(@variables.size, at => Int(at)) }
+
+pub fn Model.decisions(self) -> List<Int> {
+  @all_variables().filter(at => @variables[at].is_decision)
+}
+
+// Every pair of a chance variable and a decision, whether or not it's allowed.
+pub fn Model.requests(self) -> List<Observation> {
+  chances = @all_variables().filter(at => not @variables[at].is_decision)
+  @decisions().flat_map(before => chances.map(chance => Observation { chance, before }))
+}
+
+pub fn Model.allows(self, request: Observation) -> Bool {
+  not @decisions().any(later => later >= request.before and @influences(later, request.chance))
+}
+
+fn Model.influences(self, cause: Int, effect: Int) -> Bool {
+  @variables[effect].given.any(given => given == cause or @influences(cause, given))
+}
+
+pub fn Model.known_at(self, decision: Int) -> List<Int> {
+  @decisions().filter(earlier => earlier < decision)
+    + @observations.filter(each => each.before <= decision).map(each => each.chance)
+}
+
+fn Model.combinations(self, variables: [Int]) -> List<List<Int>> {
+  var all: List<List<Int>> = [[]]
+  for at in variables {
+    all = all.flat_map(start => List.filled_by(@variables[at].size, state => copy start + [state]))
+  }
+
+  all
+}
+
+// Leaves out the worlds that have no chance of coming about, whatever is chosen.
+pub fn Model.worlds(self) -> List<World> {
+  @combinations(@all_variables()).filter_map(states => {
+    var weight = 1
+    for at, variable in @variables {
+      if not variable.is_decision {
+        weight *= variable.sixths[pick(states, variable.given)][states[at]]
+      }
+    }
+
+    payoff = @payoffs.sum(each => each.amounts[pick(states, each.given)])
+    if weight > 0 { World { states, weight, payoff } } else { none }
+  })
+}
+
+// The expected payoff that a sum of weights times payoffs stands for.
+pub fn Model.expectation(self, total: Int) -> Fraction {
+  Fraction.ratio(total, whole.pow(@variables.size - @decisions().size)) else panic("6^n isn't 0")
+}
+
+pub fn Model.best_payoff(self) -> Fraction { @expectation(@roll_back(@worlds(), @decisions())) }
+
+// Worlds that look the same at a decision have to share its choice.
+fn Model.roll_back(self, worlds: [World], decisions: [Int]) -> Int {
+  decision = decisions.first() else return worlds.sum(world => world.weight * world.payoff)
+  known = @known_at(decision)
+  worlds.group_by(world => pick(world.states, known)).values().sum(alike => {
+    branches = alike.group_by(world => world.states[decision]).values()
+    branches.map(branch => @roll_back(branch, decisions[1..])).max() else panic("no options")
+  })
+}
