@@ -132,6 +132,11 @@ fn best_option(payoffs: [Fraction]) -> Size {
 // Call this once every variable is gone.
 internal fn Elimination.expected_payoff(self) -> Fraction { sum(@payoffs.factors(), []).values[0] }
 
+// The product of the weights, once these axes are all that's left.
+internal fn Elimination.joint_weights(self, axes: [Axis]) -> Factor {
+  product(@weights.factors(), axes)
+}
+
 // Lists each axis once, in the order that its variable was added, but with `last` at the end.
 fn axes_ending_in(last: Axis, axes: [Axis]) -> List<Axis> {
   var others = axes.filter(axis => axis != last).sorted_by(axis => axis.variable)

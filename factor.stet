@@ -21,8 +21,12 @@ internal fn advance(edit states: [Int], axes: [Axis]) -> Bool {
 
 internal fn Factor.constant(take value: Fraction) -> Factor { Factor { axes: [], values: [value] } }
 
-internal fn Factor.mentions(self, variable: Size) -> Bool {
-  @axes.any(axis => axis.variable == variable)
+// Has a 1 wherever this table doesn't have a 0.
+internal fn Factor.support(self) -> Factor {
+  Factor {
+    axes: @axes,
+    values: @values.map(value => Fraction.whole(if value.is_zero() { 0 } else { 1 })),
+  }
 }
 
 // How far apart in `values` a variable's states are, which is 0 if it isn't mentioned.

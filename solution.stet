@@ -8,7 +8,8 @@ import ./problem { Problem }
 pub data Solution { expected_payoff: Fraction, policies: List<Policy> }
 
 // What to do at one decision. Each key of `choices` is a situation, which has one state of each
-// variable in `depends_on`, and its value is the option to take.
+// variable in `depends_on`, and its value is the option to take. It has every situation that can
+// arise, even after an earlier choice that wasn't the best, and no others.
 pub data Policy { decision: Text, depends_on: List<Text>, choices: Map<List<Text>, Text> }
 
 // Returns the option to take. `facts` has the states of variables, by name, and any that the

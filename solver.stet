@@ -55,11 +55,31 @@ fn policy(network: Network, decision: Size, best: Choices) -> Policy {
 
   variable = network.variables[decision]
   known = best.axes.map(axis => network.variables[axis.variable])
+  is_possible = possible_situations(network, best.axes)
   var states = List.filled(known.size, 0), choices = Map<List<Text>, Text>()
-  for option in best.options {
-    choices[state_names(known, states)] = variable.states[option]
+  for cell, option in best.options {
+    if is_possible[cell] {
+      choices[state_names(known, states)] = variable.states[option]
+    }
+
     _ = advance(edit states, best.axes)
   }
 
   Policy { decision: variable.name, depends_on: known.map(each => each.name), choices }
+}
+
+// Says of each combination of states, in reading order, whether any choices could bring it about.
+// It counts the ways, treating decisions like chance. Only a table's zeros matter for that, so one
+// that has none is trimmed to nothing.
+fn possible_situations(network: Network, axes: [Axis]) -> List<Bool> {
+  involved = network.timeline.with_ancestors(axes.map(axis => axis.variable))
+  supports = involved.filter_map(
+    variable => network.probabilities.get(variable).map(table => table.support())
+  )
+  others =
+    involved.map(variable => network.variables[variable].axis).filter(axis => not axes.has(axis))
+
+  var elimination = Elimination(supports, [])
+  elimination.average_over_all(others)
+  elimination.joint_weights(axes).values.map(ways => not ways.is_zero())
 }

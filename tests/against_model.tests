@@ -1,5 +1,5 @@
 import influence { Solution, solve }
-import ./model { Model, World, name, random_model, state_name }
+import ./model { Model, World, name, pick, random_model, state_name }
 
 // Whether every choice in this world is the one that the solution gives, told only what's known.
 fn follows(model: Model, world: World, solution: Solution) -> Bool {
@@ -35,6 +35,16 @@ test "a policy depends only on what is known" (seed: u64) {
   for at, decision in model.decisions() {
     known = model.known_at(decision).map(name)
     expect policies[at].depends_on.all(variable => known.has(variable))
+  }
+}
+
+test "a policy lists exactly the situations that can arise" (seed: u64) {
+  model = random_model(seed)
+  worlds = model.worlds()
+  for policy in solve(model.network()).policies {
+    columns = policy.depends_on.map(column => column[1..].to_int() else panic("not a name"))
+    situations = worlds.map(world => pick(world.states, columns).map(state_name))
+    expect Set.of(policy.choices.keys()) == Set.of(situations)
   }
 }
 

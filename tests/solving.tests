@@ -48,3 +48,19 @@ test "a decision that changes nothing takes its first option" {
   expect solution.expected_payoff == number("-1/3")
   expect "{solution.policies[0]}" == "-> Hat\n-> red"
 }
+
+test "a policy leaves out what can't happen, but covers an earlier choice that wasn't the best" {
+  solution = solve(wildcatter())
+  expect "{solution.policies[1]}" == """
+    Test  Result   -> Drill
+    yes   diffuse  -> no
+    yes   open     -> yes
+    yes   closed   -> yes
+    no    none     -> yes
+    """
+
+  expect solution.choose("Drill", Map.of_pairs([
+    ("Test", "no"),
+    ("Result", "open"),
+  ])) fails :impossible_situation("Drill", ["no", "open"])
+}
