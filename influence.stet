@@ -4,6 +4,7 @@
 pub module
 
 import ./fraction
+import ./information
 import ./network
 import ./problem
 import ./rows
@@ -12,6 +13,7 @@ import ./solver
 
 pub type Fraction = fraction.Fraction
 pub type Network = network.Network
+pub type Observation = information.Observation
 pub type Policy = solution.Policy
 pub type Problem = problem.Problem
 pub type Row = rows.Row
@@ -19,3 +21,15 @@ pub type Solution = solution.Solution
 
 // Finds the best policy for each decision, and the payoff to expect from following them all.
 pub fn solve(network: Network) -> Solution { solver.solve(network) }
+
+// How much the best expected payoff would rise if a chance variable were known from a decision
+// onward. It's 0 if it's already known there, and is refused just when `Network.observe` would be.
+pub fn value_of_observing(network: Network, chance: Str, before: Str) -> Fraction fails Problem {
+  information.value_of_observing(network, chance, before)
+}
+
+// Values each observation that the network allows and doesn't already make, taken one at a time.
+// They're in order of their decisions, and then of their chance variables.
+pub fn possible_observations(network: Network) -> List<Observation> {
+  information.possible_observations(network)
+}

@@ -1,4 +1,4 @@
-import influence { Solution, solve }
+import influence { Observation, Solution, possible_observations, solve, value_of_observing }
 import ./model { Model, World, name, pick, random_model, state_name }
 
 // Whether every choice in this world is the one that the solution gives, told only what's known.
@@ -58,4 +58,29 @@ test "an observation is refused exactly when it would come before its cause" (se
       expect network.observe(name(request.chance), name(request.before)) fails :influenced(_, _)
     }
   }
+}
+
+test "an observation is worth what the decision tree gains by it, which is never negative" (
+  seed: u64,
+) {
+  model = random_model(seed)
+  network = model.network()
+  baseline = model.best_payoff()
+  var expected = List<Observation>()
+  for request in model.requests() {
+    (chance, before) = (name(request.chance), name(request.before))
+    if not model.allows(request) {
+      expect value_of_observing(network, chance, before) fails :influenced(_, _)
+      continue
+    }
+
+    informed = Model { ..model, observations: copy model.observations + [request] }
+    value = informed.best_payoff().sub(baseline)
+    expect value_of_observing(network, chance, before) == value and not value.is_negative()
+    if not model.known_at(request.before).has(request.chance) {
+      expected.push(Observation { chance, before, value })
+    }
+  }
+
+  expect possible_observations(network) == expected
 }
