@@ -1,0 +1,142 @@
+// Solves large networks whose answers have closed forms, and prints how long each takes.
+
+import influence { Fraction, Network, Problem, Row, possible_observations, solve }
+
+data Wrong { network: Text }
+
+const sides: List<Text> = ["heads", "tails"]
+
+fn ratio(top: Int, bottom: Int) -> Fraction {
+  Fraction.ratio(top, bottom) else panic("bottom is 0")
+}
+
+fn power(base: Fraction, exponent: Int) -> Fraction {
+  var product = Fraction.whole(1)
+  for _ in 0..exponent { product = product.mul(base) }
+  product
+}
+
+fn add_coin(edit network: Network, name: Str, heads: Str, tails: Str) {
+  network.add_chance(name, sides, [], [Row([], [heads, tails])])
+}
+
+// Adds a variable that agrees with another nine times in ten.
+fn add_echo(edit network: Network, name: Str, source: Str) {
+  network.add_chance(
+    name,
+    sides,
+    [source],
+    [Row(["heads"], ["0.9", "0.1"]), Row(["tails"], ["0.1", "0.9"])],
+  )
+}
+
+// Adds a decision that pays 1 if it agrees with a variable.
+fn add_guess(edit network: Network, name: Str, target: Str) {
+  network.add_decision(name, sides)
+  rows = sides.flat_map(a => sides.map(b => Row([a, b], [if a == b { "1" } else { "0" }])))
+  network.add_payoff(name, [name, target], rows)
+}
+
+// A coin is passed along a line of echoes, and the last is guessed from the first.
+fn rumor(length: Int) -> Network {
+  var network = Network.new()
+  add_coin(edit network, "Echo 0", "1/2", "1/2")
+  for at in 1..=length { add_echo(edit network, "Echo {at}", "Echo {at - 1}") }
+  add_guess(edit network, "Guess", "Echo {length}")
+  network.observe("Echo 0", before: "Guess")
+  network
+}
+
+// One hidden coin is guessed many times.
+fn guesses(count: Int) -> Network {
+  var network = Network.new()
+  add_coin(edit network, "Coin", "2/3", "1/3")
+  for at in 0..count { add_guess(edit network, "Guess {at}", "Coin") }
+  network
+}
+
+// A machine is inspected each day. It earns 10 if it's working, and a repair costs 3 and always
+// works. Left alone, it breaks one night in ten, and then stays broken.
+fn machine(days: Int) -> Network {
+  states: List<Text> = ["working", "broken"]
+  var network = Network.new()
+  network.add_chance("State 0", states, [], [Row([], ["1", "0"])])
+  for day in 0..days {
+    (today, action, tomorrow) = ("State {day}", "Action {day}", "State {day + 1}")
+    network.add_decision(action, ["run", "repair"])
+    network.observe(today, before: action)
+    network.add_chance(
+      tomorrow,
+      states,
+      [today, action],
+      [
+        Row(["working", "run"], ["0.9", "0.1"]),
+        Row(["broken", "run"], ["0", "1"]),
+        Row(["working", "repair"], ["1", "0"]),
+        Row(["broken", "repair"], ["1", "0"]),
+      ],
+    )
+    network.add_payoff(action, [action], [Row(["run"], ["0"]), Row(["repair"], ["-3"])])
+    network.add_payoff(tomorrow, [tomorrow], [Row(["working"], ["10"]), Row(["broken"], ["0"])])
+  }
+
+  network
+}
+
+// The best plan repairs just when it's broken, so that happens on (1 - (-1/10)^day) / 11 of days.
+fn machine_payoff(days: Int) -> Fraction {
+  breakdowns = ratio(days, 11).sub(ratio(10, 121).mul(ratio(1, 1).sub(power(ratio(-1, 10), days))))
+  ratio(9 * days, 1).sub(ratio(2, 1).mul(breakdowns))
+}
+
+// A hidden coin is guessed after hearing from many witnesses, so the policy has 2^count rows.
+fn jury(count: Int) -> Network {
+  var network = Network.new()
+  add_coin(edit network, "Coin", "1/2", "1/2")
+  add_guess(edit network, "Guess", "Coin")
+  for at in 0..count {
+    add_echo(edit network, "Witness {at}", "Coin")
+    network.observe("Witness {at}", before: "Guess")
+  }
+
+  network
+}
+
+// The chance that most of an odd number of witnesses are right.
+fn majority(count: Int) -> Fraction {
+  var total = 0, ways = 1
+  for wrong in 0..=count / 2 {
+    total += ways * 9.pow(count - wrong)
+    ways = ways * (count - wrong) / (wrong + 1)
+  }
+
+  ratio(total, 10.pow(count))
+}
+
+fn check(name: Str, is_right: fn() -> Bool fails Problem) {
+  start = Clock.monotonic()
+  if not is_right() { fail Wrong { network: name } }
+  Console.print("{name}: {(Clock.monotonic() - start).ms()} ms")
+}
+
+fn main() {
+  half = ratio(1, 2)
+  check("a chain of 2,000 variables", () => {
+    solve(rumor(2_000)).expected_payoff == half.add(half.mul(power(ratio(4, 5), 2_000)))
+  })
+
+  check("2,000 decisions", () => solve(guesses(2_000)).expected_payoff == ratio(4_000, 3))
+  check("365 days of inspections", () => solve(machine(365)).expected_payoff == machine_payoff(365))
+  check("a policy of 2^17 rows", () => {
+    solution = solve(jury(17))
+    solution.expected_payoff == majority(17) and solution.policies[0].choices.size == 1 << 17
+  })
+
+  check("200 possible observations", () => {
+    values = possible_observations(rumor(200)).map(observation => observation.value)
+    values == List.filled_by(
+      200,
+      at => half.mul(power(ratio(4, 5), 199 - at).sub(power(ratio(4, 5), 200))),
+    )
+  })
+}
