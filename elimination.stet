@@ -4,17 +4,22 @@
 import ./factor { Axis, Factor }
 import ./fraction { Fraction }
 import ./pool { Pool }
+import ./problem { Problem }
 
 // For any states of the variables that are left, the product of the weights is proportional to how
 // likely those states are. Wherever that isn't 0, the payoffs add up to what can be expected from
 // there. They're kept apart for as long as possible, since their sum may be a far larger table.
-internal type Elimination { weights: Pool, payoffs: Pool }
+internal type Elimination { weights: Pool, payoffs: Pool, max_cells: Size }
 
 // The best option for each combination of some variables' states, in reading order.
 internal data Choices { axes: List<Axis>, options: List<Size> }
 
-internal fn Elimination.new(take weights: List<Factor>, take payoffs: List<Factor>) -> Elimination {
-  var elimination = Elimination { weights: Pool(), payoffs: Pool() }
+internal fn Elimination.new(
+  take weights: List<Factor>,
+  take payoffs: List<Factor>,
+  max_cells: Size,
+) -> Elimination {
+  var elimination = Elimination { weights: Pool(), payoffs: Pool(), max_cells }
   for weight in take weights { elimination.weights.add(weight) }
   for payoff in take payoffs { elimination.payoffs.add(payoff) }
   elimination
@@ -69,7 +74,7 @@ fn Elimination.cost(self, chance: Axis) -> F64 {
 // Eliminates a chance variable, and returns the axes of the tables that this replaced.
 fn Elimination.average_over(edit self, chance: Axis) -> Set<Axis> {
   weights = @weights.extract(chance.variable)
-  joint = product(weights, axes_ending_in(chance, weights.flat_map(weight => weight.axes)))
+  joint = @product(weights, axes_ending_in(chance, weights.flat_map(weight => weight.axes)))
   totals = joint.collapse(run => Fraction.sum(run))
   var touched = Set.of(joint.axes)
 
@@ -77,7 +82,7 @@ fn Elimination.average_over(edit self, chance: Axis) -> Set<Axis> {
   payoffs = @payoffs.extract(chance.variable)
   groups = payoffs.group_by(payoff => axes_ending_in(chance, copy joint.axes + payoff.axes))
   for axes, group in groups {
-    var weighted = sum(group, axes)
+    var weighted = @sum(group, axes)
     weighted.merge(joint, (payoff, weight) => payoff.mul(weight))
     var average = weighted.collapse(run => Fraction.sum(run))
 
@@ -100,7 +105,7 @@ internal fn Elimination.maximize_over(edit self, decision: Axis) -> Choices {
   }
 
   payoffs = @payoffs.extract(decision.variable)
-  total = sum(payoffs, axes_ending_in(decision, payoffs.flat_map(payoff => payoff.axes)))
+  total = @sum(payoffs, axes_ending_in(decision, payoffs.flat_map(payoff => payoff.axes)))
 
   var options = List<Size>()
   best = total.collapse(run => {
@@ -130,11 +135,11 @@ fn best_option(payoffs: [Fraction]) -> Size {
 }
 
 // Call this once every variable is gone.
-internal fn Elimination.expected_payoff(self) -> Fraction { sum(@payoffs.factors(), []).values[0] }
+internal fn Elimination.expected_payoff(self) -> Fraction { @sum(@payoffs.factors(), []).values[0] }
 
 // The product of the weights, once these axes are all that's left.
 internal fn Elimination.joint_weights(self, axes: [Axis]) -> Factor {
-  product(@weights.factors(), axes)
+  @product(@weights.factors(), axes)
 }
 
 // Lists each axis once, in the order that its variable was added, but with `last` at the end.
@@ -144,22 +149,32 @@ fn axes_ending_in(last: Axis, axes: [Axis]) -> List<Axis> {
   others + [last]
 }
 
-fn product(factors: [Factor], axes: [Axis]) -> Factor {
-  combined(factors, axes, Fraction.whole(1), (a, b) => a.mul(b))
+fn Elimination.product(self, factors: [Factor], axes: [Axis]) -> Factor {
+  @combined(factors, axes, Fraction.whole(1), (a, b) => a.mul(b))
 }
 
-fn sum(factors: [Factor], axes: [Axis]) -> Factor {
-  combined(factors, axes, Fraction.whole(0), (a, b) => a.add(b))
+fn Elimination.sum(self, factors: [Factor], axes: [Axis]) -> Factor {
+  @combined(factors, axes, Fraction.whole(0), (a, b) => a.add(b))
 }
 
-fn combined(
+// Only this makes a table larger, so it's where the limit is checked.
+fn Elimination.combined(
+  self,
   factors: [Factor],
   axes: [Axis],
   if_empty: Fraction,
   combine: fn(Fraction, Fraction) -> Fraction,
 ) -> Factor {
+  if not fits(axes, @max_cells) { fail Problem.too_large(@max_cells) }
+
   first = factors.first() else return Factor.constant(if_empty).spread(axes)
   var all = first.spread(axes)
   for factor in factors[1..] { all.merge(factor, combine) }
   all
+}
+
+fn fits(axes: [Axis], max_cells: Size) -> Bool {
+  var cells = 1
+  for axis in axes { cells = cells.checked_mul(axis.size) else return false }
+  cells <= max_cells
 }

@@ -9,7 +9,7 @@ fn factor(axes: [Axis], values: [Int]) -> Factor { Factor { axes, values: wholes
 // It rains one day in four, and the forecast is right four times in five.
 fn walk() -> Elimination {
   weights = [factor([rain], [3, 1]), factor([rain, forecast], [4, 1, 1, 4])]
-  Elimination(weights, [factor([rain, umbrella], [20, 10, -20, 10])])
+  Elimination(weights, [factor([rain, umbrella], [20, 10, -20, 10])], max_cells: 8)
 }
 
 test "a decision can use the variables that are eliminated after it" {
@@ -28,7 +28,7 @@ test "a decision can't use those that are eliminated before it" {
 }
 
 test "an even chance is averaged over, though trimming leaves no table for it" {
-  var elimination = Elimination([factor([rain], [1, 1])], [factor([rain], [0, 7])])
+  var elimination = Elimination([factor([rain], [1, 1])], [factor([rain], [0, 7])], max_cells: 2)
   elimination.average_over_all([rain])
   expect elimination.expected_payoff() == Fraction.ratio(7, 2)
 }
@@ -38,7 +38,8 @@ test "a tie goes to the first option" { expect best_option(wholes([-3, 5, 2, 5])
 test "the cause of many effects is eliminated last, or its table would have 2^61 cells" {
   effects = List.filled_by(60, at => Axis { variable: at + 1, size: 2 })
   weights = effects.map(effect => factor([rain, effect], [4, 0, 1, 3]))
-  var elimination = Elimination(weights, effects.map(effect => factor([effect], [0, 8])))
+  var elimination =
+    Elimination(weights, effects.map(effect => factor([effect], [0, 8])), max_cells: 4)
   elimination.average_over_all([rain] + effects)
   expect elimination.expected_payoff() == Fraction.whole(60 * 3)
 }

@@ -19,17 +19,31 @@ pub type Problem = problem.Problem
 pub type Row = rows.Row
 pub type Solution = solution.Solution
 
+// The most that a list can hold, so by default only memory limits the size of a table.
+const no_limit = Size.max_items()
+
 // Finds the best policy for each decision, and the payoff to expect from following them all.
-pub fn solve(network: Network) -> Solution { solver.solve(network) }
+//
+// Tables can grow exponentially with the number of variables that bear on each other. This and the
+// functions below fail with `:too_large` before they would build one of more than `max_cells`.
+pub fn solve(network: Network, max_cells: Size = no_limit) -> Solution fails Problem {
+  solver.solve(network, max_cells)
+}
 
 // How much the best expected payoff would rise if a chance variable were known from a decision
-// onward. It's 0 if it's already known there, and is refused just when `Network.observe` would be.
-pub fn value_of_observing(network: Network, chance: Str, before: Str) -> Fraction fails Problem {
-  information.value_of_observing(network, chance, before)
+// onward. It's 0 if it's already known there, and is refused if `Network.observe` would be.
+pub fn value_of_observing(
+  network: Network,
+  chance: Str,
+  before: Str,
+  max_cells: Size = no_limit,
+) -> Fraction fails Problem {
+  information.value_of_observing(network, chance, before, max_cells)
 }
 
 // Values each observation that the network allows and doesn't already make, taken one at a time.
 // They're in order of their decisions, and then of their chance variables.
-pub fn possible_observations(network: Network) -> List<Observation> {
-  information.possible_observations(network)
+pub fn possible_observations(network: Network, max_cells: Size = no_limit) -> List<Observation>
+    fails Problem {
+  information.possible_observations(network, max_cells)
 }

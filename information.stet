@@ -4,32 +4,39 @@ import ./fraction { Fraction }
 import ./network { Network }
 import ./problem { Problem }
 import ./solver { optimize }
-import ./timeline { Timeline }
+import ./timeline { Influenced }
 
 // `value` is the most that it's worth paying to learn `chance` just before the decision `before`.
 pub data Observation { chance: Text, before: Text, value: Fraction }
 
-internal fn value_of_observing(network: Network, chance: Str, before: Str) -> Fraction
-    fails Problem {
+internal fn value_of_observing(
+  network: Network,
+  chance: Str,
+  before: Str,
+  max_cells: Size,
+) -> Fraction fails Problem {
   claim if succeeds { result.top() >= 0 }
 
   informed = network.timeline_observing(chance, before)
-  gain(network, informed, optimize(network, network.timeline).expected_payoff)
+  baseline = optimize(network, network.timeline, max_cells).expected_payoff
+  gain(baseline, optimize(network, informed, max_cells).expected_payoff)
 }
 
-internal fn possible_observations(network: Network) -> List<Observation> {
-  claim every observation in result { observation.value.top() >= 0 }
+internal fn possible_observations(network: Network, max_cells: Size) -> List<Observation> {
+  claim if succeeds {
+    every observation in result { observation.value.top() >= 0 }
+  }
 
   timeline = network.timeline
-  baseline = optimize(network, timeline).expected_payoff
+  baseline = optimize(network, timeline, max_cells).expected_payoff
   var observations = List<Observation>()
   for decision, before in network.variables {
     if not timeline.is_decision(decision) { continue }
     for variable, chance in network.variables {
       if timeline.is_decision(variable) or timeline.is_known(variable, decision) { continue }
       var informed = copy timeline
-      informed.observe(variable, decision) catch _ { continue }
-      value = gain(network, informed, baseline)
+      informed.observe(variable, decision) catch Influenced(_) { continue }
+      value = gain(baseline, optimize(network, informed, max_cells).expected_payoff)
       observations.push(Observation { chance: chance.name, before: before.name, value })
     }
   }
@@ -37,10 +44,10 @@ internal fn possible_observations(network: Network) -> List<Observation> {
   observations
 }
 
-fn gain(network: Network, informed: Timeline, baseline: Fraction) -> Fraction {
+fn gain(baseline: Fraction, informed: Fraction) -> Fraction {
   claim result.top() >= 0
 
-  value = optimize(network, informed).expected_payoff.sub(baseline)
+  value = informed.sub(baseline)
   if value.is_negative() {
     panic("free information can be ignored, so it never lowers the payoff")
   }

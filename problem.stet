@@ -20,6 +20,7 @@ pub type Problem =
   | influenced(variable: Text, by: Text)
   | missing_fact(decision: Text, variable: Text)
   | impossible_situation(decision: Text, situation: List<Text>)
+  | too_large(max_cells: Size)
 
 Problem is Shown {
   fn text(self) -> Text {
@@ -44,6 +45,8 @@ Problem is Shown {
       :missing_fact(decision, variable) => "the choice at {decision} depends on {variable}"
       :impossible_situation(decision, situation) =>
         "the situation [{situation.join(", ")}] can't arise at {decision}"
+      :too_large(max_cells) =>
+        "solving this needs a table of more than {max_cells} cells (max_cells)"
     }
   }
 }
