@@ -11,3 +11,12 @@
 4. I can't observe something before a decision that influences it, directly or through other variables. Any other observation is allowed.
 5. Every result is an exact fraction. Nothing is rounded, and nothing overflows.
 6. A table with a mistake in it is refused, never repaired, and a refusal leaves my network as it was.
+
+## Other rules
+- When options tie, the policy takes the one that was listed first.
+- A policy lists every situation that can arise, including those after an earlier choice that wasn't the best, and no others. `choose` fails for any other, and for a misspelled state.
+- A policy has columns only for known variables that may bear on the payoff. A column can still leave every choice the same.
+- Observing something that's already known at that decision is allowed, changes nothing and is worth 0.
+- Only chance variables can be observed, since earlier choices are always known.
+- A table's rows may come in any order.
+- Names are compared exactly. Decisions and chance variables share one set of names, and payoffs have their own.
