@@ -57,10 +57,10 @@ So the survey is worth paying up to 16 for. demo/main.stet has a network with tw
 A chain of 2,000 variables, or 365 decisions that each observe the current state, takes under half a second. But tables grow exponentially with the number of variables that bear on each other: 17 two-way observations of one hidden cause make a policy of 131,072 rows, in about a second, and each one more doubles that. By default only memory limits this. To get the failure `:too_large` instead of running out, pass `max_cells` to any of the three solving functions. `possible_observations` solves the network once for each observation.
 
 ## What's proved
-These are proved of the core types, which refer to variables by number. Looking up your names is only tested.
+The core refers to variables by number. Turning your names into those numbers is only tested.
 - An observation is refused exactly when its decision or a later one influences the variable, through any chain of causes. However a network is built, nothing is known at or before a decision that influences it.
 - A refused `add_decision`, `add_chance`, `add_payoff` or `observe` leaves the network as it was.
-- Adding, subtracting, multiplying, dividing and comparing two fractions is exact. The proof rests on a check, at each cancellation, that the common divisor leaves no remainder.
+- A fraction's `add`, `sub`, `mul`, `div` and `is_less_than` are exact. The proof rests on a check, at each cancellation, that the common divisor leaves no remainder.
 - Given the payoffs of a decision's options, the first of the highest is picked. Working out those payoffs is only tested.
 
 **Checked on every call,** with a panic if it were ever false: a policy depends only on what's known at its decision, and an observation's value isn't negative.

@@ -50,11 +50,16 @@ internal fn Timeline.is_known(self, variable: Size, at: Size) -> Bool {
 }
 
 internal fn Timeline.add_decision(edit self) {
+  claim @nodes.size == old @nodes.size + 1 and @nodes[..@nodes.size - 1] == old @nodes
+  claim @nodes.last() is some(added) and added.is_decision
+
   @nodes.push(Node { is_decision: true, settled_by: @nodes.size })
 }
 
 internal fn Timeline.add_chance(edit self, take causes: List<Size>) {
   require every cause in causes { cause < @nodes.size }
+  claim @nodes.size == old @nodes.size + 1 and @nodes[..@nodes.size - 1] == old @nodes
+  claim @nodes.last() is some(added) and not added.is_decision and added.causes == old causes
 
   settled_by = last_settling(@nodes, causes)
   @nodes.push(Node { is_decision: false, causes, settled_by })
@@ -79,6 +84,9 @@ internal fn Timeline.observe(edit self, variable: Size, before: Size) fails Infl
   claim fails
     == any decision in before..(old @nodes.size) { leads_to(old @nodes, decision, variable) }
   claim if succeeds { @is_known(variable, before) } else { identical(self, old self) }
+  claim @nodes.size == old @nodes.size and every at, node in old @nodes {
+    @nodes[at].is_decision == node.is_decision and @nodes[at].causes == node.causes
+  }
 
   prove every decision in 0..@nodes.size { is_tracked(@nodes, decision, variable) } by {
     settled_by_is_the_last_influence(@nodes, decision, variable)
