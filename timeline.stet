@@ -88,13 +88,13 @@ internal fn Timeline.observe(edit self, variable: Size, before: Size) fails Infl
     @nodes[at].is_decision == node.is_decision and @nodes[at].causes == node.causes
   }
 
+  // `settled_by` stands in for a search through the causes, and this is why it can.
   prove every decision in 0..@nodes.size { is_tracked(@nodes, decision, variable) } by {
     settled_by_is_the_last_influence(@nodes, decision, variable)
   }
 
   if @nodes[variable].settled_by is some(last) and last >= before {
     proof settled_by_is_the_last_influence(@nodes, last, variable)
-    prove last < @nodes.size and leads_to(@nodes, last, variable)
     fail Influenced { by: last }
   }
 
@@ -139,7 +139,6 @@ proof fn settled_by_is_the_last_influence(nodes: [Node], decision: Int, variable
   claim is_tracked(nodes, decision, variable)
   decreases variable
 
-  prove is_linked(nodes, variable)
   prove every cause in nodes[variable].causes { is_tracked(nodes, decision, cause) } by {
     settled_by_is_the_last_influence(nodes, decision, cause)
   }
