@@ -33,6 +33,14 @@ test "an even chance is averaged over, though trimming leaves no table for it" {
   expect elimination.expected_payoff() == Fraction.ratio(7, 2)
 }
 
+test "weights that mention a decision still count once it's gone" {
+  weights = [factor([rain, umbrella], [3, 6, 1, 2]), factor([umbrella], [2, 1])]
+  var elimination = Elimination(weights, [factor([rain], [0, 8])], max_cells: 4)
+  _ = elimination.maximize_over(umbrella)
+  elimination.average_over_all([rain])
+  expect elimination.expected_payoff() == Fraction.whole(2)
+}
+
 test "a tie goes to the first option" { expect best_option(wholes([-3, 5, 2, 5])) == 1 }
 
 test "the cause of many effects is eliminated last, or its table would have 2^61 cells" {

@@ -17,6 +17,15 @@ test "the expected payoff is the best that the decision tree allows" (seed: u64)
   expect solve(model.network()).expected_payoff == model.best_payoff()
 }
 
+// Generated seeds are too few to be sure of meeting the rarer shapes, such as indirect evidence.
+test "the same holds for each of the first 3,000 networks" {
+  set_time_limit(120s)
+  for seed in 0..3_000 {
+    model = random_model(u64(seed))
+    expect (seed, solve(model.network()).expected_payoff) == (seed, model.best_payoff())
+  }
+}
+
 test "following the policies earns the expected payoff" (seed: u64) {
   model = random_model(seed)
   solution = solve(model.network())

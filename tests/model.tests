@@ -41,8 +41,11 @@ pub fn random_model(seed: u64) -> Model {
     model.variables.push(Variable { is_decision, size, given, sixths })
   }
 
+  // Some payoffs are bets on a chance variable, so that evidence about it is worth something.
+  bets = model.requests().filter(request => model.allows(request))
   for _ in 0..1 + rng.below(4) {
-    given = model.random_given(edit rng)
+    var given = model.random_given(edit rng)
+    if rng.below(2) == 0 and rng.choice(bets) is some(bet) { given = [bet.before, bet.chance] }
     var amounts = Map<List<Int>, Int>()
     for states in model.combinations(given) { amounts[states] = rng.below(11) - 5 }
     model.payoffs.push(Payoff { given, amounts })
