@@ -1,5 +1,5 @@
 import influence { Observation, Solution, possible_observations, solve, value_of_observing }
-import ./model { Model, World, name, pick, random_model, state_name }
+import ./model { Fork, Model, World, name, pick, random_model, state_name }
 
 // Whether every choice in this world is the one that the solution gives, told only what's known.
 fn follows(model: Model, world: World, solution: Solution) -> Bool {
@@ -10,6 +10,26 @@ fn follows(model: Model, world: World, solution: Solution) -> Bool {
   }
 
   true
+}
+
+// Expects the first of the best options at each fork, and returns the forks.
+fn expect_best_choices(model: Model, solution: Solution) -> List<Fork> {
+  forks = model.forks()
+  for fork in forks {
+    known = model.known_at(fork.decision)
+    facts =
+      Map.of_pairs(List.filled_by(known.size, at => (name(known[at]), state_name(fork.facts[at]))))
+    first_best = fork.worths.find_where(worth => worth == fork.worths.max()) else panic("no best")
+    expect (fork, solution.choose(name(fork.decision), facts)) == (fork, state_name(first_best))
+  }
+
+  forks
+}
+
+// Whether the best payoff is shared by two options, and isn't the first option's.
+fn is_late_tie(fork: Fork) -> Bool {
+  best = fork.worths.max()
+  fork.worths.count(worth => worth == best) > 1 and fork.worths[0] != best
 }
 
 test "the expected payoff is the best that the decision tree allows" (seed: u64) {
@@ -35,6 +55,22 @@ test "following the policies earns the expected payoff" (seed: u64) {
   }
 
   expect model.expectation(total) == solution.expected_payoff
+}
+
+test "every row has the first best option, even after a choice that wasn't the best" (seed: u64) {
+  model = random_model(seed)
+  _ = expect_best_choices(model, solve(model.network()))
+}
+
+test "so does every row of the first 3,000 networks, which have many ties" {
+  set_time_limit(120s)
+  var late_ties = 0
+  for seed in 0..3_000 {
+    model = random_model(u64(seed))
+    late_ties += expect_best_choices(model, solve(model.network())).count(is_late_tie)
+  }
+
+  expect late_ties >= 100
 }
 
 test "a policy depends only on what is known" (seed: u64) {

@@ -22,6 +22,10 @@ pub data Model { variables: List<Variable>, payoffs: List<Payoff>, observations:
 // One state for each variable. Its weight is out of `whole` for each chance variable.
 pub data World { states: List<Int>, weight: Int, payoff: Int }
 
+// A situation in which a decision can be made. `facts` has the states of all that's known there,
+// and `worths` has a multiple of each option's expected payoff, if the later choices are the best.
+pub data Fork { decision: Int, facts: List<Int>, worths: List<Int> }
+
 pub fn name(variable: Int) -> Text { "v{variable}" }
 pub fn state_name(state: Int) -> Text { "s{state}" }
 pub fn pick(states: [Int], variables: [Int]) -> List<Int> { variables.map(at => states[at]) }
@@ -149,14 +153,32 @@ pub fn Model.expectation(self, total: Int) -> Fraction {
   Fraction.ratio(total, whole.pow(@variables.size - @decisions().size)) else panic("6^n isn't 0")
 }
 
-pub fn Model.best_payoff(self) -> Fraction { @expectation(@roll_back(@worlds(), @decisions())) }
+pub fn Model.best_payoff(self) -> Fraction {
+  var forks = List<Fork>()
+  @expectation(@roll_back(@worlds(), @decisions(), edit forks))
+}
+
+// Every fork of the tree, including those that the best plan never reaches.
+pub fn Model.forks(self) -> List<Fork> {
+  var forks = List<Fork>()
+  _ = @roll_back(@worlds(), @decisions(), edit forks)
+  forks
+}
 
 // Worlds that look the same at a decision have to share its choice.
-fn Model.roll_back(self, worlds: [World], decisions: [Int]) -> Int {
+fn Model.roll_back(self, worlds: [World], decisions: [Int], edit forks: List<Fork>) -> Int {
   decision = decisions.first() else return worlds.sum(world => world.weight * world.payoff)
   known = @known_at(decision)
-  worlds.group_by(world => pick(world.states, known)).values().sum(alike => {
-    branches = alike.group_by(world => world.states[decision]).values()
-    branches.map(branch => @roll_back(branch, decisions[1..])).max() else panic("no options")
-  })
+  var total = 0
+  for facts, alike in worlds.group_by(world => pick(world.states, known)) {
+    branches = alike.group_by(world => world.states[decision])
+    worths = List.filled_by(
+      @variables[decision].size,
+      option => @roll_back(branches[option], decisions[1..], edit forks),
+    )
+    total += worths.max() else panic("no options")
+    forks.push(Fork { decision, facts, worths })
+  }
+
+  total
 }
