@@ -1,5 +1,5 @@
 import influence { Observation, Solution, possible_observations, solve, value_of_observing }
-import ./model { Fork, Model, World, name, pick, random_model, state_name }
+import ./model { Fork, Model, World, large, name, pick, random_model, state_name }
 
 // Whether every choice in this world is the one that the solution gives, told only what's known.
 fn follows(model: Model, world: World, solution: Solution) -> Bool {
@@ -24,6 +24,15 @@ fn expect_best_choices(model: Model, solution: Solution) -> List<Fork> {
   }
 
   forks
+}
+
+fn expect_possible_situations(model: Model, solution: Solution) {
+  worlds = model.worlds()
+  for policy in solution.policies {
+    columns = policy.depends_on.map(column => column[1..].to_int() else panic("not a name"))
+    situations = worlds.map(world => pick(world.states, columns).map(state_name))
+    expect Set.of(policy.choices.keys()) == Set.of(situations)
+  }
 }
 
 // Whether the best payoff is shared by two options, and isn't the first option's.
@@ -85,12 +94,7 @@ test "a policy depends only on what is known" (seed: u64) {
 
 test "a policy lists exactly the situations that can arise" (seed: u64) {
   model = random_model(seed)
-  worlds = model.worlds()
-  for policy in solve(model.network()).policies {
-    columns = policy.depends_on.map(column => column[1..].to_int() else panic("not a name"))
-    situations = worlds.map(world => pick(world.states, columns).map(state_name))
-    expect Set.of(policy.choices.keys()) == Set.of(situations)
-  }
+  expect_possible_situations(model, solve(model.network()))
 }
 
 test "an observation is refused exactly when it would come before its cause" (seed: u64) {
@@ -128,4 +132,27 @@ test "an observation is worth what the decision tree gains by it, which is never
   }
 
   expect possible_observations(network) == expected
+}
+
+test "networks of 8 to 18 variables have the tree's payoff, choices and situations" {
+  set_time_limit(120s)
+  model = random_model(u64(each(0..100)), large)
+  solution = solve(model.network())
+  expect solution.expected_payoff == model.best_payoff()
+  _ = expect_best_choices(model, solution)
+  expect_possible_situations(model, solution)
+}
+
+test "the most valuable observation in such a network is worth what the tree gains by it" {
+  set_time_limit(120s)
+  model = random_model(u64(each(100..160)), large)
+  network = model.network()
+  observations = possible_observations(network)
+  best = observations.max_by(observation => observation.value.to_float() else 0.0) else return
+  request = model.requests()
+      .first_where(each => name(each.chance) == best.chance and name(each.before) == best.before)
+    else panic("not a request")
+  informed = Model { ..model, observations: copy model.observations + [request] }
+  expect best.value == informed.best_payoff().sub(model.best_payoff())
+  expect value_of_observing(network, best.chance, best.before) == best.value
 }

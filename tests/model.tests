@@ -1,4 +1,4 @@
-// Random small networks, and the plainest way to solve one: list every way that things could turn
+// Random networks, and the plainest way to solve one: list every way that things could turn
 // out, and roll back the decision tree. It works in Ints, and shares no code with the solver.
 
 import influence { Fraction, Network, Row }
@@ -26,16 +26,46 @@ pub data World { states: List<Int>, weight: Int, payoff: Int }
 // and `worths` has a multiple of each option's expected payoff, if the later choices are the best.
 pub data Fork { decision: Int, facts: List<Int>, worths: List<Int> }
 
+// What random networks are like. Two variables in `decision_odds` are decisions, and one allowed
+// observation in `observation_odds` is made.
+pub data Shape {
+  fewest: Int,
+  most: Int,
+  sizes: List<Int>,
+  decision_odds: Int,
+  most_payoffs: Int,
+  observation_odds: Int,
+}
+
+const small = Shape {
+  fewest: 2,
+  most: 7,
+  sizes: [1, 2, 2, 2, 2, 3, 3],
+  decision_odds: 5,
+  most_payoffs: 4,
+  observation_odds: 3,
+}
+
+// With many more variables, a world's weight wouldn't fit in an Int.
+pub const large = Shape {
+  fewest: 8,
+  most: 18,
+  sizes: [1, 2, 2, 2, 2, 2, 2, 2, 3, 4],
+  decision_odds: 7,
+  most_payoffs: 10,
+  observation_odds: 7,
+}
+
 pub fn name(variable: Int) -> Text { "v{variable}" }
 pub fn state_name(state: Int) -> Text { "s{state}" }
 pub fn pick(states: [Int], variables: [Int]) -> List<Int> { variables.map(at => states[at]) }
 
 // Zeros, ties and variables with a single state are all common.
-pub fn random_model(seed: u64) -> Model {
+pub fn random_model(seed: u64, shape: Shape = small) -> Model {
   var rng = random.new(seed), model = Model { variables: [], payoffs: [], observations: [] }
-  for _ in 0..2 + rng.below(6) {
-    size = [1, 2, 2, 2, 2, 3, 3][rng.below(7)]
-    is_decision = rng.below(5) < 2
+  for _ in 0..shape.fewest + rng.below(shape.most - shape.fewest + 1) {
+    size = shape.sizes[rng.below(shape.sizes.size)]
+    is_decision = rng.below(shape.decision_odds) < 2
     given = if is_decision { List<Int>() } else { model.random_given(edit rng) }
     var sixths = Map<List<Int>, List<Int>>()
     if not is_decision {
@@ -47,7 +77,7 @@ pub fn random_model(seed: u64) -> Model {
 
   // Some payoffs are bets on a chance variable, so that evidence about it is worth something.
   bets = model.requests().filter(request => model.allows(request))
-  for _ in 0..1 + rng.below(4) {
+  for _ in 0..1 + rng.below(shape.most_payoffs) {
     var given = model.random_given(edit rng)
     if rng.below(2) == 0 and rng.choice(bets) is some(bet) { given = [bet.before, bet.chance] }
     var amounts = Map<List<Int>, Int>()
@@ -56,7 +86,9 @@ pub fn random_model(seed: u64) -> Model {
   }
 
   for observation in model.requests() {
-    if model.allows(observation) and rng.below(3) == 0 { model.observations.push(observation) }
+    if model.allows(observation) and rng.below(shape.observation_odds) == 0 {
+      model.observations.push(observation)
+    }
   }
 
   model
@@ -135,17 +167,28 @@ fn Model.combinations(self, variables: [Int]) -> List<List<Int>> {
 
 // Leaves out the worlds that have no chance of coming about, whatever is chosen.
 pub fn Model.worlds(self) -> List<World> {
-  @combinations(@all_variables()).filter_map(states => {
-    var weight = 1
-    for at, variable in @variables {
-      if not variable.is_decision {
-        weight *= variable.sixths[pick(states, variable.given)][states[at]]
-      }
-    }
+  var worlds: List<World> = [World { states: [], weight: 1, payoff: 0 }]
+  for variable in @variables { worlds = worlds.flat_map(world => world.branches(variable)) }
+  for edit world in worlds {
+    world.payoff = @payoffs.sum(each => each.amounts[pick(world.states, each.given)])
+  }
 
-    payoff = @payoffs.sum(each => each.amounts[pick(states, each.given)])
-    if weight > 0 { World { states, weight, payoff } } else { none }
-  })
+  worlds
+}
+
+// The ways that a world can go on, with one more variable.
+fn World.branches(self, variable: Variable) -> List<World> {
+  List
+    .filled_by(variable.size, state => {
+      odds = if variable.is_decision {
+        1
+      } else {
+        variable.sixths[pick(@states, variable.given)][state]
+      }
+
+      World { states: copy @states + [state], weight: @weight * odds, payoff: 0 }
+    })
+    .filter(world => world.weight > 0)
 }
 
 // The expected payoff that a sum of weights times payoffs stands for.
