@@ -2,6 +2,7 @@
 
 import big { Integer }
 import system
+import ./gcd { bezout, coprime_by, greatest_common_divisor, is_coprime, leaves_no_remainder }
 
 // A fraction in lowest terms, so `==` compares values.
 pub type Fraction { pub readonly numerator: Integer, pub readonly denominator: Integer }
@@ -148,20 +149,24 @@ fn cancel(left: Integer, right: Integer) -> Canceled {
   claim result.common.value() > 0 and result.right.value() > 0
   claim left.value() == result.left.value() * result.common.value()
   claim right.value() == result.right.value() * result.common.value()
+  claim is_coprime(result.left.value(), result.right.value())
 
-  common = left.magnitude.gcd(right.magnitude).to_integer()
+  common = greatest_common_divisor(left, right)
   if common.to_int() == 1 {
     return Canceled { common, left: copy left, right: copy right }
   }
 
-  Canceled { left: divide_exactly(left, common), right: divide_exactly(right, common), common }
+  spec found = bezout(left.value(), right.value())
+  proof coprime_by(found.left, found.right, found.x, found.y)
+  proof leaves_no_remainder(found.left, found.divisor)
+  proof leaves_no_remainder(found.right, found.divisor)
+  Canceled { left: divide(left, common), right: divide(right, common), common }
 }
 
-// The library's gcd isn't proved, so the proofs above rest on this check of it.
-fn divide_exactly(number: Integer, divisor: Integer) -> Integer {
-  claim divisor.value() != 0 and number.value() == result.value() * divisor.value()
+fn divide(number: Integer, divisor: Integer) -> Integer {
+  proved require divisor.value() > 0
+  claim result.value() == number.value() / divisor.value()
 
-  division = number.div_rem_truncated(divisor) else panic("a common divisor isn't 0")
-  if not division.remainder.is_zero() { panic("a common divisor leaves no remainder") }
+  division = number.div_rem_truncated(divisor) else panic("the divisor isn't 0")
   division.quotient
 }
