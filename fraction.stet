@@ -1,12 +1,15 @@
 // Exact fractions of any size.
 
+part proofs/fraction
+
 import big { Integer }
 import system
-import ./gcd { bezout, coprime_by, greatest_common_divisor, is_coprime, leaves_no_remainder }
+import ./gcd { greatest_common_divisor, is_coprime }
 
 // A fraction in lowest terms, so `==` compares values.
 pub type Fraction { pub readonly numerator: Integer, pub readonly denominator: Integer }
   claim @denominator.value() > 0
+  claim is_coprime(@numerator.value(), @denominator.value())
 
 pub Fraction is Equal
 
@@ -28,9 +31,21 @@ pub spec fn Fraction.is_below(self, other: Fraction) -> Bool {
 pub spec fn Fraction.top(self) -> Int { @numerator.value() }
 pub spec fn Fraction.bottom(self) -> Int { @denominator.value() }
 
+pub proof fn equal_exactly_when_values_are(a: Fraction, b: Fraction) {
+  claim (a == b) == a.is_ratio(b.top(), b.bottom())
+
+  if a.is_ratio(b.top(), b.bottom()) {
+    gcd.lowest_terms_are_unique(a.top(), a.bottom(), b.top(), b.bottom())
+  }
+
+  a.numerator.equals_by_value(b.numerator)
+  a.denominator.equals_by_value(b.denominator)
+}
+
 pub fn Fraction.whole(number: Int) -> Fraction {
   claim result.is_ratio(number, 1)
 
+  proof gcd.coprime_by(number, 1, 0, 1)
   Fraction { numerator: Integer.from_int(number), denominator: Integer.from_int(1) }
 }
 
@@ -100,6 +115,7 @@ pub fn Fraction.add(self, other: Fraction) -> Fraction {
   bottoms = cancel(@denominator, other.denominator)
   sum = @numerator.mul(bottoms.right).add(other.numerator.mul(bottoms.left))
   reduced = cancel(sum, bottoms.common)
+  proof sum_is_in_lowest_terms(self, other, bottoms, reduced)
   Fraction {
     numerator: reduced.left,
     denominator: bottoms.left.mul(bottoms.right).mul(reduced.right),
@@ -118,6 +134,7 @@ pub fn Fraction.sub(self, other: Fraction) -> Fraction {
     @bottom() * other.bottom(),
   )
 
+  proof gcd.gcd_ignores_signs(other.top(), other.bottom())
   @add(Fraction { numerator: other.numerator.neg(), denominator: other.denominator })
 }
 
@@ -126,6 +143,7 @@ pub fn Fraction.mul(self, other: Fraction) -> Fraction {
 
   first = cancel(@numerator, other.denominator)
   second = cancel(other.numerator, @denominator)
+  proof product_is_in_lowest_terms(self, other, first, second)
   Fraction { numerator: first.left.mul(second.left), denominator: first.right.mul(second.right) }
 }
 
@@ -138,28 +156,34 @@ pub fn Fraction.div(self, divisor: Fraction) -> Fraction? {
 
   if divisor.is_zero() { return none }
   numerator = if divisor.is_negative() { divisor.denominator.neg() } else { divisor.denominator }
+  proof gcd.gcd_commutes(divisor.top(), divisor.bottom())
+  proof gcd.gcd_ignores_signs(divisor.bottom(), divisor.top())
   @mul(Fraction { numerator, denominator: divisor.numerator.abs() })
 }
 
 // Two numbers' greatest common divisor, and what's left of each without it.
 data Canceled { common: Integer, left: Integer, right: Integer }
 
+spec fn Canceled.is_of(self, left: Int, right: Int) -> Bool {
+  left == @left.value() * @common.value()
+    and right == @right.value() * @common.value()
+    and is_coprime(@left.value(), @right.value())
+}
+
 fn cancel(left: Integer, right: Integer) -> Canceled {
   proved require right.value() > 0
   claim result.common.value() > 0 and result.right.value() > 0
-  claim left.value() == result.left.value() * result.common.value()
-  claim right.value() == result.right.value() * result.common.value()
-  claim is_coprime(result.left.value(), result.right.value())
+  claim result.is_of(left.value(), right.value())
 
   common = greatest_common_divisor(left, right)
   if common.to_int() == 1 {
     return Canceled { common, left: copy left, right: copy right }
   }
 
-  spec found = bezout(left.value(), right.value())
-  proof coprime_by(found.left, found.right, found.x, found.y)
-  proof leaves_no_remainder(found.left, found.divisor)
-  proof leaves_no_remainder(found.right, found.divisor)
+  spec found = gcd.bezout(left.value(), right.value())
+  proof gcd.coprime_by(found.left, found.right, found.x, found.y)
+  proof gcd.leaves_no_remainder(found.left, found.divisor)
+  proof gcd.leaves_no_remainder(found.right, found.divisor)
   Canceled { left: divide(left, common), right: divide(right, common), common }
 }
 

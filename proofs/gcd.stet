@@ -19,7 +19,7 @@ internal proof fn multiples_of_each_other(a: Int, b: Int, m: Int, n: Int) {
   claim a == b
 }
 
-proof fn steps_keep_gcd(a: Int, b: Int, p: Int, q: Int, r: Int, s: Int) {
+internal proof fn steps_keep_gcd(a: Int, b: Int, p: Int, q: Int, r: Int, s: Int) {
   require (p * s - q * r).abs() == 1
   claim gcd(p * a + q * b, r * a + s * b) == gcd(a, b)
 
@@ -86,4 +86,32 @@ internal proof fn coprime_by(a: Int, b: Int, x: Int, y: Int) {
   claim is_coprime(a, b)
 
   gcd_is(a, b, 1, a, b, x, y)
+}
+
+internal proof fn factors_are_coprime(a: Int, m: Int, b: Int, n: Int) {
+  require is_coprime(a * m, b * n)
+  claim is_coprime(a, b)
+
+  found = bezout(a * m, b * n)
+  coprime_by(a, b, found.x * m, found.y * n)
+}
+
+internal proof fn coprime_to_product(a: Int, b: Int, c: Int) {
+  require is_coprime(a, b), is_coprime(a, c)
+  claim is_coprime(a, b * c)
+
+  first = bezout(a, b)
+  second = bezout(a, c)
+  coprime_by(a, b * c, first.x + first.y * b * second.x, first.y * second.y)
+}
+
+internal proof fn lowest_terms_are_unique(a: Int, b: Int, c: Int, d: Int) {
+  require b > 0, d > 0, is_coprime(a, b), is_coprime(c, d), a * d == c * b
+  claim a == c and b == d
+
+  first = bezout(a, b)
+  second = bezout(c, d)
+  prove d == d * (first.x * a + first.y * b)
+  prove b == b * (second.x * c + second.y * d)
+  multiples_of_each_other(b, d, second.x * a + second.y * b, first.x * c + first.y * d)
 }
