@@ -5,6 +5,7 @@ part proofs/fraction
 import big { Integer }
 import system
 import ./gcd { greatest_common_divisor, is_coprime }
+import ./ratio { Ratio, ratio_is, ratio_of_lowest_terms }
 
 // A fraction in lowest terms, so `==` compares values.
 pub type Fraction { pub readonly numerator: Integer, pub readonly denominator: Integer }
@@ -28,6 +29,18 @@ pub spec fn Fraction.is_below(self, other: Fraction) -> Bool {
   @top() * other.bottom() < other.top() * @bottom()
 }
 
+// The number that the fraction stands for.
+pub spec fn Fraction.value(self) -> Ratio {
+  opaque
+
+  claim result.top == @top() and result.bottom == @bottom()
+
+  ratio_of_lowest_terms(@top(), @bottom())
+  Ratio.of(@top(), @bottom())
+}
+
+pub spec fn values_of(fractions: [Fraction]) -> [Ratio] { fractions.map(each => each.value()) }
+
 pub spec fn Fraction.top(self) -> Int { @numerator.value() }
 pub spec fn Fraction.bottom(self) -> Int { @denominator.value() }
 
@@ -43,7 +56,7 @@ pub proof fn equal_exactly_when_values_are(a: Fraction, b: Fraction) {
 }
 
 pub fn Fraction.whole(number: Int) -> Fraction {
-  claim result.is_ratio(number, 1)
+  claim result.top() == number and result.bottom() == 1
 
   proof gcd.coprime_by(number, 1, 0, 1)
   Fraction { numerator: Integer.from_int(number), denominator: Integer.from_int(1) }
@@ -51,6 +64,9 @@ pub fn Fraction.whole(number: Int) -> Fraction {
 
 // Returns none if the denominator is 0.
 pub fn Fraction.ratio(numerator: Int, denominator: Int) -> Fraction? {
+  claim (result is none) == (denominator == 0)
+  claim if result is some(fraction) { fraction.is_ratio(numerator, denominator) }
+
   Fraction.big_ratio(Integer.from_int(numerator), Integer.from_int(denominator))
 }
 
@@ -111,6 +127,7 @@ pub fn Fraction.add(self, other: Fraction) -> Fraction {
     @top() * other.bottom() + other.top() * @bottom(),
     @bottom() * other.bottom(),
   )
+  claim result.value() == @value().plus(other.value()) by { is_sum(result, self, other) }
 
   bottoms = cancel(@denominator, other.denominator)
   sum = @numerator.mul(bottoms.right).add(other.numerator.mul(bottoms.left))
@@ -123,8 +140,15 @@ pub fn Fraction.add(self, other: Fraction) -> Fraction {
 }
 
 pub fn Fraction.sum(fractions: [Fraction]) -> Fraction {
+  claim result.value() == Ratio.sum(values_of(fractions))
+
   var total = Fraction.whole(0)
-  for fraction in fractions { total = total.add(fraction) }
+  for at, fraction in fractions {
+    invariant total.value() == Ratio.sum(values_of(fractions[..at]))
+
+    total = total.add(fraction)
+  }
+
   total
 }
 
@@ -133,6 +157,7 @@ pub fn Fraction.sub(self, other: Fraction) -> Fraction {
     @top() * other.bottom() - other.top() * @bottom(),
     @bottom() * other.bottom(),
   )
+  claim result.value().plus(other.value()) == @value() by { is_sum(self, result, other) }
 
   proof gcd.gcd_ignores_signs(other.top(), other.bottom())
   @add(Fraction { numerator: other.numerator.neg(), denominator: other.denominator })
@@ -140,6 +165,7 @@ pub fn Fraction.sub(self, other: Fraction) -> Fraction {
 
 pub fn Fraction.mul(self, other: Fraction) -> Fraction {
   claim result.is_ratio(@top() * other.top(), @bottom() * other.bottom())
+  claim result.value() == @value().times(other.value()) by { is_product(result, self, other) }
 
   first = cancel(@numerator, other.denominator)
   second = cancel(other.numerator, @denominator)
@@ -152,6 +178,10 @@ pub fn Fraction.div(self, divisor: Fraction) -> Fraction? {
   claim (result is none) == (divisor.top() == 0)
   claim if result is some(quotient) {
     quotient.is_ratio(@top() * divisor.bottom(), @bottom() * divisor.top())
+  }
+
+  claim if result is some(quotient) { quotient.value().times(divisor.value()) == @value() } by {
+    if result is some(quotient) { is_product(self, quotient, divisor) }
   }
 
   if divisor.is_zero() { return none }

@@ -10,6 +10,9 @@ import ./problem
 import ./rows
 import ./solution
 import ./solver
+import ./ratio
+
+pub type Ratio = ratio.Ratio
 
 pub type Fraction = fraction.Fraction
 pub type Network = network.Network

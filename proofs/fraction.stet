@@ -48,3 +48,20 @@ proof fn product_is_in_lowest_terms(a: Fraction, b: Fraction, first: Canceled, s
   gcd.coprime_to_product(q * s, p, r)
   gcd.gcd_commutes(q * s, p * r)
 }
+
+proof fn is_sum(sum: Fraction, a: Fraction, b: Fraction) {
+  spec top = a.top() * b.bottom() + b.top() * a.bottom()
+
+  require sum.is_ratio(top, a.bottom() * b.bottom())
+
+  claim sum.value() == a.value().plus(b.value())
+
+  ratio_is(sum.value(), top, a.bottom() * b.bottom())
+}
+
+proof fn is_product(product: Fraction, a: Fraction, b: Fraction) {
+  require product.is_ratio(a.top() * b.top(), a.bottom() * b.bottom())
+  claim product.value() == a.value().times(b.value())
+
+  ratio_is(product.value(), a.top() * b.top(), a.bottom() * b.bottom())
+}

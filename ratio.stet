@@ -1,0 +1,67 @@
+// Rational numbers, for claims to speak of. None of this is built into a program.
+
+import ./gcd { is_coprime }
+
+// Each number has only one form, so `==` compares numbers.
+pub spec type Ratio { pub readonly top: Int, pub readonly bottom: Int }
+  claim @bottom > 0 and is_coprime(@top, @bottom)
+
+pub spec fn Ratio.of(top: Int, bottom: Int) -> Ratio {
+  opaque
+
+  require bottom > 0
+  claim result.top * bottom == top * result.bottom
+
+  found = gcd.bezout(top, bottom)
+  gcd.coprime_by(found.left, found.right, found.x, found.y)
+  Ratio { top: found.left, bottom: found.right }
+}
+
+pub spec fn Ratio.zero() -> Ratio {
+  claim result.top == 0 and result.bottom == 1
+
+  gcd.coprime_by(0, 1, 0, 1)
+  Ratio { top: 0, bottom: 1 }
+}
+
+pub spec fn Ratio.one() -> Ratio {
+  claim result.top == 1 and result.bottom == 1
+
+  gcd.coprime_by(1, 1, 0, 1)
+  Ratio { top: 1, bottom: 1 }
+}
+
+pub spec fn Ratio.plus(self, other: Ratio) -> Ratio {
+  opaque
+
+  Ratio.of(@top * other.bottom + other.top * @bottom, @bottom * other.bottom)
+}
+
+pub spec fn Ratio.times(self, other: Ratio) -> Ratio {
+  opaque
+
+  Ratio.of(@top * other.top, @bottom * other.bottom)
+}
+
+pub spec fn Ratio.is_below(self, other: Ratio) -> Bool { @top * other.bottom < other.top * @bottom }
+
+pub spec fn Ratio.sum(terms: [Ratio]) -> Ratio {
+  last = terms.last() else return Ratio.zero()
+  Ratio.sum(terms[..terms.size - 1]).plus(last)
+}
+
+internal proof fn ratio_is(ratio: Ratio, top: Int, bottom: Int) {
+  require bottom > 0, ratio.top * bottom == top * ratio.bottom
+  claim Ratio.of(top, bottom) == ratio
+
+  other = Ratio.of(top, bottom)
+  prove other.top * ratio.bottom * bottom == ratio.top * other.bottom * bottom
+  gcd.lowest_terms_are_unique(other.top, other.bottom, ratio.top, ratio.bottom)
+}
+
+internal proof fn ratio_of_lowest_terms(top: Int, bottom: Int) {
+  require bottom > 0, is_coprime(top, bottom)
+  claim Ratio.of(top, bottom).top == top and Ratio.of(top, bottom).bottom == bottom
+
+  ratio_is(Ratio { top, bottom }, top, bottom)
+}
