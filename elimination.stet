@@ -1,7 +1,8 @@
 // Removes variables one by one, averaging over chance and maximizing over choices (Jensen, Jensen
 // and Dittmer, "From Influence Diagrams to Junction Trees", 1994).
 
-import ./factor { Axis, Factor }
+import ./axis { Axis }
+import ./factor { Factor }
 import ./fraction { Fraction }
 import ./pool { Pool }
 import ./problem { Problem }
@@ -101,7 +102,7 @@ internal fn Elimination.maximize_over(edit self, decision: Axis) -> Choices {
   // The decision influences nothing that's left, so the weights' product is the same for each
   // option, even if a single table isn't.
   for weight in @weights.extract(decision.variable) {
-    @weights.add(weight.at_first_state(decision.variable))
+    @weights.add(weight.at_first_state(decision))
   }
 
   payoffs = @payoffs.extract(decision.variable)

@@ -1,3 +1,5 @@
+import ./axis { advance }
+
 const coin = Axis { variable: 0, size: 2 }
 const color = Axis { variable: 1, size: 3 }
 
@@ -27,8 +29,8 @@ test "merging lines up cells by their states" {
 test "an axis is dropped by collapsing it or by fixing its state" {
   both = factor([coin, color], [1, 2, 3, 4, 5, 6])
   expect both.collapse(run => run[0].add(run[2])) == factor([coin], [4, 10])
-  expect both.at_first_state(coin.variable) == factor([color], [1, 2, 3])
-  expect both.at_first_state(color.variable) == factor([coin], [1, 4])
+  expect both.at_first_state(coin) == factor([color], [1, 2, 3])
+  expect both.at_first_state(color) == factor([coin], [1, 4])
 }
 
 test "trimming drops just the axes that make no difference" {

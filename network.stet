@@ -1,6 +1,7 @@
 // A network as its user declares it. Each call checks its arguments before it changes anything.
 
-import ./factor { Axis, Factor }
+import ./axis { Axis }
+import ./factor { Factor }
 import ./problem { Problem }
 import ./rows { Row, Variable, arrange, check_probabilities }
 import ./timeline { Influenced, Timeline }

@@ -1,6 +1,6 @@
 // Checks the tables that a user writes, and puts their numbers in reading order.
 
-import ./factor { Axis, Factor, advance }
+import ./axis { Axis, advance }
 import ./fraction { Fraction }
 import ./problem { Problem }
 

@@ -1,7 +1,7 @@
 // Solves a network by working backward from its last decision.
 
+import ./axis { Axis, advance }
 import ./elimination { Choices, Elimination }
-import ./factor { Axis, advance }
 import ./fraction { Fraction }
 import ./network { Network }
 import ./rows { state_names }

@@ -1,0 +1,88 @@
+part of axis
+
+internal spec fn stride_of(axes: [Axis], axis: Axis) -> Int {
+  claim if not axes.has(axis) { result == 0 }
+
+  first = axes.first() else return 0
+  if first == axis { cell_count(axes[1..]) } else { stride_of(axes[1..], axis) }
+}
+
+internal proof fn stride_at(axes: [Axis], at: Int) {
+  require 0 <= at < axes.size, are_distinct(axes)
+  claim stride_of(axes, axes[at]) == cell_count(axes[at + 1..])
+  decreases at
+
+  if at > 0 { stride_at(axes[1..], at - 1) }
+}
+
+internal proof fn same_cell(axes: [Axis], a: States, b: States) {
+  require every axis in axes { a.of(axis) == b.of(axis) }
+  claim cell_of(axes, a) == cell_of(axes, b)
+
+  if axes.size > 0 { same_cell(axes[1..], a, b) }
+}
+
+internal proof fn cell_moves(axes: [Axis], a: States, b: States, moved: Axis) {
+  require are_distinct(axes), every axis in axes { axis == moved or a.of(axis) == b.of(axis) }
+  claim cell_of(axes, b) == cell_of(axes, a) + (b.of(moved) - a.of(moved)) * stride_of(axes, moved)
+
+  if axes.size > 0 {
+    cell_moves(axes[1..], a, b, moved)
+    prove if axes[0] == moved { not axes[1..].has(moved) }
+  }
+}
+
+internal proof fn cell_splits(axes: [Axis], at: Int, states: States) {
+  require 0 <= at <= axes.size
+  claim cell_count(axes) == cell_count(axes[..at]) * cell_count(axes[at..])
+  claim cell_of(axes, states)
+    == cell_of(axes[..at], states) * cell_count(axes[at..]) + cell_of(axes[at..], states)
+  decreases at
+
+  if at > 0 {
+    cell_splits(axes[1..], at - 1, states)
+    prove axes[..at][1..] == axes[1..][..at - 1] and axes[1..][at - 1..] == axes[at..]
+  }
+}
+
+// Whether a list is some copies of a block, each `step` higher than the one before.
+spec fn is_repeated(found: [Int], block: [Int], copies: Int, step: Int) -> Bool {
+  block.size > 0
+    and block.is_prefix_of(found)
+    and found.size == copies * block.size
+    and every at in 0..found.size { found[at] == block[at % block.size] + at / block.size * step }
+}
+
+proof fn repeated_once_more(found: [Int], started: [Int], block: [Int], copies: Int, step: Int) {
+  require copies >= 1, is_repeated(started, block, copies, step)
+  require found.size == started.size + block.size, started.is_prefix_of(found)
+  require every i in 0..block.size { found[started.size + i] == block[i] + copies * step }
+  claim is_repeated(found, block, copies + 1, step)
+
+  prove every at in started.size..found.size {
+    found[at] == block[at % block.size] + at / block.size * step
+  } by {
+    index_splits(copies, at - started.size, block.size)
+    prove found[started.size + (at - started.size)] == block[at - started.size] + copies * step
+  }
+}
+
+proof fn no_axes_have_one_position(source: [Axis]) {
+  claim every states: States { cell_of(source, states.only([])) == 0 }
+
+  if source.size > 0 { no_axes_have_one_position(source[1..]) }
+}
+
+proof fn positions_with_an_axis(found: [Int], block: [Int], source: [Axis], axes: [Axis]) {
+  require axes.size > 0, are_distinct(source), not axes[1..].has(axes[0])
+  require are_positions(block, source, axes[1..])
+  require is_repeated(found, block, axes[0].size, stride_of(source, axes[0]))
+  claim are_positions(found, source, axes)
+
+  prove every states: States {
+    found[cell_of(axes, states)] == cell_of(source, states.only(axes))
+  } by {
+    index_splits(states.of(axes[0]), cell_of(axes[1..], states), block.size)
+    cell_moves(source, states.only(axes[1..]), states.only(axes), axes[0])
+  }
+}
