@@ -68,14 +68,40 @@ internal spec fn cell_of(axes: [Axis], states: States) -> Int {
   states.of(first) * cell_count(axes[1..]) + cell_of(axes[1..], states)
 }
 
+// Whether a list has one state for each axis.
+internal spec fn is_combination(axes: [Axis], states: [Int]) -> Bool {
+  states.size == axes.size and every at in 0..axes.size { 0 <= states[at] < axes[at].size }
+}
+
+// How many combinations come before this one in reading order.
+internal spec fn rank(axes: [Axis], states: [Int]) -> Int {
+  claim if is_combination(axes, states) { 0 <= result < cell_count(axes) }
+
+  if axes.size == 0 or states.size == 0 { return 0 }
+  states[0] * cell_count(axes[1..]) + rank(axes[1..], states[1..])
+}
+
 // Moves to the next combination of states in reading order, or returns false after the last.
 internal fn advance(edit states: [Int], axes: [Axis]) -> Bool {
+  proved require is_combination(axes, states)
+  claim is_combination(axes, states)
+  claim result == (rank(axes, old states) + 1 < cell_count(axes))
+  claim if result { rank(axes, states) == rank(axes, old states) + 1 }
+
   for at, axis in reverse axes {
+    invariant states.size == axes.size and states[..at] == (old states)[..at]
+    invariant every i in at..axes.size { states[i] == 0 and (old states)[i] == axes[i].size - 1 }
+
     states[at] += 1
-    if states[at] < axis.size { return true }
+    if states[at] < axis.size {
+      proof carries_to(axes, old states, states, at)
+      return true
+    }
+
     states[at] = 0
   }
 
+  proof rank_at_the_ends(axes, old states)
   false
 }
 

@@ -1,9 +1,8 @@
 // A network as its user declares it. Each call checks its arguments before it changes anything.
 
-import ./axis { Axis }
 import ./factor { Factor }
 import ./problem { Problem }
-import ./rows { Row, Variable, arrange, check_probabilities }
+import ./rows { Row, Variable, arrange, check_probabilities, first_repeat }
 import ./timeline { Influenced, Timeline }
 
 pub type Network {
@@ -95,22 +94,10 @@ fn Network.find_given(self, table: Str, names: [Text]) -> List<Variable> fails P
 
 fn Network.next_variable(self, name: Str, states: [Text]) -> Variable fails Problem {
   if @numbers.has(name) { fail :name_taken(name) }
-  if states.is_empty() { fail :no_states(name) }
-  if first_repeat(states) is some(state) { fail :repeated_state(name, state) }
-  Variable { name, axis: Axis { variable: @variables.size, size: states.size }, states }
+  Variable(name, @variables.size, states)
 }
 
 fn Network.register(edit self, take variable: Variable) {
   @numbers[variable.name] = variable.axis.variable
   @variables.push(variable)
-}
-
-fn first_repeat(names: [Text]) -> Text? {
-  var seen = Set<Text>()
-  for name in names {
-    if seen.has(name) { return name }
-    seen.add(name)
-  }
-
-  none
 }

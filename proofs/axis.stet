@@ -86,3 +86,48 @@ proof fn positions_with_an_axis(found: [Int], block: [Int], source: [Axis], axes
     cell_moves(source, states.only(axes[1..]), states.only(axes), axes[0])
   }
 }
+
+internal proof fn rank_at_the_ends(axes: [Axis], states: [Int]) {
+  require states.size == axes.size
+  claim if every at in 0..axes.size { states[at] == 0 } { rank(axes, states) == 0 }
+  claim if every at in 0..axes.size { states[at] == axes[at].size - 1 } {
+    rank(axes, states) == cell_count(axes) - 1
+  }
+
+  if axes.size > 0 { rank_at_the_ends(axes[1..], states[1..]) }
+}
+
+proof fn carries_to(axes: [Axis], before: [Int], after: [Int], at: Int) {
+  require 0 <= at < axes.size, before.size == axes.size, after.size == axes.size
+  require before[..at] == after[..at], after[at] == before[at] + 1
+  require every i in at + 1..axes.size { after[i] == 0 and before[i] == axes[i].size - 1 }
+  claim rank(axes, after) == rank(axes, before) + 1
+  decreases at
+
+  if at > 0 {
+    carries_to(axes[1..], before[1..], after[1..], at - 1)
+  } else {
+    rank_at_the_ends(axes[1..], before[1..])
+    rank_at_the_ends(axes[1..], after[1..])
+  }
+}
+
+// Only one combination belongs in each cell.
+internal proof fn rank_decides_states(axes: [Axis], listed: [Int], states: States) {
+  require is_combination(axes, listed), rank(axes, listed) == cell_of(axes, states)
+  claim every at in 0..axes.size { listed[at] == states.of(axes[at]) }
+
+  if axes.size > 0 {
+    index_splits(listed[0], rank(axes[1..], listed[1..]), cell_count(axes[1..]))
+    index_splits(states.of(axes[0]), cell_of(axes[1..], states), cell_count(axes[1..]))
+    rank_decides_states(axes[1..], listed[1..], states)
+  }
+}
+
+internal spec fn States.from(axes: [Axis], listed: [Int]) -> States {
+  require are_distinct(axes), is_combination(axes, listed)
+  claim every at in 0..axes.size { result.of(axes[at]) == listed[at] }
+
+  if axes.size == 0 { return States.first() }
+  States.from(axes[1..], listed[1..]).set(axes[0], listed[0])
+}
