@@ -2,7 +2,7 @@
 // and Dittmer, "From Influence Diagrams to Junction Trees", 1994).
 
 import ./axis { Axis }
-import ./factor { Factor }
+import ./factor { Factor, Operation }
 import ./fraction { Fraction }
 import ./pool { Pool }
 import ./problem { Problem }
@@ -76,7 +76,7 @@ fn Elimination.cost(self, chance: Axis) -> F64 {
 fn Elimination.average_over(edit self, chance: Axis) -> Set<Axis> {
   weights = @weights.extract(chance.variable)
   joint = @product(weights, axes_ending_in(chance, weights.flat_map(weight => weight.axes)))
-  totals = joint.collapse(run => Fraction.sum(run))
+  totals = joint.summed()
   var touched = Set.of(joint.axes)
 
   // Payoffs that would come out over the same axes are averaged as one.
@@ -84,11 +84,11 @@ fn Elimination.average_over(edit self, chance: Axis) -> Set<Axis> {
   groups = payoffs.group_by(payoff => axes_ending_in(chance, copy joint.axes + payoff.axes))
   for axes, group in groups {
     var weighted = @sum(group, axes)
-    weighted.merge(joint, (payoff, weight) => payoff.mul(weight))
-    var average = weighted.collapse(run => Fraction.sum(run))
+    weighted.merge(joint, :multiply)
+    var average = weighted.summed()
 
     // A total of 0 means that these states can't occur together, so any payoff will do for them.
-    average.merge(totals, (payoff, total) => payoff.div(total) else Fraction.whole(0))
+    average.merge(totals, :divide)
     @payoffs.add(average)
     touched.extend(axes)
   }
@@ -108,31 +108,10 @@ internal fn Elimination.maximize_over(edit self, decision: Axis) -> Choices {
   payoffs = @payoffs.extract(decision.variable)
   total = @sum(payoffs, axes_ending_in(decision, payoffs.flat_map(payoff => payoff.axes)))
 
-  var options = List<Size>()
-  best = total.collapse(run => {
-    option = best_option(run)
-    options.push(option)
-    run[option]
-  })
-
+  (best, options) = total.maximized()
   choices = Choices { axes: best.axes, options }
   @payoffs.add(best)
   choices
-}
-
-// Returns the first of the options with the highest payoff.
-fn best_option(payoffs: [Fraction]) -> Size {
-  require payoffs.size > 0
-  claim result < payoffs.size
-  claim every payoff in payoffs { not payoffs[result].is_below(payoff) }
-  claim every payoff in payoffs[..result] { payoff.is_below(payoffs[result]) }
-
-  var best: Size = 0
-  for option in 1..payoffs.size {
-    if payoffs[best].is_less_than(payoffs[option]) { best = option }
-  }
-
-  best
 }
 
 // Call this once every variable is gone.
@@ -151,11 +130,11 @@ fn axes_ending_in(last: Axis, axes: [Axis]) -> List<Axis> {
 }
 
 fn Elimination.product(self, factors: [Factor], axes: [Axis]) -> Factor {
-  @combined(factors, axes, Fraction.whole(1), (a, b) => a.mul(b))
+  @combined(factors, axes, Fraction.whole(1), :multiply)
 }
 
 fn Elimination.sum(self, factors: [Factor], axes: [Axis]) -> Factor {
-  @combined(factors, axes, Fraction.whole(0), (a, b) => a.add(b))
+  @combined(factors, axes, Fraction.whole(0), :add)
 }
 
 // Only this makes a table larger, so it's where the limit is checked.
@@ -164,13 +143,13 @@ fn Elimination.combined(
   factors: [Factor],
   axes: [Axis],
   if_empty: Fraction,
-  combine: fn(Fraction, Fraction) -> Fraction,
+  operation: Operation,
 ) -> Factor {
   if not fits(axes, @max_cells) { fail Problem.too_large(@max_cells) }
 
   first = factors.first() else return Factor.constant(if_empty).spread(axes)
   var all = first.spread(axes)
-  for factor in factors[1..] { all.merge(factor, combine) }
+  for factor in factors[1..] { all.merge(factor, operation) }
   all
 }
 

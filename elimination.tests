@@ -4,7 +4,7 @@ const umbrella = Axis { variable: 2, size: 2 }
 
 fn wholes(numbers: [Int]) -> List<Fraction> { numbers.map(number => Fraction.whole(number)) }
 
-fn factor(axes: [Axis], values: [Int]) -> Factor { Factor { axes, values: wholes(values) } }
+fn factor(axes: [Axis], values: [Int]) -> Factor { Factor(axes, wholes(values)) }
 
 // It rains one day in four, and the forecast is right four times in five.
 fn walk() -> Elimination {
@@ -40,8 +40,6 @@ test "weights that mention a decision still count once it's gone" {
   elimination.average_over_all([rain])
   expect elimination.expected_payoff() == Fraction.whole(2)
 }
-
-test "a tie goes to the first option" { expect best_option(wholes([-3, 5, 2, 5])) == 1 }
 
 test "the cause of many effects is eliminated last, or its table would have 2^61 cells" {
   effects = List.filled_by(60, at => Axis { variable: at + 1, size: 2 })

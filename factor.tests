@@ -1,16 +1,8 @@
-import ./axis { advance }
-
 const coin = Axis { variable: 0, size: 2 }
 const color = Axis { variable: 1, size: 3 }
 
 fn factor(axes: [Axis], values: [Int]) -> Factor {
-  Factor { axes, values: values.map(value => Fraction.whole(value)) }
-}
-
-test "combinations come in reading order" {
-  var states = [0, 0], seen = "00"
-  while advance(edit states, [coin, color]) { seen.add(" {states[0]}{states[1]}") }
-  expect seen == "00 01 02 10 11 12"
+  Factor(axes, values.map(value => Fraction.whole(value)))
 }
 
 test "spreading reorders axes and repeats values" {
@@ -22,15 +14,20 @@ test "spreading reorders axes and repeats values" {
 
 test "merging lines up cells by their states" {
   var both = factor([coin, color], [1, 2, 3, 4, 5, 6])
-  both.merge(factor([color], [10, 20, 30]), (a, b) => a.add(b))
+  both.merge(factor([color], [10, 20, 30]), :add)
   expect both == factor([coin, color], [11, 22, 33, 14, 25, 36])
 }
 
-test "an axis is dropped by collapsing it or by fixing its state" {
+test "an axis is dropped by adding along it or by fixing its state" {
   both = factor([coin, color], [1, 2, 3, 4, 5, 6])
-  expect both.collapse(run => run[0].add(run[2])) == factor([coin], [4, 10])
+  expect both.summed() == factor([coin], [6, 15])
   expect both.at_first_state(coin) == factor([color], [1, 2, 3])
   expect both.at_first_state(color) == factor([coin], [1, 4])
+}
+
+test "a tie goes to the first option" {
+  (best, options) = factor([coin, color], [-3, 5, 5, 4, 2, 4]).maximized()
+  expect best == factor([coin], [5, 4]) and options == [1, 0]
 }
 
 test "trimming drops just the axes that make no difference" {

@@ -180,8 +180,8 @@ pub fn Fraction.div(self, divisor: Fraction) -> Fraction? {
     quotient.is_ratio(@top() * divisor.bottom(), @bottom() * divisor.top())
   }
 
-  claim if result is some(quotient) { quotient.value().times(divisor.value()) == @value() } by {
-    if result is some(quotient) { is_product(self, quotient, divisor) }
+  claim if result is some(quotient) { quotient.value() == @value().over(divisor.value()) } by {
+    if result is some(quotient) { is_quotient(quotient, self, divisor) }
   }
 
   if divisor.is_zero() { return none }

@@ -45,7 +45,7 @@ pub fn Network.add_chance(edit self, name: Str, outcomes: [Text], given: [Text],
   for row in rows { check_probabilities(name, row) }
 
   axes = causes.map(cause => cause.axis) + [variable.axis]
-  @probabilities[variable.axis.variable] = Factor { axes, values }
+  @probabilities[variable.axis.variable] = Factor(axes, values)
 
   // allow(slow-guard): a variable has few causes, and they're checked once.
   @timeline.add_chance(causes.map(cause => cause.axis.variable))
@@ -60,7 +60,7 @@ pub fn Network.add_payoff(edit self, name: Str, given: [Text], rows: [Row]) fail
   if @payoffs.has(name) { fail :name_taken(name) }
   causes = @find_given(name, given)
   values = arrange(name, causes, rows, 1)
-  @payoffs[name] = Factor { axes: causes.map(cause => cause.axis), values }
+  @payoffs[name] = Factor(causes.map(cause => cause.axis), values)
 }
 
 // Makes a chance variable known at a decision, and at every later one. It's refused if that

@@ -5,6 +5,7 @@ import ./gcd { is_coprime }
 // Each number has only one form, so `==` compares numbers.
 pub spec type Ratio { pub readonly top: Int, pub readonly bottom: Int }
   claim @bottom > 0 and is_coprime(@top, @bottom)
+  claim if @top == 0 { @bottom == 1 }
 
 pub spec fn Ratio.of(top: Int, bottom: Int) -> Ratio {
   opaque
@@ -41,6 +42,15 @@ pub spec fn Ratio.times(self, other: Ratio) -> Ratio {
   opaque
 
   Ratio.of(@top * other.top, @bottom * other.bottom)
+}
+
+// Dividing by 0 gives 0.
+pub spec fn Ratio.over(self, divisor: Ratio) -> Ratio {
+  opaque
+
+  if divisor.top == 0 { return Ratio.zero() }
+  sign = if divisor.top < 0 { -1 } else { 1 }
+  Ratio.of(sign * @top * divisor.bottom, sign * @bottom * divisor.top)
 }
 
 pub spec fn Ratio.is_below(self, other: Ratio) -> Bool { @top * other.bottom < other.top * @bottom }

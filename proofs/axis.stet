@@ -1,7 +1,7 @@
 part of axis
 
 internal spec fn stride_of(axes: [Axis], axis: Axis) -> Int {
-  claim if not axes.has(axis) { result == 0 }
+  claim if axes.has(axis) { result > 0 } else { result == 0 }
 
   first = axes.first() else return 0
   if first == axis { cell_count(axes[1..]) } else { stride_of(axes[1..], axis) }

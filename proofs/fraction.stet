@@ -65,3 +65,11 @@ proof fn is_product(product: Fraction, a: Fraction, b: Fraction) {
 
   ratio_is(product.value(), a.top() * b.top(), a.bottom() * b.bottom())
 }
+
+proof fn is_quotient(quotient: Fraction, a: Fraction, b: Fraction) {
+  require b.top() != 0, quotient.is_ratio(a.top() * b.bottom(), a.bottom() * b.top())
+  claim quotient.value() == a.value().over(b.value())
+
+  sign = if b.top() < 0 { -1 } else { 1 }
+  ratio_is(quotient.value(), sign * a.top() * b.bottom(), sign * a.bottom() * b.top())
+}
