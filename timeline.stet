@@ -17,11 +17,20 @@ internal type Timeline { nodes: List<Node> }
   claim every node in @nodes {
     if node.observed_before is some(first) and node.settled_by is some(last) { last < first }
   }
+  claim every node in @nodes {
+    if node.observed_before is some(first) {
+      not node.is_decision and first < @nodes.size and @nodes[first].is_decision
+    }
+  }
 
 // The decision that stands in the way of an observation.
 internal data Influenced { by: Size }
 
-internal fn Timeline.new() -> Timeline { Timeline { nodes: [] } }
+internal fn Timeline.new() -> Timeline {
+  claim result.size() == 0
+
+  Timeline { nodes: [] }
+}
 
 internal fn Timeline.size(self) -> Size { @nodes.size }
 
@@ -29,6 +38,38 @@ internal fn Timeline.is_decision(self, variable: Size) -> Bool { @nodes[variable
 
 internal fn Timeline.observed_before(self, variable: Size) -> Size? {
   @nodes[variable].observed_before
+}
+
+internal spec fn Timeline.causes(self, variable: Int) -> [Size] {
+  claim every cause in result { cause < variable }
+
+  node = @nodes.get(variable) else return []
+  node.causes
+}
+
+// Whether this decision or a later one influences a variable, through any chain of causes.
+internal spec fn Timeline.is_unsettled(self, variable: Int, at: Int) -> Bool {
+  any decision in at..@nodes.size { leads_to(@nodes, decision, variable) }
+}
+
+// Whether this is another timeline with one more variable, and no more known of the others.
+internal spec fn Timeline.follows(self, earlier: Timeline) -> Bool {
+  @nodes.size == earlier.nodes.size + 1 and @nodes[..@nodes.size - 1] == earlier.nodes
+}
+
+// Whether this is another timeline with one more observation, and no other change.
+internal spec fn Timeline.is_informed(self, earlier: Timeline, variable: Int, before: Int) -> Bool {
+  @has_shape_of(earlier) and every other in 0..@size() {
+    every at: Size {
+      @is_known(other, at) == (earlier.is_known(other, at) or (other == variable and at >= before))
+    }
+  }
+}
+
+internal spec fn Timeline.has_shape_of(self, other: Timeline) -> Bool {
+  @nodes.size == other.nodes.size and every at, node in other.nodes {
+    @nodes[at].is_decision == node.is_decision and @nodes[at].causes == node.causes
+  }
 }
 
 // Lists some variables and all that influences them, in order.
@@ -50,16 +91,20 @@ internal fn Timeline.is_known(self, variable: Size, at: Size) -> Bool {
 }
 
 internal fn Timeline.add_decision(edit self) {
-  claim @nodes.size == old @nodes.size + 1 and @nodes[..@nodes.size - 1] == old @nodes
-  claim @nodes.last() is some(added) and added.is_decision
+  spec added = old @nodes.size
+
+  claim @follows(old self) and @is_decision(added)
+  claim every at: Size { @is_known(added, at) == (at > added) }
 
   @nodes.push(Node { is_decision: true, settled_by: @nodes.size })
 }
 
 internal fn Timeline.add_chance(edit self, take causes: List<Size>) {
-  require every cause in causes { cause < @nodes.size }
-  claim @nodes.size == old @nodes.size + 1 and @nodes[..@nodes.size - 1] == old @nodes
-  claim @nodes.last() is some(added) and not added.is_decision and added.causes == old causes
+  spec added = old @nodes.size
+
+  proved require every cause in causes { cause < @nodes.size }
+  claim @follows(old self) and not @is_decision(added) and @causes(added) == causes
+  claim every at: Size { not @is_known(added, at) }
 
   settled_by = last_settling(@nodes, causes)
   @nodes.push(Node { is_decision: false, causes, settled_by })
@@ -81,12 +126,10 @@ fn last_settling(nodes: [Node], causes: [Size]) -> Size? {
 // Makes a chance variable known from a decision onward.
 internal fn Timeline.observe(edit self, variable: Size, before: Size) fails Influenced {
   require variable < @nodes.size and not @nodes[variable].is_decision
-  claim fails
-    == any decision in before..(old @nodes.size) { leads_to(old @nodes, decision, variable) }
-  claim if succeeds { @is_known(variable, before) } else { identical(self, old self) }
-  claim @nodes.size == old @nodes.size and every at, node in old @nodes {
-    @nodes[at].is_decision == node.is_decision and @nodes[at].causes == node.causes
-  }
+  require before < @nodes.size and @nodes[before].is_decision
+  claim fails == (old self).is_unsettled(variable, before)
+  claim if fails Influenced { by } { by >= before and leads_to(old @nodes, by, variable) }
+  claim if succeeds { @is_informed(old self, variable, before) } else { identical(self, old self) }
 
   // `settled_by` stands in for a search through the causes, and this is why it can.
   prove every decision in 0..@nodes.size { is_tracked(@nodes, decision, variable) } by {
