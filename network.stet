@@ -1,8 +1,15 @@
 // A network as its user declares it. Each call checks its arguments before it changes anything.
 
+part proofs/network
+
+import ./axis { Axis, States, are_distinct, cell_count, cell_of, cell_splits }
 import ./factor { Factor }
+import ./fraction { Fraction, values_of }
 import ./problem { Problem }
-import ./rows { Row, Variable, arrange, check_probabilities, first_repeat }
+import ./rows {
+  Row, Variable, are_named, are_probabilities, arrange, axes_of, check_probabilities, first_repeat,
+  have_no_repeat, holds_row, is_table,
+}
 import ./timeline { Influenced, Timeline }
 
 pub type Network {
@@ -13,8 +20,85 @@ pub type Network {
   internal readonly payoffs: Map<Text, Factor>,
   numbers: Map<Text, Size>,
 }
+  claim @timeline.size() == @variables.size
+  claim every at, variable in @variables {
+    variable.axis.variable == at and @numbers.get(variable.name) == variable.axis.variable
+  }
+  claim every name, at in @numbers { at < @variables.size and @variables[at].name == name }
+  claim every at in 0..@variables.size { @probabilities.has(at) == not @timeline.is_decision(at) }
+  claim every at, table in @probabilities {
+    is_table_of(table, @variables, @timeline.causes(at), at) and is_distribution(table)
+  }
+  claim every _, payoff in @payoffs {
+    every axis in payoff.axes { is_declared(@variables, axis) }
+  }
+
+internal spec fn is_declared(variables: [Variable], axis: Axis) -> Bool {
+  axis.variable < variables.size and variables[axis.variable].axis == axis
+}
+
+// Whether a table is over a chance variable's causes, and then the variable itself.
+internal spec fn is_table_of(
+  table: Factor,
+  variables: [Variable],
+  causes: [Size],
+  chance: Int,
+) -> Bool {
+  table.axes.size == causes.size + 1
+    and (every axis in table.axes { is_declared(variables, axis) })
+    and (every at, cause in causes { table.axes[at].variable == cause })
+    and table.axes[causes.size].variable == chance
+}
+
+// Whether the numbers along a table's last axis are never negative, and always add up to 1.
+internal spec fn is_distribution(table: Factor) -> Bool {
+  opaque
+
+  last = table.axes.last() else return false
+  every states: States { are_probabilities(table.along(last, states)) }
+}
+
+// Claims find a variable by searching for its name, and not by the index that the code uses.
+internal spec fn Network.number_of(self, name: Str) -> Size? {
+  @variables.find_where(variable => variable.name == name)
+}
+
+// Whether these are the names of different variables.
+spec fn Network.can_be_given(self, names: [Text]) -> Bool {
+  have_no_repeat(names) and every name in names { @number_of(name) is not none }
+}
+
+spec fn Network.named(self, names: [Text]) -> [Variable] {
+  opaque
+
+  require every name in names { @number_of(name) is not none }
+  claim result.size == names.size
+  claim every at, name in names {
+    @number_of(name) is some(number) and result[at] == @variables[number]
+  }
+
+  names.map(name => @variables[@number_of(name) else never])
+}
+
+spec fn Network.can_add(self, name: Str, states: [Text]) -> Bool {
+  @number_of(name) is none and states.size > 0 and have_no_repeat(states)
+}
+
+// Whether this has another network's variables and payoffs, and then one more variable.
+spec fn Network.adds_to(self, earlier: Network, name: Str, states: [Text]) -> Bool {
+  added = earlier.variables.size
+  @variables.size == added + 1
+    and @variables[..added] == earlier.variables
+    and @variables[added].name == name
+    and @variables[added].states == states
+    and @timeline.follows(earlier.timeline)
+    and identical(@payoffs, earlier.payoffs)
+    and every at in 0..added { @probabilities.get(at) == earlier.probabilities.get(at) }
+}
 
 pub fn Network.new() -> Network {
+  claim result.variables.size == 0 and result.payoffs.size == 0
+
   Network {
     variables: [],
     timeline: Timeline.new(),
@@ -26,36 +110,101 @@ pub fn Network.new() -> Network {
 
 // Decisions are made in the order that they're added.
 pub fn Network.add_decision(edit self, name: Str, options: [Text]) fails Problem {
+  claim succeeds == (old self).can_add(name, options)
+  claim if succeeds {
+    @adds_to(old self, name, options) and @timeline.is_decision(old @variables.size)
+  }
+
   claim if fails { identical(self, old self) }
 
   variable = @next_variable(name, options)
   @timeline.add_decision()
-  @register(variable)
+  @numbers[name] = variable.axis.variable
+  @variables.push(variable)
 }
 
 // Adds an uncertain event. It needs one row for each combination of the states of the `given`
 // variables, with a probability for each outcome. Nobody sees it unless it's passed to `observe`.
 pub fn Network.add_chance(edit self, name: Str, outcomes: [Text], given: [Text], rows: [Row])
     fails Problem {
-  claim if fails { identical(self, old self) }
+  spec before = old self
+  spec added = old @variables.size
+
+  claim succeeds
+    == (before.can_add(name, outcomes)
+      and before.can_be_given(given)
+      and is_chance_table(before.named(given), rows, outcomes.size))
+  claim if succeeds {
+    @adds_to(before, name, outcomes)
+      and @timeline.observed_before(added) is none
+      and @probabilities.get(added) is some(table)
+      and has_probabilities(table, before.named(given), @variables[added].axis, rows)
+  }
+
+  claim if fails { identical(self, before) }
 
   variable = @next_variable(name, outcomes)
   causes = @find_given(name, given)
-  values = arrange(name, causes, rows, outcomes.size)
-  for row in rows { check_probabilities(name, row) }
-
-  axes = causes.map(cause => cause.axis) + [variable.axis]
-  @probabilities[variable.axis.variable] = Factor(axes, values)
-
-  // allow(slow-guard): a variable has few causes, and they're checked once.
+  table = chance_table(variable, causes, rows)
   @timeline.add_chance(causes.map(cause => cause.axis.variable))
-  @register(variable)
+  @probabilities[variable.axis.variable] = table
+  @numbers[name] = variable.axis.variable
+  @variables.push(variable)
+}
+
+spec fn is_chance_table(given: [Variable], rows: [Row], outcomes: Int) -> Bool {
+  opaque
+
+  is_table(given, rows, outcomes)
+    and every row in rows { are_probabilities(values_of(row.numbers)) }
+}
+
+// Whether a table has each row's numbers, at the states that the row names.
+spec fn has_probabilities(table: Factor, given: [Variable], chance: Axis, rows: [Row]) -> Bool {
+  table.axes == axes_of(given) + [chance] and every states: States {
+    every row in rows {
+      if are_named(given, states, row.when) {
+        table.along(chance, states) == values_of(row.numbers)
+      }
+    }
+  }
+}
+
+fn chance_table(chance: Variable, given: [Variable], rows: [Row]) -> Factor fails Problem {
+  proved require are_distinct(axes_of(given)) and not axes_of(given).has(chance.axis)
+  claim succeeds == is_chance_table(given, rows, chance.states.size)
+  claim if succeeds {
+    has_probabilities(result, given, chance.axis, rows) and is_distribution(result)
+  }
+
+  values = arrange(chance.name, given, rows, chance.states.size)
+  for row in rows { check_probabilities(chance.name, row) }
+
+  axes = given.map(cause => cause.axis) + [chance.axis]
+  proof cell_splits(axes, given.size, States.first())
+  table = Factor(axes, values)
+  proof rows_are_runs(table, given, chance.axis, rows)
+  table
 }
 
 // Adds a payoff, with one row of one number for each combination of the states of the `given`
 // variables. A network's payoffs are added up, and a cost is a negative payoff.
 pub fn Network.add_payoff(edit self, name: Str, given: [Text], rows: [Row]) fails Problem {
-  claim if fails { identical(self, old self) }
+  spec before = old self
+
+  claim succeeds
+    == (not before.payoffs.has(name)
+      and before.can_be_given(given)
+      and is_table(before.named(given), rows, 1))
+  claim if succeeds {
+    @payoffs.get(name) is some(table)
+      and has_amounts(table, before.named(given), rows)
+      and @payoffs.values() == before.payoffs.values() + [table]
+  }
+
+  claim @variables == before.variables and @timeline == before.timeline
+  claim identical(@probabilities, before.probabilities)
+  claim if fails { identical(self, before) }
 
   if @payoffs.has(name) { fail :name_taken(name) }
   causes = @find_given(name, given)
@@ -63,9 +212,39 @@ pub fn Network.add_payoff(edit self, name: Str, given: [Text], rows: [Row]) fail
   @payoffs[name] = Factor(causes.map(cause => cause.axis), values)
 }
 
+// Whether a table has each row's one number, at the states that the row names.
+spec fn has_amounts(table: Factor, given: [Variable], rows: [Row]) -> Bool {
+  table.axes == axes_of(given) and every states: States {
+    every row in rows {
+      if are_named(given, states, row.when) { [table.at(states)] == values_of(row.numbers) }
+    }
+  }
+}
+
+// Whether the names are of a chance variable and a decision, and neither that decision nor a later
+// one influences the variable.
+internal spec fn Network.allows(self, chance: Str, before: Str) -> Bool {
+  variable = @number_of(chance) else return false
+  decision = @number_of(before) else return false
+  not @timeline.is_decision(variable)
+    and @timeline.is_decision(decision)
+    and not @timeline.is_unsettled(variable, decision)
+}
+
+// Whether a timeline is this network's with one more observation.
+internal spec fn Network.observes_in(self, informed: Timeline, chance: Str, before: Str) -> Bool {
+  variable = @number_of(chance) else return false
+  decision = @number_of(before) else return false
+  informed.is_informed(@timeline, variable, decision)
+}
+
 // Makes a chance variable known at a decision, and at every later one. It's refused if that
 // decision or a later one influences the variable.
 pub fn Network.observe(edit self, chance: Str, before: Str) fails Problem {
+  claim succeeds == (old self).allows(chance, before)
+  claim if succeeds { (old self).observes_in(@timeline, chance, before) }
+  claim @variables == old @variables
+  claim identical(@probabilities, old @probabilities) and identical(@payoffs, old @payoffs)
   claim if fails { identical(self, old self) }
 
   @timeline = @timeline_observing(chance, before)
@@ -73,6 +252,10 @@ pub fn Network.observe(edit self, chance: Str, before: Str) fails Problem {
 
 // The timeline that `observe` would leave.
 internal fn Network.timeline_observing(self, chance: Str, before: Str) -> Timeline fails Problem {
+  claim succeeds == @allows(chance, before)
+  claim if succeeds { @observes_in(result, chance, before) }
+  claim never fails :too_large(_)
+
   variable = @find(chance)
   decision = @find(before)
   if @timeline.is_decision(variable) { fail :not_a_chance_variable(chance) }
@@ -84,20 +267,29 @@ internal fn Network.timeline_observing(self, chance: Str, before: Str) -> Timeli
 }
 
 fn Network.find(self, name: Str) -> Size fails Problem {
+  claim succeeds == (@number_of(name) is not none)
+  claim if succeeds { @number_of(name) == result }
+
   @numbers.get(name) else fail :unknown_variable(name)
 }
 
 fn Network.find_given(self, table: Str, names: [Text]) -> List<Variable> fails Problem {
+  claim succeeds == @can_be_given(names)
+  claim if succeeds { result == @named(names) and are_distinct(axes_of(result)) }
+  claim if succeeds {
+    every variable in result { is_declared(@variables, variable.axis) }
+  }
+
   if first_repeat(names) is some(name) { fail :repeated_given(table, name) }
   names.map(name => @variables[@find(name)])
 }
 
 fn Network.next_variable(self, name: Str, states: [Text]) -> Variable fails Problem {
+  claim succeeds == @can_add(name, states)
+  claim if succeeds {
+    result.name == name and result.states == states and result.axis.variable == @variables.size
+  }
+
   if @numbers.has(name) { fail :name_taken(name) }
   Variable(name, @variables.size, states)
-}
-
-fn Network.register(edit self, take variable: Variable) {
-  @numbers[variable.name] = variable.axis.variable
-  @variables.push(variable)
 }
