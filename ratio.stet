@@ -1,5 +1,7 @@
 // Rational numbers, for claims to speak of. None of this is built into a program.
 
+part proofs/ratio
+
 import ./gcd { is_coprime }
 
 // Each number has only one form, so `==` compares numbers.
@@ -58,20 +60,4 @@ pub spec fn Ratio.is_below(self, other: Ratio) -> Bool { @top * other.bottom < o
 pub spec fn Ratio.sum(terms: [Ratio]) -> Ratio {
   last = terms.last() else return Ratio.zero()
   Ratio.sum(terms[..terms.size - 1]).plus(last)
-}
-
-internal proof fn ratio_is(ratio: Ratio, top: Int, bottom: Int) {
-  require bottom > 0, ratio.top * bottom == top * ratio.bottom
-  claim Ratio.of(top, bottom) == ratio
-
-  other = Ratio.of(top, bottom)
-  prove other.top * ratio.bottom * bottom == ratio.top * other.bottom * bottom
-  gcd.lowest_terms_are_unique(other.top, other.bottom, ratio.top, ratio.bottom)
-}
-
-internal proof fn ratio_of_lowest_terms(top: Int, bottom: Int) {
-  require bottom > 0, is_coprime(top, bottom)
-  claim Ratio.of(top, bottom).top == top and Ratio.of(top, bottom).bottom == bottom
-
-  ratio_is(Ratio { top, bottom }, top, bottom)
 }

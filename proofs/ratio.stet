@@ -1,0 +1,181 @@
+part of ratio
+
+internal proof fn ratio_is(ratio: Ratio, top: Int, bottom: Int) {
+  require bottom > 0, ratio.top * bottom == top * ratio.bottom
+  claim Ratio.of(top, bottom) == ratio
+
+  other = Ratio.of(top, bottom)
+  prove other.top * ratio.bottom * bottom == ratio.top * other.bottom * bottom
+  gcd.lowest_terms_are_unique(other.top, other.bottom, ratio.top, ratio.bottom)
+}
+
+internal proof fn ratio_of_lowest_terms(top: Int, bottom: Int) {
+  require bottom > 0, is_coprime(top, bottom)
+  claim Ratio.of(top, bottom).top == top and Ratio.of(top, bottom).bottom == bottom
+
+  ratio_is(Ratio { top, bottom }, top, bottom)
+}
+
+// The laws of arithmetic. Each is proved by writing both sides over one denominator.
+
+proof fn plus_of(a: Int, b: Int, c: Int, d: Int) {
+  require b > 0, d > 0
+  claim Ratio.of(a, b).plus(Ratio.of(c, d)) == Ratio.of(a * d + c * b, b * d)
+
+  x = Ratio.of(a, b)
+  y = Ratio.of(c, d)
+  same_ratio(x.top * y.bottom + y.top * x.bottom, x.bottom * y.bottom, a * d + c * b, b * d)
+}
+
+proof fn times_of(a: Int, b: Int, c: Int, d: Int) {
+  require b > 0, d > 0
+  claim Ratio.of(a, b).times(Ratio.of(c, d)) == Ratio.of(a * c, b * d)
+
+  x = Ratio.of(a, b)
+  y = Ratio.of(c, d)
+  same_ratio(x.top * y.top, x.bottom * y.bottom, a * c, b * d)
+}
+
+proof fn same_ratio(a: Int, b: Int, c: Int, d: Int) {
+  require b > 0, d > 0, a * d == c * b
+  claim Ratio.of(a, b) == Ratio.of(c, d)
+
+  x = Ratio.of(a, b)
+  prove x.top * d * b == c * x.bottom * b
+  ratio_is(x, c, d)
+}
+
+internal proof fn commutes(a: Ratio, b: Ratio) {
+  claim a.plus(b) == b.plus(a) and a.times(b) == b.times(a)
+
+  unfold a.plus(b)
+  unfold b.plus(a)
+  unfold a.times(b)
+  unfold b.times(a)
+}
+
+internal proof fn identities(a: Ratio) {
+  claim a.plus(Ratio.zero()) == a and Ratio.zero().plus(a) == a
+  claim a.times(Ratio.one()) == a and Ratio.one().times(a) == a
+  claim a.times(Ratio.zero()) == Ratio.zero() and Ratio.zero().times(a) == Ratio.zero()
+
+  ratio_is(a, a.top, a.bottom)
+  ratio_is(Ratio.zero(), 0, a.bottom)
+  commutes(a, Ratio.zero())
+  commutes(a, Ratio.one())
+}
+
+internal proof fn plus_associates(a: Ratio, b: Ratio, c: Ratio) {
+  claim a.plus(b).plus(c) == a.plus(b.plus(c))
+
+  ratio_is(a, a.top, a.bottom)
+  ratio_is(c, c.top, c.bottom)
+  unfold a.plus(b)
+  unfold b.plus(c)
+  plus_of(a.top * b.bottom + b.top * a.bottom, a.bottom * b.bottom, c.top, c.bottom)
+  plus_of(a.top, a.bottom, b.top * c.bottom + c.top * b.bottom, b.bottom * c.bottom)
+}
+
+internal proof fn times_associates(a: Ratio, b: Ratio, c: Ratio) {
+  claim a.times(b).times(c) == a.times(b.times(c))
+
+  ratio_is(a, a.top, a.bottom)
+  ratio_is(c, c.top, c.bottom)
+  unfold a.times(b)
+  unfold b.times(c)
+  times_of(a.top * b.top, a.bottom * b.bottom, c.top, c.bottom)
+  times_of(a.top, a.bottom, b.top * c.top, b.bottom * c.bottom)
+}
+
+internal proof fn distributes(k: Ratio, a: Ratio, b: Ratio) {
+  claim k.times(a.plus(b)) == k.times(a).plus(k.times(b))
+
+  top = a.top * b.bottom + b.top * a.bottom
+  ratio_is(k, k.top, k.bottom)
+  unfold a.plus(b)
+  unfold k.times(a)
+  unfold k.times(b)
+  times_of(k.top, k.bottom, top, a.bottom * b.bottom)
+  plus_of(k.top * a.top, k.bottom * a.bottom, k.top * b.top, k.bottom * b.bottom)
+  same_ratio(
+    k.top * top,
+    k.bottom * (a.bottom * b.bottom),
+    k.top * a.top * (k.bottom * b.bottom) + k.top * b.top * (k.bottom * a.bottom),
+    k.bottom * a.bottom * (k.bottom * b.bottom),
+  )
+}
+
+internal proof fn times_undoes_over(a: Ratio, divisor: Ratio) {
+  require divisor != Ratio.zero()
+  claim divisor.times(a.over(divisor)) == a
+
+  sign = if divisor.top < 0 { -1 } else { 1 }
+  top = sign * a.top * divisor.bottom
+  bottom = sign * a.bottom * divisor.top
+  ratio_is(divisor, divisor.top, divisor.bottom)
+  unfold a.over(divisor)
+  times_of(divisor.top, divisor.bottom, top, bottom)
+  ratio_is(a, divisor.top * top, divisor.bottom * bottom)
+}
+
+internal proof fn signs(a: Ratio, b: Ratio) {
+  require a.top >= 0, b.top >= 0
+  claim a.plus(b).top >= 0 and (a.plus(b).top == 0) == (a.top == 0 and b.top == 0)
+  claim a.times(b).top >= 0 and (a.times(b).top == 0) == (a.top == 0 or b.top == 0)
+
+  unfold a.plus(b)
+  unfold a.times(b)
+}
+
+internal proof fn sum_of_sums(a: [Ratio], b: [Ratio], both: [Ratio]) {
+  require a.size == both.size, b.size == both.size
+  require every at in 0..both.size { both[at] == a[at].plus(b[at]) }
+  claim Ratio.sum(both) == Ratio.sum(a).plus(Ratio.sum(b))
+  decreases both.size
+
+  if both.size == 0 {
+    identities(Ratio.zero())
+    return
+  }
+
+  last = both.size - 1
+  sum_of_sums(a[..last], b[..last], both[..last])
+  pairs_regroup(Ratio.sum(a[..last]), Ratio.sum(b[..last]), a[last], b[last])
+}
+
+proof fn pairs_regroup(a: Ratio, b: Ratio, c: Ratio, d: Ratio) {
+  claim a.plus(b).plus(c.plus(d)) == a.plus(c).plus(b.plus(d))
+
+  plus_associates(a, b, c.plus(d))
+  plus_associates(b, c, d)
+  commutes(b, c)
+  plus_associates(c, b, d)
+  plus_associates(a, c, b.plus(d))
+}
+
+internal proof fn sum_of_multiples(k: Ratio, terms: [Ratio], scaled: [Ratio]) {
+  require terms.size == scaled.size, every at in 0..terms.size { scaled[at] == k.times(terms[at]) }
+  claim Ratio.sum(scaled) == k.times(Ratio.sum(terms))
+  decreases terms.size
+
+  if terms.size == 0 {
+    identities(k)
+    return
+  }
+
+  last = terms.size - 1
+  sum_of_multiples(k, terms[..last], scaled[..last])
+  distributes(k, Ratio.sum(terms[..last]), terms[last])
+}
+
+internal proof fn sign_of_sum(terms: [Ratio]) {
+  require every term in terms { term.top >= 0 }
+  claim Ratio.sum(terms).top >= 0
+  claim (Ratio.sum(terms).top == 0) == every term in terms { term.top == 0 }
+
+  if terms.size > 0 {
+    last = terms.size - 1
+    sign_of_sum(terms[..last])
+    signs(Ratio.sum(terms[..last]), terms[last])
+  }
+}
