@@ -61,3 +61,20 @@ pub spec fn Ratio.sum(terms: [Ratio]) -> Ratio {
   last = terms.last() else return Ratio.zero()
   Ratio.sum(terms[..terms.size - 1]).plus(last)
 }
+
+// The highest of no numbers is 0.
+pub spec fn Ratio.highest(numbers: [Ratio]) -> Ratio {
+  opaque
+
+  claim every number in numbers { not result.is_below(number) }
+  claim numbers.size == 0 or numbers.has(result)
+
+  last = numbers.last() else return Ratio.zero()
+  if numbers.size == 1 { return last }
+  earlier = Ratio.highest(numbers[..numbers.size - 1])
+  prove every number in numbers { not last.is_below(number) or not earlier.is_below(last) } by {
+    order_is_transitive(number, earlier, last)
+  }
+
+  if earlier.is_below(last) { last } else { earlier }
+}

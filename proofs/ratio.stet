@@ -179,3 +179,7 @@ internal proof fn sign_of_sum(terms: [Ratio]) {
     signs(Ratio.sum(terms[..last]), terms[last])
   }
 }
+
+internal proof fn order_is_transitive(a: Ratio, b: Ratio, c: Ratio) {
+  claim if not b.is_below(a) and not c.is_below(b) { not c.is_below(a) }
+}

@@ -1,0 +1,73 @@
+// Decision trees, which say what the solver's answers mean. None of this is built into a program.
+//
+// A tree branches on one variable at a time. Its leaves are weighted by how likely they are, so a
+// chance node just adds up its branches.
+
+part proofs/tree
+
+import ./axis { Axis, States, are_distinct }
+import ./factor { Factor, Operation }
+import ./ratio { Ratio }
+
+internal spec type Tree =
+  | odds(weights: List<Factor>)
+  | outcome(weights: List<Factor>, payoffs: List<Factor>)
+  | chance(axis: Axis, rest: Tree)
+  | decision(axis: Axis, rest: Tree)
+
+// What a tree is worth, where `states` has the variables that it doesn't branch on.
+internal spec fn Tree.worth(self, states: States) -> Ratio {
+  match self {
+    :odds(weights) => product_at(weights, states)
+    :outcome(weights, payoffs) => product_at(weights, states).times(sum_at(payoffs, states))
+    :chance(axis, rest) =>
+      Ratio.sum(range_list(0, axis.size).map(state => rest.worth(states.set(axis, state))))
+    :decision(axis, rest) =>
+      Ratio.highest(range_list(0, axis.size).map(state => rest.worth(states.set(axis, state))))
+  }
+}
+
+// What a tree is worth for each state of one variable.
+internal spec fn Tree.along(self, axis: Axis, states: States) -> [Ratio] {
+  opaque
+
+  claim result.size == axis.size
+  claim every state in 0..axis.size { result[state] == @worth(states.set(axis, state)) }
+  claim Tree.chance(axis, self).worth(states) == Ratio.sum(result)
+  claim Tree.decision(axis, self).worth(states) == Ratio.highest(result)
+
+  range_list(0, axis.size).map(state => @worth(states.set(axis, state)))
+}
+
+// Puts a chance node for each of these variables in front of a tree.
+internal spec fn averaged(chances: [Axis], rest: Tree) -> Tree {
+  first = chances.first() else return rest
+  :chance(first, averaged(chances[1..], rest))
+}
+
+internal spec fn are_worth_the_same(a: Tree, b: Tree) -> Bool {
+  every states: States { a.worth(states) == b.worth(states) }
+}
+
+internal spec fn product_at(tables: [Factor], states: States) -> Ratio {
+  combined_at(:multiply, tables, states)
+}
+
+internal spec fn sum_at(tables: [Factor], states: States) -> Ratio {
+  combined_at(:add, tables, states)
+}
+
+internal spec fn combined_at(operation: Operation, tables: [Factor], states: States) -> Ratio {
+  last = tables.last() else return if operation is :add { Ratio.zero() } else { Ratio.one() }
+  operation.of(combined_at(operation, tables[..tables.size - 1], states), last.at(states))
+}
+
+internal spec fn mentions(tables: [Factor], axis: Axis) -> Bool {
+  any table in tables { table.axes.has(axis) }
+}
+
+internal spec fn are_weights(tables: [Factor]) -> Bool {
+  every table in tables {
+    every states: States { table.at(states).top >= 0 }
+  }
+}
