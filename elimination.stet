@@ -21,8 +21,8 @@ internal fn Elimination.new(
   max_cells: Size,
 ) -> Elimination {
   var elimination = Elimination { weights: Pool(), payoffs: Pool(), max_cells }
-  for weight in take weights { elimination.weights.add(weight) }
-  for payoff in take payoffs { elimination.payoffs.add(payoff) }
+  elimination.weights.add_all(weights)
+  elimination.payoffs.add_all(payoffs)
   elimination
 }
 
@@ -54,13 +54,13 @@ fn cheapest(costs: Map<Axis, F64>) -> Axis? {
 // astronomical, and it affects no result.
 fn Elimination.cost(self, chance: Axis) -> F64 {
   var joint_axes = Set.of([chance])
-  @weights.each_mentioning(chance.variable, weight => joint_axes.extend(weight.axes))
+  @weights.each_mentioning(chance, weight => joint_axes.extend(weight.axes))
 
   var joint_cells = 1.0
   for axis in joint_axes { joint_cells *= F64(axis.size) }
 
   var total = joint_cells
-  @payoffs.each_mentioning(chance.variable, payoff => {
+  @payoffs.each_mentioning(chance, payoff => {
     var cells = joint_cells
     for axis in payoff.axes {
       if not joint_axes.has(axis) { cells *= F64(axis.size) }
@@ -74,13 +74,13 @@ fn Elimination.cost(self, chance: Axis) -> F64 {
 
 // Eliminates a chance variable, and returns the axes of the tables that this replaced.
 fn Elimination.average_over(edit self, chance: Axis) -> Set<Axis> {
-  weights = @weights.extract(chance.variable)
+  weights = @weights.extract(chance)
   joint = @product(weights, axes_ending_in(chance, weights.flat_map(weight => weight.axes)))
   totals = joint.summed()
   var touched = Set.of(joint.axes)
 
   // Payoffs that would come out over the same axes are averaged as one.
-  payoffs = @payoffs.extract(chance.variable)
+  payoffs = @payoffs.extract(chance)
   groups = payoffs.group_by(payoff => axes_ending_in(chance, copy joint.axes + payoff.axes))
   for axes, group in groups {
     var weighted = @sum(group, axes)
@@ -89,11 +89,11 @@ fn Elimination.average_over(edit self, chance: Axis) -> Set<Axis> {
 
     // A total of 0 means that these states can't occur together, so any payoff will do for them.
     average.merge(totals, :divide)
-    @payoffs.add(average)
+    @payoffs.add_all([average])
     touched.extend(axes)
   }
 
-  @weights.add(totals)
+  @weights.add_all([totals])
   touched
 }
 
@@ -101,16 +101,15 @@ fn Elimination.average_over(edit self, chance: Axis) -> Set<Axis> {
 internal fn Elimination.maximize_over(edit self, decision: Axis) -> Choices {
   // The decision influences nothing that's left, so the weights' product is the same for each
   // option, even if a single table isn't.
-  for weight in @weights.extract(decision.variable) {
-    @weights.add(weight.at_first_state(decision))
-  }
+  weights = @weights.extract(decision)
+  @weights.add_all(weights.map(weight => weight.at_first_state(decision)))
 
-  payoffs = @payoffs.extract(decision.variable)
+  payoffs = @payoffs.extract(decision)
   total = @sum(payoffs, axes_ending_in(decision, payoffs.flat_map(payoff => payoff.axes)))
 
   (best, options) = total.maximized()
   choices = Choices { axes: best.axes, options }
-  @payoffs.add(best)
+  @payoffs.add_all([best])
   choices
 }
 
