@@ -5,6 +5,8 @@ part proofs/axis
 // A variable, and how many states it has.
 internal data Axis { variable: Size, size: Size } where size >= 1
 
+pub Axis is Ordered
+
 // A state for every variable. One that hasn't been set is in its first.
 internal spec type States { by_axis: SpecMap<Axis, Size> }
 

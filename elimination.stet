@@ -1,25 +1,70 @@
 // Removes variables one by one, averaging over chance and maximizing over choices (Jensen, Jensen
 // and Dittmer, "From Influence Diagrams to Junction Trees", 1994).
 
-import ./axis { Axis }
-import ./factor { Factor, Operation }
+part proofs/elimination
+
+import ./axis { Axis, States, are_distinct, cell_count, cell_of, cell_splits }
+import ./factor { Factor, Operation, is_first_highest }
 import ./fraction { Fraction }
 import ./pool { Pool }
 import ./problem { Problem }
+import ./ratio { Ratio }
+import ./tree {
+  Tree, are_weights, are_worth_the_same, averaged, combined_at, mentions, product_at, sum_at,
+}
 
 // For any states of the variables that are left, the product of the weights is proportional to how
 // likely those states are. Wherever that isn't 0, the payoffs add up to what can be expected from
 // there. They're kept apart for as long as possible, since their sum may be a far larger table.
 internal type Elimination { weights: Pool, payoffs: Pool, max_cells: Size }
+  claim are_weights(@weights.tables())
+
+internal spec fn Elimination.odds(self) -> Tree { :odds(@weights.tables()) }
+
+internal spec fn Elimination.outcomes(self) -> Tree {
+  :outcome(@weights.tables(), @payoffs.tables())
+}
+
+internal spec fn Elimination.mentions(self, axis: Axis) -> Bool {
+  mentions(@weights.tables(), axis) or mentions(@payoffs.tables(), axis)
+}
+
+// Whether this is what's left of an earlier state, with these variables averaged out of it.
+internal spec fn Elimination.is_average_of(self, earlier: Elimination, chances: [Axis]) -> Bool {
+  are_worth_the_same(@odds(), averaged(chances, earlier.odds()))
+    and are_worth_the_same(@outcomes(), averaged(chances, earlier.outcomes()))
+    and every axis: Axis {
+      not @mentions(axis) or (earlier.mentions(axis) and not chances.has(axis))
+    }
+}
 
 // The best option for each combination of some variables' states, in reading order.
 internal data Choices { axes: List<Axis>, options: List<Size> }
+
+// Whether each choice is the first of the best options, wherever the odds aren't 0. `rest` is the
+// tree that follows the decision.
+internal spec fn Choices.are_best(self, decision: Axis, odds: Tree, rest: Tree) -> Bool {
+  are_distinct(@axes)
+    and @options.size == cell_count(@axes)
+    and (every option in @options { option < decision.size })
+    and every states: States {
+      odds.worth(states).top == 0
+        or is_first_highest(rest.along(decision, states), @options[cell_of(@axes, states)])
+    }
+}
 
 internal fn Elimination.new(
   take weights: List<Factor>,
   take payoffs: List<Factor>,
   max_cells: Size,
 ) -> Elimination {
+  proved require are_weights(weights)
+  claim are_worth_the_same(result.odds(), :odds(weights))
+  claim are_worth_the_same(result.outcomes(), :outcome(weights, payoffs))
+  claim every axis: Axis {
+    if result.mentions(axis) { mentions(weights, axis) or mentions(payoffs, axis) }
+  }
+
   var elimination = Elimination { weights: Pool(), payoffs: Pool(), max_cells }
   elimination.weights.add_all(weights)
   elimination.payoffs.add_all(payoffs)
@@ -29,16 +74,41 @@ internal fn Elimination.new(
 // Eliminates chance variables that are all revealed at the same time, or never. Any order gives the
 // same answer, so it always takes the one that makes the smallest tables next.
 internal fn Elimination.average_over_all(edit self, chances: [Axis]) {
+  proved require are_distinct(chances)
+  claim if succeeds { @is_average_of(old self, chances) }
+
   var costs = Map.of(chances, chance => (chance, @cost(chance)))
+  spec var done: List<Axis> = []
   while cheapest(costs) is some(chance) {
+    invariant are_distinct(done) and @is_average_of(old self, done)
+    invariant every axis: Axis {
+      if chances.has(axis) {
+        costs.has(axis) != done.has(axis)
+      } else {
+        not costs.has(axis) and not done.has(axis)
+      }
+    }
+
     _ = costs.swap_remove(chance)
-    for neighbor in @average_over(chance) {
+    spec before = self
+    neighbors = @average_over(chance)
+    proof averages_chain(old self, before, self, done, chance)
+    spec done = [chance] + done
+    spec left = costs
+    for neighbor in neighbors {
+      invariant every axis: Axis { costs.has(axis) == left.has(axis) }
+
       if costs.has(neighbor) { costs[neighbor] = @cost(neighbor) }
     }
   }
+
+  proof tree.averaged_in_any_order(done, chances, (old self).odds())
+  proof tree.averaged_in_any_order(done, chances, (old self).outcomes())
 }
 
 fn cheapest(costs: Map<Axis, F64>) -> Axis? {
+  claim if result is some(chance) { costs.has(chance) } else { costs.is_empty() }
+
   var best: Axis? = none, lowest = F64.infinity()
   for chance, cost in costs {
     if best is none or cost < lowest {
@@ -74,86 +144,269 @@ fn Elimination.cost(self, chance: Axis) -> F64 {
 
 // Eliminates a chance variable, and returns the axes of the tables that this replaced.
 fn Elimination.average_over(edit self, chance: Axis) -> Set<Axis> {
+  claim if succeeds { @is_average_of(old self, [chance]) }
+
   weights = @weights.extract(chance)
-  joint = @product(weights, axes_ending_in(chance, weights.flat_map(weight => weight.axes)))
+  payoffs = @payoffs.extract(chance)
+  spec rest = self
+  proof parts_of((old self).weights.tables(), @weights.tables(), weights)
+  proof parts_of((old self).payoffs.tables(), @payoffs.tables(), payoffs)
+
+  joint = @product(weights, axes_ending_in(chance, axes_in(weights)))
   totals = joint.summed()
-  var touched = Set.of(joint.axes)
+  proof totals_are_odds(weights, joint, totals, chance)
+  averages = @averages(payoffs, joint, totals, chance)
+  touched = Set.of(copy joint.axes + axes_in(averages))
+
+  spec replaced = [totals]
+  spec gained = averages
+  @payoffs.add_all(averages)
+  @weights.add_all([totals])
+  proof averaging_keeps_worth(old self, rest, self, joint, payoffs, replaced[0], gained, chance)
+  touched
+}
+
+// Averages some payoffs over a chance variable, where `totals` is `joint` summed along it.
+fn Elimination.averages(
+  self,
+  payoffs: [Factor],
+  joint: Factor,
+  totals: Factor,
+  chance: Axis,
+) -> List<Factor> {
+  proved require are_totals(totals, joint, chance)
+  claim if succeeds { are_averages(result, payoffs, joint, totals, chance) }
 
   // Payoffs that would come out over the same axes are averaged as one.
-  payoffs = @payoffs.extract(chance)
-  groups = payoffs.group_by(payoff => axes_ending_in(chance, copy joint.axes + payoff.axes))
-  for axes, group in groups {
-    var weighted = @sum(group, axes)
-    weighted.merge(joint, :multiply)
-    var average = weighted.summed()
+  groups = grouped(payoffs, joint.axes, chance)
+  var averages = List<Factor>()
+  spec var done: List<Factor> = []
+  proof no_payoffs_need_no_averages(joint, totals, chance)
+  for at, group in groups {
+    invariant done == groups[..at].flat_map(each => each.payoffs)
+    invariant are_averages(averages, done, joint, totals, chance)
 
-    // A total of 0 means that these states can't occur together, so any payoff will do for them.
-    average.merge(totals, :divide)
-    @payoffs.add_all([average])
-    touched.extend(axes)
+    average = @average(group, joint, totals, chance)
+    proof averages_join(averages, done, average, group.payoffs, joint, totals, chance)
+    spec done = done + group.payoffs
+    averages.push(average)
   }
 
-  @weights.add_all([totals])
-  touched
+  proof averages_in_any_order(averages, done, payoffs, joint, totals, chance)
+  averages
+}
+
+// Some payoffs, and all the axes that it takes to average them.
+data Group { axes: List<Axis>, payoffs: List<Factor> }
+
+spec fn Group.is_for(self, joint: [Axis], chance: Axis) -> Bool {
+  ends_in(@axes, chance) and every axis: Axis {
+    @axes.has(axis) == (axis == chance or joint.has(axis) or mentions(@payoffs, axis))
+  }
+}
+
+fn grouped(payoffs: [Factor], joint: [Axis], chance: Axis) -> List<Group> {
+  claim is_permutation(result.flat_map(group => group.payoffs), payoffs)
+  claim every group in result { group.is_for(joint, chance) }
+
+  var groups = List<Group>(), places = Map<List<Axis>, Size>()
+  for at, payoff in payoffs {
+    invariant is_permutation(groups.flat_map(group => group.payoffs), payoffs[..at])
+    invariant every group in groups { group.is_for(joint, chance) }
+    invariant every axes, place in places { place < groups.size and groups[place].axes == axes }
+
+    axes = axes_ending_in(chance, copy joint + payoff.axes)
+    spec before = groups
+    if places.get(axes) is some(place) {
+      groups[place].payoffs.push(payoff)
+      proof one_group_grows(before, groups, place, payoff)
+    } else {
+      places[axes] = groups.size
+      groups.push(Group { axes, payoffs: [payoff] })
+    }
+  }
+
+  groups
+}
+
+fn Elimination.average(self, group: Group, joint: Factor, totals: Factor, chance: Axis) -> Factor {
+  proved require are_totals(totals, joint, chance) and group.is_for(joint.axes, chance)
+  claim if succeeds { are_averages([result], group.payoffs, joint, totals, chance) }
+
+  var weighted = @sum(group.payoffs, group.axes)
+  weighted.merge(joint, :multiply)
+  var average = weighted.summed()
+
+  // A total of 0 means that these states can't occur together, so any payoff will do for them.
+  average.merge(totals, :divide)
+  proof quotient_is_average(average, weighted, group.payoffs, joint, totals, chance)
+  average
 }
 
 // Eliminates a decision. Everything that isn't known when it's made has to be gone already.
 internal fn Elimination.maximize_over(edit self, decision: Axis) -> Choices {
+  spec before = old self
+
+  proved require before.odds().ignores(decision)
+  claim if succeeds {
+    are_worth_the_same(@odds(), before.odds())
+      and are_worth_the_same(@outcomes(), :decision(decision, before.outcomes()))
+      and result.are_best(decision, before.odds(), before.outcomes())
+  }
+
+  claim if succeeds {
+    every axis: Axis {
+      if @mentions(axis) or result.axes.has(axis) { before.mentions(axis) and axis != decision }
+    }
+  }
+
   // The decision influences nothing that's left, so the weights' product is the same for each
   // option, even if a single table isn't.
-  weights = @weights.extract(decision)
-  @weights.add_all(weights.map(weight => weight.at_first_state(decision)))
+  @fix_in_weights(decision)
 
   payoffs = @payoffs.extract(decision)
-  total = @sum(payoffs, axes_ending_in(decision, payoffs.flat_map(payoff => payoff.axes)))
-
+  spec rest = self
+  proof parts_of(before.payoffs.tables(), @payoffs.tables(), payoffs)
+  total = @sum(payoffs, axes_ending_in(decision, axes_in(payoffs)))
   (best, options) = total.maximized()
   choices = Choices { axes: best.axes, options }
+  spec gained = best
   @payoffs.add_all([best])
+  proof maximizing_keeps_worth(before, rest, self, total, gained, choices, decision)
   choices
 }
 
+fn Elimination.fix_in_weights(edit self, decision: Axis) {
+  spec before = old @weights.tables()
+
+  claim identical(@payoffs, old @payoffs)
+  claim every states: States {
+    product_at(@weights.tables(), states) == product_at(before, states.set(decision, 0))
+  }
+
+  claim every axis: Axis {
+    if mentions(@weights.tables(), axis) { mentions(before, axis) and axis != decision }
+  }
+
+  weights = @weights.extract(decision)
+  spec rest = @weights.tables()
+  proof parts_of(before, rest, weights)
+  fixed = weights.map(weight => weight.at_first_state(decision))
+  prove every states: States {
+    product_at(rest + fixed, states) == product_at(before, states.set(decision, 0))
+  } by {
+    fixing_each_fixes_the_product(rest, weights, fixed, decision, states)
+  }
+
+  @weights.add_all(fixed)
+}
+
 // Call this once every variable is gone.
-internal fn Elimination.expected_payoff(self) -> Fraction { @sum(@payoffs.factors(), []).values[0] }
+internal fn Elimination.expected_payoff(self) -> Fraction {
+  proved require every axis: Axis { not @mentions(axis) }
+  claim if succeeds {
+    every states: States {
+      @outcomes().worth(states) == @odds().worth(states).times(result.value())
+    }
+  }
+
+  @sum(@payoffs.factors(), []).values[0]
+}
 
 // The product of the weights, once these axes are all that's left.
 internal fn Elimination.joint_weights(self, axes: [Axis]) -> Factor {
+  proved require are_distinct(axes) and every axis: Axis { axes.has(axis) or not @mentions(axis) }
+  claim if succeeds {
+    result.axes == axes and every states: States { result.at(states) == @odds().worth(states) }
+  }
+
   @product(@weights.factors(), axes)
+}
+
+fn axes_in(factors: [Factor]) -> List<Axis> {
+  claim every axis: Axis { result.has(axis) == mentions(factors, axis) }
+
+  factors.flat_map(factor => factor.axes)
+}
+
+spec fn ends_in(axes: [Axis], last: Axis) -> Bool {
+  are_distinct(axes) and axes.size > 0 and axes[axes.size - 1] == last
 }
 
 // Lists each axis once, in the order that its variable was added, but with `last` at the end.
 fn axes_ending_in(last: Axis, axes: [Axis]) -> List<Axis> {
-  var others = axes.filter(axis => axis != last).sorted_by(axis => axis.variable)
+  claim ends_in(result, last)
+  claim every axis: Axis { result.has(axis) == (axis == last or axes.has(axis)) }
+
+  var others = axes.filter(axis => axis != last).sorted()
   others.dedup()
   others + [last]
 }
 
 fn Elimination.product(self, factors: [Factor], axes: [Axis]) -> Factor {
-  @combined(factors, axes, Fraction.whole(1), :multiply)
+  proved require covers(axes, factors)
+  claim if succeeds {
+    result.axes == axes
+      and every states: States { result.at(states) == product_at(factors, states) }
+  }
+
+  @combined(factors, axes, :multiply)
 }
 
 fn Elimination.sum(self, factors: [Factor], axes: [Axis]) -> Factor {
-  @combined(factors, axes, Fraction.whole(0), :add)
+  proved require covers(axes, factors)
+  claim if succeeds {
+    result.axes == axes and every states: States { result.at(states) == sum_at(factors, states) }
+  }
+
+  @combined(factors, axes, :add)
+}
+
+spec fn covers(axes: [Axis], factors: [Factor]) -> Bool {
+  are_distinct(axes) and every axis: Axis { axes.has(axis) or not mentions(factors, axis) }
 }
 
 // Only this makes a table larger, so it's where the limit is checked.
-fn Elimination.combined(
-  self,
-  factors: [Factor],
-  axes: [Axis],
-  if_empty: Fraction,
-  operation: Operation,
-) -> Factor {
+fn Elimination.combined(self, factors: [Factor], axes: [Axis], operation: Operation) -> Factor {
+  proved require covers(axes, factors) and operation is not :divide
+  claim fails == (cell_count(axes) > @max_cells)
+  claim if succeeds {
+    result.axes == axes
+      and every states: States { result.at(states) == combined_at(operation, factors, states) }
+  }
+
   if not fits(axes, @max_cells) { fail Problem.too_large(@max_cells) }
 
-  first = factors.first() else return Factor.constant(if_empty).spread(axes)
-  var all = first.spread(axes)
-  for factor in factors[1..] { all.merge(factor, operation) }
+  if factors.is_empty() {
+    return Factor.constant(Fraction.whole(if operation is :add { 0 } else { 1 })).spread(axes)
+  }
+
+  var all = factors[0].spread(axes)
+  proof one_table_combines_to_itself(factors[0])
+  prove factors[..1] == [factors[0]]
+  for at in 1..factors.size {
+    invariant all.axes == axes
+    invariant every states: States {
+      all.at(states) == combined_at(operation, factors[..at], states)
+    }
+
+    prove factors[..at + 1][..at] == factors[..at]
+    all.merge(factors[at], operation)
+  }
+
   all
 }
 
 fn fits(axes: [Axis], max_cells: Size) -> Bool {
+  claim result == (cell_count(axes) <= max_cells)
+
   var cells = 1
-  for axis in axes { cells = cells.checked_mul(axis.size) else return false }
+  for at, axis in reverse axes {
+    invariant cells == cell_count(axes[at..])
+
+    proof cell_splits(axes, at, States.first())
+    cells = cells.checked_mul(axis.size) else return false
+  }
+
   cells <= max_cells
 }

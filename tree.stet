@@ -39,6 +39,11 @@ internal spec fn Tree.along(self, axis: Axis, states: States) -> [Ratio] {
   range_list(0, axis.size).map(state => @worth(states.set(axis, state)))
 }
 
+// Whether a tree is worth the same whatever a variable's state is.
+internal spec fn Tree.ignores(self, axis: Axis) -> Bool {
+  every states: States { @worth(states.set(axis, 0)) == @worth(states) }
+}
+
 // Puts a chance node for each of these variables in front of a tree.
 internal spec fn averaged(chances: [Axis], rest: Tree) -> Tree {
   first = chances.first() else return rest

@@ -183,3 +183,37 @@ internal proof fn sign_of_sum(terms: [Ratio]) {
 internal proof fn order_is_transitive(a: Ratio, b: Ratio, c: Ratio) {
   claim if not b.is_below(a) and not c.is_below(b) { not c.is_below(a) }
 }
+
+internal proof fn order_survives(a: Ratio, b: Ratio, other: Ratio) {
+  claim other.plus(a).is_below(other.plus(b)) == a.is_below(b)
+  claim if other.top > 0 { other.times(a).is_below(other.times(b)) == a.is_below(b) }
+
+  unfold other.plus(a)
+  unfold other.plus(b)
+  order_of(
+    other.top * a.bottom + a.top * other.bottom,
+    other.bottom * a.bottom,
+    other.top * b.bottom + b.top * other.bottom,
+    other.bottom * b.bottom,
+  )
+  unfold other.times(a)
+  unfold other.times(b)
+  order_of(other.top * a.top, other.bottom * a.bottom, other.top * b.top, other.bottom * b.bottom)
+}
+
+proof fn order_of(a: Int, b: Int, c: Int, d: Int) {
+  require b > 0, d > 0
+  claim Ratio.of(a, b).is_below(Ratio.of(c, d)) == (a * d < c * b)
+
+  x = Ratio.of(a, b)
+  y = Ratio.of(c, d)
+  prove (y.top * x.bottom - x.top * y.bottom) * (b * d) == (c * b - a * d) * (x.bottom * y.bottom)
+}
+
+internal proof fn highest_is(numbers: [Ratio], at: Int) {
+  require 0 <= at < numbers.size, every number in numbers { not numbers[at].is_below(number) }
+  claim Ratio.highest(numbers) == numbers[at]
+
+  highest = Ratio.highest(numbers)
+  gcd.lowest_terms_are_unique(highest.top, highest.bottom, numbers[at].top, numbers[at].bottom)
+}

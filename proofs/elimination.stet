@@ -1,0 +1,449 @@
+part of elimination
+
+// What follows from splitting some tables into those that are left and those that were taken.
+proof fn parts_of(whole: [Factor], left: [Factor], taken: [Factor]) {
+  require is_permutation(whole, left + taken)
+  claim every states: States {
+    product_at(whole, states) == product_at(left, states).times(product_at(taken, states))
+      and sum_at(whole, states) == sum_at(left, states).plus(sum_at(taken, states))
+  } by {
+    tree.combined_in_any_order(:multiply, whole, left + taken, states)
+    tree.combined_join(:multiply, left, taken, states)
+    tree.combined_in_any_order(:add, whole, left + taken, states)
+    tree.combined_join(:add, left, taken, states)
+  }
+
+  claim every axis: Axis {
+    mentions(whole, axis) == (mentions(left, axis) or mentions(taken, axis))
+  }
+
+  claim if are_weights(whole) { are_weights(left) and are_weights(taken) }
+
+  permutation_has_same_items(whole, left + taken)
+}
+
+proof fn one_table_combines_to_itself(table: Factor) {
+  claim every states: States {
+    product_at([table], states) == table.at(states) and sum_at([table], states) == table.at(states)
+  } by {
+    ratio.identities(table.at(states))
+  }
+}
+
+// Averaging.
+
+spec fn are_totals(totals: Factor, joint: Factor, chance: Axis) -> Bool {
+  are_weights([joint])
+    and (every axis in totals.axes { joint.axes.has(axis) and axis != chance })
+    and every states: States { totals.at(states) == Ratio.sum(joint.along(chance, states)) }
+}
+
+// Whether the averages, at their total weight, come to the payoffs at each of their weights.
+spec fn are_averages(
+  averages: [Factor],
+  payoffs: [Factor],
+  joint: Factor,
+  totals: Factor,
+  chance: Axis,
+) -> Bool {
+  (every axis: Axis {
+    if mentions(averages, axis) {
+      axis != chance and (joint.axes.has(axis) or mentions(payoffs, axis))
+    }
+  })
+    and every states: States {
+      totals.at(states).times(sum_at(averages, states))
+        == Ratio.sum(weighted_along(payoffs, joint, chance, states))
+    }
+}
+
+spec fn weighted_along(payoffs: [Factor], joint: Factor, chance: Axis, states: States) -> [Ratio] {
+  opaque
+
+  claim result.size == chance.size
+  claim every state in 0..chance.size {
+    result[state]
+      == joint.at(states.set(chance, state)).times(sum_at(payoffs, states.set(chance, state)))
+  }
+
+  range_list(0, chance.size).map(
+    state => joint.at(states.set(chance, state)).times(sum_at(payoffs, states.set(chance, state)))
+  )
+}
+
+proof fn totals_are_odds(weights: [Factor], joint: Factor, totals: Factor, chance: Axis) {
+  require are_weights(weights),
+    ends_in(joint.axes, chance),
+    totals.axes == joint.axes[..joint.axes.size - 1]
+  require every states: States { joint.at(states) == product_at(weights, states) }
+  require every states: States { totals.at(states) == Ratio.sum(joint.along(chance, states)) }
+  claim are_totals(totals, joint, chance) and are_weights([totals])
+
+  prove every states: States { joint.at(states).top >= 0 } by {
+    tree.sign_of_product(weights, states)
+  }
+
+  prove every states: States { totals.at(states).top >= 0 } by {
+    ratio.sign_of_sum(joint.along(chance, states))
+  }
+}
+
+proof fn no_payoffs_need_no_averages(joint: Factor, totals: Factor, chance: Axis) {
+  claim are_averages([], [], joint, totals, chance)
+
+  prove every states: States {
+    totals.at(states).times(sum_at([], states))
+      == Ratio.sum(weighted_along([], joint, chance, states))
+  } by {
+    terms = weighted_along([], joint, chance, states)
+    ratio.identities(totals.at(states))
+    prove every state in 0..chance.size { terms[state] == Ratio.zero() } by {
+      ratio.identities(joint.at(states.set(chance, state)))
+    }
+
+    ratio.sign_of_sum(terms)
+  }
+}
+
+proof fn quotient_is_average(
+  average: Factor,
+  weighted: Factor,
+  payoffs: [Factor],
+  joint: Factor,
+  totals: Factor,
+  chance: Axis,
+) {
+  require are_totals(totals, joint, chance)
+  require every axis in average.axes {
+    axis != chance and (joint.axes.has(axis) or mentions(payoffs, axis))
+  }
+
+  require every states: States {
+    weighted.at(states) == sum_at(payoffs, states).times(joint.at(states))
+  }
+
+  require every states: States {
+    average.at(states) == Ratio.sum(weighted.along(chance, states)).over(totals.at(states))
+  }
+
+  claim are_averages([average], payoffs, joint, totals, chance)
+
+  one_table_combines_to_itself(average)
+  prove every states: States {
+    totals.at(states).times(average.at(states))
+      == Ratio.sum(weighted_along(payoffs, joint, chance, states))
+  } by {
+    terms = weighted_along(payoffs, joint, chance, states)
+    prove every state in 0..chance.size {
+      terms[state] == weighted.along(chance, states)[state]
+    } by {
+      ratio.commutes(
+        joint.at(states.set(chance, state)),
+        sum_at(payoffs, states.set(chance, state)),
+      )
+    }
+
+    prove terms == weighted.along(chance, states)
+    if totals.at(states) != Ratio.zero() {
+      ratio.times_undoes_over(Ratio.sum(terms), totals.at(states))
+    } else {
+      // No weight is negative, so they're all 0.
+      ratio.sign_of_sum(joint.along(chance, states))
+      prove every state in 0..chance.size { terms[state] == Ratio.zero() } by {
+        prove joint.along(chance, states)[state] == Ratio.zero()
+        ratio.identities(sum_at(payoffs, states.set(chance, state)))
+      }
+
+      ratio.sign_of_sum(terms)
+      ratio.identities(average.at(states))
+    }
+  }
+}
+
+proof fn averages_join(
+  averages: [Factor],
+  payoffs: [Factor],
+  average: Factor,
+  more: [Factor],
+  joint: Factor,
+  totals: Factor,
+  chance: Axis,
+) {
+  require are_averages(averages, payoffs, joint, totals, chance)
+  require are_averages([average], more, joint, totals, chance)
+  claim are_averages(averages + [average], payoffs + more, joint, totals, chance)
+
+  prove every states: States {
+    totals.at(states).times(sum_at(averages + [average], states))
+      == Ratio.sum(weighted_along(payoffs + more, joint, chance, states))
+  } by {
+    a = weighted_along(payoffs, joint, chance, states)
+    b = weighted_along(more, joint, chance, states)
+    both = weighted_along(payoffs + more, joint, chance, states)
+    prove every state in 0..chance.size { both[state] == a[state].plus(b[state]) } by {
+      there = states.set(chance, state)
+      tree.combined_join(:add, payoffs, more, there)
+      ratio.distributes(joint.at(there), sum_at(payoffs, there), sum_at(more, there))
+    }
+
+    ratio.sum_of_sums(a, b, both)
+    tree.combined_join(:add, averages, [average], states)
+    ratio.distributes(totals.at(states), sum_at(averages, states), sum_at([average], states))
+  }
+}
+
+proof fn averages_in_any_order(
+  averages: [Factor],
+  a: [Factor],
+  b: [Factor],
+  joint: Factor,
+  totals: Factor,
+  chance: Axis,
+) {
+  require is_permutation(a, b), are_averages(averages, a, joint, totals, chance)
+  claim are_averages(averages, b, joint, totals, chance)
+
+  permutation_has_same_items(a, b)
+  prove every states: States { sum_at(a, states) == sum_at(b, states) } by {
+    tree.combined_in_any_order(:add, a, b, states)
+  }
+
+  prove every states: States {
+    totals.at(states).times(sum_at(averages, states))
+      == Ratio.sum(weighted_along(b, joint, chance, states))
+  } by {
+    prove weighted_along(a, joint, chance, states) == weighted_along(b, joint, chance, states)
+  }
+}
+
+proof fn one_group_grows(before: [Group], after: [Group], place: Int, payoff: Factor) {
+  require 0 <= place < before.size, after.size == before.size
+  require after[..place] == before[..place], after[place + 1..] == before[place + 1..]
+  require after[place].payoffs == before[place].payoffs + [payoff]
+  claim is_permutation(
+    after.flat_map(group => group.payoffs),
+    before.flat_map(group => group.payoffs) + [payoff],
+  )
+
+  prove before == before[..place] + [before[place]] + before[place + 1..]
+  prove after == before[..place] + [after[place]] + before[place + 1..]
+
+  flat_map_join(before[..place] + [before[place]], before[place + 1..], group => group.payoffs)
+  flat_map_join(before[..place] + [after[place]], before[place + 1..], group => group.payoffs)
+}
+
+// The tables that don't mention a chance variable can be taken outside the sum over it.
+proof fn averaging_keeps_worth(
+  before: Elimination,
+  rest: Elimination,
+  after: Elimination,
+  joint: Factor,
+  payoffs: [Factor],
+  totals: Factor,
+  averages: [Factor],
+  chance: Axis,
+) {
+  spec weights = rest.weights.tables()
+  spec others = rest.payoffs.tables()
+
+  require not rest.mentions(chance), are_totals(totals, joint, chance)
+  require are_averages(averages, payoffs, joint, totals, chance)
+  require every states: States {
+    product_at(before.weights.tables(), states)
+        == product_at(weights, states).times(joint.at(states))
+      and sum_at(before.payoffs.tables(), states)
+        == sum_at(others, states).plus(sum_at(payoffs, states))
+      and product_at(after.weights.tables(), states) == product_at(weights + [totals], states)
+      and sum_at(after.payoffs.tables(), states) == sum_at(others + averages, states)
+  }
+
+  claim are_worth_the_same(after.odds(), averaged([chance], before.odds()))
+  claim are_worth_the_same(after.outcomes(), averaged([chance], before.outcomes()))
+
+  prove averaged([chance], before.odds()) == :chance(chance, before.odds())
+  prove averaged([chance], before.outcomes()) == :chance(chance, before.outcomes())
+  prove every states: States {
+    after.odds().worth(states) == Ratio.sum(before.odds().along(chance, states))
+      and after.outcomes().worth(states) == Ratio.sum(before.outcomes().along(chance, states))
+  } by {
+    weight = product_at(weights, states)
+    payoff = sum_at(others, states)
+    joints = joint.along(chance, states)
+    weighted = weighted_along(payoffs, joint, chance, states)
+    odds = before.odds().along(chance, states)
+    outcomes = before.outcomes().along(chance, states)
+    prove every state in 0..chance.size {
+      odds[state] == weight.times(joints[state])
+        and outcomes[state] == weight.times(payoff.times(joints[state]).plus(weighted[state]))
+    } by {
+      there = states.set(chance, state)
+      tree.combined_ignores(:multiply, weights, states, there)
+      tree.combined_ignores(:add, others, states, there)
+      expands(weight, joints[state], payoff, sum_at(payoffs, there))
+    }
+
+    ratio.sum_of_multiples(weight, joints, odds)
+    sum_of_expansions(weight, payoff, joints, weighted, outcomes)
+    prove (weights + [totals])[..weights.size] == weights
+    tree.combined_join(:add, others, averages, states)
+    expands(weight, totals.at(states), payoff, sum_at(averages, states))
+  }
+}
+
+proof fn expands(a: Ratio, b: Ratio, c: Ratio, d: Ratio) {
+  claim a.times(b).times(c.plus(d)) == a.times(c.times(b).plus(b.times(d)))
+
+  ratio.times_associates(a, b, c.plus(d))
+  ratio.distributes(b, c, d)
+  ratio.commutes(b, c)
+}
+
+proof fn sum_of_expansions(a: Ratio, c: Ratio, b: [Ratio], d: [Ratio], terms: [Ratio]) {
+  require b.size == terms.size, d.size == terms.size
+  require every at in 0..terms.size { terms[at] == a.times(c.times(b[at]).plus(d[at])) }
+  claim Ratio.sum(terms) == a.times(c.times(Ratio.sum(b)).plus(Ratio.sum(d)))
+
+  scaled = b.map(each => c.times(each))
+  inner = range_list(0, terms.size).map(at => scaled[at].plus(d[at]))
+  ratio.sum_of_multiples(c, b, scaled)
+  ratio.sum_of_sums(scaled, d, inner)
+  ratio.sum_of_multiples(a, inner, terms)
+}
+
+proof fn averages_chain(
+  start: Elimination,
+  before: Elimination,
+  after: Elimination,
+  done: [Axis],
+  chance: Axis,
+) {
+  require before.is_average_of(start, done), after.is_average_of(before, [chance])
+  claim after.is_average_of(start, [chance] + done)
+
+  tree.same_when_averaged([chance], before.odds(), averaged(done, start.odds()))
+  tree.same_when_averaged([chance], before.outcomes(), averaged(done, start.outcomes()))
+  tree.averaged_join([chance], done, start.odds())
+  tree.averaged_join([chance], done, start.outcomes())
+}
+
+// Maximizing.
+
+proof fn fixing_each_fixes_the_product(
+  rest: [Factor],
+  weights: [Factor],
+  fixed: [Factor],
+  decision: Axis,
+  states: States,
+) {
+  spec there = states.set(decision, 0)
+
+  require not mentions(rest, decision), fixed.size == weights.size
+  require every at in 0..fixed.size { fixed[at].at(states) == weights[at].at(there) }
+
+  claim product_at(rest + fixed, states) == product_at(rest + weights, there)
+  claim product_at(rest + weights, there)
+    == product_at(rest, there).times(product_at(weights, there))
+
+  decreases fixed.size
+
+  tree.combined_join(:multiply, rest, weights, there)
+  if fixed.size == 0 {
+    tree.combined_ignores(:multiply, rest, states, there)
+    return
+  }
+
+  last = fixed.size - 1
+  fixing_each_fixes_the_product(rest, weights[..last], fixed[..last], decision, states)
+  prove (rest + fixed)[..rest.size + last] == rest + fixed[..last]
+  prove (rest + weights)[..rest.size + last] == rest + weights[..last]
+}
+
+// The weight and the other payoffs are the same for each option, so they can't change the order.
+proof fn maximizing_keeps_worth(
+  before: Elimination,
+  rest: Elimination,
+  after: Elimination,
+  total: Factor,
+  best: Factor,
+  choices: Choices,
+  decision: Axis,
+) {
+  spec others = rest.payoffs.tables()
+
+  require before.odds().ignores(decision), not mentions(others, decision)
+  require choices.axes == best.axes, choices.options.size == best.values.size
+  require every option in choices.options { option < decision.size }
+  require every states: States {
+    after.odds().worth(states) == before.odds().worth(states)
+      and sum_at(before.payoffs.tables(), states) == sum_at(others, states).plus(total.at(states))
+      and sum_at(after.payoffs.tables(), states) == sum_at(others + [best], states)
+  }
+
+  require every states: States {
+    option = choices.options[cell_of(best.axes, states)]
+    is_first_highest(total.along(decision, states), option)
+      and best.at(states) == total.along(decision, states)[option]
+  }
+
+  claim are_worth_the_same(after.outcomes(), :decision(decision, before.outcomes()))
+  claim choices.are_best(decision, before.odds(), before.outcomes())
+
+  prove every states: States {
+    worths = before.outcomes().along(decision, states)
+    after.outcomes().worth(states) == Ratio.highest(worths)
+      and (before.odds().worth(states).top == 0
+        or is_first_highest(worths, choices.options[cell_of(best.axes, states)]))
+  } by {
+    weight = before.odds().worth(states)
+    payoff = sum_at(others, states)
+    totals = total.along(decision, states)
+    scaled = before.outcomes().along(decision, states)
+    prove every state in 0..decision.size {
+      scaled[state] == weight.times(payoff.plus(totals[state]))
+    } by {
+      there = states.set(decision, state)
+      tree.worth_goes_by_states(before.odds(), there.set(decision, 0), states.set(decision, 0))
+      tree.combined_ignores(:add, others, states, there)
+    }
+
+    tree.sign_of_product(before.weights.tables(), states)
+    scaling_keeps_the_best(
+      weight,
+      payoff,
+      totals,
+      scaled,
+      choices.options[cell_of(best.axes, states)],
+    )
+    prove (others + [best])[..others.size] == others
+  }
+}
+
+proof fn scaling_keeps_the_best(
+  weight: Ratio,
+  payoff: Ratio,
+  totals: [Ratio],
+  scaled: [Ratio],
+  best: Int,
+) {
+  require weight.top >= 0, is_first_highest(totals, best), scaled.size == totals.size
+  require every at in 0..totals.size { scaled[at] == weight.times(payoff.plus(totals[at])) }
+  claim Ratio.highest(scaled) == scaled[best]
+  claim weight.top == 0 or is_first_highest(scaled, best)
+
+  prove every at in 0..totals.size {
+    if weight.top == 0 {
+      scaled[at] == Ratio.zero()
+    } else {
+      scaled[at].is_below(scaled[best]) == totals[at].is_below(totals[best])
+        and scaled[best].is_below(scaled[at]) == totals[best].is_below(totals[at])
+    }
+  } by {
+    ratio.identities(payoff.plus(totals[at]))
+    ratio.order_survives(totals[at], totals[best], payoff)
+    ratio.order_survives(totals[best], totals[at], payoff)
+    ratio.order_survives(payoff.plus(totals[at]), payoff.plus(totals[best]), weight)
+    ratio.order_survives(payoff.plus(totals[best]), payoff.plus(totals[at]), weight)
+  }
+
+  ratio.highest_is(scaled, best)
+}
