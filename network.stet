@@ -63,6 +63,10 @@ internal spec fn Network.number_of(self, name: Str) -> Size? {
   @variables.find_where(variable => variable.name == name)
 }
 
+internal spec fn Network.payoff_tables(self) -> [Factor] {
+  @payoffs.entry_list().map(entry => entry.value)
+}
+
 // Whether these are the names of different variables.
 spec fn Network.can_be_given(self, names: [Text]) -> Bool {
   have_no_repeat(names) and every name in names { @number_of(name) is not none }
@@ -199,7 +203,7 @@ pub fn Network.add_payoff(edit self, name: Str, given: [Text], rows: [Row]) fail
   claim if succeeds {
     @payoffs.get(name) is some(table)
       and has_amounts(table, before.named(given), rows)
-      and @payoffs.values() == before.payoffs.values() + [table]
+      and @payoff_tables() == before.payoff_tables() + [table]
   }
 
   claim @variables == before.variables and @timeline == before.timeline

@@ -47,7 +47,12 @@ internal spec fn Timeline.causes(self, variable: Int) -> [Size] {
   node.causes
 }
 
-// Whether this decision or a later one influences a variable, through any chain of causes.
+// Whether a chain of causes runs from a decision to a variable.
+internal spec fn Timeline.influences(self, decision: Int, variable: Int) -> Bool {
+  leads_to(@nodes, decision, variable)
+}
+
+// Whether this decision or a later one influences a variable.
 internal spec fn Timeline.is_unsettled(self, variable: Int, at: Int) -> Bool {
   any decision in at..@nodes.size { leads_to(@nodes, decision, variable) }
 }

@@ -34,7 +34,12 @@ internal proof fn combined_join(operation: Operation, a: [Factor], b: [Factor], 
   )
 }
 
-proof fn combined_without(operation: Operation, tables: [Factor], at: Int, states: States) {
+internal proof fn combined_without(
+  operation: Operation,
+  tables: [Factor],
+  at: Int,
+  states: States,
+) {
   require operation is not :divide, 0 <= at < tables.size
   claim combined_at(operation, tables, states)
     == operation.of(combined_at(operation, tables.without(at), states), tables[at].at(states))
@@ -112,6 +117,30 @@ internal proof fn worth_goes_by_states(tree: Tree, a: States, b: States) {
 
     prove rest.along(axis, a) == rest.along(axis, b)
   }
+}
+
+internal proof fn odds_ignore(chances: [Axis], weights: [Factor], a: States, b: States) {
+  require every axis: Axis {
+    a.of(axis) == b.of(axis) or chances.has(axis) or not mentions(weights, axis)
+  }
+
+  claim averaged(chances, :odds(weights)).worth(a) == averaged(chances, :odds(weights)).worth(b)
+  decreases chances.size
+
+  if chances.size == 0 {
+    combined_ignores(:multiply, weights, a, b)
+    return
+  }
+
+  first = chances[0]
+  rest = averaged(chances[1..], :odds(weights))
+  prove every state in 0..first.size {
+    rest.along(first, a)[state] == rest.along(first, b)[state]
+  } by {
+    odds_ignore(chances[1..], weights, a.set(first, state), b.set(first, state))
+  }
+
+  prove rest.along(first, a) == rest.along(first, b)
 }
 
 internal proof fn same_behind_a_node(axis: Axis, a: Tree, b: Tree) {

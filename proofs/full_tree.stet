@@ -1,0 +1,281 @@
+part of full_tree
+
+// What a chance variable's table is like.
+internal proof fn Diagram.table_facts(self, chance: Axis) {
+  require @is_chance(chance)
+
+  spec table = @network.probabilities[chance.variable]
+
+  claim every axis in table.axes {
+    is_declared(@network.variables, axis)
+      and (axis == chance or @timeline.causes(chance.variable).has(axis.variable))
+  }
+
+  claim every states: States {
+    table.at(states).top >= 0 and Ratio.sum(table.along(chance, states)) == Ratio.one()
+  } by {
+    unfold is_distribution(table)
+    prove table.axes.last() == chance
+    table.ignores_other_axes(states, states.set(chance, states.of(chance)))
+    prove table.along(chance, states)[states.of(chance)].top >= 0
+  }
+}
+
+internal proof fn Diagram.tables_are_weights(self, chances: [Axis]) {
+  require every axis in chances { @is_chance(axis) }
+  claim are_weights(@tables_of(chances))
+  claim every axis: Axis {
+    if mentions(@tables_of(chances), axis) {
+      is_declared(@network.variables, axis) and any chance in chances {
+        axis == chance or @timeline.causes(chance.variable).has(axis.variable)
+      }
+    }
+  }
+
+  prove every at in 0..chances.size {
+    table = @tables_of(chances)[at]
+    are_weights([table]) and every axis in table.axes {
+      is_declared(@network.variables, axis)
+        and (axis == chances[at] or @timeline.causes(chances[at].variable).has(axis.variable))
+    }
+  } by {
+    @table_facts(chances[at])
+  }
+}
+
+// Whether these are chance variables, along with each one that's a cause of theirs.
+internal spec fn Diagram.is_closed(self, chances: [Axis]) -> Bool {
+  is_ascending(chances) and every chance in chances {
+    @is_chance(chance) and every cause: Axis {
+      if @is_chance(cause) and @timeline.causes(chance.variable).has(cause.variable) {
+        chances.has(cause)
+      }
+    }
+  }
+}
+
+// A variable that nothing depends on drops out, since its probabilities add up to 1.
+proof fn last_effect_drops_out(weights: [Factor], payoffs: [Factor], table: Factor, chance: Axis) {
+  require not mentions(weights, chance), not mentions(payoffs, chance)
+  require every states: States { Ratio.sum(table.along(chance, states)) == Ratio.one() }
+  claim are_worth_the_same(:chance(chance, :odds(weights + [table])), :odds(weights))
+  claim are_worth_the_same(
+    :chance(chance, :outcome(weights + [table], payoffs)),
+    :outcome(weights, payoffs),
+  )
+
+  prove (weights + [table])[..weights.size] == weights
+  prove every states: States {
+    Ratio.sum(Tree.odds(weights + [table]).along(chance, states))
+        == Tree.odds(weights).worth(states)
+      and Ratio.sum(Tree.outcome(weights + [table], payoffs).along(chance, states))
+        == Tree.outcome(weights, payoffs).worth(states)
+  } by {
+    weight = product_at(weights, states)
+    payoff = tree.sum_at(payoffs, states)
+    run = table.along(chance, states)
+    odds = Tree.odds(weights + [table]).along(chance, states)
+    outcomes = Tree.outcome(weights + [table], payoffs).along(chance, states)
+    prove every state in 0..chance.size {
+      odds[state] == weight.times(run[state])
+        and outcomes[state] == weight.times(payoff).times(run[state])
+    } by {
+      tree.combined_ignores(:multiply, weights, states, states.set(chance, state))
+      tree.combined_ignores(:add, payoffs, states, states.set(chance, state))
+      ratio.times_associates(weight, run[state], payoff)
+      ratio.times_associates(weight, payoff, run[state])
+      ratio.commutes(payoff, run[state])
+    }
+
+    ratio.sum_of_multiples(weight, run, odds)
+    ratio.sum_of_multiples(weight.times(payoff), run, outcomes)
+    ratio.identities(weight)
+    ratio.identities(weight.times(payoff))
+  }
+}
+
+proof fn Diagram.effects_drop_out(self, weights: [Factor], payoffs: [Factor], effects: [Axis]) {
+  require is_ascending(effects)
+  require every axis in effects {
+    @is_chance(axis) and not mentions(weights, axis) and not mentions(payoffs, axis)
+  }
+
+  claim are_worth_the_same(averaged(effects, :odds(weights + @tables_of(effects))), :odds(weights))
+  claim are_worth_the_same(
+    averaged(effects, :outcome(weights + @tables_of(effects), payoffs)),
+    :outcome(weights, payoffs),
+  )
+  decreases effects.size
+
+  if effects.size == 0 {
+    prove weights + @tables_of(effects) == weights
+    return
+  }
+
+  earlier = effects[..effects.size - 1]
+  last = effects[effects.size - 1]
+  fewer = weights + @tables_of(earlier)
+  table = @network.probabilities[last.variable]
+  prove effects == earlier + [last] and weights + @tables_of(effects) == fewer + [table]
+  @effects_drop_out(weights, payoffs, earlier)
+  @table_facts(last)
+  @tables_are_weights(earlier)
+  prove not mentions(@tables_of(earlier), last)
+  last_effect_drops_out(fewer, payoffs, table, last)
+  innermost_drops_out(earlier, last, :odds(fewer + [table]), :odds(fewer))
+  innermost_drops_out(earlier, last, :outcome(fewer + [table], payoffs), :outcome(fewer, payoffs))
+}
+
+proof fn innermost_drops_out(outer: [Axis], last: Axis, before: Tree, after: Tree) {
+  require are_worth_the_same(:chance(last, before), after)
+  claim are_worth_the_same(averaged(outer + [last], before), averaged(outer, after))
+
+  tree.averaged_join(outer, [last], before)
+  prove averaged([last], before) == :chance(last, before)
+  tree.same_when_averaged(outer, :chance(last, before), after)
+}
+
+// The chance variables that aren't among `kept`, or causes of those, make no difference once
+// they're averaged over. `summed` has them all, and `left` is the rest of `summed`.
+internal proof fn Diagram.others_drop_out(
+  self,
+  kept: [Axis],
+  summed: [Axis],
+  left: [Axis],
+  payoffs: [Factor],
+) {
+  require @is_closed(kept), are_distinct(summed), are_distinct(left)
+  require every axis: Axis {
+    if @is_chance(axis) and not kept.has(axis) {
+      summed.has(axis) and not left.has(axis) and not mentions(payoffs, axis)
+    } else {
+      summed.has(axis) == left.has(axis)
+    }
+  }
+
+  claim are_worth_the_same(
+    averaged(summed, :odds(@tables_of(@chances()))),
+    averaged(left, :odds(@tables_of(kept))),
+  )
+  claim are_worth_the_same(
+    averaged(summed, :outcome(@tables_of(@chances()), payoffs)),
+    averaged(left, :outcome(@tables_of(kept), payoffs)),
+  )
+
+  others = @chances().filter(axis => not kept.has(axis))
+  all = @tables_of(@chances())
+  split = @tables_of(kept) + @tables_of(others)
+  prove is_ascending(others)
+  prove every axis: Axis {
+    others.has(axis) == (@is_chance(axis) and not kept.has(axis))
+  }
+
+  @tables_are_weights(kept)
+  prove every axis in others { not mentions(@tables_of(kept), axis) }
+  @effects_drop_out(@tables_of(kept), payoffs, others)
+  prove are_distinct(kept + others) and are_distinct(left + others)
+  prove @tables_of(kept + others) == split
+  prove every states: States { product_at(all, states) == product_at(split, states) } by {
+    @product_in_any_order(@chances(), kept + others, states)
+  }
+
+  inner_drop_out(summed, left, others, :odds(all), :odds(split), :odds(@tables_of(kept)))
+  inner_drop_out(
+    summed,
+    left,
+    others,
+    :outcome(all, payoffs),
+    :outcome(split, payoffs),
+    :outcome(@tables_of(kept), payoffs),
+  )
+}
+
+proof fn inner_drop_out(
+  summed: [Axis],
+  left: [Axis],
+  others: [Axis],
+  all: Tree,
+  split: Tree,
+  kept: Tree,
+) {
+  require are_distinct(summed), are_distinct(left + others)
+  require every axis: Axis { summed.has(axis) == (left + others).has(axis) }
+  require are_worth_the_same(all, split), are_worth_the_same(averaged(others, split), kept)
+  claim are_worth_the_same(averaged(summed, all), averaged(left, kept))
+
+  tree.same_when_averaged(summed, all, split)
+  tree.averaged_in_any_order(summed, left + others, split)
+  tree.averaged_join(left, others, split)
+  tree.same_when_averaged(left, averaged(others, split), kept)
+}
+
+proof fn Diagram.product_in_any_order(self, a: [Axis], b: [Axis], states: States) {
+  require are_distinct(a), are_distinct(b), every axis: Axis { a.has(axis) == b.has(axis) }
+  require every axis in a { @is_chance(axis) }
+  require every axis in b { @is_chance(axis) }
+  claim product_at(@tables_of(a), states) == product_at(@tables_of(b), states)
+  decreases a.size
+
+  if a.size == 0 {
+    prove if b.size > 0 { b.has(b[0]) }
+    return
+  }
+
+  last = a.size - 1
+  prove a.has(a[last])
+  if b.find(a[last]) is some(at) {
+    @product_in_any_order(a[..last], b.without(at), states)
+    tree.combined_without(:multiply, @tables_of(b), at, states)
+    prove @tables_of(b).without(at) == @tables_of(b.without(at))
+    prove @tables_of(a)[..last] == @tables_of(a[..last])
+  }
+}
+
+// With nothing seen, the odds are 1.
+internal proof fn Diagram.something_is_certain(self) {
+  claim every states: States { @odds_before(0).worth(states) == Ratio.one() }
+
+  @others_drop_out([], @unseen_before(0), [], [])
+  prove @tables_of([]) == []
+}
+
+// What's seen by the time of a decision doesn't depend on it, since all that it influences is
+// unseen.
+internal proof fn Diagram.odds_ignore_the_decision(self, decision: Size) {
+  require decision < @network.variables.size, @timeline.is_decision(decision)
+  claim @odds_before(decision + 1).ignores(@network.variables[decision].axis)
+
+  made = @network.variables[decision].axis
+  unseen = @unseen_before(decision + 1)
+  kept = @chances().filter(axis => not @timeline.influences(decision, axis.variable))
+  left = unseen.filter(axis => kept.has(axis))
+  prove is_ascending(kept) and are_distinct(left)
+  prove every axis: Axis {
+    kept.has(axis) == (@is_chance(axis) and not @timeline.influences(decision, axis.variable))
+  }
+
+  prove every axis: Axis {
+    if @is_seen_before(axis, decision + 1) { kept.has(axis) }
+  } by {
+    if @timeline.influences(decision, axis.variable) {
+      timeline.nothing_is_known_too_early(@timeline, axis.variable, decision, decision)
+    }
+  }
+
+  prove @is_closed(kept)
+  @others_drop_out(kept, unseen, left, [])
+  @tables_are_weights(kept)
+  prove every chance in kept { not @timeline.causes(chance.variable).has(decision) } by {
+    if @timeline.causes(chance.variable).has(decision) {
+      prove @timeline.influences(decision, decision)
+    }
+  }
+
+  prove not mentions(@tables_of(kept), made)
+  prove every states: States {
+    pruned = averaged(left, :odds(@tables_of(kept)))
+    pruned.worth(states.set(made, 0)) == pruned.worth(states)
+  } by {
+    tree.odds_ignore(left, @tables_of(kept), states.set(made, 0), states)
+  }
+}
