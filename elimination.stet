@@ -38,6 +38,21 @@ internal spec fn Elimination.is_average_of(self, earlier: Elimination, chances: 
     }
 }
 
+// Whether this is what's left of an earlier state, once a decision is made by the best choices.
+internal spec fn Elimination.is_maximum_of(
+  self,
+  earlier: Elimination,
+  decision: Axis,
+  choices: Choices,
+) -> Bool {
+  are_worth_the_same(@odds(), earlier.odds())
+    and are_worth_the_same(@outcomes(), :decision(decision, earlier.outcomes()))
+    and choices.are_best(decision, earlier.odds(), earlier.outcomes())
+    and every axis: Axis {
+      if @mentions(axis) or choices.axes.has(axis) { earlier.mentions(axis) and axis != decision }
+    }
+}
+
 // The best option for each combination of some variables' states, in reading order.
 internal data Choices { axes: List<Axis>, options: List<Size> }
 
@@ -248,17 +263,7 @@ internal fn Elimination.maximize_over(edit self, decision: Axis) -> Choices {
   spec before = old self
 
   proved require before.odds().ignores(decision)
-  claim if succeeds {
-    are_worth_the_same(@odds(), before.odds())
-      and are_worth_the_same(@outcomes(), :decision(decision, before.outcomes()))
-      and result.are_best(decision, before.odds(), before.outcomes())
-  }
-
-  claim if succeeds {
-    every axis: Axis {
-      if @mentions(axis) or result.axes.has(axis) { before.mentions(axis) and axis != decision }
-    }
-  }
+  claim if succeeds { @is_maximum_of(before, decision, result) }
 
   // The decision influences nothing that's left, so the weights' product is the same for each
   // option, even if a single table isn't.
@@ -323,7 +328,7 @@ internal fn Elimination.joint_weights(self, axes: [Axis]) -> Factor {
   @product(@weights.factors(), axes)
 }
 
-fn axes_in(factors: [Factor]) -> List<Axis> {
+internal fn axes_in(factors: [Factor]) -> List<Axis> {
   claim every axis: Axis { result.has(axis) == mentions(factors, axis) }
 
   factors.flat_map(factor => factor.axes)

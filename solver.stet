@@ -1,12 +1,18 @@
 // Solves a network by working backward from its last decision.
 
-import ./axis { Axis, advance }
-import ./elimination { Choices, Elimination }
+part proofs/solver
+
+import ./axis { Axis, States, advance, are_distinct }
+import ./elimination { Choices, Elimination, axes_in }
+import ./factor { Factor }
 import ./fraction { Fraction }
-import ./network { Network }
+import ./full_tree { Diagram, is_ascending }
+import ./network { Network, is_declared }
+import ./ratio
 import ./rows { state_names }
 import ./solution { Policy, Solution }
 import ./timeline { Timeline }
+import ./tree { Tree, are_worth_the_same, averaged, mentions }
 
 // The choices are by each decision's number, starting with the last.
 internal data Optimum { expected_payoff: Fraction, choices: Map<Size, Choices> }
@@ -20,33 +26,138 @@ internal fn solve(network: Network, max_cells: Size) -> Solution {
 
 // Solves the network as if it had this timeline, which may have more observations than its own.
 internal fn optimize(network: Network, timeline: Timeline, max_cells: Size) -> Optimum {
+  proved require timeline.has_shape_of(network.timeline)
+
+  spec diagram = Diagram { network, timeline }
+
+  claim if succeeds { result.expected_payoff.value() == diagram.best_payoff() }
+  claim if succeeds { are_solved(diagram, result.choices, 0) }
+
   chances = relevant_chances(network, timeline)
   weights = chances.map(chance => network.probabilities[chance.variable])
+  prove weights == diagram.tables_of(chances)
+  proof diagram.tables_are_weights(chances)
   var elimination = Elimination(weights, network.payoffs.values(), max_cells)
 
-  revealed = chances.group_by(chance => timeline.observed_before(chance.variable))
-  if revealed.get(none) is some(hidden) { elimination.average_over_all(hidden) }
+  revealed = by_first_sight(chances, timeline)
+  spec start = elimination
+  elimination.average_over_all(revealed.get(none) else [])
+  proof hidden_ones_go_first(diagram, chances, revealed.get(none) else [], start, elimination)
 
   var choices = Map<Size, Choices>()
   for decision in reverse 0..timeline.size() {
-    if not timeline.is_decision(decision) { continue }
-    choices[decision] = elimination.maximize_over(network.variables[decision].axis)
-    if revealed.get(decision) is some(observed) { elimination.average_over_all(observed) }
+    invariant is_rolled_back(diagram, elimination, decision)
+      and are_solved(diagram, choices, decision)
+
+    if not timeline.is_decision(decision) {
+      proof chances_are_passed_over(diagram, elimination, decision)
+      continue
+    }
+
+    spec before = elimination
+    proof is_ready_to_decide(diagram, before, decision)
+    best = elimination.maximize_over(network.variables[decision].axis)
+    spec decided = elimination
+    elimination.average_over_all(revealed.get(decision) else [])
+    proof rolls_back_one_decision(
+      diagram,
+      decision,
+      revealed.get(decision) else [],
+      before,
+      decided,
+      elimination,
+      best,
+    )
+    choices[decision] = best
   }
 
-  Optimum { expected_payoff: elimination.expected_payoff(), choices }
+  proof nothing_is_left(diagram, elimination)
+  expected_payoff = elimination.expected_payoff()
+  proof ratio.identities(expected_payoff.value())
+  Optimum { expected_payoff, choices }
+}
+
+// Whether there are choices for just the decisions from `start` on, starting with the last.
+spec fn are_solved(diagram: Diagram, choices: Map<Size, Choices>, start: Int) -> Bool {
+  (every decision in max(start, 0)..diagram.timeline.size() {
+    if diagram.timeline.is_decision(decision) { choices.has(decision) }
+  })
+    and (every decision, best in choices {
+      decision >= start and is_solved(diagram, decision, best)
+    })
+    and every j in 0..choices.size {
+      every i in 0..j { choices.entry_list()[i].key > choices.entry_list()[j].key }
+    }
+}
+
+// Whether some choices use only what's known at a decision, and are the full tree's.
+spec fn is_solved(diagram: Diagram, decision: Size, best: Choices) -> Bool {
+  opaque
+
+  decision < diagram.timeline.size()
+    and diagram.timeline.is_decision(decision)
+    and (every axis in best.axes {
+      is_declared(diagram.network.variables, axis)
+        and diagram.timeline.is_known(axis.variable, decision)
+    })
+    and best.are_best(
+      diagram.network.variables[decision].axis,
+      diagram.odds_before(decision + 1),
+      diagram.tree_from(decision + 1),
+    )
 }
 
 // A chance variable that leads to no payoff and no observation can't change anything.
 fn relevant_chances(network: Network, timeline: Timeline) -> List<Axis> {
-  var targets = network.payoffs.values().flat_map(payoff => payoff.axes.map(axis => axis.variable))
+  proved require timeline.has_shape_of(network.timeline)
+  claim has_all_that_matter(Diagram { network, timeline }, result)
+
+  var targets = axes_in(network.payoffs.values()).map(axis => axis.variable)
   for variable in 0..timeline.size() {
+    invariant every target in targets { target < timeline.size() }
+    invariant every axis: Axis {
+      if mentions(network.payoff_tables(), axis) { targets.has(axis.variable) }
+    }
+
+    invariant every earlier in 0..variable {
+      if timeline.observed_before(earlier) is not none { targets.has(earlier) }
+    }
+
     if timeline.observed_before(variable) is not none { targets.push(variable) }
+  }
+
+  chances_behind(network, timeline, targets)
+}
+
+// Lists the chance variables that are among these or influence them.
+fn chances_behind(network: Network, timeline: Timeline, targets: [Size]) -> List<Axis> {
+  proved require timeline.has_shape_of(network.timeline)
+  proved require every target in targets { target < timeline.size() }
+
+  spec diagram = Diagram { network, timeline }
+
+  claim diagram.is_closed(result)
+  claim every axis: Axis {
+    if diagram.is_chance(axis) and targets.has(axis.variable) { result.has(axis) }
   }
 
   timeline.with_ancestors(targets)
     .filter(variable => not timeline.is_decision(variable))
     .map(variable => network.variables[variable].axis)
+}
+
+// Groups chance variables by the decision at which they're first known.
+fn by_first_sight(chances: [Axis], timeline: Timeline) -> Map<Size?, List<Axis>> {
+  proved require are_distinct(chances)
+    and every chance in chances { chance.variable < timeline.size() }
+  claim every decision: Size? {
+    group = result.get(decision) else []
+    are_distinct(group) and every axis: Axis {
+      group.has(axis) == (chances.has(axis) and timeline.observed_before(axis.variable) == decision)
+    }
+  }
+
+  chances.group_by(chance => timeline.observed_before(chance.variable))
 }
 
 fn policy(network: Network, decision: Size, best: Choices, max_cells: Size) -> Policy {

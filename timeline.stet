@@ -34,9 +34,17 @@ internal fn Timeline.new() -> Timeline {
 
 internal fn Timeline.size(self) -> Size { @nodes.size }
 
-internal fn Timeline.is_decision(self, variable: Size) -> Bool { @nodes[variable].is_decision }
+internal fn Timeline.is_decision(self, variable: Size) -> Bool {
+  require variable < @nodes.size
+  claim never panics
+
+  @nodes[variable].is_decision
+}
 
 internal fn Timeline.observed_before(self, variable: Size) -> Size? {
+  require variable < @nodes.size
+  claim never panics
+
   @nodes[variable].observed_before
 }
 
@@ -79,8 +87,28 @@ internal spec fn Timeline.has_shape_of(self, other: Timeline) -> Bool {
 
 // Lists some variables and all that influences them, in order.
 internal fn Timeline.with_ancestors(self, variables: [Size]) -> List<Size> {
+  proved require every variable in variables { variable < @nodes.size }
+  claim every j in 0..result.size {
+    result[j] < @nodes.size and every i in 0..j { result[i] < result[j] }
+  }
+
+  claim every variable in variables { result.has(variable) }
+  claim every variable in result {
+    every cause in @causes(variable) { result.has(cause) }
+  }
+
   var wanted = Set.of(variables), found = List<Size>()
   for variable, node in reverse @nodes {
+    invariant every j in 0..found.size {
+      variable <= found[j] < @nodes.size and every i in 0..j { found[i] > found[j] }
+    }
+
+    invariant every other in wanted { other < variable or found.has(other) }
+    invariant every other in variables { wanted.has(other) }
+    invariant every other in found {
+      every cause in @causes(other) { wanted.has(cause) }
+    }
+
     if not wanted.has(variable) { continue }
     found.push(variable)
     wanted.extend(node.causes)

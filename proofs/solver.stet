@@ -1,0 +1,153 @@
+part of solver
+
+spec fn has_all_that_matter(diagram: Diagram, chances: [Axis]) -> Bool {
+  diagram.is_closed(chances) and every axis: Axis {
+    if diagram.is_chance(axis) and not chances.has(axis) {
+      diagram.is_first_seen(axis, none) and not mentions(diagram.network.payoff_tables(), axis)
+    }
+  }
+}
+
+// Whether an elimination's tables are worth what the full tree is from `start` on, and mention only
+// what's known before then.
+spec fn is_rolled_back(diagram: Diagram, elimination: Elimination, start: Int) -> Bool {
+  opaque
+
+  are_worth_the_same(elimination.outcomes(), diagram.tree_from(start))
+    and are_worth_the_same(elimination.odds(), diagram.odds_before(start))
+    and every axis: Axis {
+      if elimination.mentions(axis) { is_known_before(diagram, axis, start) }
+    }
+}
+
+spec fn is_known_before(diagram: Diagram, axis: Axis, start: Int) -> Bool {
+  is_declared(diagram.network.variables, axis)
+    and if diagram.is_chance(axis) {
+      diagram.is_seen_before(axis, start)
+    } else {
+      axis.variable < start
+    }
+}
+
+proof fn hidden_ones_go_first(
+  diagram: Diagram,
+  chances: [Axis],
+  hidden: [Axis],
+  start: Elimination,
+  after: Elimination,
+) {
+  require has_all_that_matter(diagram, chances), are_distinct(hidden)
+
+  spec weights = diagram.tables_of(chances)
+  spec payoffs = diagram.network.payoff_tables()
+  spec end = diagram.timeline.size()
+
+  require every axis: Axis {
+    hidden.has(axis) == (chances.has(axis) and diagram.is_first_seen(axis, none))
+  }
+
+  require are_worth_the_same(start.odds(), :odds(weights))
+  require are_worth_the_same(start.outcomes(), :outcome(weights, payoffs))
+  require every axis: Axis {
+    if start.mentions(axis) { mentions(weights, axis) or mentions(payoffs, axis) }
+  }
+
+  require after.is_average_of(start, hidden)
+
+  claim is_rolled_back(diagram, after, end)
+
+  diagram.others_drop_out(chances, diagram.revealed_at(none), hidden, payoffs)
+  diagram.others_drop_out(chances, diagram.unseen_before(end), hidden, payoffs)
+  tree.same_when_averaged(hidden, start.odds(), :odds(weights))
+  tree.same_when_averaged(hidden, start.outcomes(), :outcome(weights, payoffs))
+  diagram.tables_are_weights(chances)
+  prove every axis: Axis {
+    if start.mentions(axis) {
+      is_declared(diagram.network.variables, axis)
+        and (chances.has(axis) or not diagram.is_chance(axis))
+    }
+  }
+
+  unfold is_rolled_back(diagram, after, end)
+}
+
+proof fn chances_are_passed_over(diagram: Diagram, elimination: Elimination, chance: Size) {
+  require chance < diagram.timeline.size(), not diagram.timeline.is_decision(chance)
+  require is_rolled_back(diagram, elimination, chance + 1)
+  claim is_rolled_back(diagram, elimination, chance)
+
+  unfold is_rolled_back(diagram, elimination, chance + 1)
+  prove every axis: Axis {
+    diagram.is_seen_before(axis, chance) == diagram.is_seen_before(axis, chance + 1)
+  }
+
+  tree.averaged_in_any_order(
+    diagram.unseen_before(chance),
+    diagram.unseen_before(chance + 1),
+    :odds(diagram.tables_of(diagram.chances())),
+  )
+  unfold is_rolled_back(diagram, elimination, chance)
+}
+
+proof fn is_ready_to_decide(diagram: Diagram, elimination: Elimination, decision: Size) {
+  require decision < diagram.timeline.size(), diagram.timeline.is_decision(decision)
+  require is_rolled_back(diagram, elimination, decision + 1)
+  claim elimination.odds().ignores(diagram.network.variables[decision].axis)
+
+  unfold is_rolled_back(diagram, elimination, decision + 1)
+  diagram.odds_ignore_the_decision(decision)
+}
+
+proof fn rolls_back_one_decision(
+  diagram: Diagram,
+  decision: Size,
+  seen: [Axis],
+  before: Elimination,
+  decided: Elimination,
+  after: Elimination,
+  best: Choices,
+) {
+  require decision < diagram.timeline.size(), diagram.timeline.is_decision(decision)
+
+  spec made = diagram.network.variables[decision].axis
+
+  require is_rolled_back(diagram, before, decision + 1)
+  require decided.is_maximum_of(before, made, best), after.is_average_of(decided, seen)
+  require are_distinct(seen),
+    every axis: Axis { seen.has(axis) == diagram.is_first_seen(axis, decision) }
+
+  claim is_rolled_back(diagram, after, decision) and is_solved(diagram, decision, best)
+
+  unfold is_rolled_back(diagram, before, decision + 1)
+  rest = diagram.tree_from(decision + 1)
+  tree.same_behind_a_node(made, before.outcomes(), rest)
+  tree.same_when_averaged(seen, decided.outcomes(), :decision(made, rest))
+  tree.averaged_in_any_order(seen, diagram.revealed_at(decision), :decision(made, rest))
+  prove are_worth_the_same(after.outcomes(), diagram.tree_from(decision))
+
+  leaves = Tree.odds(diagram.tables_of(diagram.chances()))
+  unseen = diagram.unseen_before(decision + 1)
+  tree.same_when_averaged(seen, decided.odds(), diagram.odds_before(decision + 1))
+  tree.averaged_join(seen, unseen, leaves)
+  prove are_distinct(seen + unseen)
+  tree.averaged_in_any_order(seen + unseen, diagram.unseen_before(decision), leaves)
+  prove are_worth_the_same(after.odds(), diagram.odds_before(decision))
+  unfold is_rolled_back(diagram, after, decision)
+
+  prove every states: States {
+    before.outcomes().along(made, states) == rest.along(made, states)
+  }
+
+  prove best.are_best(made, diagram.odds_before(decision + 1), rest)
+  unfold is_solved(diagram, decision, best)
+}
+
+proof fn nothing_is_left(diagram: Diagram, elimination: Elimination) {
+  require is_rolled_back(diagram, elimination, 0)
+  claim every axis: Axis { not elimination.mentions(axis) }
+  claim elimination.odds().worth(States.first()) == ratio.Ratio.one()
+  claim elimination.outcomes().worth(States.first()) == diagram.best_payoff()
+
+  unfold is_rolled_back(diagram, elimination, 0)
+  diagram.something_is_certain()
+}
