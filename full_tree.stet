@@ -14,6 +14,15 @@ import ./tree { Tree, are_weights, are_worth_the_same, averaged, mentions, produ
 internal spec data Diagram { network: Network, timeline: Timeline }
   where timeline.has_shape_of(network.timeline)
 
+internal spec fn Diagram.of(network: Network) -> Diagram {
+  Diagram { network, timeline: network.timeline }
+}
+
+// Whether some choices and outcomes can all come about together.
+internal spec fn Diagram.can_happen(self, world: States) -> Bool {
+  product_at(@tables_of(@chances()), world).top != 0
+}
+
 // The best payoff that can be expected.
 internal spec fn Diagram.best_payoff(self) -> Ratio { @tree_from(0).worth(States.first()) }
 

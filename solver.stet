@@ -2,17 +2,17 @@
 
 part proofs/solver
 
-import ./axis { Axis, States, advance, are_distinct }
+import ./axis { Axis, States, advance, are_distinct, cell_count, cell_of }
 import ./elimination { Choices, Elimination, axes_in }
 import ./factor { Factor }
 import ./fraction { Fraction }
 import ./full_tree { Diagram, is_ascending }
 import ./network { Network, is_declared }
-import ./ratio
+import ./ratio { Ratio }
 import ./rows { state_names }
 import ./solution { Policy, Solution }
 import ./timeline { Timeline }
-import ./tree { Tree, are_worth_the_same, averaged, mentions }
+import ./tree { Tree, are_worth_the_same, are_weights, averaged, mentions, product_at }
 
 // The choices are by each decision's number, starting with the last.
 internal data Optimum { expected_payoff: Fraction, choices: Map<Size, Choices> }
@@ -126,24 +126,27 @@ fn relevant_chances(network: Network, timeline: Timeline) -> List<Axis> {
     if timeline.observed_before(variable) is not none { targets.push(variable) }
   }
 
-  chances_behind(network, timeline, targets)
+  chances_among(axes_behind(network, timeline, targets), timeline)
 }
 
-// Lists the chance variables that are among these or influence them.
-fn chances_behind(network: Network, timeline: Timeline, targets: [Size]) -> List<Axis> {
+// Lists these variables and all that influences them, in order.
+fn axes_behind(network: Network, timeline: Timeline, targets: [Size]) -> List<Axis> {
   proved require timeline.has_shape_of(network.timeline)
   proved require every target in targets { target < timeline.size() }
+  claim has_its_causes(Diagram { network, timeline }, result)
+  claim every target in targets { result.has(network.variables[target].axis) }
 
-  spec diagram = Diagram { network, timeline }
+  timeline.with_ancestors(targets).map(variable => network.variables[variable].axis)
+}
 
-  claim diagram.is_closed(result)
+fn chances_among(axes: [Axis], timeline: Timeline) -> List<Axis> {
+  proved require is_ascending(axes) and every axis in axes { axis.variable < timeline.size() }
+  claim is_ascending(result)
   claim every axis: Axis {
-    if diagram.is_chance(axis) and targets.has(axis.variable) { result.has(axis) }
+    result.has(axis) == (axes.has(axis) and not timeline.is_decision(axis.variable))
   }
 
-  timeline.with_ancestors(targets)
-    .filter(variable => not timeline.is_decision(variable))
-    .map(variable => network.variables[variable].axis)
+  axes.filter(axis => not timeline.is_decision(axis.variable))
 }
 
 // Groups chance variables by the decision at which they're first known.
@@ -184,14 +187,31 @@ fn policy(network: Network, decision: Size, best: Choices, max_cells: Size) -> P
 // It counts the ways, treating decisions like chance. Only a table's zeros matter for that, so one
 // that has none is trimmed to nothing.
 fn possible_situations(network: Network, axes: [Axis], max_cells: Size) -> List<Bool> {
-  involved = network.timeline.with_ancestors(axes.map(axis => axis.variable))
-  supports = involved.filter_map(
-    variable => network.probabilities.get(variable).map(table => table.support())
-  )
-  others =
-    involved.map(variable => network.variables[variable].axis).filter(axis => not axes.has(axis))
+  proved require are_distinct(axes) and every axis in axes { is_declared(network.variables, axis) }
+  claim if succeeds { are_possible(Diagram.of(network), axes, result) }
 
+  spec diagram = Diagram.of(network)
+  involved = axes_behind(network, network.timeline, axes.map(axis => axis.variable))
+  chances = chances_among(involved, network.timeline)
+  supports = chances.map(chance => network.probabilities[chance.variable].support())
+  others = involved.filter(axis => not axes.has(axis))
+  proof supports_are_weights(diagram, involved, chances, supports)
+
+  spec weights = supports
   var elimination = Elimination(supports, [], max_cells)
+  proof tree.same_when_averaged(others, elimination.odds(), :odds(weights))
   elimination.average_over_all(others)
-  elimination.joint_weights(axes).values.map(ways => not ways.is_zero())
+  ways = elimination.joint_weights(axes)
+  is_possible = ways.values.map(count => not count.is_zero())
+  proof ways_show_what_is_possible(diagram, chances, weights, others, ways, is_possible)
+  is_possible
+}
+
+// Whether the marked cells of a table over some axes are just those that can come about.
+spec fn are_possible(diagram: Diagram, axes: [Axis], is_possible: [Bool]) -> Bool {
+  is_possible.size == cell_count(axes) and every states: States {
+    is_possible[cell_of(axes, states)] == any world: States {
+      diagram.can_happen(world) and every axis in axes { world.of(axis) == states.of(axis) }
+    }
+  }
 }

@@ -279,3 +279,35 @@ internal proof fn Diagram.odds_ignore_the_decision(self, decision: Size) {
     tree.odds_ignore(left, @tables_of(kept), states.set(made, 0), states)
   }
 }
+
+// Gives the other chance variables outcomes that can go with those of `kept`.
+internal spec fn Diagram.completed(self, kept: [Axis], states: States) -> States {
+  opaque
+
+  require @is_closed(kept), product_at(@tables_of(kept), states).top != 0
+  claim @can_happen(result)
+  claim every axis: Axis {
+    result.of(axis) == states.of(axis) or (@is_chance(axis) and not kept.has(axis))
+  }
+
+  others = @chances().filter(axis => not kept.has(axis))
+  @others_drop_out(kept, others, [], [])
+  @tables_are_weights(@chances())
+  tree.likely_leaf(others, @tables_of(@chances()), states)
+}
+
+internal proof fn Diagram.parts_can_happen(self, chances: [Axis], world: States) {
+  require @can_happen(world), every axis in chances { @is_chance(axis) }
+  claim product_at(@tables_of(chances), world).top != 0
+
+  @tables_are_weights(chances)
+  @tables_are_weights(@chances())
+  tree.sign_of_product(@tables_of(chances), world)
+  tree.sign_of_product(@tables_of(@chances()), world)
+  prove every at in 0..chances.size { @tables_of(chances)[at].at(world).top != 0 } by {
+    prove @chances().has(chances[at])
+    if @chances().find(chances[at]) is some(place) {
+      prove @tables_of(@chances())[place] == @tables_of(chances)[at]
+    }
+  }
+}

@@ -1,5 +1,16 @@
 part of solver
 
+spec fn has_its_causes(diagram: Diagram, axes: [Axis]) -> Bool {
+  is_ascending(axes) and every axis in axes {
+    is_declared(diagram.network.variables, axis) and every cause: Axis {
+      if is_declared(diagram.network.variables, cause)
+          and diagram.timeline.causes(axis.variable).has(cause.variable) {
+        axes.has(cause)
+      }
+    }
+  }
+}
+
 spec fn has_all_that_matter(diagram: Diagram, chances: [Axis]) -> Bool {
   diagram.is_closed(chances) and every axis: Axis {
     if diagram.is_chance(axis) and not chances.has(axis) {
@@ -145,9 +156,109 @@ proof fn rolls_back_one_decision(
 proof fn nothing_is_left(diagram: Diagram, elimination: Elimination) {
   require is_rolled_back(diagram, elimination, 0)
   claim every axis: Axis { not elimination.mentions(axis) }
-  claim elimination.odds().worth(States.first()) == ratio.Ratio.one()
+  claim elimination.odds().worth(States.first()) == Ratio.one()
   claim elimination.outcomes().worth(States.first()) == diagram.best_payoff()
 
   unfold is_rolled_back(diagram, elimination, 0)
   diagram.something_is_certain()
+}
+
+// Possible situations.
+
+// Whether some tables are 1 where the chance variables' tables aren't 0, and 0 elsewhere.
+spec fn are_supports(supports: [Factor], tables: [Factor]) -> Bool {
+  supports.size == tables.size and every at, support in supports {
+    support.axes == tables[at].axes and every states: States {
+      support.at(states)
+        == if tables[at].at(states) == Ratio.zero() { Ratio.zero() } else { Ratio.one() }
+    }
+  }
+}
+
+proof fn supports_are_weights(
+  diagram: Diagram,
+  involved: [Axis],
+  chances: [Axis],
+  supports: [Factor],
+) {
+  require has_its_causes(diagram, involved), is_ascending(chances)
+  require every axis: Axis {
+    chances.has(axis) == (involved.has(axis) and diagram.is_chance(axis))
+  }
+
+  require every axis in chances { diagram.is_chance(axis) }
+  require are_supports(supports, diagram.tables_of(chances))
+  claim are_weights(supports) and diagram.is_closed(chances)
+  claim every axis: Axis {
+    if mentions(supports, axis) { involved.has(axis) }
+  }
+
+  claim every states: States {
+    (product_at(supports, states).top == 0)
+      == (product_at(diagram.tables_of(chances), states).top == 0)
+  } by {
+    tree.sign_of_product(supports, states)
+    tree.sign_of_product(diagram.tables_of(chances), states)
+  }
+
+  diagram.tables_are_weights(chances)
+  prove are_weights(supports)
+  prove every axis: Axis {
+    if mentions(supports, axis) { mentions(diagram.tables_of(chances), axis) }
+  }
+}
+
+proof fn ways_show_what_is_possible(
+  diagram: Diagram,
+  chances: [Axis],
+  supports: [Factor],
+  others: [Axis],
+  ways: Factor,
+  is_possible: [Bool],
+) {
+  require diagram.is_closed(chances), are_weights(supports)
+  require every states: States {
+    (product_at(supports, states).top == 0)
+      == (product_at(diagram.tables_of(chances), states).top == 0)
+  }
+
+  require every axis in ways.axes {
+    not others.has(axis) and (chances.has(axis) or not diagram.is_chance(axis))
+  }
+
+  require every axis: Axis {
+    if mentions(supports, axis) { others.has(axis) or ways.axes.has(axis) }
+  }
+
+  require every states: States {
+    ways.at(states) == averaged(others, :odds(supports)).worth(states)
+  }
+
+  require is_possible.size == ways.values.size
+  require every at, count in ways.values { is_possible[at] == (count.top() != 0) }
+  claim are_possible(diagram, ways.axes, is_possible)
+
+  prove every states: States {
+    if ways.at(states).top != 0 {
+      any world: States {
+        diagram.can_happen(world) and every axis in ways.axes { world.of(axis) == states.of(axis) }
+      }
+    }
+  } by {
+    world = diagram.completed(chances, tree.likely_leaf(others, supports, states))
+    prove diagram.can_happen(world)
+      and every axis in ways.axes { world.of(axis) == states.of(axis) }
+  }
+
+  prove every states: States {
+    every world: States {
+      if diagram.can_happen(world)
+          and every axis in ways.axes { world.of(axis) == states.of(axis) } {
+        ways.at(states).top != 0
+      }
+    }
+  } by {
+    diagram.parts_can_happen(chances, world)
+    tree.likely_leaf_counts(others, supports, states, world)
+  }
 }

@@ -89,6 +89,7 @@ internal proof fn combined_ignores(operation: Operation, tables: [Factor], a: St
 internal proof fn sign_of_product(tables: [Factor], states: States) {
   require are_weights(tables)
   claim product_at(tables, states).top >= 0
+  claim (product_at(tables, states).top == 0) == any table in tables { table.at(states).top == 0 }
 
   if tables.size > 0 {
     sign_of_product(tables[..tables.size - 1], states)
@@ -271,4 +272,79 @@ internal proof fn averaged_in_any_order(a: [Axis], b: [Axis], rest: Tree) {
     averaged_in_any_order(a[1..], b.without(at), rest)
     same_behind_a_node(a[0], averaged(a[1..], rest), averaged(b.without(at), rest))
   }
+}
+
+// Odds that aren't 0.
+
+proof fn sign_of_odds(chances: [Axis], weights: [Factor], states: States) {
+  require are_weights(weights)
+  claim averaged(chances, :odds(weights)).worth(states).top >= 0
+  decreases chances.size
+
+  if chances.size == 0 {
+    sign_of_product(weights, states)
+    return
+  }
+
+  branches = averaged(chances[1..], :odds(weights)).along(chances[0], states)
+  prove every state in 0..branches.size { branches[state].top >= 0 } by {
+    sign_of_odds(chances[1..], weights, states.set(chances[0], state))
+  }
+
+  ratio.sign_of_sum(branches)
+}
+
+proof fn sign_of_branches(first: Axis, chances: [Axis], weights: [Factor], states: States) {
+  spec branches = averaged(chances, :odds(weights)).along(first, states)
+
+  require are_weights(weights)
+
+  claim (Ratio.sum(branches).top == 0) == every branch in branches { branch.top == 0 }
+
+  prove every state in 0..branches.size { branches[state].top >= 0 } by {
+    sign_of_odds(chances, weights, states.set(first, state))
+  }
+
+  ratio.sign_of_sum(branches)
+}
+
+// Follows branches whose odds aren't 0, down to a leaf.
+internal spec fn likely_leaf(chances: [Axis], weights: [Factor], states: States) -> States {
+  opaque
+
+  require are_weights(weights), averaged(chances, :odds(weights)).worth(states).top != 0
+  claim product_at(weights, result).top != 0
+  claim every axis: Axis { chances.has(axis) or result.of(axis) == states.of(axis) }
+  decreases chances.size
+
+  first = chances.first() else return states
+  sign_of_branches(first, chances[1..], weights, states)
+  branches = averaged(chances[1..], :odds(weights)).along(first, states)
+  state = branches.find_where(branch => branch.top != 0) else never
+  likely_leaf(chances[1..], weights, states.set(first, state))
+}
+
+internal proof fn likely_leaf_counts(
+  chances: [Axis],
+  weights: [Factor],
+  states: States,
+  leaf: States,
+) {
+  require are_weights(weights), product_at(weights, leaf).top != 0
+  require every axis: Axis {
+    leaf.of(axis) == states.of(axis) or chances.has(axis) or not mentions(weights, axis)
+  }
+
+  claim averaged(chances, :odds(weights)).worth(states).top != 0
+  decreases chances.size
+
+  if chances.size == 0 {
+    combined_ignores(:multiply, weights, states, leaf)
+    return
+  }
+
+  first = chances[0]
+  likely_leaf_counts(chances[1..], weights, states.set(first, leaf.of(first)), leaf)
+  sign_of_branches(first, chances[1..], weights, states)
+  prove averaged(chances[1..], :odds(weights)).along(first, states)[leaf.of(first)].top != 0
 }
