@@ -30,6 +30,8 @@ const no_limit = Size.max_items()
 // Tables can grow exponentially with the number of variables that bear on each other. This and the
 // functions below fail with `:too_large` before they would build one of more than `max_cells`.
 pub fn solve(network: Network, max_cells: Size = no_limit) -> Solution fails Problem {
+  claim if succeeds { solver.is_solution(network, result) }
+
   solver.solve(network, max_cells)
 }
 

@@ -72,7 +72,7 @@ spec fn Network.can_be_given(self, names: [Text]) -> Bool {
   have_no_repeat(names) and every name in names { @number_of(name) is not none }
 }
 
-spec fn Network.named(self, names: [Text]) -> [Variable] {
+internal spec fn Network.named(self, names: [Text]) -> [Variable] {
   opaque
 
   require every name in names { @number_of(name) is not none }

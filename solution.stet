@@ -15,11 +15,27 @@ pub data Policy { decision: Text, depends_on: List<Text>, choices: Map<List<Text
 // Returns the option to take. `facts` has the states of variables, by name, and any that the
 // decision's policy doesn't depend on are ignored.
 pub fn Solution.choose(self, decision: Str, facts: Map<Text, Text>) -> Text fails Problem {
+  spec found = @policies.first_where(each => each.decision == decision)
+
+  claim succeeds
+    == (found is some(policy)
+      and any situation, _ in policy.choices { policy.fits(facts, situation) })
+  claim if succeeds {
+    found is some(policy) and every situation, option in policy.choices {
+      if policy.fits(facts, situation) { result == option }
+    }
+  }
+
   policy =
     @policies.first_where(each => each.decision == decision) else fail :not_a_decision(decision)
   situation =
     policy.depends_on.map(name => facts.get(name) else fail Problem.missing_fact(decision, name))
   policy.choices.get(situation) else fail :impossible_situation(decision, situation)
+}
+
+spec fn Policy.fits(self, facts: Map<Text, Text>, situation: [Text]) -> Bool {
+  situation.size == @depends_on.size
+    and every at, name in @depends_on { facts.get(name) == situation[at] }
 }
 
 Policy is Shown {

@@ -2,26 +2,92 @@
 
 part proofs/solver
 
-import ./axis { Axis, States, advance, are_distinct, cell_count, cell_of }
+import ./axis {
+  Axis, States, advance, are_distinct, cell_count, cell_of, is_combination, rank, rank_at_the_ends,
+  rank_decides_states, rank_is_cell, same_cell,
+}
 import ./elimination { Choices, Elimination, axes_in }
-import ./factor { Factor }
+import ./factor { Factor, is_first_highest }
 import ./fraction { Fraction }
 import ./full_tree { Diagram, is_ascending }
 import ./network { Network, is_declared }
 import ./ratio { Ratio }
-import ./rows { state_names }
+import ./rows { Variable, are_named, axes_of, state_names }
 import ./solution { Policy, Solution }
 import ./timeline { Timeline }
 import ./tree { Tree, are_worth_the_same, are_weights, averaged, mentions, product_at }
 
-// The choices are by each decision's number, starting with the last.
+// The choices are by each decision's number.
 internal data Optimum { expected_payoff: Fraction, choices: Map<Size, Choices> }
 
 internal fn solve(network: Network, max_cells: Size) -> Solution {
+  claim if succeeds { is_solution(network, result) }
+
   optimum = optimize(network, network.timeline, max_cells)
-  policies =
-    optimum.choices.map((decision, choices) => policy(network, decision, choices, max_cells))
-  Solution { expected_payoff: optimum.expected_payoff, policies: policies.reversed() }
+  var policies = List<Policy>()
+  for decision in 0..network.variables.size {
+    invariant are_policies(network, policies, decision)
+
+    if network.timeline.is_decision(decision) {
+      policies.push(policy(network, decision, optimum.choices[decision], max_cells))
+    }
+  }
+
+  Solution { expected_payoff: optimum.expected_payoff, policies }
+}
+
+// Whether a solution has the full tree's payoff, and the right policy for each decision.
+internal spec fn is_solution(network: Network, solution: Solution) -> Bool {
+  solution.expected_payoff.value() == Diagram.of(network).best_payoff()
+    and are_policies(network, solution.policies, network.variables.size)
+}
+
+// Whether these are the policies for the decisions before `end`, in order.
+spec fn are_policies(network: Network, policies: [Policy], end: Int) -> Bool {
+  decisions = decisions_before(network, end)
+  policies.size == decisions.size
+    and every at, decision in decisions { is_policy(network, decision, policies[at]) }
+}
+
+spec fn decisions_before(network: Network, end: Int) -> [Int] {
+  if not (0 < end <= network.variables.size) { return [] }
+  earlier = decisions_before(network, end - 1)
+  if network.timeline.is_decision(end - 1) { earlier + [end - 1] } else { earlier }
+}
+
+spec fn is_policy(network: Network, decision: Int, policy: Policy) -> Bool {
+  opaque
+
+  if not (0 <= decision < network.variables.size) { return false }
+  diagram = Diagram.of(network)
+  variable = network.variables[decision]
+
+  // It depends only on what's known.
+  is_known = every name in policy.depends_on {
+    network.number_of(name) is some(column) and network.timeline.is_known(column, decision)
+  }
+
+  if policy.decision != variable.name or not is_known { return false }
+
+  // Whatever comes about, it has a row for that, with the first of the full tree's best options.
+  columns = network.named(policy.depends_on)
+  is_best = every world: States {
+    if diagram.can_happen(world) {
+      worths = diagram.tree_from(decision + 1).along(variable.axis, world)
+      any situation, choice in policy.choices {
+        are_named(columns, world, situation) and any option in 0..worths.size {
+          is_first_highest(worths, option) and choice == variable.states[option]
+        }
+      }
+    }
+  }
+
+  // It has no row for what can't come about.
+  is_best and every situation, _ in policy.choices {
+    any world: States {
+      diagram.can_happen(world) and are_named(columns, world, situation)
+    }
+  }
 }
 
 // Solves the network as if it had this timeline, which may have more observations than its own.
@@ -77,7 +143,7 @@ internal fn optimize(network: Network, timeline: Timeline, max_cells: Size) -> O
   Optimum { expected_payoff, choices }
 }
 
-// Whether there are choices for just the decisions from `start` on, starting with the last.
+// Whether there are choices for just the decisions from `start` on.
 spec fn are_solved(diagram: Diagram, choices: Map<Size, Choices>, start: Int) -> Bool {
   (every decision in max(start, 0)..diagram.timeline.size() {
     if diagram.timeline.is_decision(decision) { choices.has(decision) }
@@ -85,9 +151,6 @@ spec fn are_solved(diagram: Diagram, choices: Map<Size, Choices>, start: Int) ->
     and (every decision, best in choices {
       decision >= start and is_solved(diagram, decision, best)
     })
-    and every j in 0..choices.size {
-      every i in 0..j { choices.entry_list()[i].key > choices.entry_list()[j].key }
-    }
 }
 
 // Whether some choices use only what's known at a decision, and are the full tree's.
@@ -164,23 +227,51 @@ fn by_first_sight(chances: [Axis], timeline: Timeline) -> Map<Size?, List<Axis>>
 }
 
 fn policy(network: Network, decision: Size, best: Choices, max_cells: Size) -> Policy {
-  if not best.axes.all(axis => network.timeline.is_known(axis.variable, decision)) {
-    panic("a policy depends only on what is known when its decision is made")
-  }
+  proved require is_solved(Diagram.of(network), decision, best)
+  claim if succeeds { is_policy(network, decision, result) }
 
+  proof unfold is_solved(Diagram.of(network), decision, best)
   variable = network.variables[decision]
   known = best.axes.map(axis => network.variables[axis.variable])
+  prove axes_of(known) == best.axes
   is_possible = possible_situations(network, best.axes, max_cells)
+  named = Policy {
+    decision: variable.name,
+    depends_on: known.map(each => each.name),
+    choices: named_choices(variable, known, best, is_possible),
+  }
+
+  proof rows_make_a_policy(network, decision, known, best, is_possible, named)
+  named
+}
+
+// Writes the choices in the user's names, for the situations that are possible.
+fn named_choices(
+  decision: Variable,
+  known: [Variable],
+  best: Choices,
+  is_possible: [Bool],
+) -> Map<List<Text>, Text> {
+  proved require are_aligned(decision, known, best, is_possible)
+  claim has_rows(result, decision, known, best, is_possible, best.options.size)
+
   var states = List.filled(known.size, 0), choices = Map<List<Text>, Text>()
+  proof rank_at_the_ends(best.axes, states)
   for cell, option in best.options {
+    invariant is_combination(best.axes, states)
+      and (cell == best.options.size or rank(best.axes, states) == cell)
+    invariant has_rows(choices, decision, known, best, is_possible, cell)
+
     if is_possible[cell] {
-      choices[state_names(known, states)] = variable.states[option]
+      situation = state_names(known, states)
+      proof only_one_cell_is_named(known, states, situation)
+      choices[situation] = decision.states[option]
     }
 
     _ = advance(edit states, best.axes)
   }
 
-  Policy { decision: variable.name, depends_on: known.map(each => each.name), choices }
+  choices
 }
 
 // Says of each combination of states, in reading order, whether any choices could bring it about.

@@ -131,3 +131,10 @@ internal spec fn States.from(axes: [Axis], listed: [Int]) -> States {
   if axes.size == 0 { return States.first() }
   States.from(axes[1..], listed[1..]).set(axes[0], listed[0])
 }
+
+internal proof fn rank_is_cell(axes: [Axis], listed: [Int], states: States) {
+  require listed.size == axes.size, every at in 0..axes.size { listed[at] == states.of(axes[at]) }
+  claim rank(axes, listed) == cell_of(axes, states)
+
+  if axes.size > 0 { rank_is_cell(axes[1..], listed[1..], states) }
+}
