@@ -8,7 +8,9 @@ import ./factor { Factor }
 import ./network { Network, is_declared, is_distribution }
 import ./ratio { Ratio }
 import ./timeline { Timeline }
-import ./tree { Tree, are_weights, are_worth_the_same, averaged, mentions, product_at }
+import ./tree {
+  Tree, are_weights, are_worth_the_same, averaged, is_worth_no_more, mentions, product_at,
+}
 
 // A network, with its own timeline or one that has more observations.
 internal spec data Diagram { network: Network, timeline: Timeline }

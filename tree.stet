@@ -54,6 +54,10 @@ internal spec fn are_worth_the_same(a: Tree, b: Tree) -> Bool {
   every states: States { a.worth(states) == b.worth(states) }
 }
 
+internal spec fn is_worth_no_more(a: Tree, b: Tree) -> Bool {
+  every states: States { not b.worth(states).is_below(a.worth(states)) }
+}
+
 internal spec fn product_at(tables: [Factor], states: States) -> Ratio {
   combined_at(:multiply, tables, states)
 }

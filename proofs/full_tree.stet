@@ -311,3 +311,124 @@ internal proof fn Diagram.parts_can_happen(self, chances: [Axis], world: States)
     }
   }
 }
+
+// Free information never lowers the best payoff.
+
+spec fn Diagram.knows_no_more(self, informed: Diagram) -> Bool {
+  identical(@network, informed.network) and every axis: Axis {
+    if @is_chance(axis) and @timeline.observed_before(axis.variable) is some(first) {
+      informed.is_seen_before(axis, first + 1)
+    }
+  }
+}
+
+// What another diagram has seen before `start`, and this one hasn't.
+spec fn Diagram.missed_before(self, informed: Diagram, start: Int) -> [Axis] {
+  opaque
+
+  claim are_distinct(result)
+  claim every axis: Axis {
+    result.has(axis)
+      == (@is_chance(axis)
+        and not @is_seen_before(axis, start)
+        and informed.is_seen_before(axis, start))
+  }
+
+  @unseen_before(start).filter(axis => informed.is_seen_before(axis, start))
+}
+
+internal proof fn observing_does_no_harm(
+  network: Network,
+  informed: Timeline,
+  chance: Size,
+  before: Size,
+) {
+  require informed.is_informed(network.timeline, chance, before)
+
+  spec blind = Diagram.of(network)
+  spec wiser = Diagram { network, timeline: informed }
+
+  claim not wiser.best_payoff().is_below(blind.best_payoff())
+
+  prove every axis: Axis {
+    if blind.is_chance(axis) and network.timeline.observed_before(axis.variable) is some(first) {
+      wiser.is_seen_before(axis, first + 1)
+    }
+  } by {
+    if blind.is_chance(axis) and network.timeline.observed_before(axis.variable) is some(first) {
+      prove informed.is_known(axis.variable, first)
+    }
+  }
+
+  blind.is_no_better_from(wiser, 0)
+  missed = blind.missed_before(wiser, 0)
+  prove missed.size == 0 by {
+    prove if missed.size > 0 { missed.has(missed[0]) }
+  }
+}
+
+proof fn Diagram.is_no_better_from(self, informed: Diagram, start: Size) {
+  require @knows_no_more(informed), start <= @network.variables.size
+  claim is_worth_no_more(
+    @tree_from(start),
+    averaged(@missed_before(informed, start), informed.tree_from(start)),
+  )
+  decreases @network.variables.size - start
+
+  missed = @missed_before(informed, start)
+  prove every axis: Axis { informed.is_chance(axis) == @is_chance(axis) }
+  if start == @network.variables.size {
+    all = @tables_of(@chances())
+    leaves = Tree.outcome(all, @network.payoff_tables())
+    prove informed.chances() == @chances() by {
+      unfold @chances()
+      unfold informed.chances()
+    }
+
+    prove informed.tables_of(informed.chances()) == all
+    regroups(@revealed_at(none), [], missed, informed.revealed_at(none), leaves)
+    return
+  }
+
+  @is_no_better_from(informed, start + 1)
+  later = @missed_before(informed, start + 1)
+  rest = informed.tree_from(start + 1)
+  if not @timeline.is_decision(start) {
+    prove every axis: Axis {
+      not @is_first_seen(axis, start) and not informed.is_first_seen(axis, start)
+    }
+
+    tree.averaged_in_any_order(later, missed, rest)
+    return
+  }
+
+  made = @network.variables[start].axis
+  tree.no_more_behind_a_node(made, @tree_from(start + 1), averaged(later, rest))
+  tree.looking_at_many_does_no_harm(made, later, rest)
+  tree.no_more_in_two_steps(
+    :decision(made, @tree_from(start + 1)),
+    :decision(made, averaged(later, rest)),
+    averaged(later, :decision(made, rest)),
+  )
+  tree.no_more_when_averaged(
+    @revealed_at(start),
+    :decision(made, @tree_from(start + 1)),
+    averaged(later, :decision(made, rest)),
+  )
+  regroups(@revealed_at(start), later, missed, informed.revealed_at(start), :decision(made, rest))
+}
+
+proof fn regroups(a: [Axis], b: [Axis], c: [Axis], d: [Axis], rest: Tree) {
+  require are_distinct(a), are_distinct(b), are_distinct(c), are_distinct(d)
+  require every axis: Axis {
+    not (a.has(axis) and b.has(axis))
+      and not (c.has(axis) and d.has(axis))
+      and (a.has(axis) or b.has(axis)) == (c.has(axis) or d.has(axis))
+  }
+
+  claim are_worth_the_same(averaged(a, averaged(b, rest)), averaged(c, averaged(d, rest)))
+
+  tree.averaged_join(a, b, rest)
+  tree.averaged_join(c, d, rest)
+  tree.averaged_in_any_order(a + b, c + d, rest)
+}

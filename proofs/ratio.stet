@@ -217,3 +217,20 @@ internal proof fn highest_is(numbers: [Ratio], at: Int) {
   highest = Ratio.highest(numbers)
   gcd.lowest_terms_are_unique(highest.top, highest.bottom, numbers[at].top, numbers[at].bottom)
 }
+
+internal proof fn sums_keep_order(low: [Ratio], high: [Ratio]) {
+  require low.size == high.size, every at in 0..low.size { not high[at].is_below(low[at]) }
+  claim not Ratio.sum(high).is_below(Ratio.sum(low))
+  decreases low.size
+
+  if low.size == 0 { return }
+  last = low.size - 1
+  a = Ratio.sum(low[..last])
+  b = Ratio.sum(high[..last])
+  sums_keep_order(low[..last], high[..last])
+  order_survives(b, a, low[last])
+  commutes(a, low[last])
+  commutes(b, low[last])
+  order_survives(high[last], low[last], b)
+  order_is_transitive(a.plus(low[last]), b.plus(low[last]), b.plus(high[last]))
+}

@@ -348,3 +348,97 @@ internal proof fn likely_leaf_counts(
   sign_of_branches(first, chances[1..], weights, states)
   prove averaged(chances[1..], :odds(weights)).along(first, states)[leaf.of(first)].top != 0
 }
+
+// Seeing a variable sooner.
+
+internal proof fn no_more_in_two_steps(a: Tree, b: Tree, c: Tree) {
+  require is_worth_no_more(a, b), is_worth_no_more(b, c)
+  claim is_worth_no_more(a, c)
+
+  prove every states: States { not c.worth(states).is_below(a.worth(states)) } by {
+    ratio.order_is_transitive(a.worth(states), b.worth(states), c.worth(states))
+  }
+}
+
+internal proof fn no_more_behind_a_node(axis: Axis, a: Tree, b: Tree) {
+  require is_worth_no_more(a, b)
+  claim is_worth_no_more(:chance(axis, a), :chance(axis, b))
+  claim is_worth_no_more(:decision(axis, a), :decision(axis, b))
+
+  prove every states: States {
+    not Ratio.sum(b.along(axis, states)).is_below(Ratio.sum(a.along(axis, states)))
+      and not Ratio.highest(b.along(axis, states)).is_below(Ratio.highest(a.along(axis, states)))
+  } by {
+    low = a.along(axis, states)
+    high = b.along(axis, states)
+    ratio.sums_keep_order(low, high)
+    if low.find(Ratio.highest(low)) is some(at) {
+      ratio.order_is_transitive(low[at], high[at], Ratio.highest(high))
+    }
+  }
+}
+
+internal proof fn no_more_when_averaged(chances: [Axis], a: Tree, b: Tree) {
+  require is_worth_no_more(a, b)
+  claim is_worth_no_more(averaged(chances, a), averaged(chances, b))
+
+  if chances.size > 0 {
+    no_more_when_averaged(chances[1..], a, b)
+    no_more_behind_a_node(chances[0], averaged(chances[1..], a), averaged(chances[1..], b))
+  }
+}
+
+// Whatever was best without seeing the variable can still be chosen after seeing it.
+proof fn looking_first_does_no_harm(decision: Axis, chance: Axis, rest: Tree) {
+  require decision != chance
+  claim is_worth_no_more(
+    :decision(decision, :chance(chance, rest)),
+    :chance(chance, :decision(decision, rest)),
+  )
+
+  prove every states: States {
+    not Ratio.sum(Tree.decision(decision, rest).along(chance, states))
+      .is_below(Ratio.highest(Tree.chance(chance, rest).along(decision, states)))
+  } by {
+    blind = Tree.chance(chance, rest).along(decision, states)
+    informed = Tree.decision(decision, rest).along(chance, states)
+    if blind.find(Ratio.highest(blind)) is some(option) {
+      stubborn = rest.along(chance, states.set(decision, option))
+      prove every state in 0..chance.size { not informed[state].is_below(stubborn[state]) } by {
+        seen = states.set(chance, state)
+        worth_goes_by_states(
+          rest,
+          states.set(decision, option).set(chance, state),
+          seen.set(decision, option),
+        )
+        prove stubborn[state] == rest.along(decision, seen)[option]
+      }
+
+      ratio.sums_keep_order(stubborn, informed)
+    }
+  }
+}
+
+internal proof fn looking_at_many_does_no_harm(decision: Axis, chances: [Axis], rest: Tree) {
+  require not chances.has(decision)
+  claim is_worth_no_more(
+    :decision(decision, averaged(chances, rest)),
+    averaged(chances, :decision(decision, rest)),
+  )
+
+  if chances.size == 0 { return }
+  first = chances[0]
+  inner = averaged(chances[1..], rest)
+  looking_at_many_does_no_harm(decision, chances[1..], rest)
+  looking_first_does_no_harm(decision, first, inner)
+  no_more_behind_a_node(
+    first,
+    :decision(decision, inner),
+    averaged(chances[1..], :decision(decision, rest)),
+  )
+  no_more_in_two_steps(
+    :decision(decision, :chance(first, inner)),
+    :chance(first, :decision(decision, inner)),
+    averaged(chances, :decision(decision, rest)),
+  )
+}
