@@ -7,7 +7,6 @@ import ./axis { Axis, States, are_distinct, cell_count, cell_of, cell_splits }
 import ./factor { Factor, Operation, is_first_highest }
 import ./fraction { Fraction }
 import ./pool { Pool }
-import ./problem { Problem }
 import ./ratio { Ratio }
 import ./tree {
   Tree, are_weights, are_worth_the_same, averaged, combined_at, mentions, product_at, sum_at,
@@ -52,6 +51,9 @@ internal spec fn Elimination.is_maximum_of(
       if @mentions(axis) or choices.axes.has(axis) { earlier.mentions(axis) and axis != decision }
     }
 }
+
+// The only way that eliminating can fail.
+internal data TooLarge {}
 
 // The best option for each combination of some variables' states, in reading order.
 internal data Choices { axes: List<Axis>, options: List<Size> }
@@ -380,7 +382,7 @@ fn Elimination.combined(self, factors: [Factor], axes: [Axis], operation: Operat
       and every states: States { result.at(states) == combined_at(operation, factors, states) }
   }
 
-  if not fits(axes, @max_cells) { fail Problem.too_large(@max_cells) }
+  if not fits(axes, @max_cells) { fail TooLarge {} }
 
   if factors.is_empty() {
     return Factor.constant(Fraction.whole(if operation is :add { 0 } else { 1 })).spread(axes)

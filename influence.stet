@@ -3,6 +3,7 @@
 
 pub module
 
+import ./elimination { TooLarge }
 import ./fraction
 import ./information
 import ./network
@@ -31,8 +32,9 @@ const no_limit = Size.max_items()
 // functions below fail with `:too_large` before they would build one of more than `max_cells`.
 pub fn solve(network: Network, max_cells: Size = no_limit) -> Solution fails Problem {
   claim if succeeds { solver.is_solution(network, result) }
+  claim succeeds or fails :too_large(_)
 
-  solver.solve(network, max_cells)
+  solver.solve(network, max_cells) catch TooLarge(_) { fail :too_large(max_cells) }
 }
 
 // How much the best expected payoff would rise if a chance variable were known from a decision
@@ -43,12 +45,25 @@ pub fn value_of_observing(
   before: Str,
   max_cells: Size = no_limit,
 ) -> Fraction fails Problem {
-  information.value_of_observing(network, chance, before, max_cells)
+  claim if succeeds {
+    information.is_value_of(network, chance, before, result) and result.top() >= 0
+  }
+
+  claim network.allows(chance, before) == (succeeds or fails :too_large(_))
+
+  information.value_of_observing(network, chance, before, max_cells) catch TooLarge(_) {
+    fail :too_large(max_cells)
+  }
 }
 
 // Values each observation that the network allows and doesn't already make, taken one at a time.
 // They're in order of their decisions, and then of their chance variables.
 pub fn possible_observations(network: Network, max_cells: Size = no_limit) -> List<Observation>
     fails Problem {
-  information.possible_observations(network, max_cells)
+  claim if succeeds { information.are_all_valued(network, result) }
+  claim succeeds or fails :too_large(_)
+
+  information.possible_observations(network, max_cells) catch TooLarge(_) {
+    fail :too_large(max_cells)
+  }
 }

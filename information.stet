@@ -1,42 +1,70 @@
 // What it would be worth to learn something before choosing.
 
+import ./elimination { TooLarge }
 import ./fraction { Fraction }
+import ./full_tree { Diagram, observing_does_no_harm }
 import ./network { Network }
 import ./problem { Problem }
+import ./ratio { Ratio }
 import ./solver { optimize }
-import ./timeline { Influenced }
+import ./timeline { Influenced, Timeline }
 
 // `value` is the most that it's worth paying to learn `chance` just before the decision `before`.
 pub data Observation { chance: Text, before: Text, value: Fraction }
+
+// Whether an observation is allowed, and raises the full tree's best payoff by just this much.
+internal spec fn is_value_of(network: Network, chance: Str, before: Str, value: Fraction) -> Bool {
+  opaque
+
+  network.allows(chance, before) and any informed: Timeline {
+    network.observes_in(informed, chance, before)
+      and value.value().plus(Diagram.of(network).best_payoff())
+        == Diagram { network, timeline: informed }.best_payoff()
+  }
+}
 
 internal fn value_of_observing(
   network: Network,
   chance: Str,
   before: Str,
   max_cells: Size,
-) -> Fraction fails Problem {
-  claim if succeeds { result.top() >= 0 }
+) -> Fraction fails Problem | TooLarge {
+  claim if succeeds {
+    is_value_of(network, chance, before, result) and result.top() >= 0
+  }
+
+  claim network.allows(chance, before) == (succeeds or fails TooLarge)
+  claim never fails Problem.too_large(_)
 
   informed = network.timeline_observing(chance, before)
   baseline = optimize(network, network.timeline, max_cells).expected_payoff
-  gain(baseline, optimize(network, informed, max_cells).expected_payoff)
+  best = optimize(network, informed, max_cells).expected_payoff
+  value = best.sub(baseline)
+  proof gain_is_the_value(network, informed, chance, before, baseline, best, value)
+  value
 }
 
 internal fn possible_observations(network: Network, max_cells: Size) -> List<Observation> {
-  claim if succeeds {
-    every observation in result { observation.value.top() >= 0 }
-  }
+  claim if succeeds { are_all_valued(network, result) }
 
   timeline = network.timeline
   baseline = optimize(network, timeline, max_cells).expected_payoff
   var observations = List<Observation>()
   for decision, before in network.variables {
+    invariant are_valued_up_to(network, observations, decision, 0)
+
     if not timeline.is_decision(decision) { continue }
     for variable, chance in network.variables {
+      invariant are_valued_up_to(network, observations, decision, variable)
+
       if timeline.is_decision(variable) or timeline.is_known(variable, decision) { continue }
       var informed = copy timeline
       informed.observe(variable, decision) catch Influenced(_) { continue }
-      value = gain(baseline, optimize(network, informed, max_cells).expected_payoff)
+      prove network.number_of(chance.name) == variable
+        and network.number_of(before.name) == decision
+      best = optimize(network, informed, max_cells).expected_payoff
+      value = best.sub(baseline)
+      proof gain_is_the_value(network, informed, chance.name, before.name, baseline, best, value)
       observations.push(Observation { chance: chance.name, before: before.name, value })
     }
   }
@@ -44,13 +72,85 @@ internal fn possible_observations(network: Network, max_cells: Size) -> List<Obs
   observations
 }
 
-fn gain(baseline: Fraction, informed: Fraction) -> Fraction {
-  claim result.top() >= 0
+// Whether a list has each observation that's allowed and isn't made yet, and no other, with its
+// value. They're in order of their decisions, and then of their chance variables.
+internal spec fn are_all_valued(network: Network, observations: [Observation]) -> Bool {
+  are_valued_up_to(network, observations, network.variables.size, 0)
+}
 
-  value = informed.sub(baseline)
-  if value.is_negative() {
-    panic("free information can be ignored, so it never lowers the payoff")
+spec fn are_valued_up_to(
+  network: Network,
+  observations: [Observation],
+  decision: Int,
+  variable: Int,
+) -> Bool {
+  (every each in observations {
+    is_value_of(network, each.chance, each.before, each.value)
+      and each.value.top() >= 0
+      and is_open(network, each.place(network))
+      and each.place(network).is_before(Place { decision, variable })
+  })
+    and (every j in 0..observations.size {
+      every i in 0..j {
+        observations[i].place(network).is_before(observations[j].place(network))
+      }
+    })
+    and every place: Place {
+      if is_open(network, place) and place.is_before(Place { decision, variable }) {
+        any each in observations { each.place(network) == place }
+      }
+    }
+}
+
+// An observation, by its variables' numbers.
+spec data Place { decision: Int, variable: Int }
+
+spec fn Observation.place(self, network: Network) -> Place {
+  Place {
+    decision: network.number_of(@before) else -1,
+    variable: network.number_of(@chance) else -1,
   }
+}
 
-  value
+spec fn Place.is_before(self, other: Place) -> Bool {
+  @decision < other.decision or (@decision == other.decision and @variable < other.variable)
+}
+
+spec fn is_open(network: Network, place: Place) -> Bool {
+  Place { decision, variable } = place
+  timeline = network.timeline
+  0 <= decision < timeline.size()
+    and 0 <= variable < timeline.size()
+    and timeline.is_decision(decision)
+    and not timeline.is_decision(variable)
+    and not timeline.is_known(variable, decision)
+    and not timeline.is_unsettled(variable, decision)
+}
+
+// Free information can be ignored, so it never lowers the payoff.
+proof fn gain_is_the_value(
+  network: Network,
+  informed: Timeline,
+  chance: Str,
+  before: Str,
+  baseline: Fraction,
+  best: Fraction,
+  gain: Fraction,
+) {
+  require network.allows(chance, before), network.observes_in(informed, chance, before)
+  require baseline.value() == Diagram.of(network).best_payoff()
+  require best.value() == Diagram { network, timeline: informed }.best_payoff()
+  require gain.value().plus(baseline.value()) == best.value()
+  claim is_value_of(network, chance, before, gain) and gain.top() >= 0
+
+  observing_does_no_harm(
+    network,
+    informed,
+    network.number_of(chance) else 0,
+    network.number_of(before) else 0,
+  )
+  ratio.commutes(gain.value(), baseline.value())
+  ratio.identities(baseline.value())
+  ratio.order_survives(gain.value(), Ratio.zero(), baseline.value())
+  unfold is_value_of(network, chance, before, gain)
 }
