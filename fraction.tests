@@ -14,6 +14,27 @@ test "whole numbers, decimals and ratios are read exactly" {
   expect "{number(written)}" == shown
 }
 
+test "a decimal is its digits over a power of ten, with any sign and any zeros" (
+  whole: u16,
+  decimals: u32,
+) {
+  (sign, direction) = each(("", 1), ("+", 1), ("-", -1))
+  places = each(1, 2, 5, 12)
+  scale = 10.pow(places)
+  part = Int(decimals) % scale
+  expected = Fraction.ratio(direction * (Int(whole) * scale + part), scale)
+  expect number("{sign}{whole}.{part.zero_pad(places)}") == expected
+  expect number("{sign}00{whole}.{part.zero_pad(places)}00") == expected
+  expect number("{sign}0.{part.zero_pad(places)}") == Fraction.ratio(direction * part, scale)
+}
+
+test "a ratio is its top over its bottom, and what's shown reads back" (top: Int, bottom: u32) {
+  expect Fraction.parse("{top}/{bottom}") == Fraction.ratio(top, bottom)
+  fraction = Fraction.ratio(top, bottom) else return
+  cube = fraction.mul(fraction).mul(fraction)
+  expect number("{cube}") == cube
+}
+
 test "anything else isn't a number" {
   text = each("", ".", "-", "1/0", "1/-2", "1/", "/2", ".-5", "1.2.3", "0.5/2", " 1", "1e3", "5%")
   expect Fraction.parse(text) is none

@@ -16,6 +16,12 @@ pub data Row { when: List<Text>, numbers: List<Fraction> }
 
 // Makes a row from written numbers, as in `Row(["wet"], ["0.25", "3/4"])`.
 pub fn Row.new(when: [Text], numbers: [Text]) -> Row fails Problem {
+  claim if succeeds {
+    result.when == when
+      and result.numbers.size == numbers.size
+      and every at, text in numbers { Fraction.parse(text) == result.numbers[at] }
+  }
+
   Row {
     when,
     numbers: numbers.map(text => Fraction.parse(text) else fail Problem.not_a_number(text)),
