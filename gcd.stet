@@ -2,7 +2,7 @@
 
 part proofs/gcd
 
-import big { Integer }
+import big { Integer, Nat }
 
 // The greatest common divisor of a and b, with the numbers that show that it is.
 internal spec data Bezout { divisor: Int, left: Int, right: Int, x: Int, y: Int }
@@ -50,24 +50,65 @@ internal fn greatest_common_divisor(a: Integer, b: Integer) -> Integer {
     return gcd_with_int(b, small)
   }
 
-  var high = copy a, low = copy b
+  var high = a.abs(), low = b.abs()
+  proof gcd_ignores_signs(a.value(), b.value())
   loop {
+    invariant high.value() >= 0 and low.value() >= 0
     invariant gcd(high.value(), low.value()) == gcd(a.value(), b.value())
 
-    if low.magnitude.bit_length() <= 62 and low.abs().to_int() is some(small) {
-      proof gcd_ignores_signs(high.value(), low.value())
+    if low.to_int() is some(small) {
       proof unfold bezout(high.value(), 0)
-      return if small == 0 { high.abs() } else { gcd_with_int(high, small) }
+      return if small == 0 { high } else { gcd_with_int(high, small) }
     }
 
     (high, low) = if leading_steps(high, low) is some(Steps { p, q, r, s }) {
       proof steps_keep_gcd(high.value(), low.value(), p, q, r, s)
-      (high.mul_int(p).add(low.mul_int(q)), high.mul_int(r).add(low.mul_int(s)))
+      proof gcd_ignores_signs(
+        p * high.value() + q * low.value(),
+        r * high.value() + s * low.value(),
+      )
+      (combine(p, high.magnitude, q, low.magnitude), combine(r, high.magnitude, s, low.magnitude))
     } else {
       rest = remainder(high, low)
       (low, rest)
     }
   }
+}
+
+// Works out |p*a + q*b| in one pass, which is most of the work on large numbers.
+fn combine(p: Int, a: Nat, q: Int, b: Nat) -> Integer {
+  claim result.value() == (p * a.value() + q * b.value()).abs()
+
+  size = max(a.limbs.size, b.limbs.size)
+  var limbs = List<u64>(), carry: i128 = 0
+  limbs.reserve(size + 1)
+  for at in 0..size {
+    invariant limbs.size == at
+    invariant big.limbs_value(limbs) + carry * big.place_value(2 * at)
+      == p * lowest(a, at) + q * lowest(b, at)
+
+    sum = carry + i128(p) * i128(a.limbs.get(at) else 0) + i128(q) * i128(b.limbs.get(at) else 0)
+    proof {
+      one_more_limb(a, at)
+      one_more_limb(b, at)
+      big.value_after_push(limbs, u64.wrap(sum))
+      prove big.place_value(2 * at + 2) == (1 << 64) * big.place_value(2 * at)
+    }
+
+    limbs.push(u64.wrap(sum))
+    carry = sum >> 64
+  }
+
+  prove lowest(a, size) == a.value() and lowest(b, size) == b.value()
+
+  // That's rare, since it takes a wrong quotient.
+  if carry < 0 {
+    return a.to_integer().mul_int(p).add(b.to_integer().mul_int(q)).abs()
+  }
+
+  proof big.value_after_push(limbs, u64(carry))
+  limbs.push(u64(carry))
+  Nat.from_limbs(limbs).to_integer()
 }
 
 fn gcd_with_int(number: Integer, small: Int) -> Integer {
@@ -93,6 +134,7 @@ fn gcd_with_int(number: Integer, small: Int) -> Integer {
 
 fn remainder(number: Integer, divisor: Integer) -> Integer {
   claim gcd(divisor.value(), result.value()) == gcd(number.value(), divisor.value())
+  claim if number.value() >= 0 { result.value() >= 0 }
 
   division = number.div_rem_truncated(divisor) else panic("the divisor isn't 0")
   proof steps_keep_gcd(number.value(), divisor.value(), 0, 1, 1, -division.quotient.value())

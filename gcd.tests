@@ -1,5 +1,3 @@
-import big { Nat }
-
 fn integer(is_negative: Bool, limbs: [u64]) -> Integer {
   Integer.from_sign_and_magnitude(is_negative, Nat.from_limbs(limbs))
 }

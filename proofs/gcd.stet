@@ -115,3 +115,16 @@ internal proof fn lowest_terms_are_unique(a: Int, b: Int, c: Int, d: Int) {
   prove b == b * (second.x * c + second.y * d)
   multiples_of_each_other(b, d, second.x * a + second.y * b, first.x * c + first.y * d)
 }
+
+// The value of a number's lowest limbs.
+spec fn lowest(number: Nat, count: Int) -> Int {
+  big.limbs_value(number.limbs[..count.clamp(0, number.limbs.size)])
+}
+
+proof fn one_more_limb(number: Nat, at: Int) {
+  require at >= 0
+  claim lowest(number, at + 1)
+    == lowest(number, at) + big.place_value(2 * at) * (number.limbs.get(at) else 0)
+
+  if at < number.limbs.size { big.prefix_value_step(number.limbs, at) }
+}
