@@ -91,9 +91,6 @@ internal fn advance(edit states: [Int], axes: [Axis]) -> Bool {
   claim if result { rank(axes, states) == rank(axes, old states) + 1 }
 
   for at, axis in reverse axes {
-    invariant states.size == axes.size and states[..at] == (old states)[..at]
-    invariant every i in at..axes.size { states[i] == 0 and (old states)[i] == axes[i].size - 1 }
-
     states[at] += 1
     if states[at] < axis.size {
       proof carries_to(axes, old states, states, at)
@@ -114,8 +111,6 @@ internal fn stride(axes: [Axis], wanted: Axis) -> Int {
 
   var cells = 1
   for at, axis in reverse axes {
-    invariant cells == cell_count(axes[at..]) and not axes[at..].has(wanted)
-
     if axis == wanted {
       proof stride_at(axes, at)
       return cells
@@ -136,8 +131,6 @@ internal fn positions(source: [Axis], axes: [Axis]) -> List<Int> {
   var found: List<Int> = [0]
   proof no_axes_have_one_position(source)
   for done, axis in reverse axes {
-    invariant are_positions(found, source, axes[done..])
-
     spec before = found
     step = stride(source, axis)
     block = found.size
@@ -151,8 +144,6 @@ internal fn positions(source: [Axis], axes: [Axis]) -> List<Int> {
 
         found.push(found[at] + state * step)
       }
-
-      proof repeated_once_more(found, started, before, state, step)
     }
 
     proof positions_with_an_axis(found, before, source, axes[done..])

@@ -201,7 +201,6 @@ fn Elimination.averages(
   proof no_payoffs_need_no_averages(joint, totals, chance)
   for at, group in groups {
     invariant done == groups[..at].flat_map(each => each.payoffs)
-    invariant are_averages(averages, done, joint, totals, chance)
 
     average = @average(group, joint, totals, chance)
     proof averages_join(averages, done, average, group.payoffs, joint, totals, chance)
@@ -229,7 +228,6 @@ fn grouped(payoffs: [Factor], joint: [Axis], chance: Axis) -> List<Group> {
   var groups = List<Group>(), places = Map<List<Axis>, Size>()
   for at, payoff in payoffs {
     invariant is_permutation(groups.flat_map(group => group.payoffs), payoffs[..at])
-    invariant every group in groups { group.is_for(joint, chance) }
     invariant every axes, place in places { place < groups.size and groups[place].axes == axes }
 
     axes = axes_ending_in(chance, copy joint + payoff.axes)
@@ -390,16 +388,7 @@ fn Elimination.combined(self, factors: [Factor], axes: [Axis], operation: Operat
 
   var all = factors[0].spread(axes)
   proof one_table_combines_to_itself(factors[0])
-  prove factors[..1] == [factors[0]]
-  for at in 1..factors.size {
-    invariant all.axes == axes
-    invariant every states: States {
-      all.at(states) == combined_at(operation, factors[..at], states)
-    }
-
-    prove factors[..at + 1][..at] == factors[..at]
-    all.merge(factors[at], operation)
-  }
+  for at in 1..factors.size { all.merge(factors[at], operation) }
 
   all
 }

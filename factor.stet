@@ -3,8 +3,8 @@
 part proofs/factor
 
 import ./axis {
-  Axis, States, are_distinct, cell_count, cell_moves, cell_of, cell_splits, positions, same_cell,
-  stride, stride_at, stride_of,
+  Axis, States, are_distinct, cell_count, cell_moves, cell_of, cell_splits, positions, stride,
+  stride_at, stride_of,
 }
 import ./fraction { Fraction, values_of }
 import ./ratio { Ratio }
@@ -120,7 +120,6 @@ internal fn Factor.merge(edit self, other: Factor, operation: Operation) {
 
   cells = positions(other.axes, @axes)
   for cell, at in cells {
-    invariant @values.size == cells.size and @values[cell..] == (old @values)[cell..]
     invariant every done in 0..cell {
       0 <= cells[done] < other.values.size
         and @values[done].value()
@@ -203,12 +202,8 @@ internal fn Factor.trimmed(take self) -> Factor {
   claim every axis in result.axes { @axes.has(axis) }
   claim every states: States { result.at(states) == @at(states) }
 
-  spec whole = self
   var factor = take self
   for axis in copy factor.axes {
-    invariant every kept in factor.axes { whole.axes.has(kept) }
-    invariant every states: States { factor.at(states) == whole.at(states) }
-
     if not factor.varies_along(axis) { factor = factor.at_first_state(axis) }
   }
 

@@ -58,7 +58,6 @@ pub proof fn equal_exactly_when_values_are(a: Fraction, b: Fraction) {
 pub fn Fraction.whole(number: Int) -> Fraction {
   claim result.top() == number and result.bottom() == 1
 
-  proof gcd.coprime_by(number, 1, 0, 1)
   Fraction { numerator: Integer.from_int(number), denominator: Integer.from_int(1) }
 }
 

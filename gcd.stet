@@ -51,7 +51,6 @@ internal fn greatest_common_divisor(a: Integer, b: Integer) -> Integer {
   }
 
   var high = a.abs(), low = b.abs()
-  proof gcd_ignores_signs(a.value(), b.value())
   loop {
     invariant high.value() >= 0 and low.value() >= 0
     invariant gcd(high.value(), low.value()) == gcd(a.value(), b.value())
@@ -99,8 +98,6 @@ fn combine(p: Int, a: Nat, q: Int, b: Nat) -> Integer {
     carry = sum >> 64
   }
 
-  prove lowest(a, size) == a.value() and lowest(b, size) == b.value()
-
   // That's rare, since it takes a wrong quotient.
   if carry < 0 {
     return a.to_integer().mul_int(p).add(b.to_integer().mul_int(q)).abs()
@@ -116,10 +113,7 @@ fn gcd_with_int(number: Integer, small: Int) -> Integer {
   claim result.value() == gcd(number.value(), small)
 
   proof gcd_commutes(number.value(), small)
-  if small == 1 {
-    proof gcd_is(1, number.value(), 1, 1, number.value(), 1, 0)
-    return Integer.from_int(1)
-  }
+  if small == 1 { return Integer.from_int(1) }
 
   other = if number.to_int() is some(fitted) and fitted > Int.min_value() {
     fitted
@@ -179,6 +173,7 @@ fn round_of_steps(high: i128, low: i128) -> Steps? {
 
   var p = 1, q = 0, r = 0, s = 1
   while b.abs() >= 1 << 32 {
+    // Each step only flips the determinant's sign.
     invariant (p * s - q * r).abs() == 1
 
     quotient = a / b

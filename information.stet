@@ -51,8 +51,6 @@ internal fn possible_observations(network: Network, max_cells: Size) -> List<Obs
   baseline = optimize(network, timeline, max_cells).expected_payoff
   var observations = List<Observation>()
   for decision, before in network.variables {
-    invariant are_valued_up_to(network, observations, decision, 0)
-
     if not timeline.is_decision(decision) { continue }
     for variable, chance in network.variables {
       invariant are_valued_up_to(network, observations, decision, variable)
@@ -152,5 +150,4 @@ proof fn gain_is_the_value(
   ratio.commutes(gain.value(), baseline.value())
   ratio.identities(baseline.value())
   ratio.order_survives(gain.value(), Ratio.zero(), baseline.value())
-  unfold is_value_of(network, chance, before, gain)
 }

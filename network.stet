@@ -2,15 +2,15 @@
 
 part proofs/network
 
-import ./axis { Axis, States, are_distinct, cell_count, cell_of, cell_splits }
+import ./axis { Axis, States, are_distinct, cell_of, cell_splits }
 import ./factor { Factor }
-import ./fraction { Fraction, values_of }
+import ./fraction { values_of }
 import ./problem { Problem }
 import ./rows {
   Row, Variable, are_named, are_probabilities, arrange, axes_of, check_probabilities, first_repeat,
   have_no_repeat, holds_row, is_table,
 }
-import ./timeline { Influenced, Timeline }
+import ./timeline { Timeline }
 
 pub type Network {
   internal readonly variables: List<Variable>,

@@ -58,7 +58,6 @@ internal fn first_repeat(names: [Text]) -> Text? {
 
   var seen = Set<Text>()
   for at, name in names {
-    invariant have_no_repeat(names[..at])
     invariant every other: Text { seen.has(other) == names[..at].has(other) }
 
     if seen.has(name) { return name }
@@ -162,11 +161,7 @@ fn Variable.states_by_name(self) -> Map<Text, Int> {
   claim is_numbering(result, @states)
 
   var numbers = Map<Text, Int>()
-  for at, state in @states {
-    invariant is_numbering(numbers, @states[..at])
-
-    numbers[state] = at
-  }
+  for at, state in @states { numbers[state] = at }
 
   numbers
 }

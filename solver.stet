@@ -4,7 +4,7 @@ part proofs/solver
 
 import ./axis {
   Axis, States, advance, are_distinct, cell_count, cell_of, is_combination, rank, rank_at_the_ends,
-  rank_decides_states, rank_is_cell, same_cell,
+  rank_decides_states, rank_is_cell,
 }
 import ./elimination { Choices, Elimination, axes_in }
 import ./factor { Factor, is_first_highest }
@@ -26,8 +26,6 @@ internal fn solve(network: Network, max_cells: Size) -> Solution {
   optimum = optimize(network, network.timeline, max_cells)
   var policies = List<Policy>()
   for decision in 0..network.variables.size {
-    invariant are_policies(network, policies, decision)
-
     if network.timeline.is_decision(decision) {
       policies.push(policy(network, decision, optimum.choices[decision], max_cells))
     }
@@ -230,10 +228,8 @@ fn policy(network: Network, decision: Size, best: Choices, max_cells: Size) -> P
   proved require is_solved(Diagram.of(network), decision, best)
   claim if succeeds { is_policy(network, decision, result) }
 
-  proof unfold is_solved(Diagram.of(network), decision, best)
   variable = network.variables[decision]
   known = best.axes.map(axis => network.variables[axis.variable])
-  prove axes_of(known) == best.axes
   is_possible = possible_situations(network, best.axes, max_cells)
   named = Policy {
     decision: variable.name,

@@ -166,6 +166,7 @@ internal fn Timeline.observe(edit self, variable: Size, before: Size) fails Infl
 
   // `settled_by` stands in for a search through the causes, and this is why it can.
   prove every decision in 0..@nodes.size { is_tracked(@nodes, decision, variable) } by {
+    // The lemma does the induction along the chains of causes.
     settled_by_is_the_last_influence(@nodes, decision, variable)
   }
 

@@ -26,10 +26,7 @@ internal proof fn cell_moves(axes: [Axis], a: States, b: States, moved: Axis) {
   require are_distinct(axes), every axis in axes { axis == moved or a.of(axis) == b.of(axis) }
   claim cell_of(axes, b) == cell_of(axes, a) + (b.of(moved) - a.of(moved)) * stride_of(axes, moved)
 
-  if axes.size > 0 {
-    cell_moves(axes[1..], a, b, moved)
-    prove if axes[0] == moved { not axes[1..].has(moved) }
-  }
+  if axes.size > 0 { cell_moves(axes[1..], a, b, moved) }
 }
 
 internal proof fn cell_splits(axes: [Axis], at: Int, states: States) {
@@ -39,10 +36,7 @@ internal proof fn cell_splits(axes: [Axis], at: Int, states: States) {
     == cell_of(axes[..at], states) * cell_count(axes[at..]) + cell_of(axes[at..], states)
   decreases at
 
-  if at > 0 {
-    cell_splits(axes[1..], at - 1, states)
-    prove axes[..at][1..] == axes[1..][..at - 1] and axes[1..][at - 1..] == axes[at..]
-  }
+  if at > 0 { cell_splits(axes[1..], at - 1, states) }
 }
 
 // Whether a list is some copies of a block, each `step` higher than the one before.
@@ -51,20 +45,6 @@ spec fn is_repeated(found: [Int], block: [Int], copies: Int, step: Int) -> Bool 
     and block.is_prefix_of(found)
     and found.size == copies * block.size
     and every at in 0..found.size { found[at] == block[at % block.size] + at / block.size * step }
-}
-
-proof fn repeated_once_more(found: [Int], started: [Int], block: [Int], copies: Int, step: Int) {
-  require copies >= 1, is_repeated(started, block, copies, step)
-  require found.size == started.size + block.size, started.is_prefix_of(found)
-  require every i in 0..block.size { found[started.size + i] == block[i] + copies * step }
-  claim is_repeated(found, block, copies + 1, step)
-
-  prove every at in started.size..found.size {
-    found[at] == block[at % block.size] + at / block.size * step
-  } by {
-    index_splits(copies, at - started.size, block.size)
-    prove found[started.size + (at - started.size)] == block[at - started.size] + copies * step
-  }
 }
 
 proof fn no_axes_have_one_position(source: [Axis]) {
@@ -82,7 +62,6 @@ proof fn positions_with_an_axis(found: [Int], block: [Int], source: [Axis], axes
   prove every states: States {
     found[cell_of(axes, states)] == cell_of(source, states.only(axes))
   } by {
-    index_splits(states.of(axes[0]), cell_of(axes[1..], states), block.size)
     cell_moves(source, states.only(axes[1..]), states.only(axes), axes[0])
   }
 }
@@ -117,11 +96,7 @@ internal proof fn rank_decides_states(axes: [Axis], listed: [Int], states: State
   require is_combination(axes, listed), rank(axes, listed) == cell_of(axes, states)
   claim every at in 0..axes.size { listed[at] == states.of(axes[at]) }
 
-  if axes.size > 0 {
-    index_splits(listed[0], rank(axes[1..], listed[1..]), cell_count(axes[1..]))
-    index_splits(states.of(axes[0]), cell_of(axes[1..], states), cell_count(axes[1..]))
-    rank_decides_states(axes[1..], listed[1..], states)
-  }
+  if axes.size > 0 { rank_decides_states(axes[1..], listed[1..], states) }
 }
 
 internal spec fn States.from(axes: [Axis], listed: [Int]) -> States {

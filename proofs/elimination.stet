@@ -9,7 +9,6 @@ proof fn parts_of(whole: [Factor], left: [Factor], taken: [Factor]) {
   } by {
     tree.combined_in_any_order(:multiply, whole, left + taken, states)
     tree.combined_join(:multiply, left, taken, states)
-    tree.combined_in_any_order(:add, whole, left + taken, states)
     tree.combined_join(:add, left, taken, states)
   }
 
@@ -18,8 +17,6 @@ proof fn parts_of(whole: [Factor], left: [Factor], taken: [Factor]) {
   }
 
   claim if are_weights(whole) { are_weights(left) and are_weights(taken) }
-
-  permutation_has_same_items(whole, left + taken)
 }
 
 proof fn one_table_combines_to_itself(table: Factor) {
@@ -134,14 +131,7 @@ proof fn quotient_is_average(
       == Ratio.sum(weighted_along(payoffs, joint, chance, states))
   } by {
     terms = weighted_along(payoffs, joint, chance, states)
-    prove every state in 0..chance.size {
-      terms[state] == weighted.along(chance, states)[state]
-    } by {
-      ratio.commutes(
-        joint.at(states.set(chance, state)),
-        sum_at(payoffs, states.set(chance, state)),
-      )
-    }
+    prove every state in 0..chance.size { terms[state] == weighted.along(chance, states)[state] }
 
     prove terms == weighted.along(chance, states)
     if totals.at(states) != Ratio.zero() {
@@ -203,7 +193,6 @@ proof fn averages_in_any_order(
   require is_permutation(a, b), are_averages(averages, a, joint, totals, chance)
   claim are_averages(averages, b, joint, totals, chance)
 
-  permutation_has_same_items(a, b)
   prove every states: States { sum_at(a, states) == sum_at(b, states) } by {
     tree.combined_in_any_order(:add, a, b, states)
   }
@@ -225,7 +214,6 @@ proof fn one_group_grows(before: [Group], after: [Group], place: Int, payoff: Fa
     before.flat_map(group => group.payoffs) + [payoff],
   )
 
-  prove before == before[..place] + [before[place]] + before[place + 1..]
   prove after == before[..place] + [after[place]] + before[place + 1..]
 
   flat_map_join(before[..place] + [before[place]], before[place + 1..], group => group.payoffs)
@@ -260,8 +248,6 @@ proof fn averaging_keeps_worth(
   claim are_worth_the_same(after.odds(), averaged([chance], before.odds()))
   claim are_worth_the_same(after.outcomes(), averaged([chance], before.outcomes()))
 
-  prove averaged([chance], before.odds()) == :chance(chance, before.odds())
-  prove averaged([chance], before.outcomes()) == :chance(chance, before.outcomes())
   prove every states: States {
     after.odds().worth(states) == Ratio.sum(before.odds().along(chance, states))
       and after.outcomes().worth(states) == Ratio.sum(before.outcomes().along(chance, states))
@@ -295,7 +281,6 @@ proof fn expands(a: Ratio, b: Ratio, c: Ratio, d: Ratio) {
 
   ratio.times_associates(a, b, c.plus(d))
   ratio.distributes(b, c, d)
-  ratio.commutes(b, c)
 }
 
 proof fn sum_of_expansions(a: Ratio, c: Ratio, b: [Ratio], d: [Ratio], terms: [Ratio]) {
@@ -321,9 +306,6 @@ proof fn averages_chain(
   claim after.is_average_of(start, [chance] + done)
 
   tree.same_when_averaged([chance], before.odds(), averaged(done, start.odds()))
-  tree.same_when_averaged([chance], before.outcomes(), averaged(done, start.outcomes()))
-  tree.averaged_join([chance], done, start.odds())
-  tree.averaged_join([chance], done, start.outcomes())
 }
 
 // Maximizing.
@@ -354,8 +336,6 @@ proof fn fixing_each_fixes_the_product(
 
   last = fixed.size - 1
   fixing_each_fixes_the_product(rest, weights[..last], fixed[..last], decision, states)
-  prove (rest + fixed)[..rest.size + last] == rest + fixed[..last]
-  prove (rest + weights)[..rest.size + last] == rest + weights[..last]
 }
 
 // The weight and the other payoffs are the same for each option, so they can't change the order.

@@ -3,8 +3,6 @@ part of factor
 internal proof fn Factor.ignores_other_axes(self, a: States, b: States) {
   require every axis in @axes { a.of(axis) == b.of(axis) }
   claim @at(a) == @at(b)
-
-  same_cell(@axes, a, b)
 }
 
 proof fn Factor.has_a_run_for_each_cell(self) {
@@ -13,7 +11,6 @@ proof fn Factor.has_a_run_for_each_cell(self) {
   claim @values.size / @axes[@axes.size - 1].size == cell_count(@axes[..@axes.size - 1])
 
   cell_splits(@axes, @axes.size - 1, States.first())
-  index_splits(cell_count(@axes[..@axes.size - 1]), 0, @axes[@axes.size - 1].size)
 }
 
 internal proof fn Factor.run_is_along_last_axis(self, states: States) {
@@ -31,7 +28,6 @@ internal proof fn Factor.run_is_along_last_axis(self, states: States) {
     cell_of(@axes, states.set(last, state)) == start + state
   } by {
     cell_splits(@axes, others.size, states.set(last, state))
-    same_cell(others, states, states.set(last, state))
   }
 }
 
@@ -58,8 +54,6 @@ proof fn Factor.is_level_along(self, axis: Axis, states: States) {
     block = cell_of(@axes[..at], states)
     offset = cell_of(@axes[at + 1..], states)
     prove @axes[at..][1..] == @axes[at + 1..] and cell_count(@axes[at..]) == size
-    index_splits(cell_count(@axes[..at]), 0, size)
-    prove repeats_in(@values, block * size, size, step)
     prove cell_of(@axes, states) == block * size + offset + states.of(axis) * step
     repeats_back_to_first(@values, block * size, step, axis.size, offset, states.of(axis))
     cell_moves(@axes, states.set(axis, 0), states, axis)
@@ -81,9 +75,5 @@ proof fn repeats_back_to_first(
 
   if state > 0 {
     repeats_back_to_first(values, start, step, count, offset, state - 1)
-    at = offset + (state - 1) * step
-    prove 0 <= at < step * count - step
-    prove values[start + step..start + step * count][at]
-      == values[start..start + step * count - step][at]
   }
 }

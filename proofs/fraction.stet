@@ -16,7 +16,6 @@ proof fn sum_is_in_lowest_terms(a: Fraction, b: Fraction, bottoms: Canceled, red
   sum_is_coprime_to_one_side(b.top(), a.top(), right, left, common)
   gcd.coprime_to_product(sum, left, right)
   gcd.factors_are_coprime(top, reduced.common.value(), left * right, 1)
-  gcd.coprime_to_product(top, left * right, reduced.right.value())
 }
 
 proof fn sum_is_coprime_to_one_side(a: Int, b: Int, left: Int, right: Int, common: Int) {
@@ -43,8 +42,6 @@ proof fn product_is_in_lowest_terms(a: Fraction, b: Fraction, first: Canceled, s
   gcd.factors_are_coprime(r, second.common.value(), q, first.common.value())
   gcd.coprime_to_product(p, q, s)
   gcd.coprime_to_product(r, q, s)
-  gcd.gcd_commutes(p, q * s)
-  gcd.gcd_commutes(r, q * s)
   gcd.coprime_to_product(q * s, p, r)
   gcd.gcd_commutes(q * s, p * r)
 }

@@ -107,10 +107,7 @@ proof fn Diagram.effects_drop_out(self, weights: [Factor], payoffs: [Factor], ef
   )
   decreases effects.size
 
-  if effects.size == 0 {
-    prove weights + @tables_of(effects) == weights
-    return
-  }
+  if effects.size == 0 { return }
 
   earlier = effects[..effects.size - 1]
   last = effects[effects.size - 1]
@@ -120,7 +117,6 @@ proof fn Diagram.effects_drop_out(self, weights: [Factor], payoffs: [Factor], ef
   @effects_drop_out(weights, payoffs, earlier)
   @table_facts(last)
   @tables_are_weights(earlier)
-  prove not mentions(@tables_of(earlier), last)
   last_effect_drops_out(fewer, payoffs, table, last)
   innermost_drops_out(earlier, last, :odds(fewer + [table]), :odds(fewer))
   innermost_drops_out(earlier, last, :outcome(fewer + [table], payoffs), :outcome(fewer, payoffs))
@@ -131,7 +127,6 @@ proof fn innermost_drops_out(outer: [Axis], last: Axis, before: Tree, after: Tre
   claim are_worth_the_same(averaged(outer + [last], before), averaged(outer, after))
 
   tree.averaged_join(outer, [last], before)
-  prove averaged([last], before) == :chance(last, before)
   tree.same_when_averaged(outer, :chance(last, before), after)
 }
 
@@ -350,21 +345,9 @@ internal proof fn observing_does_no_harm(
 
   claim not wiser.best_payoff().is_below(blind.best_payoff())
 
-  prove every axis: Axis {
-    if blind.is_chance(axis) and network.timeline.observed_before(axis.variable) is some(first) {
-      wiser.is_seen_before(axis, first + 1)
-    }
-  } by {
-    if blind.is_chance(axis) and network.timeline.observed_before(axis.variable) is some(first) {
-      prove informed.is_known(axis.variable, first)
-    }
-  }
-
   blind.is_no_better_from(wiser, 0)
   missed = blind.missed_before(wiser, 0)
-  prove missed.size == 0 by {
-    prove if missed.size > 0 { missed.has(missed[0]) }
-  }
+  prove missed.size == 0
 }
 
 proof fn Diagram.is_no_better_from(self, informed: Diagram, start: Size) {
@@ -429,6 +412,5 @@ proof fn regroups(a: [Axis], b: [Axis], c: [Axis], d: [Axis], rest: Tree) {
   claim are_worth_the_same(averaged(a, averaged(b, rest)), averaged(c, averaged(d, rest)))
 
   tree.averaged_join(a, b, rest)
-  tree.averaged_join(c, d, rest)
   tree.averaged_in_any_order(a + b, c + d, rest)
 }

@@ -27,8 +27,6 @@ internal proof fn steps_keep_gcd(a: Int, b: Int, p: Int, q: Int, r: Int, s: Int)
   sign = p * s - q * r
   x = sign * (found.x * s - found.y * r)
   y = sign * (found.y * p - found.x * q)
-  prove sign * sign == 1
-  prove x * (p * a + q * b) + y * (r * a + s * b) == sign * sign * (found.x * a + found.y * b)
   gcd_is(
     p * a + q * b,
     r * a + s * b,
@@ -64,10 +62,6 @@ proof fn largest_common_divisor_is_gcd(a: Int, b: Int, common: Int) {
   claim gcd(a, b) == common
 
   found = bezout(a, b)
-  prove 0 < found.divisor <= a
-  leaves_no_remainder(found.left, found.divisor)
-  leaves_no_remainder(found.right, found.divisor)
-  prove common % found.divisor == 0
   multiples_of_each_other(
     common,
     found.divisor,
@@ -111,8 +105,6 @@ internal proof fn lowest_terms_are_unique(a: Int, b: Int, c: Int, d: Int) {
 
   first = bezout(a, b)
   second = bezout(c, d)
-  prove d == d * (first.x * a + first.y * b)
-  prove b == b * (second.x * c + second.y * d)
   multiples_of_each_other(b, d, second.x * a + second.y * b, first.x * c + first.y * d)
 }
 

@@ -13,7 +13,6 @@ proof fn rows_are_runs(table: Factor, given: [Variable], chance: Axis, rows: [Ro
 
   claim has_probabilities(table, given, chance, rows) and is_distribution(table)
 
-  prove table.axes[..table.axes.size - 1] == axes_of(given)
   prove every states: States {
     every row in rows {
       if are_named(given, states, row.when) {
@@ -22,9 +21,5 @@ proof fn rows_are_runs(table: Factor, given: [Variable], chance: Axis, rows: [Ro
     }
   } by {
     table.run_is_along_last_axis(states)
-  }
-
-  prove every states: States { are_probabilities(table.along(chance, states)) } by {
-    prove any row in rows { are_named(given, states, row.when) }
   }
 }

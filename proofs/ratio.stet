@@ -5,7 +5,6 @@ internal proof fn ratio_is(ratio: Ratio, top: Int, bottom: Int) {
   claim Ratio.of(top, bottom) == ratio
 
   other = Ratio.of(top, bottom)
-  prove other.top * ratio.bottom * bottom == ratio.top * other.bottom * bottom
   gcd.lowest_terms_are_unique(other.top, other.bottom, ratio.top, ratio.bottom)
 }
 
@@ -41,17 +40,11 @@ proof fn same_ratio(a: Int, b: Int, c: Int, d: Int) {
   claim Ratio.of(a, b) == Ratio.of(c, d)
 
   x = Ratio.of(a, b)
-  prove x.top * d * b == c * x.bottom * b
   ratio_is(x, c, d)
 }
 
 internal proof fn commutes(a: Ratio, b: Ratio) {
   claim a.plus(b) == b.plus(a) and a.times(b) == b.times(a)
-
-  unfold a.plus(b)
-  unfold b.plus(a)
-  unfold a.times(b)
-  unfold b.times(a)
 }
 
 internal proof fn identities(a: Ratio) {
@@ -61,8 +54,6 @@ internal proof fn identities(a: Ratio) {
 
   ratio_is(a, a.top, a.bottom)
   ratio_is(Ratio.zero(), 0, a.bottom)
-  commutes(a, Ratio.zero())
-  commutes(a, Ratio.one())
 }
 
 internal proof fn plus_associates(a: Ratio, b: Ratio, c: Ratio) {
@@ -70,8 +61,6 @@ internal proof fn plus_associates(a: Ratio, b: Ratio, c: Ratio) {
 
   ratio_is(a, a.top, a.bottom)
   ratio_is(c, c.top, c.bottom)
-  unfold a.plus(b)
-  unfold b.plus(c)
   plus_of(a.top * b.bottom + b.top * a.bottom, a.bottom * b.bottom, c.top, c.bottom)
   plus_of(a.top, a.bottom, b.top * c.bottom + c.top * b.bottom, b.bottom * c.bottom)
 }
@@ -81,8 +70,6 @@ internal proof fn times_associates(a: Ratio, b: Ratio, c: Ratio) {
 
   ratio_is(a, a.top, a.bottom)
   ratio_is(c, c.top, c.bottom)
-  unfold a.times(b)
-  unfold b.times(c)
   times_of(a.top * b.top, a.bottom * b.bottom, c.top, c.bottom)
   times_of(a.top, a.bottom, b.top * c.top, b.bottom * c.bottom)
 }
@@ -92,9 +79,6 @@ internal proof fn distributes(k: Ratio, a: Ratio, b: Ratio) {
 
   top = a.top * b.bottom + b.top * a.bottom
   ratio_is(k, k.top, k.bottom)
-  unfold a.plus(b)
-  unfold k.times(a)
-  unfold k.times(b)
   times_of(k.top, k.bottom, top, a.bottom * b.bottom)
   plus_of(k.top * a.top, k.bottom * a.bottom, k.top * b.top, k.bottom * b.bottom)
   same_ratio(
@@ -113,7 +97,6 @@ internal proof fn times_undoes_over(a: Ratio, divisor: Ratio) {
   top = sign * a.top * divisor.bottom
   bottom = sign * a.bottom * divisor.top
   ratio_is(divisor, divisor.top, divisor.bottom)
-  unfold a.over(divisor)
   times_of(divisor.top, divisor.bottom, top, bottom)
   ratio_is(a, divisor.top * top, divisor.bottom * bottom)
 }
@@ -122,9 +105,6 @@ internal proof fn signs(a: Ratio, b: Ratio) {
   require a.top >= 0, b.top >= 0
   claim a.plus(b).top >= 0 and (a.plus(b).top == 0) == (a.top == 0 and b.top == 0)
   claim a.times(b).top >= 0 and (a.times(b).top == 0) == (a.top == 0 or b.top == 0)
-
-  unfold a.plus(b)
-  unfold a.times(b)
 }
 
 internal proof fn sum_of_sums(a: [Ratio], b: [Ratio], both: [Ratio]) {
@@ -133,10 +113,7 @@ internal proof fn sum_of_sums(a: [Ratio], b: [Ratio], both: [Ratio]) {
   claim Ratio.sum(both) == Ratio.sum(a).plus(Ratio.sum(b))
   decreases both.size
 
-  if both.size == 0 {
-    identities(Ratio.zero())
-    return
-  }
+  if both.size == 0 { return }
 
   last = both.size - 1
   sum_of_sums(a[..last], b[..last], both[..last])
@@ -146,6 +123,7 @@ internal proof fn sum_of_sums(a: [Ratio], b: [Ratio], both: [Ratio]) {
 proof fn pairs_regroup(a: Ratio, b: Ratio, c: Ratio, d: Ratio) {
   claim a.plus(b).plus(c.plus(d)) == a.plus(c).plus(b.plus(d))
 
+  // Move the brackets in, swap b and c, and move them back out.
   plus_associates(a, b, c.plus(d))
   plus_associates(b, c, d)
   commutes(b, c)
@@ -158,10 +136,7 @@ internal proof fn sum_of_multiples(k: Ratio, terms: [Ratio], scaled: [Ratio]) {
   claim Ratio.sum(scaled) == k.times(Ratio.sum(terms))
   decreases terms.size
 
-  if terms.size == 0 {
-    identities(k)
-    return
-  }
+  if terms.size == 0 { return }
 
   last = terms.size - 1
   sum_of_multiples(k, terms[..last], scaled[..last])
@@ -188,16 +163,12 @@ internal proof fn order_survives(a: Ratio, b: Ratio, other: Ratio) {
   claim other.plus(a).is_below(other.plus(b)) == a.is_below(b)
   claim if other.top > 0 { other.times(a).is_below(other.times(b)) == a.is_below(b) }
 
-  unfold other.plus(a)
-  unfold other.plus(b)
   order_of(
     other.top * a.bottom + a.top * other.bottom,
     other.bottom * a.bottom,
     other.top * b.bottom + b.top * other.bottom,
     other.bottom * b.bottom,
   )
-  unfold other.times(a)
-  unfold other.times(b)
   order_of(other.top * a.top, other.bottom * a.bottom, other.top * b.top, other.bottom * b.bottom)
 }
 
@@ -229,8 +200,6 @@ internal proof fn sums_keep_order(low: [Ratio], high: [Ratio]) {
   b = Ratio.sum(high[..last])
   sums_keep_order(low[..last], high[..last])
   order_survives(b, a, low[last])
-  commutes(a, low[last])
-  commutes(b, low[last])
   order_survives(high[last], low[last], b)
   order_is_transitive(a.plus(low[last]), b.plus(low[last]), b.plus(high[last]))
 }

@@ -20,17 +20,6 @@ spec fn is_index(row_for: Map<List<Int>, Size>, given: [Variable], rows: [Row]) 
   }
 }
 
-proof fn names_decide_states(
-  given: [Variable],
-  a: [Int],
-  a_names: [Text],
-  b: [Int],
-  b_names: [Text],
-) {
-  require are_listed(given, a, a_names), are_listed(given, b, b_names)
-  claim (a == b) == (a_names == b_names)
-}
-
 proof fn repeats_are_found(
   row_for: Map<List<Int>, Size>,
   given: [Variable],
@@ -40,13 +29,6 @@ proof fn repeats_are_found(
 ) {
   require is_index(row_for, given, rows), are_listed(given, states, names)
   claim row_for.has(states) == any row in rows { row.when == names }
-
-  unfold is_index(row_for, given, rows)
-  prove every at in 0..rows.size {
-    (row_for.entry_list()[at].key == states) == (rows[at].when == names)
-  } by {
-    names_decide_states(given, row_for.entry_list()[at].key, rows[at].when, states, names)
-  }
 }
 
 proof fn indexes_one_more(
@@ -62,8 +44,6 @@ proof fn indexes_one_more(
   require after.entry_list()[before.size].key == states,
     after.entry_list()[before.size].value == rows.size - 1
   claim is_index(after, given, rows)
-
-  unfold is_index(before, given, rows[..rows.size - 1])
 }
 
 proof fn gaps_are_found(
@@ -85,8 +65,6 @@ proof fn gaps_are_found(
   unfold is_index(row_for, given, rows)
   prove every row in rows {
     if are_named(given, States.from(axes, listed), row.when) { row_for.has(listed) }
-  } by {
-    repeats_are_found(row_for, given, rows, listed, row.when)
   }
 }
 
@@ -118,7 +96,6 @@ proof fn fills_one_more(
 
   claim is_filled(numbers + rows[at].numbers, given, rows, rank(axes, listed) + 1)
 
-  prove holds_row(numbers + rows[at].numbers, rows[at], rank(axes, listed))
   prove every states: States {
     if cell_of(axes, states) == rank(axes, listed) { are_named(given, states, rows[at].when) }
   } by {

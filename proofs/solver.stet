@@ -70,7 +70,6 @@ proof fn hidden_ones_go_first(
   diagram.others_drop_out(chances, diagram.revealed_at(none), hidden, payoffs)
   diagram.others_drop_out(chances, diagram.unseen_before(end), hidden, payoffs)
   tree.same_when_averaged(hidden, start.odds(), :odds(weights))
-  tree.same_when_averaged(hidden, start.outcomes(), :outcome(weights, payoffs))
   diagram.tables_are_weights(chances)
   prove every axis: Axis {
     if start.mentions(axis) {
@@ -78,8 +77,6 @@ proof fn hidden_ones_go_first(
         and (chances.has(axis) or not diagram.is_chance(axis))
     }
   }
-
-  unfold is_rolled_back(diagram, after, end)
 }
 
 proof fn chances_are_passed_over(diagram: Diagram, elimination: Elimination, chance: Size) {
@@ -87,17 +84,11 @@ proof fn chances_are_passed_over(diagram: Diagram, elimination: Elimination, cha
   require is_rolled_back(diagram, elimination, chance + 1)
   claim is_rolled_back(diagram, elimination, chance)
 
-  unfold is_rolled_back(diagram, elimination, chance + 1)
-  prove every axis: Axis {
-    diagram.is_seen_before(axis, chance) == diagram.is_seen_before(axis, chance + 1)
-  }
-
   tree.averaged_in_any_order(
     diagram.unseen_before(chance),
     diagram.unseen_before(chance + 1),
     :odds(diagram.tables_of(diagram.chances())),
   )
-  unfold is_rolled_back(diagram, elimination, chance)
 }
 
 proof fn is_ready_to_decide(diagram: Diagram, elimination: Elimination, decision: Size) {
@@ -105,7 +96,6 @@ proof fn is_ready_to_decide(diagram: Diagram, elimination: Elimination, decision
   require is_rolled_back(diagram, elimination, decision + 1)
   claim elimination.odds().ignores(diagram.network.variables[decision].axis)
 
-  unfold is_rolled_back(diagram, elimination, decision + 1)
   diagram.odds_ignore_the_decision(decision)
 }
 
@@ -159,7 +149,6 @@ proof fn nothing_is_left(diagram: Diagram, elimination: Elimination) {
   claim elimination.odds().worth(States.first()) == Ratio.one()
   claim elimination.outcomes().worth(States.first()) == diagram.best_payoff()
 
-  unfold is_rolled_back(diagram, elimination, 0)
   diagram.something_is_certain()
 }
 
@@ -202,10 +191,6 @@ proof fn supports_are_weights(
   }
 
   diagram.tables_are_weights(chances)
-  prove are_weights(supports)
-  prove every axis: Axis {
-    if mentions(supports, axis) { mentions(diagram.tables_of(chances), axis) }
-  }
 }
 
 proof fn ways_show_what_is_possible(
@@ -398,7 +383,5 @@ proof fn possible_rows_can_happen(
         are_named(known, world, situation)
       }
     }
-  } by {
-    prove every at in 0..known.size { known[at].axis == axes[at] }
   }
 }

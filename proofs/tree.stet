@@ -7,7 +7,6 @@ internal proof fn operation_laws(operation: Operation, a: Ratio, b: Ratio, c: Ra
   claim operation.of(a, b) == operation.of(b, a)
   claim operation.of(operation.of(a, b), c) == operation.of(a, operation.of(b, c))
 
-  ratio.commutes(a, b)
   ratio.plus_associates(a, b, c)
   ratio.times_associates(a, b, c)
 }
@@ -18,14 +17,10 @@ internal proof fn combined_join(operation: Operation, a: [Factor], b: [Factor], 
     == operation.of(combined_at(operation, a, states), combined_at(operation, b, states))
   decreases b.size
 
-  if b.size == 0 {
-    ratio.identities(combined_at(operation, a, states))
-    return
-  }
+  if b.size == 0 { return }
 
   start = b[..b.size - 1]
   combined_join(operation, a, start, states)
-  prove (a + b)[..(a + b).size - 1] == a + start
   operation_laws(
     operation,
     combined_at(operation, a, states),
@@ -46,13 +41,9 @@ internal proof fn combined_without(
 
   before = combined_at(operation, tables[..at], states)
   after = combined_at(operation, tables[at + 1..], states)
-  prove tables == tables[..at + 1] + tables[at + 1..] and tables[..at + 1][..at] == tables[..at]
-  prove tables.without(at) == tables[..at] + tables[at + 1..]
   combined_join(operation, tables[..at + 1], tables[at + 1..], states)
-  combined_join(operation, tables[..at], tables[at + 1..], states)
   operation_laws(operation, before, tables[at].at(states), after)
   operation_laws(operation, before, after, tables[at].at(states))
-  operation_laws(operation, after, tables[at].at(states), before)
 }
 
 internal proof fn combined_in_any_order(
@@ -65,11 +56,8 @@ internal proof fn combined_in_any_order(
   claim combined_at(operation, a, states) == combined_at(operation, b, states)
   decreases a.size
 
-  permutation_size(a, b)
   if a.size == 0 { return }
   last = a[a.size - 1]
-  permutation_has_same_items(a, b)
-  prove b.has(last)
   if b.find(last) is some(at) {
     combined_without(operation, b, at, states)
     combined_in_any_order(operation, a[..a.size - 1], b.without(at), states)
@@ -150,12 +138,6 @@ internal proof fn same_behind_a_node(axis: Axis, a: Tree, b: Tree) {
   claim are_worth_the_same(:decision(axis, a), :decision(axis, b))
 
   prove every states: States { a.along(axis, states) == b.along(axis, states) }
-  prove every states: States {
-    Tree.chance(axis, a).worth(states) == Tree.chance(axis, b).worth(states)
-      and Tree.decision(axis, a).worth(states) == Tree.decision(axis, b).worth(states)
-  } by {
-    prove a.along(axis, states) == b.along(axis, states)
-  }
 }
 
 internal proof fn same_when_averaged(chances: [Axis], a: Tree, b: Tree) {
@@ -171,10 +153,7 @@ internal proof fn same_when_averaged(chances: [Axis], a: Tree, b: Tree) {
 internal proof fn averaged_join(a: [Axis], b: [Axis], rest: Tree) {
   claim averaged(a + b, rest) == averaged(a, averaged(b, rest))
 
-  if a.size > 0 {
-    averaged_join(a[1..], b, rest)
-    prove (a + b)[1..] == a[1..] + b
-  }
+  if a.size > 0 { averaged_join(a[1..], b, rest) }
 }
 
 internal proof fn chances_swap(a: Axis, b: Axis, rest: Tree) {
@@ -185,10 +164,6 @@ internal proof fn chances_swap(a: Axis, b: Axis, rest: Tree) {
     Tree.chance(a, :chance(b, rest)).worth(states) == Tree.chance(b, :chance(a, rest)).worth(states)
   } by {
     rows_add_up_by_columns(a, b, rest, states, a.size)
-    prove Tree.chance(b, rest).along(a, states)[..a.size] == Tree.chance(b, rest).along(a, states)
-    prove every state in 0..b.size {
-      rest.along(a, states.set(b, state))[..a.size] == rest.along(a, states.set(b, state))
-    }
 
     prove columns(a, b, rest, states, a.size) == Tree.chance(a, rest).along(b, states)
   }
@@ -225,13 +200,9 @@ proof fn rows_add_up_by_columns(a: Axis, b: Axis, rest: Tree, states: States, ro
   rows_add_up_by_columns(a, b, rest, states, last)
   prove every state in 0..b.size { after[state] == before[state].plus(row[state]) } by {
     worth_goes_by_states(rest, states.set(a, last).set(b, state), states.set(b, state).set(a, last))
-    column = rest.along(a, states.set(b, state))
-    prove column[..rows][..last] == column[..last]
   }
 
   ratio.sum_of_sums(before, row, after)
-  totals = Tree.chance(b, rest).along(a, states)
-  prove totals[..rows][..last] == totals[..last]
 }
 
 proof fn chance_moves_to_front(chances: [Axis], at: Int, rest: Tree) {
@@ -242,16 +213,12 @@ proof fn chance_moves_to_front(chances: [Axis], at: Int, rest: Tree) {
   )
   decreases at
 
-  if at == 0 {
-    prove chances.without(0) == chances[1..]
-    return
-  }
+  if at == 0 { return }
 
   others = averaged(chances[1..].without(at - 1), rest)
   chance_moves_to_front(chances[1..], at - 1, rest)
   same_behind_a_node(chances[0], averaged(chances[1..], rest), :chance(chances[at], others))
   chances_swap(chances[0], chances[at], others)
-  prove chances.without(at)[1..] == chances[1..].without(at - 1)
   prove averaged(chances.without(at), rest) == :chance(chances[0], others)
 }
 
@@ -346,7 +313,6 @@ internal proof fn likely_leaf_counts(
   first = chances[0]
   likely_leaf_counts(chances[1..], weights, states.set(first, leaf.of(first)), leaf)
   sign_of_branches(first, chances[1..], weights, states)
-  prove averaged(chances[1..], :odds(weights)).along(first, states)[leaf.of(first)].top != 0
 }
 
 // Seeing a variable sooner.
@@ -354,10 +320,6 @@ internal proof fn likely_leaf_counts(
 internal proof fn no_more_in_two_steps(a: Tree, b: Tree, c: Tree) {
   require is_worth_no_more(a, b), is_worth_no_more(b, c)
   claim is_worth_no_more(a, c)
-
-  prove every states: States { not c.worth(states).is_below(a.worth(states)) } by {
-    ratio.order_is_transitive(a.worth(states), b.worth(states), c.worth(states))
-  }
 }
 
 internal proof fn no_more_behind_a_node(axis: Axis, a: Tree, b: Tree) {
