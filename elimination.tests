@@ -4,7 +4,11 @@ const umbrella = Axis { variable: 2, size: 2 }
 
 fn wholes(numbers: [Int]) -> List<Fraction> { numbers.map(number => Fraction.whole(number)) }
 
-fn factor(axes: [Axis], values: [Int]) -> Factor { Factor(axes, wholes(values)) }
+fn factor(axes: [Axis], values: [Int]) -> Factor {
+  proved require are_distinct(axes) and values.size == cell_count(axes)
+
+  Factor(axes, wholes(values))
+}
 
 // It rains one day in four, and the forecast is right four times in five.
 fn walk() -> Elimination {

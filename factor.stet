@@ -202,8 +202,11 @@ internal fn Factor.trimmed(take self) -> Factor {
   claim every axis in result.axes { @axes.has(axis) }
   claim every states: States { result.at(states) == @at(states) }
 
+  spec whole = self
   var factor = take self
-  for axis in copy factor.axes {
+  for at, axis in copy factor.axes {
+    invariant every later in whole.axes[at..] { factor.axes.has(later) }
+
     if not factor.varies_along(axis) { factor = factor.at_first_state(axis) }
   }
 
@@ -211,6 +214,7 @@ internal fn Factor.trimmed(take self) -> Factor {
 }
 
 fn Factor.varies_along(self, axis: Axis) -> Bool {
+  proved require @axes.has(axis)
   claim result or every states: States { @at(states.set(axis, 0)) == @at(states) }
 
   step = stride(@axes, axis)

@@ -2,6 +2,8 @@ const coin = Axis { variable: 0, size: 2 }
 const color = Axis { variable: 1, size: 3 }
 
 fn factor(axes: [Axis], values: [Int]) -> Factor {
+  proved require are_distinct(axes) and values.size == cell_count(axes)
+
   Factor(axes, values.map(value => Fraction.whole(value)))
 }
 

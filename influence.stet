@@ -8,12 +8,10 @@ import ./fraction
 import ./information
 import ./network
 import ./problem
+import ./ratio
 import ./rows
 import ./solution
 import ./solver
-import ./ratio
-
-pub type Ratio = ratio.Ratio
 
 pub type Fraction = fraction.Fraction
 pub type Network = network.Network
@@ -22,6 +20,9 @@ pub type Policy = solution.Policy
 pub type Problem = problem.Problem
 pub type Row = rows.Row
 pub type Solution = solution.Solution
+
+// What a Fraction stands for. Only claims can use it.
+pub type Ratio = ratio.Ratio
 
 // The most that a list can hold, so by default only memory limits the size of a table.
 const no_limit = Size.max_items()
