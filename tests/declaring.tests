@@ -91,3 +91,21 @@ test "an observation is of a chance variable, before a decision" {
   expect network.observe("Sky", before: "Mood") fails :not_a_decision("Mood")
   expect network.observe("Wind", before: "Place") fails :unknown_variable("Wind")
 }
+
+test "each refusal reads as a sentence that names what's wrong" {
+  (problem, sentence) = each(
+    (Problem.not_a_number("5%"), `"5%" isn't a number such as -70, 0.25 or 1/3`),
+    (Problem.name_taken("Sky"), "Sky has already been added"),
+    (Problem.unknown_variable("Wind"), "no decision or chance variable called Wind has been added"),
+    (Problem.no_states("Drink"), "Drink needs at least one option or outcome"),
+    (Problem.repeated_state("Drink", "tea"), "Drink lists tea twice"),
+    (Problem.repeated_given("Fun", "Sky"), "Fun is given Sky twice"),
+    (Problem.not_a_decision("Mood"), "Mood isn't a decision"),
+    (Problem.not_a_chance_variable("Place"), "Place isn't a chance variable"),
+    (Problem.missing_fact("Place", "Sky"), "the choice at Place depends on Sky"),
+    (Problem.impossible_situation("Place", ["fog"]), "the situation [fog] can't arise at Place"),
+    (Problem.too_large(8), "solving this needs a table of more than 8 cells (max_cells)"),
+  )
+
+  expect "{problem}" == sentence
+}
