@@ -57,12 +57,32 @@ So the survey is worth paying up to 16 for. demo/main.stet has a network with tw
 A chain of 2,000 variables, or 365 decisions that each observe the current state, takes under half a second. But tables grow exponentially with the number of variables that bear on each other: 17 two-way observations of one hidden cause make a policy of 131,072 rows, in about a second, and each one more doubles that. By default only memory limits this. To get the failure `:too_large` instead of running out, pass `max_cells` to any of the three solving functions. `possible_observations` solves the network once for each observation.
 
 ## What's proved
-The core refers to variables by number. Turning your names into those numbers is only tested.
-- An observation is refused exactly when its decision or a later one influences the variable, through any chain of causes. However a network is built, nothing is known at or before a decision that influences it.
+The answers are proved equal to those of the network's full decision tree, for networks of any size. That tree branches on every variable in the order that it becomes known, averages over chance and takes the best option at each decision. It's defined in full_tree.stet and tree.stet, and is never built.
+
+**Solving**
+- The expected payoff is exactly the tree's, and there's a policy for each decision, in order.
+- A policy depends only on what's known at its decision.
+- A policy has a row for each situation that can arise, and no others. Each row holds the first of the tree's best options, even after an earlier choice that wasn't the best.
+- `choose` returns the option in the row that matches your facts, and fails only if there's no such row.
+
+**Observing**
+- `observe` and `value_of_observing` accept a chance variable and a decision, unless that decision or a later one influences the variable, through any chain of causes. They refuse everything else. However a network is built, nothing is known at or before a decision that influences it.
+- `observe` makes the variable known from that decision on, no sooner, and changes nothing else.
+- An observation's value is exactly what it adds to the tree's payoff, and is never negative.
+- `possible_observations` lists each allowed observation that isn't made yet, once and in order, with that value.
+
+**Declaring**
+- A variable or a payoff is accepted exactly when its name is new, a variable's states are distinct and there's at least one, its `given` variables exist and are distinct, and its table has one row of the right size for each combination of their states. Probabilities also have to be at least 0, and add up to 1 in each row.
+- An accepted table holds each row's numbers at the states that the row names, and what was declared earlier stays as it was.
 - A refused `add_decision`, `add_chance`, `add_payoff` or `observe` leaves the network as it was.
-- A fraction's `add`, `sub`, `mul`, `div` and `is_less_than` are exact. The proof rests on a check, at each cancellation, that the common divisor leaves no remainder.
-- Given the payoffs of a decision's options, the first of the highest is picked. Working out those payoffs is only tested.
 
-**Checked on every call,** with a panic if it were ever false: a policy depends only on what's known at its decision, and an observation's value isn't negative.
+**Fractions**
+- `whole`, `ratio`, `add`, `sub`, `mul`, `div`, `sum` and `is_less_than` are exact. Every fraction is in lowest terms, so `==` compares values.
 
-**Only tested:** that the policies are the best, that they earn the expected payoff, that they list just the situations that can arise, and that each observation's value is right. These are compared with a plain decision tree on random small networks, and payoffs and values with known answers on textbook and large ones. Reading numbers, keeping them in lowest terms and finding mistakes in tables are only tested too.
+**Where the proofs stop.** They rely on the claims of Stet's `big` and standard library. No rule above rests on a check at run time. These are only tested:
+- That a call returns at all, without a panic, and in reasonable time and memory. `:too_large` is proved to be the only way for an allowed request to solve or value to fail, but not that it's only given when it has to be.
+- That the tree means what it should. The proofs take rolling it back as the definition of "best", so they don't show that no other plan earns more, or that following the policies earns the payoff. Tests follow the policies through every outcome, and compare payoffs, rows and values with a separate model on random networks of up to 18 variables, and payoffs and values with known answers on textbook and large ones.
+- Reading a number from text, printing a fraction, a policy or a refusal, and `to_float`.
+- Which `Problem` a refused call gives, and which known variables a policy has columns for.
+
+The lemmas are in proofs/, in a file named after the module that they serve.
