@@ -206,6 +206,10 @@ pub fn Network.add_payoff(edit self, name: Str, given: [Text], rows: [Row]) fail
       and @payoff_tables() == before.payoff_tables() + [table]
   }
 
+  claim every other: Text {
+    other == name or @payoffs.get(other) == before.payoffs.get(other)
+  }
+
   claim @variables == before.variables and @timeline == before.timeline
   claim identical(@probabilities, before.probabilities)
   claim if fails { identical(self, before) }
