@@ -1,8 +1,12 @@
-// Solves large networks whose answers have closed forms, and prints how long each takes.
+// Solves large networks whose answers have closed forms, and prints how long each takes. It also
+// checks that calls take about as long as they should, next to others on the same machine.
 
-import influence { Fraction, Network, Problem, Row, possible_observations, solve }
+import influence {
+  Fraction, Network, Problem, Row, possible_observations, solve, value_of_observing,
+}
 
 data Wrong { network: Text }
+data TooSlow { job: Text, took: Duration, allowed: Duration }
 
 const sides: List<Text> = ["heads", "tails"]
 
@@ -119,6 +123,34 @@ fn check(name: Str, is_right: fn() -> Bool fails Problem) {
   Console.print("{name}: {(Clock.monotonic() - start).ms()} ms")
 }
 
+// The fastest of three runs, since a busy machine can delay any one.
+fn time_of(job: fn() fails Problem) -> Duration {
+  var fastest = 24h
+  for _ in 0..3 {
+    start = Clock.monotonic()
+    job()
+    fastest = min(fastest, Clock.monotonic() - start)
+  }
+
+  fastest
+}
+
+// Allows ten times what's expected, so only a job that grows faster than it should is too slow.
+fn check_time(job: Str, took: Duration, expected: Duration) {
+  allowed = expected * 10
+  if took > allowed { fail TooSlow { job, took, allowed } }
+  Console.print("{job}: {took.ms()} ms, of {allowed.ms()} allowed")
+}
+
+fn check_listing_nothing() {
+  network = machine(730)
+  check_time(
+    "listing no observations",
+    time_of(() => { _ = possible_observations(network) }),
+    expected: time_of(() => { _ = value_of_observing(network, "State 0", "Action 0") }),
+  )
+}
+
 fn main() {
   half = ratio(1, 2)
   check("a chain of 2,000 variables", () => {
@@ -139,4 +171,6 @@ fn main() {
       at => half.mul(power(ratio(4, 5), 199 - at).sub(power(ratio(4, 5), 200))),
     )
   })
+
+  check_listing_nothing()
 }
