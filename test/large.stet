@@ -151,6 +151,55 @@ fn check_listing_nothing() {
   )
 }
 
+// Asks for an observation that's allowed, one that's refused and one that's misspelled.
+fn time_of_requests(take network: Network) -> Duration {
+  time_of(() => {
+    for _ in 0..5_000 {
+      network.observe("State 1", before: "Action 1")
+      network.observe("State 2", before: "Action 1") catch :influenced(_, _) {}
+      network.observe("Stat 1", before: "Action 1") catch :unknown_variable(_) {}
+    }
+  })
+}
+
+fn check_requests_ignore_size() {
+  check_time(
+    "asking to observe in a large network",
+    time_of_requests(machine(500)),
+    expected: time_of_requests(machine(2)),
+  )
+}
+
+// A list takes one solving for each observation in it, however many are refused or already made.
+fn check_lists_cost_their_length() {
+  for (name, network) in [
+    ("nearly all made or refused", with_a_bet(machine(730))),
+    ("nearly all made", with_a_bet(told(guesses(2_000), "Coin", before: "Guess 0"))),
+    ("all open", with_a_bet(rumor(100))),
+  ] {
+    count = possible_observations(network).size
+    check_time(
+      "listing observations that are {name}",
+      time_of(() => { _ = possible_observations(network) }),
+      expected: time_of(() => { _ = value_of_observing(network, "Toss", "Bet") }) * count,
+    )
+  }
+}
+
+fn told(take network: Network, chance: Str, before: Str) -> Network {
+  network.observe(chance, before)
+  network
+}
+
+// Ends a network with a bet on a toss that its last decision influences, so only the bet can see
+// it.
+fn with_a_bet(take network: Network) -> Network {
+  network.add_decision("Pick", sides)
+  add_echo(edit network, "Toss", "Pick")
+  add_guess(edit network, "Bet", "Toss")
+  network
+}
+
 fn main() {
   half = ratio(1, 2)
   check("a chain of 2,000 variables", () => {
@@ -172,5 +221,7 @@ fn main() {
     )
   })
 
+  check_requests_ignore_size()
+  check_lists_cost_their_length()
   check_listing_nothing()
 }
