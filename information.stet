@@ -7,7 +7,7 @@ import ./network { Network }
 import ./problem { Problem }
 import ./ratio { Ratio }
 import ./solver { optimize }
-import ./timeline { Influenced, Timeline }
+import ./timeline { Timeline }
 
 // `value` is the most that it's worth paying to learn `chance` just before the decision `before`.
 pub data Observation { chance: Text, before: Text, value: Fraction }
@@ -36,7 +36,9 @@ internal fn value_of_observing(
   claim network.allows(chance, before) == (succeeds or fails TooLarge)
   claim never fails Problem.too_large(_)
 
-  informed = network.timeline_observing(chance, before)
+  (variable, decision) = network.find_observation(chance, before)
+  var informed = copy network.timeline
+  informed.observe(variable, decision)
   baseline = optimize(network, network.timeline, max_cells).expected_payoff
   best = optimize(network, informed, max_cells).expected_payoff
   value = best.sub(baseline)
@@ -56,8 +58,9 @@ internal fn possible_observations(network: Network, max_cells: Size) -> List<Obs
       invariant are_valued_up_to(network, observations, decision, variable)
 
       if timeline.is_decision(variable) or timeline.is_known(variable, decision) { continue }
+      if timeline.obstacle(variable, decision) is not none { continue }
       var informed = copy timeline
-      informed.observe(variable, decision) catch Influenced(_) { continue }
+      informed.observe(variable, decision)
       prove network.number_of(chance.name) == variable
         and network.number_of(before.name) == decision
       best = optimize(network, informed, max_cells).expected_payoff

@@ -255,23 +255,28 @@ pub fn Network.observe(edit self, chance: Str, before: Str) fails Problem {
   claim identical(@probabilities, old @probabilities) and identical(@payoffs, old @payoffs)
   claim if fails { identical(self, old self) }
 
-  @timeline = @timeline_observing(chance, before)
+  (variable, decision) = @find_observation(chance, before)
+  @timeline.observe(variable, decision)
 }
 
-// The timeline that `observe` would leave.
-internal fn Network.timeline_observing(self, chance: Str, before: Str) -> Timeline fails Problem {
+// Returns the numbers of the chance variable and the decision, if the observation is allowed.
+internal fn Network.find_observation(self, chance: Str, before: Str) -> (Size, Size) fails Problem {
   claim succeeds == @allows(chance, before)
-  claim if succeeds { @observes_in(result, chance, before) }
+  claim if succeeds {
+    @number_of(chance) == result.0 and @number_of(before) == result.1
+  }
+
   claim never fails :too_large(_)
 
   variable = @find(chance)
   decision = @find(before)
   if @timeline.is_decision(variable) { fail :not_a_chance_variable(chance) }
   if not @timeline.is_decision(decision) { fail :not_a_decision(before) }
+  if @timeline.obstacle(variable, decision) is some(by) {
+    fail :influenced(chance, @variables[by].name)
+  }
 
-  var timeline = copy @timeline
-  timeline.observe(variable, decision) catch e { fail :influenced(chance, @variables[e.by].name) }
-  timeline
+  (variable, decision)
 }
 
 fn Network.find(self, name: Str) -> Size fails Problem {

@@ -23,9 +23,6 @@ internal type Timeline { nodes: List<Node> }
     }
   }
 
-// The decision that stands in the way of an observation.
-internal data Influenced { by: Size }
-
 internal fn Timeline.new() -> Timeline {
   claim result.size() == 0
 
@@ -156,13 +153,13 @@ fn last_settling(nodes: [Node], causes: [Size]) -> Size? {
   last
 }
 
-// Makes a chance variable known from a decision onward.
-internal fn Timeline.observe(edit self, variable: Size, before: Size) fails Influenced {
-  require variable < @nodes.size and not @nodes[variable].is_decision
-  require before < @nodes.size and @nodes[before].is_decision
-  claim fails == (old self).is_unsettled(variable, before)
-  claim if fails Influenced { by } { by >= before and leads_to(old @nodes, by, variable) }
-  claim if succeeds { @is_informed(old self, variable, before) } else { identical(self, old self) }
+// Returns the decision that stands in the way of observing a variable, if there is one.
+internal fn Timeline.obstacle(self, variable: Size, before: Size) -> Size? {
+  require variable < @nodes.size
+  claim (result is not none) == @is_unsettled(variable, before)
+  claim if result is some(decision) {
+    before <= decision < @size() and @influences(decision, variable)
+  }
 
   // `settled_by` stands in for a search through the causes, and this is why it can.
   prove every decision in 0..@nodes.size { is_tracked(@nodes, decision, variable) } by {
@@ -170,11 +167,19 @@ internal fn Timeline.observe(edit self, variable: Size, before: Size) fails Infl
     settled_by_is_the_last_influence(@nodes, decision, variable)
   }
 
-  if @nodes[variable].settled_by is some(last) and last >= before {
-    proof settled_by_is_the_last_influence(@nodes, last, variable)
-    fail Influenced { by: last }
-  }
+  last = try @nodes[variable].settled_by
+  proof settled_by_is_the_last_influence(@nodes, last, variable)
+  if last >= before { last } else { none }
+}
 
+// Makes a chance variable known from a decision onward.
+internal fn Timeline.observe(edit self, variable: Size, before: Size) {
+  require variable < @nodes.size and not @nodes[variable].is_decision
+  require before < @nodes.size and @nodes[before].is_decision
+  proved require not @is_unsettled(variable, before)
+  claim @is_informed(old self, variable, before)
+
+  proof settled_by_is_the_last_influence(@nodes, @nodes[variable].settled_by else 0, variable)
   edit node = @nodes[variable]
   node.observed_before = min(before, node.observed_before else before)
 }

@@ -20,11 +20,10 @@ fn farm() -> Timeline {
 }
 
 test "an observation is refused before any decision that leads to it" {
-  var timeline = farm()
-  expect timeline.observe(growth, before: plant) fails Influenced { by: 1 }
-  expect timeline.observe(harvest, before: spray) fails Influenced { by: 3 }
-  expect timeline.observe(pests, before: plant) fails Influenced { by: 3 }
-  expect timeline == farm()
+  expect farm().obstacle(growth, before: plant) == plant
+  expect farm().obstacle(harvest, before: spray) == spray
+  expect farm().obstacle(pests, before: plant) == spray
+  expect farm().obstacle(harvest, before: sell) is none
 }
 
 test "choices and observations are known from then on, and no sooner" {
