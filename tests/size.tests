@@ -43,3 +43,48 @@ test "a table that no machine could hold is refused, and not begun" {
 test "variables that nobody observes and no payoff depends on cost nothing" {
   expect solve(bet(witnesses: 200, heard: 1), max_cells: 8).expected_payoff == number("4")
 }
+
+// A ring of machines is inspected each day, and one can be repaired. A working machine earns 10,
+// and is likelier to break if its neighbor is broken.
+fn fleet(machines: Int, days: Int) -> Network {
+  states: List<Text> = ["working", "broken"]
+  repairs = List.filled_by(machines, at => "{at}") + ["none"]
+  var network = Network.new()
+  for at in 0..machines {
+    network.add_chance("{at} on 0", states, [], [Row([], ["1", "0"])])
+  }
+
+  for day in 0..days {
+    network.add_decision("Repair on {day}", repairs)
+    for at in 0..machines {
+      (today, tomorrow) = ("{at} on {day}", "{at} on {day + 1}")
+      var rows = List<Row>()
+      for repair in repairs {
+        rows.extend([
+          wear(["working", "working", repair], ["3/4", "1/4"], at),
+          wear(["working", "broken", repair], ["1/2", "1/2"], at),
+          wear(["broken", "working", repair], ["0", "1"], at),
+          wear(["broken", "broken", repair], ["0", "1"], at),
+        ])
+      }
+
+      given = [today, "{(at + 1) % machines} on {day}", "Repair on {day}"]
+      network.observe(today, before: "Repair on {day}")
+      network.add_chance(tomorrow, states, given, rows)
+      network.add_payoff(tomorrow, [tomorrow], [Row(["working"], ["10"]), Row(["broken"], ["0"])])
+    }
+  }
+
+  network
+}
+
+fn wear(when: [Text], odds: [Text], machine: Int) -> Row {
+  if when[2] == "{machine}" { Row(when, ["1", "0"]) } else { Row(when, odds) }
+}
+
+test "five machines over twelve days can be solved in the room that it takes to value them" {
+  set_time_limit(120s)
+  network = fleet(machines: 5, days: 12)
+  expect value_of_observing(network, "0 on 0", "Repair on 0", max_cells: 1_024) == number("0")
+  expect solve(network, max_cells: 1_024).policies[11].choices.size == 32
+}
