@@ -8,6 +8,7 @@ import ./factor { Factor, Operation, is_first_highest }
 import ./fraction { Fraction }
 import ./pool { Pool }
 import ./ratio { Ratio }
+import ./sweep { Sweep, is_order_of }
 import ./tree {
   Tree, are_weights, are_worth_the_same, averaged, combined_at, mentions, product_at, sum_at,
 }
@@ -89,12 +90,87 @@ internal fn Elimination.new(
 }
 
 // Eliminates chance variables that are all revealed at the same time, or never. Any order gives the
-// same answer, so it always takes the one that makes the smallest tables next.
+// same answer, but not the same size of tables. The tables that mention them are worked on apart
+// from the rest, so that starting again in another order costs little.
 internal fn Elimination.average_over_all(edit self, chances: [Axis]) {
   proved require are_distinct(chances)
   claim if succeeds { @is_average_of(old self, chances) }
 
-  var costs = Map.of(chances, chance => (chance, @cost(chance)))
+  var part = @split_off(chances)
+  spec rest = self
+  spec start = part
+  part.average_in_a_good_order(chances)
+  @absorb(part)
+  proof a_part_can_be_averaged_alone(old self, rest, self, start, part, chances)
+}
+
+// Removes and returns the tables that mention any of these variables.
+fn Elimination.split_off(edit self, chances: [Axis]) -> Elimination {
+  claim is_made_of(old self, self, result) and every chance in chances { not @mentions(chance) }
+  claim every axis: Axis {
+    if @mentions(axis) or result.mentions(axis) { (old self).mentions(axis) }
+  }
+
+  weights = @weights.extract_all(chances)
+  payoffs = @payoffs.extract_all(chances)
+  proof parts_of((old self).weights.tables(), @weights.tables(), weights)
+  proof parts_of((old self).payoffs.tables(), @payoffs.tables(), payoffs)
+  spec taken = (weights, payoffs)
+  part = Elimination(weights, payoffs, @max_cells)
+  proof tables_make_a_whole(old self, self, part, taken.0, taken.1)
+  part
+}
+
+fn Elimination.absorb(edit self, part: Elimination) {
+  claim is_made_of(self, old self, part)
+  claim every axis: Axis {
+    if @mentions(axis) { (old self).mentions(axis) or part.mentions(axis) }
+  }
+
+  spec weights = part.weights.tables()
+  spec payoffs = part.payoffs.tables()
+  proof parts_of(@weights.tables() + weights, @weights.tables(), weights)
+  proof parts_of(@payoffs.tables() + payoffs, @payoffs.tables(), payoffs)
+  @weights.add_all(part.weights.factors())
+  @payoffs.add_all(part.payoffs.factors())
+  proof tables_make_a_whole(self, old self, part, weights, payoffs)
+}
+
+// It usually pays to take the cheapest variable next. But that eats into a long process at many
+// places, and joining up the gaps takes far larger tables than a sweep from one end would have. So
+// it's tried on a copy, and given up if it's going to cost more than the sweep.
+fn Elimination.average_in_a_good_order(edit self, chances: [Axis]) {
+  proved require are_distinct(chances)
+  claim if succeeds { @is_average_of(old self, chances) }
+
+  var sweep = Sweep(chances, @weights.axis_lists(), @payoffs.axis_lists(), @max_cells)
+  var trial = copy self
+  if trial.average_cheapest_first(chances, edit sweep) {
+    self = trial
+    return
+  }
+
+  spec var done: List<Axis> = []
+  for at, chance in sweep.order {
+    invariant @is_average_of(old self, done) and is_order_of(done, sweep.order[..at])
+
+    spec before = self
+    _ = @average_over(chance)
+    proof averages_chain(old self, before, self, done, chance)
+    spec done = [chance] + done
+  }
+
+  proof tree.averaged_in_any_order(done, chances, (old self).odds())
+  proof tree.averaged_in_any_order(done, chances, (old self).outcomes())
+}
+
+// Stops partway and returns false if a sweep would do better.
+fn Elimination.average_cheapest_first(edit self, chances: [Axis], edit sweep: Sweep) -> Bool {
+  proved require are_distinct(chances)
+  claim if succeeds and result { @is_average_of(old self, chances) }
+  claim sweep.order == old sweep.order
+
+  var costs = Map.of(chances, chance => (chance, @cost(chance))), spent = 0.0
   spec var done: List<Axis> = []
   while cheapest(costs) is some(chance) {
     invariant are_distinct(done) and @is_average_of(old self, done)
@@ -106,9 +182,16 @@ internal fn Elimination.average_over_all(edit self, chances: [Axis]) {
       }
     }
 
+    spent += costs[chance]
+    if sweep.costs_less_than(spent) { return false }
+
     _ = costs.swap_remove(chance)
     spec before = self
-    neighbors = @average_over(chance)
+    neighbors = @average_over(chance) catch TooLarge(e) {
+      if sweep.costs_less_than(F64.infinity()) { return false }
+      fail e
+    }
+
     proof averages_chain(old self, before, self, done, chance)
     spec done = [chance] + done
     spec left = costs
@@ -121,6 +204,7 @@ internal fn Elimination.average_over_all(edit self, chances: [Axis]) {
 
   proof tree.averaged_in_any_order(done, chances, (old self).odds())
   proof tree.averaged_in_any_order(done, chances, (old self).outcomes())
+  true
 }
 
 fn cheapest(costs: Map<Axis, F64>) -> Axis? {

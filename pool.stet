@@ -108,10 +108,28 @@ internal fn Pool.extract(edit self, wanted: Axis) -> List<Factor> {
   extracted
 }
 
+// Removes and returns the tables that mention any of these variables.
+internal fn Pool.extract_all(edit self, wanted: [Axis]) -> List<Factor> {
+  claim is_permutation((old self).tables(), @tables() + result)
+  claim every axis in wanted { not mentions(@tables(), axis) }
+
+  var extracted = List<Factor>()
+  for at, axis in wanted {
+    invariant is_permutation((old self).tables(), @tables() + extracted)
+    invariant every done in wanted[..at] { not mentions(@tables(), done) }
+
+    extracted.append(@extract(axis))
+  }
+
+  extracted
+}
+
 internal fn Pool.each_mentioning(self, axis: Axis, visit: fn(Factor)) {
   ids = @ids_by_axis.get(axis) else return
   for id in ids { visit(@factors[id]) }
 }
+
+internal fn Pool.axis_lists(self) -> List<List<Axis>> { @factors.map((_, factor) => factor.axes) }
 
 internal fn Pool.factors(self) -> List<Factor> {
   claim result == @tables()

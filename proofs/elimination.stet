@@ -308,6 +308,114 @@ proof fn averages_chain(
   tree.same_when_averaged([chance], before.odds(), averaged(done, start.odds()))
 }
 
+// Whether an elimination's tables come to those of two others together.
+spec fn is_made_of(whole: Elimination, rest: Elimination, part: Elimination) -> Bool {
+  every states: States {
+    weight = product_at(rest.weights.tables(), states)
+    payoff = sum_at(rest.payoffs.tables(), states)
+    whole.odds().worth(states) == weight.times(part.odds().worth(states))
+      and whole.outcomes().worth(states)
+        == weight.times(payoff.times(part.odds().worth(states)).plus(part.outcomes().worth(states)))
+  }
+}
+
+proof fn tables_make_a_whole(
+  whole: Elimination,
+  rest: Elimination,
+  part: Elimination,
+  weights: [Factor],
+  payoffs: [Factor],
+) {
+  require are_worth_the_same(part.odds(), :odds(weights))
+  require are_worth_the_same(part.outcomes(), :outcome(weights, payoffs))
+  require every states: States {
+    product_at(whole.weights.tables(), states)
+        == product_at(rest.weights.tables(), states).times(product_at(weights, states))
+      and sum_at(whole.payoffs.tables(), states)
+        == sum_at(rest.payoffs.tables(), states).plus(sum_at(payoffs, states))
+  }
+
+  claim is_made_of(whole, rest, part)
+
+  prove every states: States {
+    weight = product_at(rest.weights.tables(), states)
+    payoff = sum_at(rest.payoffs.tables(), states)
+    whole.odds().worth(states) == weight.times(part.odds().worth(states))
+      and whole.outcomes().worth(states)
+        == weight.times(payoff.times(part.odds().worth(states)).plus(part.outcomes().worth(states)))
+  } by {
+    expands(
+      product_at(rest.weights.tables(), states),
+      product_at(weights, states),
+      sum_at(rest.payoffs.tables(), states),
+      sum_at(payoffs, states),
+    )
+  }
+}
+
+// The tables that mention none of some chance variables can be taken outside the sums over them.
+proof fn rest_stays_outside(
+  whole: Elimination,
+  rest: Elimination,
+  part: Elimination,
+  chances: [Axis],
+  states: States,
+) {
+  spec weight = product_at(rest.weights.tables(), states)
+  spec payoff = sum_at(rest.payoffs.tables(), states)
+  spec odds = averaged(chances, part.odds()).worth(states)
+
+  require is_made_of(whole, rest, part), every chance in chances { not rest.mentions(chance) }
+
+  claim averaged(chances, whole.odds()).worth(states) == weight.times(odds)
+  claim averaged(chances, whole.outcomes()).worth(states)
+    == weight.times(payoff.times(odds).plus(averaged(chances, part.outcomes()).worth(states)))
+
+  decreases chances.size
+
+  if chances.size == 0 { return }
+
+  first = chances[0]
+  part_odds = averaged(chances[1..], part.odds()).along(first, states)
+  part_outcomes = averaged(chances[1..], part.outcomes()).along(first, states)
+  whole_odds = averaged(chances[1..], whole.odds()).along(first, states)
+  whole_outcomes = averaged(chances[1..], whole.outcomes()).along(first, states)
+  prove every state in 0..first.size {
+    whole_odds[state] == weight.times(part_odds[state])
+      and whole_outcomes[state]
+        == weight.times(payoff.times(part_odds[state]).plus(part_outcomes[state]))
+  } by {
+    there = states.set(first, state)
+    tree.combined_ignores(:multiply, rest.weights.tables(), states, there)
+    tree.combined_ignores(:add, rest.payoffs.tables(), states, there)
+    rest_stays_outside(whole, rest, part, chances[1..], there)
+  }
+
+  ratio.sum_of_multiples(weight, part_odds, whole_odds)
+  sum_of_expansions(weight, payoff, part_odds, part_outcomes, whole_outcomes)
+}
+
+proof fn a_part_can_be_averaged_alone(
+  before: Elimination,
+  rest: Elimination,
+  after: Elimination,
+  start: Elimination,
+  part: Elimination,
+  chances: [Axis],
+) {
+  require is_made_of(before, rest, start), is_made_of(after, rest, part)
+  require part.is_average_of(start, chances), every chance in chances { not rest.mentions(chance) }
+  claim are_worth_the_same(after.odds(), averaged(chances, before.odds()))
+  claim are_worth_the_same(after.outcomes(), averaged(chances, before.outcomes()))
+
+  prove every states: States {
+    after.odds().worth(states) == averaged(chances, before.odds()).worth(states)
+      and after.outcomes().worth(states) == averaged(chances, before.outcomes()).worth(states)
+  } by {
+    rest_stays_outside(before, rest, start, chances, states)
+  }
+}
+
 // Maximizing.
 
 proof fn fixing_each_fixes_the_product(
