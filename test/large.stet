@@ -117,6 +117,33 @@ fn majority(count: Int) -> Fraction {
   ratio(total, 10.pow(count))
 }
 
+// Each day, each voter in a ring copies a neighbor or stays put, at even odds, so the number who
+// say heads stays level on average. Each of those pays 1 on the last day, and nobody sees anything.
+fn voters(count: Int, days: Int) -> Network {
+  var network = Network.new()
+  for at in 0..count { add_coin(edit network, "{at} on 0", "1/3", "2/3") }
+
+  rows = [
+    Row(["heads", "heads"], ["1", "0"]),
+    Row(["heads", "tails"], ["1/2", "1/2"]),
+    Row(["tails", "heads"], ["1/2", "1/2"]),
+    Row(["tails", "tails"], ["0", "1"]),
+  ]
+  for day in 0..days {
+    for at in 0..count {
+      given = ["{at} on {day}", "{(at + 1) % count} on {day}"]
+      network.add_chance("{at} on {day + 1}", sides, given, rows)
+    }
+  }
+
+  for at in 0..count {
+    last = "{at} on {days}"
+    network.add_payoff(last, [last], [Row(["heads"], ["1"]), Row(["tails"], ["0"])])
+  }
+
+  network
+}
+
 fn check(name: Str, is_right: fn() -> Bool fails Problem) {
   start = Clock.monotonic()
   if not is_right() { fail Wrong { network: name } }
@@ -186,6 +213,16 @@ fn check_lists_cost_their_length() {
   }
 }
 
+// A limit forces a good order of elimination, and one as good has to be found without it.
+fn check_no_limit_is_needed() {
+  network = voters(9, days: 20)
+  check_time(
+    "solving a long process with no limit",
+    time_of(() => { _ = solve(network) }),
+    expected: time_of(() => { _ = solve(network, max_cells: 4_096) }),
+  )
+}
+
 fn told(take network: Network, chance: Str, before: Str) -> Network {
   network.observe(chance, before)
   network
@@ -208,6 +245,7 @@ fn main() {
 
   check("2,000 decisions", () => solve(guesses(2_000)).expected_payoff == ratio(4_000, 3))
   check("365 days of inspections", () => solve(machine(365)).expected_payoff == machine_payoff(365))
+  check("9 voters over 20 days", () => solve(voters(9, days: 20)).expected_payoff == ratio(3, 1))
   check("a policy of 2^17 rows", () => {
     solution = solve(jury(17))
     solution.expected_payoff == majority(17) and solution.policies[0].choices.size == 1 << 17
@@ -224,4 +262,5 @@ fn main() {
   check_requests_ignore_size()
   check_lists_cost_their_length()
   check_listing_nothing()
+  check_no_limit_is_needed()
 }
