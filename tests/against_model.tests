@@ -66,6 +66,20 @@ test "following the policies earns the expected payoff" (seed: u64) {
   expect model.expectation(total) == solution.expected_payoff
 }
 
+test "no other plan earns more, in the networks whose plans are few enough to try them all" {
+  set_time_limit(120s)
+  var tried = 0, with_two_decisions = 0
+  for seed in 0..1_000 {
+    model = random_model(u64(seed))
+    best = model.best_plan_payoff(most_plans: 2_000) else continue
+    expect (seed, solve(model.network()).expected_payoff) == (seed, best)
+    tried += 1
+    if model.decisions().size >= 2 and model.observations.size > 0 { with_two_decisions += 1 }
+  }
+
+  expect tried >= 500 and with_two_decisions >= 50
+}
+
 test "every row has the first best option, even after a choice that wasn't the best" (seed: u64) {
   model = random_model(seed)
   _ = expect_best_choices(model, solve(model.network()))

@@ -225,3 +225,52 @@ fn Model.roll_back(self, worlds: [World], decisions: [Int], edit forks: List<For
 
   total
 }
+
+// The most that any plan earns, found by trying them all, or none if there are too many. A plan has
+// one option for each decision and each thing that can be known there, so nothing is rolled back.
+pub fn Model.best_plan_payoff(self, most_plans: Int) -> Fraction? {
+  var numbers = Map<(Int, List<Int>), Int>(), options = List<Int>(), plans = 1
+  var routes = List<Route>()
+  for world in @worlds() {
+    var choices = List<(Int, Int)>()
+    for decision in @decisions() {
+      situation = (decision, pick(world.states, @known_at(decision)))
+      if not numbers.has(situation) {
+        numbers[situation] = options.size
+        options.push(@variables[decision].size)
+        plans *= @variables[decision].size
+        if plans > most_plans { return none }
+      }
+
+      choices.push((numbers[situation], world.states[decision]))
+    }
+
+    routes.push(Route { choices, earns: world.weight * world.payoff })
+  }
+
+  earnings = List.filled_by(plans, number => earned_by(nth_plan(number, options), routes))
+  @expectation(earnings.max() else panic("no plans"))
+}
+
+// The option that has to be taken in each of some situations, for a world to come about.
+data Route { choices: List<(Int, Int)>, earns: Int }
+
+fn nth_plan(number: Int, options: [Int]) -> List<Int> {
+  var plan = List<Int>(), rest = number
+  for count in options {
+    plan.push(rest % count)
+    rest /= count
+  }
+
+  plan
+}
+
+fn earned_by(plan: [Int], routes: [Route]) -> Int {
+  routes.sum(route => {
+    if route.choices.all(((situation, option)) => plan[situation] == option) {
+      route.earns
+    } else {
+      0
+    }
+  })
+}
