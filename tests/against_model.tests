@@ -157,6 +157,29 @@ test "networks of 8 to 18 variables have the tree's payoff, choices and situatio
   expect_possible_situations(model, solution)
 }
 
+test "a limit only ever refuses, and never once every combination of states would fit" {
+  set_time_limit(120s)
+  model = random_model(u64(each(160..260)), large)
+  network = model.network()
+  var everything = 1
+  for variable in model.variables { everything *= variable.size }
+
+  // The tightest limits are the likeliest to change the order of elimination.
+  var max_cells: Size = 1
+  loop {
+    solution = solve(network, max_cells) catch :too_large(limit) {
+      expect limit == max_cells and limit < everything
+      max_cells += 1 + max_cells / 8
+      continue
+    }
+
+    expect solution.expected_payoff == model.best_payoff()
+    _ = expect_best_choices(model, solution)
+    expect_possible_situations(model, solution)
+    return
+  }
+}
+
 test "the most valuable observation in such a network is worth what the tree gains by it" {
   set_time_limit(120s)
   model = random_model(u64(each(100..160)), large)
