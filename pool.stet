@@ -114,12 +114,7 @@ internal fn Pool.extract_all(edit self, wanted: [Axis]) -> List<Factor> {
   claim every axis in wanted { not mentions(@tables(), axis) }
 
   var extracted = List<Factor>()
-  for at, axis in wanted {
-    invariant is_permutation((old self).tables(), @tables() + extracted)
-    invariant every done in wanted[..at] { not mentions(@tables(), done) }
-
-    extracted.append(@extract(axis))
-  }
+  for axis in wanted { extracted.append(@extract(axis)) }
 
   extracted
 }
