@@ -54,7 +54,12 @@ So the survey is worth paying up to 16 for. demo/main.stet has a network with tw
 - A refused call fails with a `Problem`, which prints as a sentence.
 
 ## Size
-A chain of 2,000 variables, or 365 decisions that each observe the current state, takes under half a second. But tables grow exponentially with the number of variables that bear on each other: 17 two-way observations of one hidden cause make a policy of 131,072 rows, in about a second, and each one more doubles that. By default only memory limits this. To get the failure `:too_large` instead of running out, pass `max_cells` to any of the three solving functions. `possible_observations` solves the network once for each observation.
+A chain of 2,000 variables, 365 decisions that each observe the current state, or 30 days of inspecting six machines that affect each other, takes about a second or less. `possible_observations` solves the network once for each observation that it lists.
+
+- **Tables grow exponentially with the number of variables that bear on each other.** 17 two-way observations of one hidden cause make a policy of 131,072 rows, in about a second, and each one more doubles that. They cost almost as much if no payoff depends on that cause, so leave such observations out.
+- By default only memory limits this. To get the failure `:too_large` instead of running out, pass `max_cells` to any of the three solving functions.
+- **Declare a process day by day,** rather than one part's whole history at a time. The solver can then follow that order, which can take far smaller tables.
+- `solve` works out each decision's possible situations from the start, so its time grows at least with the square of a process's length: 1,460 daily decisions take about 15 seconds. The valuing functions skip that work.
 
 ## What's proved
 The answers are proved equal to those of the network's full decision tree, for networks of any size. That tree branches on every variable in the order that it becomes known, averages over chance and takes the best option at each decision. It's defined in full_tree.stet and tree.stet, and is never built.
@@ -80,8 +85,8 @@ The answers are proved equal to those of the network's full decision tree, for n
 - `whole`, `ratio`, `add`, `sub`, `mul`, `div`, `sum` and `is_less_than` are exact. Every fraction is in lowest terms, so `==` compares values.
 
 **Where the proofs stop.** They rely on the claims of Stet's `big` and standard library. No rule above rests on a check at run time. These are only tested:
-- That a call returns at all, without a panic, and in reasonable time and memory. `:too_large` is proved to be the only way for an allowed request to solve or value to fail, but not that it's only given when it has to be.
-- That the tree means what it should. The proofs take rolling it back as the definition of "best", so they don't show that no other plan earns more, or that following the policies earns the payoff. Tests follow the policies through every outcome, and compare payoffs, rows and values with a separate model on random networks of up to 18 variables, and payoffs and values with known answers on textbook and large ones.
+- That a call returns at all, without a panic, and in reasonable time and memory. `:too_large` is proved to be the only way for an allowed request to solve or value to fail, but not that it's only given when it has to be. The order of elimination is a heuristic, and another order may need smaller tables.
+- That the tree means what it should. The proofs take rolling it back as the definition of "best", so they don't show that no other plan earns more, or that following the policies earns the payoff. Tests follow the policies through every outcome, try every plan in small networks, and compare payoffs, rows and values with a separate model on random networks of up to 18 variables, and payoffs and values with known answers on textbook and large ones.
 - Reading a number from text, printing a fraction, a policy or a refusal, and `to_float`.
 - Which `Problem` a refused call gives, and which known variables a policy has columns for.
 

@@ -2,7 +2,7 @@
 // would cost. It works from the tables' axes alone, so it builds no table and affects no result.
 //
 // Each variable's turn comes with the last table that mentions it. In a process that's declared day
-// by day, the tables then span at most two days, however many there are.
+// by day, a table then has at most two days of the variables that are being eliminated.
 
 import ./axis { Axis, are_distinct }
 
