@@ -1,23 +1,27 @@
 # Notes
 
 ## Open questions about the spec
-- **Can a planner forget?** The spec doesn't say. We assume not: a decision knows every earlier choice, and everything that was observed before it or before an earlier decision. Eliminating variables one by one is only right on that assumption, so two people who decide without sharing what they know can't be modeled.
-- **Does a decision influence a variable whose table lists it, but has the same numbers for each option?** We say that it does. A refusal then depends on the network's shape alone, and doesn't come and go as an estimate is revised.
-- **How large a network has to be solved?** The spec gives no sizes, and we assume that README's are enough. Two kinds cost more than they need to: many observations of a hidden cause that no payoff depends on (20 take 6 seconds, and each one more doubles the time and memory), and thousands of decisions in one process. Either could be made cheap, by dropping such observations first or by sharing work between decisions, but that takes new proofs.
+None.
 
 ## Rules that must always hold
-1. No other way of choosing earns more on average than the policy I'm given, and following it earns exactly the expected payoff I'm told.
-2. I'm never told to act on something that I won't know when I make that decision.
-3. The value of an observation is exactly what I'd gain by having it for free, and is never negative.
-4. I can't observe something before a decision that influences it, directly or through other variables. Any other observation is allowed.
+1. No other way of buying and choosing earns more on average than the policies I'm given. Following them, prices included, earns exactly the expected payoff I'm told, and buys each offer with exactly the chance I'm told.
+2. I'm never told to act on something that I won't know by then, such as a result that I've neither bought nor observed.
+3. The value of an observation is exactly what I'd gain by having it for free, including any price saved, and is never negative.
+4. I can't observe or be offered a chance variable before a decision that influences it, directly or through other variables. Any other observation of one is allowed.
 5. Every result is an exact fraction. Nothing is rounded, and nothing overflows.
-6. A table with a mistake in it is refused, never repaired, and a refusal leaves my network as it was.
+6. A table or an offer with a mistake in it is refused, never repaired, and a refusal leaves my network as it was.
+7. Adding an offer never lowers my expected payoff, and I'm told to buy only where buying earns strictly more than skipping.
 
 ## Other rules
-- When options tie, the policy takes the one that was listed first.
-- A policy lists every situation that can arise, including those after an earlier choice that wasn't the best, and no others. A situation is a state for each of the policy's columns. `choose` fails for any other, so for a misspelled state in a column, but doesn't look at the other facts.
-- A policy has columns only for known variables that may bear on the payoff. A column can still leave every choice the same.
+- Influence goes by the network's shape. A decision influences a variable whose table lists it, even with the same numbers for each option.
+- When options tie, the policy takes the one that was listed first. For an offer that's `skip`.
+- A policy lists every situation that can arise, including those after an earlier choice, purchase or skip that wasn't the best, and no others. A situation is a state for each of the policy's columns. `choose` fails for any other, so for a misspelled state in a column, but doesn't look at the other facts.
+- A policy has columns only for known variables that may bear on the payoff. A column can still leave every choice the same. Columns, including those of offers, are in the order that they were added to the network.
 - Observing something that's already known at that decision is allowed, changes nothing and is worth 0.
 - Only chance variables can be observed, since earlier choices are always known.
+- Before a decision, its free observations come first, whenever they were declared, and then its offers, once each, in the order that they were added. A bought result is seen at once.
+- A variable may be offered more than once, and even if it's known for free. A price may be 0.
+- An offer is refused if observing its variable there would be, if its price is negative or isn't a number, if its name is taken, or if the variable has an outcome called `not bought`.
+- An offer's name can't be given to a table, observed or offered, and nothing can be observed or offered before it.
 - A table's rows may come in any order.
-- Names are compared exactly. Decisions and chance variables share one set of names, and payoffs have their own.
+- Names are compared exactly. Decisions, chance variables and offers share one set of names, and payoffs have their own.
