@@ -2,6 +2,9 @@
 //
 // A variable is a decision or a chance variable, and is numbered in the order that it was added.
 // So a cause has a lower number than its effect, and decisions are made in numerical order.
+//
+// An offer is a chance variable too, whose outcome is what the planner has seen by buying it or
+// not. Its one cause is the variable that's for sale, and it causes nothing.
 
 data Node {
   is_decision: Bool,
@@ -10,6 +13,9 @@ data Node {
   settled_by: Size? = none,
   // The first decision at which this chance variable is known.
   observed_before: Size? = none,
+  is_offer: Bool = false,
+  // The offers that come up just before this decision, in order.
+  offers: List<Size> = [],
 }
 
 internal type Timeline { nodes: List<Node> }
@@ -22,6 +28,25 @@ internal type Timeline { nodes: List<Node> }
       not node.is_decision and first < @nodes.size and @nodes[first].is_decision
     }
   }
+  claim every decision, node in @nodes {
+    are_rising(node.offers) and every offer in node.offers {
+      offer < @nodes.size and @nodes[offer].is_offer and @nodes[offer].observed_before == decision
+    }
+  }
+  claim every offer, node in @nodes {
+    if node.is_offer {
+      node.observed_before is some(first) and first < offer and @nodes[first].offers.has(offer)
+    }
+  }
+  claim every node in @nodes {
+    every cause in node.causes { cause < @nodes.size and not @nodes[cause].is_offer }
+  }
+
+internal spec fn are_rising(variables: [Size]) -> Bool {
+  every j in 0..variables.size {
+    every i in 0..j { variables[i] < variables[j] }
+  }
+}
 
 internal fn Timeline.new() -> Timeline {
   claim result.size() == 0
@@ -36,6 +61,20 @@ internal fn Timeline.is_decision(self, variable: Size) -> Bool {
   claim never panics
 
   @nodes[variable].is_decision
+}
+
+internal fn Timeline.is_offer(self, variable: Size) -> Bool {
+  require variable < @nodes.size
+  claim never panics
+
+  @nodes[variable].is_offer
+}
+
+internal fn Timeline.offers_before(self, decision: Size) -> [Size] {
+  require decision < @nodes.size
+  claim never panics
+
+  @nodes[decision].offers
 }
 
 internal fn Timeline.observed_before(self, variable: Size) -> Size? {
@@ -78,8 +117,31 @@ internal spec fn Timeline.is_informed(self, earlier: Timeline, variable: Int, be
 
 internal spec fn Timeline.has_shape_of(self, other: Timeline) -> Bool {
   @nodes.size == other.nodes.size and every at, node in other.nodes {
-    @nodes[at].is_decision == node.is_decision and @nodes[at].causes == node.causes
+    @nodes[at].is_like(node) and @nodes[at].offers == node.offers
   }
+}
+
+spec fn Node.is_like(self, other: Node) -> Bool {
+  @is_decision == other.is_decision and @is_offer == other.is_offer and @causes == other.causes
+}
+
+// Whether this is another timeline with one more offer, after the others that its decision has.
+internal spec fn Timeline.adds_offer_to(
+  self,
+  earlier: Timeline,
+  chance: Size,
+  before: Int,
+) -> Bool {
+  added = earlier.nodes.size
+  @nodes.size == added + 1
+    and @nodes[added].is_offer
+    and @nodes[added].causes == [chance]
+    and @nodes[added].observed_before == before
+    and every at, node in earlier.nodes {
+      @nodes[at].is_like(node)
+        and @nodes[at].observed_before == node.observed_before
+        and @nodes[at].offers == if at == before { node.offers + [added] } else { node.offers }
+    }
 }
 
 // Lists some variables and all that influences them, in order.
@@ -132,12 +194,59 @@ internal fn Timeline.add_decision(edit self) {
 internal fn Timeline.add_chance(edit self, take causes: List<Size>) {
   spec added = old @nodes.size
 
-  proved require every cause in causes { cause < @nodes.size }
+  proved require every cause in causes { cause < @nodes.size and not @is_offer(cause) }
   claim @follows(old self) and not @is_decision(added) and @causes(added) == causes
+  claim not @is_offer(added)
   claim every at: Size { not @is_known(added, at) }
 
   settled_by = last_settling(@nodes, causes)
   @nodes.push(Node { is_decision: false, causes, settled_by })
+}
+
+// Puts a chance variable up for sale just before a decision, after the offers that are there.
+internal fn Timeline.add_offer(edit self, chance: Size, before: Size) {
+  require chance < @nodes.size and not @nodes[chance].is_offer
+  require before < @nodes.size and @nodes[before].is_decision
+  proved require not @is_unsettled(chance, before)
+  claim @adds_offer_to(old self, chance, before)
+
+  added = @nodes.size
+  settled_by = @nodes[chance].settled_by
+  proof settled_by_is_the_last_influence(@nodes, settled_by else 0, chance)
+  @nodes[before].offers.push(added)
+  @nodes.push(Node {
+    is_decision: false,
+    is_offer: true,
+    causes: [chance],
+    settled_by,
+    observed_before: before,
+  })
+}
+
+// Lists the decisions and the offers, in the order that they come up.
+internal fn Timeline.turns(self) -> List<Size> {
+  claim result == @turns_before(@size())
+
+  var turns = List<Size>()
+  for variable, node in @nodes {
+    invariant turns == @turns_before(variable)
+
+    if not node.is_decision { continue }
+    turns.extend(node.offers)
+    turns.push(variable)
+  }
+
+  turns
+}
+
+// The decisions before `end`, each after its offers.
+internal spec fn Timeline.turns_before(self, end: Int) -> [Size] {
+  claim every turn in result { turn < @size() and (@is_decision(turn) or @is_offer(turn)) }
+
+  if not (0 < end <= @size()) { return [] }
+  last = Size(end - 1)
+  earlier = @turns_before(last)
+  if @is_decision(last) { earlier + @offers_before(last) + [last] } else { earlier }
 }
 
 fn last_settling(nodes: [Node], causes: [Size]) -> Size? {
@@ -175,6 +284,7 @@ internal fn Timeline.obstacle(self, variable: Size, before: Size) -> Size? {
 // Makes a chance variable known from a decision onward.
 internal fn Timeline.observe(edit self, variable: Size, before: Size) {
   require variable < @nodes.size and not @nodes[variable].is_decision
+  require not @nodes[variable].is_offer
   require before < @nodes.size and @nodes[before].is_decision
   proved require not @is_unsettled(variable, before)
   claim @is_informed(old self, variable, before)

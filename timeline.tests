@@ -43,3 +43,15 @@ test "ancestors are found through chains of causes" {
   expect farm().with_ancestors([harvest]) == [weather, plant, growth, spray, pests, harvest]
   expect farm().with_ancestors([sell, pests]) == [spray, pests, sell]
 }
+
+test "a decision's offers come up just before it, in the order that they were added" {
+  var timeline = farm()
+  timeline.add_offer(harvest, before: sell)
+  timeline.add_offer(weather, before: plant)
+  timeline.add_offer(weather, before: sell)
+
+  (sample, early_forecast, late_forecast) = (7, 8, 9)
+  expect timeline.turns() == [early_forecast, plant, spray, sample, late_forecast, sell]
+  expect timeline.is_known(early_forecast, spray) and not timeline.is_known(sample, spray)
+  expect not timeline.is_known(weather, sell)
+}
