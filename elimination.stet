@@ -6,6 +6,7 @@ part proofs/elimination
 import ./axis { Axis, States, are_distinct, cell_count, cell_of, cell_splits }
 import ./factor { Factor, Operation, is_first_highest }
 import ./fraction { Fraction }
+import ./offer { overruling }
 import ./pool { Pool }
 import ./ratio { Ratio }
 import ./sweep { Sweep, is_order_of }
@@ -363,6 +364,17 @@ internal fn Elimination.maximize_over(edit self, decision: Axis) -> Choices {
   @payoffs.add_all([best])
   proof maximizing_keeps_worth(before, rest, self, total, gained, choices, decision)
   choices
+}
+
+// Eliminates an offer, by choosing whether to buy it. Everything that isn't known when it comes up
+// has to be gone already. `purchase` is a spare axis for that choice, which is gone again
+// afterward.
+internal fn Elimination.maximize_purchase(edit self, offer: Axis, purchase: Axis) -> Choices {
+  proved require purchase.size == 2 and purchase != offer and not @mentions(purchase)
+
+  @weights.add_all([overruling(purchase, offer)])
+  _ = @average_over(offer)
+  @maximize_over(purchase)
 }
 
 fn Elimination.fix_in_weights(edit self, decision: Axis) {

@@ -1,3 +1,5 @@
+import ./offer { Offer }
+
 const rain = Axis { variable: 0, size: 2 }
 const forecast = Axis { variable: 1, size: 2 }
 const umbrella = Axis { variable: 2, size: 2 }
@@ -52,4 +54,18 @@ test "the cause of many effects is eliminated last, or its table would have 2^61
     Elimination(weights, effects.map(effect => factor([effect], [0, 8])), max_cells: 4)
   elimination.average_over_all([rain] + effects)
   expect elimination.expected_payoff() == Fraction.whole(60 * 3)
+}
+
+test "a result is bought only if it earns more than its price" {
+  (price, option, payoff) = each((4, 1, "10.5"), (0, 1, "14.5"), (5, 0, "10"))
+  report = Axis { variable: 3, size: 3 }
+  offer = Offer(forecast, report, Fraction.whole(price))
+  weights = [factor([rain], [3, 1]), factor([rain, forecast], [4, 1, 1, 4]), offer.odds()]
+  payoffs = [factor([rain, umbrella], [20, 10, -20, 10]), offer.cost]
+  var elimination = Elimination(weights, payoffs, max_cells: 12)
+  elimination.average_over_all([rain, forecast])
+  expect elimination.maximize_over(umbrella) == Choices { axes: [report], options: [0, 1, 0] }
+  expect elimination.maximize_purchase(report, Axis { variable: 4, size: 2 })
+    == Choices { axes: [], options: [option] }
+  expect elimination.expected_payoff() == Fraction.parse(payoff)
 }
