@@ -467,7 +467,7 @@ spec fn covers(axes: [Axis], factors: [Factor]) -> Bool {
   are_distinct(axes) and every axis: Axis { axes.has(axis) or not mentions(factors, axis) }
 }
 
-// Only this makes a table larger, so it's where the limit is checked.
+// Only this makes one of an elimination's tables larger, so it's where the limit is checked.
 fn Elimination.combined(self, factors: [Factor], axes: [Axis], operation: Operation) -> Factor {
   proved require covers(axes, factors) and operation is not :divide
   claim fails == (cell_count(axes) > @max_cells)
@@ -489,7 +489,7 @@ fn Elimination.combined(self, factors: [Factor], axes: [Axis], operation: Operat
   all
 }
 
-fn fits(axes: [Axis], max_cells: Size) -> Bool {
+internal fn fits(axes: [Axis], max_cells: Size) -> Bool {
   claim result == (cell_count(axes) <= max_cells)
 
   var cells = 1

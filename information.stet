@@ -57,7 +57,8 @@ internal fn possible_observations(network: Network, max_cells: Size) -> List<Obs
     for variable, chance in network.variables {
       invariant are_valued_up_to(network, observations, decision, variable)
 
-      if timeline.is_decision(variable) or timeline.is_known(variable, decision) { continue }
+      if timeline.is_decision(variable) or timeline.is_offer(variable) { continue }
+      if timeline.is_known(variable, decision) { continue }
       if timeline.obstacle(variable, decision) is not none { continue }
       var informed = copy timeline
       informed.observe(variable, decision)
@@ -124,6 +125,7 @@ spec fn is_open(network: Network, place: Place) -> Bool {
     and 0 <= variable < timeline.size()
     and timeline.is_decision(decision)
     and not timeline.is_decision(variable)
+    and not timeline.is_offer(variable)
     and not timeline.is_known(variable, decision)
     and not timeline.is_unsettled(variable, decision)
 }

@@ -4,7 +4,8 @@ part proofs/network
 
 import ./axis { Axis, States, are_distinct, cell_of, cell_splits }
 import ./factor { Factor }
-import ./fraction { values_of }
+import ./fraction { Fraction, values_of }
+import ./offer { Offer, not_bought }
 import ./problem { Problem }
 import ./rows {
   Row, Variable, are_named, are_probabilities, arrange, axes_of, check_probabilities, first_repeat,
@@ -18,6 +19,8 @@ pub type Network {
   // Each chance variable's table, by the variable's number.
   internal readonly probabilities: Map<Size, Factor>,
   internal readonly payoffs: Map<Text, Factor>,
+  // Each offer, by the number of the variable that holds its result.
+  internal readonly offers: Map<Size, Offer>,
   numbers: Map<Text, Size>,
 }
   claim @timeline.size() == @variables.size
@@ -25,12 +28,23 @@ pub type Network {
     variable.axis.variable == at and @numbers.get(variable.name) == variable.axis.variable
   }
   claim every name, at in @numbers { at < @variables.size and @variables[at].name == name }
-  claim every at in 0..@variables.size { @probabilities.has(at) == not @timeline.is_decision(at) }
+  claim every at in 0..@variables.size {
+    @probabilities.has(at) == not (@timeline.is_decision(at) or @timeline.is_offer(at))
+      and @offers.has(at) == @timeline.is_offer(at)
+  }
   claim every at, table in @probabilities {
     is_table_of(table, @variables, @timeline.causes(at), at) and is_distribution(table)
   }
   claim every _, payoff in @payoffs {
-    every axis in payoff.axes { is_declared(@variables, axis) }
+    every axis in payoff.axes {
+      is_declared(@variables, axis) and not @offers.has(axis.variable)
+    }
+  }
+  claim every at, offer in @offers {
+    offer.axis.variable == at
+      and is_declared(@variables, offer.axis)
+      and is_declared(@variables, offer.chance)
+      and @timeline.causes(at) == [offer.chance.variable]
   }
 
 internal spec fn is_declared(variables: [Variable], axis: Axis) -> Bool {
@@ -67,9 +81,10 @@ internal spec fn Network.payoff_tables(self) -> [Factor] {
   @payoffs.entry_list().map(entry => entry.value)
 }
 
-// Whether these are the names of different variables.
+// Whether these are the names of different variables, and none is an offer.
 spec fn Network.can_be_given(self, names: [Text]) -> Bool {
-  have_no_repeat(names) and every name in names { @number_of(name) is not none }
+  have_no_repeat(names)
+    and every name in names { @number_of(name) is some(at) and not @timeline.is_offer(at) }
 }
 
 internal spec fn Network.named(self, names: [Text]) -> [Variable] {
@@ -88,26 +103,33 @@ spec fn Network.can_add(self, name: Str, states: [Text]) -> Bool {
   @number_of(name) is none and states.size > 0 and have_no_repeat(states)
 }
 
-// Whether this has another network's variables and payoffs, and then one more variable.
+// Whether this is another network with one more decision or chance variable.
 spec fn Network.adds_to(self, earlier: Network, name: Str, states: [Text]) -> Bool {
+  @has_one_more(earlier, name, states)
+    and @timeline.follows(earlier.timeline)
+    and identical(@offers, earlier.offers)
+}
+
+// Whether this has another network's variables and payoffs, and then one more variable.
+spec fn Network.has_one_more(self, earlier: Network, name: Str, states: [Text]) -> Bool {
   added = earlier.variables.size
   @variables.size == added + 1
     and @variables[..added] == earlier.variables
     and @variables[added].name == name
     and @variables[added].states == states
-    and @timeline.follows(earlier.timeline)
     and identical(@payoffs, earlier.payoffs)
     and every at in 0..added { @probabilities.get(at) == earlier.probabilities.get(at) }
 }
 
 pub fn Network.new() -> Network {
-  claim result.variables.size == 0 and result.payoffs.size == 0
+  claim result.variables.size == 0 and result.payoffs.size == 0 and result.offers.size == 0
 
   Network {
     variables: [],
     timeline: Timeline.new(),
     probabilities: Map(),
     payoffs: Map(),
+    offers: Map(),
     numbers: Map(),
   }
 }
@@ -211,7 +233,7 @@ pub fn Network.add_payoff(edit self, name: Str, given: [Text], rows: [Row]) fail
   }
 
   claim @variables == before.variables and @timeline == before.timeline
-  claim identical(@probabilities, before.probabilities)
+  claim identical(@probabilities, before.probabilities) and identical(@offers, before.offers)
   claim if fails { identical(self, before) }
 
   if @payoffs.has(name) { fail :name_taken(name) }
@@ -235,6 +257,7 @@ internal spec fn Network.allows(self, chance: Str, before: Str) -> Bool {
   variable = @number_of(chance) else return false
   decision = @number_of(before) else return false
   not @timeline.is_decision(variable)
+    and not @timeline.is_offer(variable)
     and @timeline.is_decision(decision)
     and not @timeline.is_unsettled(variable, decision)
 }
@@ -251,12 +274,70 @@ internal spec fn Network.observes_in(self, informed: Timeline, chance: Str, befo
 pub fn Network.observe(edit self, chance: Str, before: Str) fails Problem {
   claim succeeds == (old self).allows(chance, before)
   claim if succeeds { (old self).observes_in(@timeline, chance, before) }
-  claim @variables == old @variables
+  claim @variables == old @variables and identical(@offers, old @offers)
   claim identical(@probabilities, old @probabilities) and identical(@payoffs, old @payoffs)
   claim if fails { identical(self, old self) }
 
   (variable, decision) = @find_observation(chance, before)
   @timeline.observe(variable, decision)
+}
+
+// Offers a chance variable's outcome just before a decision, at a price such as "2.5". It comes up
+// after that decision's free observations and earlier offers, and is refused if `observe` would be.
+pub fn Network.add_offer(edit self, name: Str, chance: Str, before: Str, price: Str) fails Problem {
+  claim succeeds == ((old self).can_offer(name, chance, before) and is_price(Fraction.parse(price)))
+  claim if succeeds {
+    Fraction.parse(price) is some(amount) and @adds_offer_to(old self, name, chance, before, amount)
+  }
+
+  claim if fails { identical(self, old self) }
+
+  (number, decision) = @find_observation(chance, before)
+  amount = Fraction.parse(price) else fail :not_a_number(price)
+  if amount.is_negative() { fail :negative_price(name) }
+  offered = @variables[number]
+  if offered.states.has(not_bought) { fail :reserved_outcome(chance, not_bought) }
+  variable = @next_variable(name, copy offered.states + [not_bought])
+
+  @offers[variable.axis.variable] = Offer(offered.axis, variable.axis, amount)
+  @timeline.add_offer(number, decision)
+  @numbers[name] = variable.axis.variable
+  @variables.push(variable)
+}
+
+spec fn Network.can_offer(self, name: Str, chance: Str, before: Str) -> Bool {
+  number = @number_of(chance) else return false
+  @allows(chance, before)
+    and @number_of(name) is none
+    and not @variables[number].states.has(not_bought)
+}
+
+spec fn is_price(number: Fraction?) -> Bool { number is some(price) and price.top() >= 0 }
+
+// Whether this is another network with one more offer, and no other change.
+internal spec fn Network.adds_offer_to(
+  self,
+  earlier: Network,
+  name: Str,
+  chance: Str,
+  before: Str,
+  price: Fraction,
+) -> Bool {
+  number = earlier.number_of(chance) else return false
+  offered = earlier.variables[number]
+  decision = earlier.number_of(before) else return false
+  offer = @offers.get(earlier.variables.size) else return false
+  @has_one_more(earlier, name, offered.states + [not_bought])
+    and @timeline.adds_offer_to(earlier.timeline, number, decision)
+    and offer.chance == offered.axis
+    and offer.price == price
+    and @costs() == earlier.costs() + [offer.cost]
+    and every at in 0..earlier.variables.size { @offers.get(at) == earlier.offers.get(at) }
+}
+
+// The payoffs that charge for the offers.
+internal spec fn Network.costs(self) -> [Factor] {
+  @offers.entry_list().map(entry => entry.value.cost)
 }
 
 // Returns the numbers of the chance variable and the decision, if the observation is allowed.
@@ -270,7 +351,7 @@ internal fn Network.find_observation(self, chance: Str, before: Str) -> (Size, S
 
   variable = @find(chance)
   decision = @find(before)
-  if @timeline.is_decision(variable) { fail :not_a_chance_variable(chance) }
+  if not @probabilities.has(variable) { fail :not_a_chance_variable(chance) }
   if not @timeline.is_decision(decision) { fail :not_a_decision(before) }
   if @timeline.obstacle(variable, decision) is some(by) {
     fail :influenced(chance, @variables[by].name)
@@ -290,11 +371,17 @@ fn Network.find_given(self, table: Str, names: [Text]) -> List<Variable> fails P
   claim succeeds == @can_be_given(names)
   claim if succeeds { result == @named(names) and are_distinct(axes_of(result)) }
   claim if succeeds {
-    every variable in result { is_declared(@variables, variable.axis) }
+    every variable in result {
+      is_declared(@variables, variable.axis) and not @timeline.is_offer(variable.axis.variable)
+    }
   }
 
   if first_repeat(names) is some(name) { fail :repeated_given(table, name) }
-  names.map(name => @variables[@find(name)])
+  names.map(name => {
+    number = @find(name)
+    if @timeline.is_offer(number) { fail Problem.given_an_offer(table, name) }
+    @variables[number]
+  })
 }
 
 fn Network.next_variable(self, name: Str, states: [Text]) -> Variable fails Problem {

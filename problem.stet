@@ -21,6 +21,9 @@ pub type Problem =
   | missing_fact(decision: Text, variable: Text)
   | impossible_situation(decision: Text, situation: List<Text>)
   | too_large(max_cells: Size)
+  | negative_price(offer: Text)
+  | reserved_outcome(variable: Text, outcome: Text)
+  | given_an_offer(table: Text, offer: Text)
 
 Problem is Shown {
   fn text(self) -> Text {
@@ -47,6 +50,10 @@ Problem is Shown {
         "the situation [{situation.join(", ")}] can't arise at {decision}"
       :too_large(max_cells) =>
         "solving this needs a table of more than {max_cells} cells (max_cells)"
+      :negative_price(offer) => "{offer} has a negative price"
+      :reserved_outcome(variable, outcome) =>
+        "{variable} can't be offered, since it has an outcome called \"{outcome}\""
+      :given_an_offer(table, offer) => "{table} can't be given {offer}, which is an offer"
     }
   }
 }

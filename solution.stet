@@ -4,16 +4,19 @@ import unicode
 import ./fraction { Fraction }
 import ./problem { Problem }
 
-// There's a policy for each decision, in the order that they're made.
+// There's a policy for each decision and each offer, in the order that they come up.
 pub data Solution { expected_payoff: Fraction, policies: List<Policy> }
 
 // What to do at one decision. Each key of `choices` is a situation, which has one state of each
 // variable in `depends_on`, and its value is the option to take. It has every situation that can
 // arise, even after an earlier choice that wasn't the best, and no others.
+//
+// An offer is a decision with the options `skip` and `buy`. In a later policy's `depends_on`, its
+// state is the outcome that was seen, or `not bought`.
 pub data Policy { decision: Text, depends_on: List<Text>, choices: Map<List<Text>, Text> }
 
 // Returns the option to take. `facts` has the states of variables, by name, and any that the
-// decision's policy doesn't depend on are ignored.
+// policy of this decision or offer doesn't depend on are ignored.
 pub fn Solution.choose(self, decision: Str, facts: Map<Text, Text>) -> Text fails Problem {
   spec found = @policies.first_where(each => each.decision == decision)
 

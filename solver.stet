@@ -6,31 +6,27 @@ import ./axis {
   Axis, States, advance, are_distinct, cell_count, cell_of, is_combination, rank, rank_at_the_ends,
   rank_decides_states, rank_is_cell,
 }
-import ./elimination { Choices, Elimination, axes_in }
+import ./elimination { Choices, Elimination, TooLarge, axes_in, fits }
 import ./factor { Factor, is_first_highest }
 import ./fraction { Fraction }
 import ./full_tree { Diagram, is_ascending }
 import ./network { Network, is_declared }
+import ./offer { purchase_options }
 import ./ratio { Ratio }
 import ./rows { Variable, are_named, axes_of, state_names }
 import ./solution { Policy, Solution }
 import ./timeline { Timeline }
 import ./tree { Tree, are_worth_the_same, are_weights, averaged, mentions, product_at }
 
-// The choices are by each decision's number.
+// The choices are by the number of each decision and offer.
 internal data Optimum { expected_payoff: Fraction, choices: Map<Size, Choices> }
 
 internal fn solve(network: Network, max_cells: Size) -> Solution {
   claim if succeeds { is_solution(network, result) }
 
   optimum = optimize(network, network.timeline, max_cells)
-  var policies = List<Policy>()
-  for decision in 0..network.variables.size {
-    if network.timeline.is_decision(decision) {
-      policies.push(policy(network, decision, optimum.choices[decision], max_cells))
-    }
-  }
-
+  turns = network.timeline.turns()
+  policies = turns.map(turn => policy(network, turn, optimum.choices[turn], max_cells))
   Solution { expected_payoff: optimum.expected_payoff, policies }
 }
 
@@ -98,16 +94,19 @@ internal fn optimize(network: Network, timeline: Timeline, max_cells: Size) -> O
   claim if succeeds { are_solved(diagram, result.choices, 0) }
 
   chances = relevant_chances(network, timeline)
-  weights = chances.map(chance => network.probabilities[chance.variable])
+  weights = chances.map(chance => table_of(network, chance, max_cells))
+  payoffs = network.payoffs.values() + network.offers.map((_, offer) => offer.cost)
   prove weights == diagram.tables_of(chances)
   proof diagram.tables_are_weights(chances)
-  var elimination = Elimination(weights, network.payoffs.values(), max_cells)
+  var elimination = Elimination(weights, payoffs, max_cells)
 
-  revealed = by_first_sight(chances, timeline)
+  revealed =
+    by_first_sight(chances.filter(chance => not timeline.is_offer(chance.variable)), timeline)
   spec start = elimination
   elimination.average_over_all(revealed.get(none) else [])
   proof hidden_ones_go_first(diagram, chances, revealed.get(none) else [], start, elimination)
 
+  purchase = Axis { variable: timeline.size(), size: purchase_options.size }
   var choices = Map<Size, Choices>()
   for decision in reverse 0..timeline.size() {
     invariant is_rolled_back(diagram, elimination, decision)
@@ -122,6 +121,10 @@ internal fn optimize(network: Network, timeline: Timeline, max_cells: Size) -> O
     proof is_ready_to_decide(diagram, before, decision)
     best = elimination.maximize_over(network.variables[decision].axis)
     spec decided = elimination
+    for _, offer in reverse timeline.offers_before(decision) {
+      choices[offer] = elimination.maximize_purchase(network.variables[offer].axis, purchase)
+    }
+
     elimination.average_over_all(revealed.get(decision) else [])
     proof rolls_back_one_decision(
       diagram,
@@ -166,6 +169,13 @@ spec fn is_solved(diagram: Diagram, decision: Size, best: Choices) -> Bool {
       diagram.odds_before(decision + 1),
       diagram.tree_from(decision + 1),
     )
+}
+
+// An offer's table is only built now, since it can be far larger than any that the user wrote.
+internal fn table_of(network: Network, chance: Axis, max_cells: Size) -> Factor {
+  offer = network.offers.get(chance.variable) else return network.probabilities[chance.variable]
+  if not fits([offer.chance, offer.axis], max_cells) { fail TooLarge {} }
+  offer.odds()
 }
 
 // A chance variable that leads to no payoff and no observation can't change anything.
@@ -229,12 +239,13 @@ fn policy(network: Network, decision: Size, best: Choices, max_cells: Size) -> P
   claim if succeeds { is_policy(network, decision, result) }
 
   variable = network.variables[decision]
+  options = if network.timeline.is_offer(decision) { purchase_options } else { variable.states }
   known = best.axes.map(axis => network.variables[axis.variable])
   is_possible = possible_situations(network, best.axes, max_cells)
   named = Policy {
     decision: variable.name,
     depends_on: known.map(each => each.name),
-    choices: named_choices(variable, known, best, is_possible),
+    choices: named_choices(options, known, best, is_possible),
   }
 
   proof rows_make_a_policy(network, decision, known, best, is_possible, named)
@@ -243,25 +254,25 @@ fn policy(network: Network, decision: Size, best: Choices, max_cells: Size) -> P
 
 // Writes the choices in the user's names, for the situations that are possible.
 fn named_choices(
-  decision: Variable,
+  options: [Text],
   known: [Variable],
   best: Choices,
   is_possible: [Bool],
 ) -> Map<List<Text>, Text> {
-  proved require are_aligned(decision, known, best, is_possible)
-  claim has_rows(result, decision, known, best, is_possible, best.options.size)
+  proved require are_aligned(options, known, best, is_possible)
+  claim has_rows(result, options, known, best, is_possible, best.options.size)
 
   var states = List.filled(known.size, 0), choices = Map<List<Text>, Text>()
   proof rank_at_the_ends(best.axes, states)
   for cell, option in best.options {
     invariant is_combination(best.axes, states)
       and (cell == best.options.size or rank(best.axes, states) == cell)
-    invariant has_rows(choices, decision, known, best, is_possible, cell)
+    invariant has_rows(choices, options, known, best, is_possible, cell)
 
     if is_possible[cell] {
       situation = state_names(known, states)
       proof only_one_cell_is_named(known, states, situation)
-      choices[situation] = decision.states[option]
+      choices[situation] = options[option]
     }
 
     _ = advance(edit states, best.axes)
@@ -280,7 +291,7 @@ fn possible_situations(network: Network, axes: [Axis], max_cells: Size) -> List<
   spec diagram = Diagram.of(network)
   involved = axes_behind(network, network.timeline, axes.map(axis => axis.variable))
   chances = chances_among(involved, network.timeline)
-  supports = chances.map(chance => network.probabilities[chance.variable].support())
+  supports = chances.map(chance => table_of(network, chance, max_cells).support())
   others = involved.filter(axis => not axes.has(axis))
   proof supports_are_weights(diagram, involved, chances, supports)
 

@@ -251,7 +251,7 @@ proof fn ways_show_what_is_possible(
 // Policies.
 
 spec fn are_aligned(
-  decision: Variable,
+  options: [Text],
   known: [Variable],
   best: Choices,
   is_possible: [Bool],
@@ -260,24 +260,24 @@ spec fn are_aligned(
     and are_distinct(best.axes)
     and best.options.size == cell_count(best.axes)
     and is_possible.size == best.options.size
-    and every option in best.options { option < decision.states.size }
+    and every option in best.options { option < options.size }
 }
 
 // Whether there are rows for just the possible cells before `end`.
 spec fn has_rows(
   choices: Map<List<Text>, Text>,
-  decision: Variable,
+  options: [Text],
   known: [Variable],
   best: Choices,
   is_possible: [Bool],
   end: Int,
 ) -> Bool {
-  are_aligned(decision, known, best, is_possible)
+  are_aligned(options, known, best, is_possible)
     and (every states: States {
       cell = cell_of(best.axes, states)
       if cell < end and is_possible[cell] {
         any situation, choice in choices {
-          are_named(known, states, situation) and choice == decision.states[best.options[cell]]
+          are_named(known, states, situation) and choice == options[best.options[cell]]
         }
       }
     })
@@ -317,7 +317,7 @@ proof fn rows_make_a_policy(
   require are_possible(diagram, best.axes, is_possible)
   require has_rows(
     policy.choices,
-    network.variables[decision],
+    network.variables[decision].states,
     known,
     best,
     is_possible,

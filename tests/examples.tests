@@ -65,3 +65,35 @@ pub fn monty_hall() -> Network {
   network.add_payoff("Prize", ["Car", "Second"], winning)
   network
 }
+
+// The README's first network is a market and a launch. Each name ends in `suffix`, so that one
+// network can have many copies.
+pub fn add_market(edit network: Network, surveys: [Text], suffix: Str = "") {
+  demand = "Demand{suffix}"
+  network.add_chance(demand, ["high", "low"], [], [Row([], ["0.4", "0.6"])])
+  rows = [Row(["high"], ["0.9", "0.1"]), Row(["low"], ["1/3", "2/3"])]
+  for survey in surveys {
+    network.add_chance("{survey}{suffix}", ["good", "bad"], [demand], rows)
+  }
+}
+
+pub fn add_launch(edit network: Network, suffix: Str = "") {
+  network.add_decision("Launch{suffix}", ["yes", "no"])
+  network.add_payoff(
+    "Profit{suffix}",
+    ["Launch{suffix}", "Demand{suffix}"],
+    [
+      Row(["yes", "high"], ["100"]),
+      Row(["yes", "low"], ["-50"]),
+      Row(["no", "high"], ["0"]),
+      Row(["no", "low"], ["0"]),
+    ],
+  )
+}
+
+pub fn launch(surveys: [Text] = ["Survey"]) -> Network {
+  var network = Network.new()
+  add_market(edit network, surveys)
+  add_launch(edit network)
+  network
+}

@@ -1,0 +1,186 @@
+import influence { Network, Problem, Row, possible_observations, solve, value_of_observing }
+import ./examples { add_launch, add_market, launch, number }
+
+fn with_poll(price: Str) -> Network {
+  var network = launch()
+  network.add_offer("Poll", "Survey", before: "Launch", price)
+  network
+}
+
+fn with_poll_and_trial() -> Network {
+  var network = with_poll("2")
+  network.add_offer("Trial", "Demand", before: "Launch", price: "15")
+  network
+}
+
+// The survey can be bought before the lease is settled, or for less afterward.
+fn with_lease(late_price: Str) -> Network {
+  var network = Network.new()
+  add_market(edit network, ["Survey"])
+  network.add_decision("Lease", ["take", "leave"])
+  add_launch(edit network)
+  network.add_payoff(
+    "Rent",
+    ["Lease", "Launch"],
+    [
+      Row(["take", "yes"], ["-5"]),
+      Row(["take", "no"], ["-5"]),
+      Row(["leave", "yes"], ["-20"]),
+      Row(["leave", "no"], ["0"]),
+    ],
+  )
+  network.add_offer("Late", "Survey", before: "Launch", price: late_price)
+  network.add_offer("Early", "Survey", before: "Lease", price: "10")
+  network
+}
+
+test "a poll that's worth 16 is bought at 10, and is one column of the launch's policy" {
+  solution = solve(with_poll("10"))
+  expect solution.expected_payoff == number("16")
+  expect "{solution.policies[0]}" == "-> Poll\n-> buy"
+  expect "{solution.policies[1]}" == """
+    Poll        -> Launch
+    good        -> yes
+    bad         -> no
+    not bought  -> yes
+    """
+}
+
+test "at 16 it's a tie, so the poll is skipped" {
+  solution = solve(with_poll("16"))
+  expect solution.expected_payoff == number("10") and solution.choose("Poll", Map()) == "skip"
+}
+
+test "a second purchase can depend on the first one's result" {
+  solution = solve(with_poll_and_trial())
+  expect solution.policies.map(policy => policy.decision) == ["Poll", "Trial", "Launch"]
+  expect solution.expected_payoff == number("128/5") and solution.choose("Poll", Map()) == "buy"
+  expect "{solution.policies[1]}" == """
+    Poll        -> Trial
+    good        -> buy
+    bad         -> skip
+    not bought  -> buy
+    """
+
+  (poll, trial, option) =
+    each(("good", "not bought", "yes"), ("good", "low", "no"), ("bad", "not bought", "no"))
+  expect solution.choose("Launch", Map.of_pairs([("Poll", poll), ("Trial", trial)])) == option
+}
+
+test "offers come up in the order that they were added" {
+  var network = launch()
+  network.add_offer("Trial", "Demand", before: "Launch", price: "15")
+  network.add_offer("Poll", "Survey", before: "Launch", price: "2")
+  solution = solve(network)
+  expect solution.policies.map(policy => policy.decision) == ["Trial", "Poll", "Launch"]
+  expect solution.expected_payoff == number("25")
+}
+
+test "an observation's value includes any price that it saves" {
+  network = with_poll_and_trial()
+  lines = possible_observations(network).map(each => "{each.chance} {each.before} {each.value}")
+  expect lines == ["Demand Launch 72/5", "Survey Launch 2"]
+  expect value_of_observing(network, "Survey", before: "Launch") == number("2")
+}
+
+test "a free observation comes before the offers, even if it's declared after them" {
+  var network = with_poll_and_trial()
+  network.observe("Survey", before: "Launch")
+  solution = solve(network)
+  expect solution.expected_payoff == number("138/5")
+  expect "{solution.policies[0]}" == "-> Poll\n-> skip"
+  expect "{solution.policies[1]}" == "Survey  -> Trial\ngood    -> buy\nbad     -> skip"
+}
+
+test "a variable can be offered before two decisions" {
+  solution = solve(with_lease(late_price: "9"))
+  expect solution.policies.map(policy => policy.decision) == ["Early", "Lease", "Late", "Launch"]
+  expect solution.expected_payoff == number("66/5")
+
+  (early, lease, late) =
+    each(("good", "take", "skip"), ("bad", "leave", "skip"), ("not bought", "take", "buy"))
+  facts: Map<Text, Text> = Map.of_pairs([("Early", early), ("Lease", each("take", "leave"))])
+  expect solution.choose("Lease", facts) == lease and solution.choose("Late", facts) == late
+}
+
+test "a lookup can follow a skip that wasn't the best, but not results that disagree" {
+  solution = solve(with_lease(late_price: "9"))
+  var facts =
+    Map<Text, Text>.of_pairs([("Lease", "take"), ("Early", "not bought"), ("Late", "bad")])
+  expect solution.choose("Launch", facts) == "no"
+
+  facts["Early"] = "good"
+  expect solution.choose("Launch", facts) fails :impossible_situation("Launch", _)
+}
+
+test "it pays to wait for a later offer that's cheap enough" {
+  solution = solve(with_lease(late_price: "6"))
+  expect solution.expected_payoff == number("15") and solution.choose("Early", Map()) == "skip"
+}
+
+test "a price is written like any other number, and may be 0" {
+  (price, payoff) = each(("0", "26"), ("2.5", "23.5"), ("1/3", "77/3"))
+  expect solve(with_poll(price)).expected_payoff == number(payoff)
+}
+
+// What a user is told when a change is refused, once it's been seen to leave the answer as it was.
+fn refusal(change: fn(edit Network) fails Problem) -> Text {
+  var network = with_poll("10")
+  network.add_chance(
+    "Sales",
+    ["many", "few"],
+    ["Launch"],
+    [Row(["yes"], ["1/2", "1/2"]), Row(["no"], ["0", "1"])],
+  )
+  network.add_chance("Audit", ["passed", "not bought"], [], [Row([], ["1/2", "1/2"])])
+  before = solve(network)
+  change(edit network) catch e {
+    expect solve(network) == before and before.expected_payoff == number("16")
+    return "{e}"
+  }
+
+  "accepted"
+}
+
+fn offering(name: Str, chance: Str, before: Str, price: Str) -> Text {
+  refusal((edit network) => network.add_offer(name, chance, before, price))
+}
+
+test "an offer with a mistake in it is refused" {
+  expect offering("Tip", "Sales", "Launch", "1")
+    == "Sales can't be observed until after Launch, which influences it"
+  expect offering("Tip", "Audit", "Launch", "1")
+    == `Audit can't be offered, since it has an outcome called "not bought"`
+  expect offering("Tip", "Launch", "Launch", "1") == "Launch isn't a chance variable"
+  expect offering("Tip", "Demand", "Survey", "1") == "Survey isn't a decision"
+  expect offering("Tip", "Wind", "Launch", "1")
+    == "no decision or chance variable called Wind has been added"
+  expect offering("Tip", "Demand", "Launch", "-1") == "Tip has a negative price"
+  expect offering("Tip", "Demand", "Launch", "ten")
+    == `"ten" isn't a number such as -70, 0.25 or 1/3`
+}
+
+test "offers share their names with decisions and chance variables, but not with payoffs" {
+  expect offering("Demand", "Survey", "Launch", "1") == "Demand has already been added"
+  expect offering("Poll", "Demand", "Launch", "1") == "Poll has already been added"
+  expect refusal((edit network) => network.add_decision("Poll", ["yes"]))
+    == "Poll has already been added"
+  expect refusal((edit network) => network.add_chance("Poll", ["yes"], [], [Row([], ["1"])]))
+    == "Poll has already been added"
+  expect offering("Profit", "Demand", "Launch", "1") == "accepted"
+}
+
+test "an offer's name can't stand for a chance variable or a decision" {
+  expect refusal((edit network) => network.add_payoff("Fee", ["Poll"], []))
+    == "Fee can't be given Poll, which is an offer"
+  expect refusal((edit network) => network.add_chance("Leak", ["yes"], ["Poll"], []))
+    == "Leak can't be given Poll, which is an offer"
+  expect refusal((edit network) => network.observe("Poll", before: "Launch"))
+    == "Poll isn't a chance variable"
+  expect refusal((edit network) => network.observe("Demand", before: "Poll"))
+    == "Poll isn't a decision"
+  expect offering("Tip", "Poll", "Launch", "1") == "Poll isn't a chance variable"
+  expect offering("Tip", "Demand", "Poll", "1") == "Poll isn't a decision"
+  expect value_of_observing(with_poll("10"), "Poll", "Launch") fails :not_a_chance_variable("Poll")
+  expect value_of_observing(with_poll("10"), "Demand", "Poll") fails :not_a_decision("Poll")
+}
