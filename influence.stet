@@ -18,6 +18,7 @@ pub type Network = network.Network
 pub type Observation = information.Observation
 pub type Policy = solution.Policy
 pub type Problem = problem.Problem
+pub type Purchase = solution.Purchase
 pub type Row = rows.Row
 pub type Solution = solution.Solution
 
@@ -27,7 +28,8 @@ pub type Ratio = ratio.Ratio
 // The most that a list can hold, so by default only memory limits the size of a table.
 const no_limit = Size.max_items()
 
-// Finds the best policy for each decision, and the payoff to expect from following them all.
+// Finds the best policy for each decision and offer, and what following them all would earn and
+// buy.
 //
 // Tables can grow exponentially with the number of variables that bear on each other. This and the
 // functions below fail with `:too_large` before they would build one of more than `max_cells`.

@@ -51,9 +51,12 @@ internal fn Offer.odds(self) -> Factor {
 internal fn overruling(purchase: Axis, offer: Axis) -> Factor {
   proved require purchase.size == 2 and purchase != offer
 
-  outcomes = offer.size - 1
-  two = Fraction.whole(2)
-  skipping = List.filled(outcomes, zero) + [two]
-  buying = List.filled(outcomes, two) + [zero]
-  Factor([purchase, offer], skipping + buying)
+  Factor([purchase, offer], List.filled_by(purchase.size * offer.size, cell => {
+    Fraction.whole(if goes_with(offer, cell / offer.size, cell % offer.size) { 2 } else { 0 })
+  }))
+}
+
+// Whether a result can follow one of the `purchase_options`.
+internal fn goes_with(offer: Axis, option: Int, state: Int) -> Bool {
+  (option == 0) == (state == offer.size - 1)
 }

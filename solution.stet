@@ -4,8 +4,17 @@ import unicode
 import ./fraction { Fraction }
 import ./problem { Problem }
 
-// There's a policy for each decision and each offer, in the order that they come up.
-pub data Solution { expected_payoff: Fraction, policies: List<Policy> }
+// There's a policy for each decision and each offer, and a purchase for each offer, in the order
+// that they come up. `expected_spend` has already been taken out of `expected_payoff`.
+pub data Solution {
+  expected_payoff: Fraction,
+  policies: List<Policy>,
+  purchases: List<Purchase>,
+  expected_spend: Fraction,
+}
+
+// The chance that an offer is bought when the policies are followed.
+pub data Purchase { offer: Text, probability: Fraction }
 
 // What to do at one decision. Each key of `choices` is a situation, which has one state of each
 // variable in `depends_on`, and its value is the option to take. It has every situation that can

@@ -6,6 +6,7 @@ import ./axis {
   Axis, States, advance, are_distinct, cell_count, cell_of, is_combination, rank, rank_at_the_ends,
   rank_decides_states, rank_is_cell,
 }
+import ./budget
 import ./elimination { Choices, Elimination, TooLarge, axes_in, fits }
 import ./factor { Factor, is_first_highest }
 import ./fraction { Fraction }
@@ -27,7 +28,9 @@ internal fn solve(network: Network, max_cells: Size) -> Solution {
   optimum = optimize(network, network.timeline, max_cells)
   turns = network.timeline.turns()
   policies = turns.map(turn => policy(network, turn, optimum.choices[turn], max_cells))
-  Solution { expected_payoff: optimum.expected_payoff, policies }
+  offers = turns.filter(turn => network.timeline.is_offer(turn))
+  (purchases, expected_spend) = budget.purchases(network, offers, optimum.choices, max_cells)
+  Solution { expected_payoff: optimum.expected_payoff, policies, purchases, expected_spend }
 }
 
 // Whether a solution has the full tree's payoff, and the right policy for each decision.

@@ -74,6 +74,7 @@ test "offers come up in the order that they were added" {
   solution = solve(network)
   expect solution.policies.map(policy => policy.decision) == ["Trial", "Poll", "Launch"]
   expect solution.expected_payoff == number("25")
+  expect budget(network) == "Trial 1, Poll 0, spend 15"
 }
 
 test "an observation's value includes any price that it saves" {
@@ -90,6 +91,7 @@ test "a free observation comes before the offers, even if it's declared after th
   expect solution.expected_payoff == number("138/5")
   expect "{solution.policies[0]}" == "-> Poll\n-> skip"
   expect "{solution.policies[1]}" == "Survey  -> Trial\ngood    -> buy\nbad     -> skip"
+  expect budget(network) == "Poll 0, Trial 14/25, spend 42/5"
 }
 
 test "a variable can be offered before two decisions" {
@@ -121,6 +123,52 @@ test "it pays to wait for a later offer that's cheap enough" {
 test "a price is written like any other number, and may be 0" {
   (price, payoff) = each(("0", "26"), ("2.5", "23.5"), ("1/3", "77/3"))
   expect solve(with_poll(price)).expected_payoff == number(payoff)
+}
+
+// Each offer's chance of being bought, and then the expected spend.
+fn budget(network: Network) -> Text {
+  solution = solve(network)
+  chances = solution.purchases.map(purchase => "{purchase.offer} {purchase.probability}")
+  (chances + ["spend {solution.expected_spend}"]).join(", ")
+}
+
+test "the budget has each offer's chance of being bought, in the order that they come up" {
+  expect budget(launch()) == "spend 0"
+  expect budget(with_poll("10")) == "Poll 1, spend 10"
+  expect budget(with_poll("16")) == "Poll 0, spend 0"
+  expect budget(with_poll_and_trial()) == "Poll 1, Trial 14/25, spend 52/5"
+  expect budget(with_lease(late_price: "9")) == "Early 1, Late 0, spend 10"
+  expect budget(with_lease(late_price: "6")) == "Early 0, Late 1, spend 6"
+}
+
+test "seven surveys are bought one by one, until the answer is clear enough" {
+  surveys = List.filled_by(7, at => "S{at + 1}")
+  var network = launch(surveys)
+  for survey in surveys {
+    network.add_offer("Buy {survey}", survey, before: "Launch", price: "2")
+  }
+
+  // The largest table has an axis for each result, and for the demand and the launch.
+  max_cells = 3.pow(7) * 2 * 2
+  solution = solve(network, max_cells)
+  expect solution.expected_payoff == number("125262659/4218750")
+  expect solution.purchases.map(purchase => "{purchase.probability}")
+    == ["1", "1", "547/750", "1729/7500", "1729/7500", "1149539/6750000", "3594323/67500000"]
+  expect solution.expected_spend == number("230441713/33750000")
+  expect solve(network, max_cells - 1) fails :too_large(_)
+}
+
+test "unrelated offers are solved apart" {
+  var network = Network.new()
+  for at in 0..40 {
+    add_market(edit network, ["Survey"], suffix: " {at}")
+    add_launch(edit network, suffix: " {at}")
+    network.add_offer("Poll {at}", "Survey {at}", before: "Launch {at}", price: "10")
+  }
+
+  solution = solve(network, max_cells: 12)
+  expect solution.expected_payoff == number("640") and solution.expected_spend == number("400")
+  expect solution.purchases.map(purchase => purchase.probability) == List.filled(40, number("1"))
 }
 
 // What a user is told when a change is refused, once it's been seen to leave the answer as it was.
