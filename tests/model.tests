@@ -156,7 +156,7 @@ pub fn Model.known_at(self, decision: Int) -> List<Int> {
     + @observations.filter(each => each.before <= decision).map(each => each.chance)
 }
 
-fn Model.combinations(self, variables: [Int]) -> List<List<Int>> {
+pub fn Model.combinations(self, variables: [Int]) -> List<List<Int>> {
   var all: List<List<Int>> = [[]]
   for at in variables {
     all = all.flat_map(start => List.filled_by(@variables[at].size, state => copy start + [state]))
