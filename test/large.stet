@@ -144,6 +144,31 @@ fn voters(count: Int, days: Int) -> Network {
   network
 }
 
+// The jury's witnesses are offered one at a time, at no charge.
+fn jury_on_offer(count: Int) -> Network {
+  var network = Network.new()
+  add_coin(edit network, "Coin", "1/2", "1/2")
+  add_guess(edit network, "Guess", "Coin")
+  for at in 0..count {
+    add_echo(edit network, "Witness {at}", "Coin")
+    network.add_offer("Ask {at}", "Witness {at}", before: "Guess", price: "0")
+  }
+
+  network
+}
+
+// Each guess is of a new coin, which can be seen for 1/4.
+fn peeks(count: Int) -> Network {
+  var network = Network.new()
+  for at in 0..count {
+    add_coin(edit network, "Coin {at}", "1/2", "1/2")
+    add_guess(edit network, "Guess {at}", "Coin {at}")
+    network.add_offer("Peek {at}", "Coin {at}", before: "Guess {at}", price: "1/4")
+  }
+
+  network
+}
+
 fn check(name: Str, is_right: fn() -> Bool fails Problem) {
   start = Clock.monotonic()
   if not is_right() { fail Wrong { network: name } }
@@ -257,6 +282,17 @@ fn main() {
       200,
       at => half.mul(power(ratio(4, 5), 199 - at).sub(power(ratio(4, 5), 200))),
     )
+  })
+
+  // With nothing to pay, asking in turn does as well as hearing everyone.
+  check("11 offers before one decision", () => {
+    solution = solve(jury_on_offer(11))
+    solution.expected_payoff == majority(11) and solution.policies[11].choices.size == 3.pow(11)
+  })
+
+  check("1,000 unrelated offers", () => {
+    solution = solve(peeks(1_000))
+    solution.expected_payoff == ratio(750, 1) and solution.expected_spend == ratio(250, 1)
   })
 
   check_requests_ignore_size()

@@ -44,6 +44,27 @@ test "variables that nobody observes and no payoff depends on cost nothing" {
   expect solve(bet(witnesses: 200, heard: 1), max_cells: 8).expected_payoff == number("4")
 }
 
+test "the limit covers offers" {
+  var network = bet(witnesses: 3, heard: 0)
+  for at in 0..3 {
+    network.add_offer("Tip {at}", "Witness {at}", before: "Bet", price: "0")
+  }
+
+  expect solve(network, max_cells: 108).expected_payoff == number("4.72")
+  expect solve(network, max_cells: 107) fails :too_large(107)
+  expect value_of_observing(network, "Coin", "Bet", max_cells: 107) fails :too_large(107)
+  expect possible_observations(network, max_cells: 107) fails :too_large(107)
+}
+
+test "an offer's own table, of 400 million cells here, is refused and not begun" {
+  tickets = List.filled_by(20_000, at => "{at}")
+  var network = Network.new()
+  network.add_chance("Winner", tickets, [], [Row([], tickets.map(_ => "1/20000"))])
+  network.add_decision("Play", ["no", "yes"])
+  network.add_offer("Leak", "Winner", before: "Play", price: "1")
+  expect solve(network, max_cells: 1_000_000) fails :too_large(1_000_000)
+}
+
 // A ring of machines is inspected each day, and one can be repaired. A working machine earns 10,
 // and is likelier to break if its neighbor is broken.
 fn fleet(machines: Int, days: Int) -> Network {
