@@ -1,13 +1,15 @@
 // How likely each offer is to be bought when the policies are followed.
 
-import ./axis { Axis }
-import ./elimination { Choices, Elimination, TooLarge, fits }
+import ./axis { Axis, States, are_distinct, cell_count, cell_splits }
+import ./elimination { Choices, Elimination, TooLarge, axes_in, fits }
 import ./factor { Factor }
 import ./fraction { Fraction }
-import ./network { Network }
+import ./full_tree { Diagram }
+import ./network { Network, is_declared }
 import ./offer { goes_with }
 import ./solution { Purchase }
-import ./solver { table_of }
+import ./solver { is_solved, table_of }
+import ./tree { are_weights, mentions }
 
 // Returns a purchase for each of these offers, and the expected spend on them all. `choices` has
 // those of every decision and offer, by its number.
@@ -17,6 +19,8 @@ internal fn purchases(
   choices: Map<Size, Choices>,
   max_cells: Size,
 ) -> (List<Purchase>, Fraction) {
+  proved require are_choices(network, choices)
+
   var purchases = List<Purchase>(), spend = Fraction.whole(0)
   for offer in offers {
     probability = chance_of_buying(network, choices, offer, max_cells)
@@ -27,6 +31,10 @@ internal fn purchases(
   (purchases, spend)
 }
 
+spec fn are_choices(network: Network, choices: Map<Size, Choices>) -> Bool {
+  every turn, best in choices { is_solved(Diagram.of(network), turn, best) }
+}
+
 // With the policies followed, every variable is a chance variable. So this is the average of a
 // payoff that's 1 for `buy` and 0 for `skip`, over all that leads to the choice.
 fn chance_of_buying(
@@ -35,16 +43,23 @@ fn chance_of_buying(
   offer: Size,
   max_cells: Size,
 ) -> Fraction {
+  proved require are_choices(network, choices)
+
   best = choices[offer]
   buys = Factor(best.axes, best.options.map(option => Fraction.whole(option))).trimmed()
   var weights = List<Factor>(), involved = Set<Axis>(), waiting = copy buys.axes
   while waiting.pop() is some(axis) {
+    invariant are_weights(weights)
+      and every each in waiting { is_declared(network.variables, each) }
+    invariant every each: Axis {
+      if mentions(weights, each) or buys.axes.has(each) { involved.has(each) or waiting.has(each) }
+    }
+
     if involved.has(axis) { continue }
     involved.add(axis)
-    for weight in take weights_of(network, choices, axis, max_cells) {
-      waiting.extend(weight.axes)
-      weights.push(weight)
-    }
+    tables = weights_of(network, choices, axis, max_cells)
+    waiting.extend(axes_in(tables))
+    weights.append(tables)
   }
 
   var elimination = Elimination(weights, [buys], max_cells)
@@ -59,20 +74,33 @@ fn weights_of(
   axis: Axis,
   max_cells: Size,
 ) -> List<Factor> {
-  best = choices.get(axis.variable) else return [table_of(network, axis, max_cells)]
-  if network.timeline.is_decision(axis.variable) {
-    return [following(best, axis, max_cells, (option, state) => state == option)]
+  proved require are_choices(network, choices) and is_declared(network.variables, axis)
+  claim if succeeds {
+    are_weights(result) and every each: Axis {
+      if mentions(result, each) { is_declared(network.variables, each) }
+    }
   }
 
-  [
-    table_of(network, axis, max_cells),
-    following(best, axis, max_cells, (option, state) => goes_with(axis, option, state)),
-  ]
+  if network.timeline.is_decision(axis.variable) {
+    return [following(choices[axis.variable], axis, max_cells, (option, state) => state == option)]
+  }
+
+  proof Diagram.of(network).tables_are_weights([axis])
+  table = table_of(network, axis, max_cells)
+  best = choices.get(axis.variable) else return [table]
+  [table, following(best, axis, max_cells, (option, state) => goes_with(axis, option, state))]
 }
 
 // A table that's 1 where a variable's state goes with the option that's chosen, and 0 elsewhere.
 fn following(best: Choices, axis: Axis, max_cells: Size, agree: fn(Int, Int) -> Bool) -> Factor {
+  proved require are_distinct(best.axes) and not best.axes.has(axis)
+  proved require best.options.size == cell_count(best.axes)
+  claim if succeeds {
+    are_weights([result]) and every each in result.axes { each == axis or best.axes.has(each) }
+  }
+
   axes = copy best.axes + [axis]
+  proof cell_splits(axes, best.axes.size, States.first())
   if not fits(axes, max_cells) { fail TooLarge {} }
   values = List.filled_by(best.options.size * axis.size, cell => {
     Fraction.whole(if agree(best.options[cell / axis.size], cell % axis.size) { 1 } else { 0 })

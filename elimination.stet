@@ -6,12 +6,13 @@ part proofs/elimination
 import ./axis { Axis, States, are_distinct, cell_count, cell_of, cell_splits }
 import ./factor { Factor, Operation, is_first_highest }
 import ./fraction { Fraction }
-import ./offer { overruling }
+import ./offer { is_overruling, overruling }
 import ./pool { Pool }
 import ./ratio { Ratio }
 import ./sweep { Sweep, is_order_of }
 import ./tree {
-  Tree, are_weights, are_worth_the_same, averaged, combined_at, mentions, product_at, sum_at,
+  Tree, are_weights, are_worth_the_same, averaged, combined_at, mentions, product_at, skip_or_buy,
+  sum_at,
 }
 
 // For any states of the variables that are left, the product of the weights is proportional to how
@@ -54,22 +55,49 @@ internal spec fn Elimination.is_maximum_of(
     }
 }
 
+// Whether this is what's left of an earlier state, once an offer is bought or not by the best
+// choices.
+internal spec fn Elimination.is_purchase_of(
+  self,
+  earlier: Elimination,
+  offer: Axis,
+  choices: Choices,
+) -> Bool {
+  are_worth_the_same(@odds(), :chance(offer, earlier.odds()))
+    and are_worth_the_same(@outcomes(), :offer(offer, earlier.outcomes()))
+    and choices.are_among(2)
+    and (every states: States {
+      @odds().worth(states).top == 0
+        or is_first_highest(
+          skip_or_buy(earlier.outcomes().along(offer, states)),
+          choices.options[cell_of(choices.axes, states)],
+        )
+    })
+    and every axis: Axis {
+      if @mentions(axis) or choices.axes.has(axis) { earlier.mentions(axis) and axis != offer }
+    }
+}
+
 // The only way that eliminating can fail.
 internal data TooLarge {}
 
 // The best option for each combination of some variables' states, in reading order.
 internal data Choices { axes: List<Axis>, options: List<Size> }
 
+// Whether there's a choice for each combination, from this many options.
+internal spec fn Choices.are_among(self, count: Int) -> Bool {
+  are_distinct(@axes)
+    and @options.size == cell_count(@axes)
+    and every option in @options { option < count }
+}
+
 // Whether each choice is the first of the best options, wherever the odds aren't 0. `rest` is the
 // tree that follows the decision.
 internal spec fn Choices.are_best(self, decision: Axis, odds: Tree, rest: Tree) -> Bool {
-  are_distinct(@axes)
-    and @options.size == cell_count(@axes)
-    and (every option in @options { option < decision.size })
-    and every states: States {
-      odds.worth(states).top == 0
-        or is_first_highest(rest.along(decision, states), @options[cell_of(@axes, states)])
-    }
+  @are_among(decision.size) and every states: States {
+    odds.worth(states).top == 0
+      or is_first_highest(rest.along(decision, states), @options[cell_of(@axes, states)])
+  }
 }
 
 internal fn Elimination.new(
@@ -370,11 +398,23 @@ internal fn Elimination.maximize_over(edit self, decision: Axis) -> Choices {
 // has to be gone already. `purchase` is a spare axis for that choice, which is gone again
 // afterward.
 internal fn Elimination.maximize_purchase(edit self, offer: Axis, purchase: Axis) -> Choices {
-  proved require purchase.size == 2 and purchase != offer and not @mentions(purchase)
+  spec before = old self
 
-  @weights.add_all([overruling(purchase, offer)])
+  proved require purchase.size == 2 and purchase != offer and not before.mentions(purchase)
+  proved require before.odds().is_even_on(offer)
+  claim if succeeds { @is_purchase_of(before, offer, result) }
+
+  weight = overruling(purchase, offer)
+  spec added = weight
+  proof ratio.signs(Ratio.one(), Ratio.one())
+  @weights.add_all([weight])
+  spec overruled = self
   _ = @average_over(offer)
-  @maximize_over(purchase)
+  spec unseen = self
+  proof options_are_skip_and_buy(before, overruled, unseen, added, purchase, offer)
+  choices = @maximize_over(purchase)
+  proof purchase_keeps_worth(before, unseen, self, choices, purchase, offer)
+  choices
 }
 
 fn Elimination.fix_in_weights(edit self, decision: Axis) {

@@ -3,6 +3,8 @@
 // An offer's result is one variable. It has a state for each outcome of what's for sale, and then
 // one for `not bought`, so whether it was bought takes no axis of its own in any later table.
 
+part proofs/offer
+
 import ./axis { Axis, States, cell_count, cell_of }
 import ./factor { Factor }
 import ./fraction { Fraction }
@@ -39,21 +41,66 @@ internal fn Offer.new(chance: Axis, axis: Axis, take price: Fraction) -> Offer {
 
 // The result's probabilities if the offer were bought on the toss of a coin. That makes it a chance
 // variable like any other, until a choice overrules the coin.
+internal spec fn Offer.table(self) -> Factor {
+  opaque
+
+  claim result.axes == if @fits_in_a_list() { [@chance, @axis] } else { [@axis] }
+  claim every states: States {
+    outcome = if @fits_in_a_list() { states.of(@chance) } else { 0 }
+    is_possible = states.of(@axis) == outcome or states.of(@axis) == @chance.size
+    result.at(states) == if is_possible { half.value() } else { Ratio.zero() }
+  }
+
+  axes = if @fits_in_a_list() { [@chance, @axis] } else { [@axis] }
+  values = range_list(0, cell_count(axes)).map(cell => odds_at(cell, @axis))
+  prove every states: States {
+    outcome = if @fits_in_a_list() { states.of(@chance) } else { 0 }
+    cell_of(axes, states) / @axis.size == outcome
+      and cell_of(axes, states) % @axis.size == states.of(@axis)
+  }
+
+  Factor(axes, values)
+}
+
+spec fn odds_at(cell: Int, offer: Axis) -> Fraction {
+  if cell % offer.size == cell / offer.size or cell % offer.size == offer.size - 1 {
+    half
+  } else {
+    zero
+  }
+}
+
+// No list can hold the table for many millions of outcomes. Solving is then refused, so any will
+// do.
+spec fn Offer.fits_in_a_list(self) -> Bool { cell_count([@chance, @axis]) <= Size.max_items() }
+
 internal fn Offer.odds(self) -> Factor {
-  size = @axis.size
-  Factor([@chance, @axis], List.filled_by(@chance.size * size, cell => {
-    if cell % size == cell / size or cell % size == size - 1 { half } else { zero }
-  }))
+  claim result == @table()
+
+  values = List.filled_by(@chance.size * @axis.size, cell => {
+    (outcome, state) = (cell / @axis.size, cell % @axis.size)
+    if state == outcome or state == @chance.size { half } else { zero }
+  })
+
+  Factor([@chance, @axis], values)
 }
 
 // The weight that overrules the coin. It's 0 for the results that don't go with a choice to skip or
 // to buy, and doubles the rest.
 internal fn overruling(purchase: Axis, offer: Axis) -> Factor {
   proved require purchase.size == 2 and purchase != offer
+  claim is_overruling(result, purchase, offer)
 
   Factor([purchase, offer], List.filled_by(purchase.size * offer.size, cell => {
     Fraction.whole(if goes_with(offer, cell / offer.size, cell % offer.size) { 2 } else { 0 })
   }))
+}
+
+internal spec fn is_overruling(table: Factor, purchase: Axis, offer: Axis) -> Bool {
+  table.axes == [purchase, offer] and every states: States {
+    agree = (states.of(purchase) == 0) == (states.of(offer) == offer.size - 1)
+    table.at(states) == if agree { Ratio.one().twice() } else { Ratio.zero() }
+  }
 }
 
 // Whether a result can follow one of the `purchase_options`.

@@ -40,6 +40,8 @@ pub spec fn Ratio.plus(self, other: Ratio) -> Ratio {
   Ratio.of(@top * other.bottom + other.top * @bottom, @bottom * other.bottom)
 }
 
+internal spec fn Ratio.twice(self) -> Ratio { @plus(self) }
+
 pub spec fn Ratio.times(self, other: Ratio) -> Ratio {
   opaque
 

@@ -17,7 +17,7 @@ import ./ratio { Ratio }
 import ./rows { Variable, are_named, axes_of, state_names }
 import ./solution { Policy, Solution }
 import ./timeline { Timeline }
-import ./tree { Tree, are_worth_the_same, are_weights, averaged, mentions, product_at }
+import ./tree { Tree, are_worth_the_same, are_weights, averaged, mentions, product_at, skip_or_buy }
 
 // The choices are by the number of each decision and offer.
 internal data Optimum { expected_payoff: Fraction, choices: Map<Size, Choices> }
@@ -33,47 +33,41 @@ internal fn solve(network: Network, max_cells: Size) -> Solution {
   Solution { expected_payoff: optimum.expected_payoff, policies, purchases, expected_spend }
 }
 
-// Whether a solution has the full tree's payoff, and the right policy for each decision.
+// Whether a solution has the full tree's payoff, and the right policy for each decision and offer.
 internal spec fn is_solution(network: Network, solution: Solution) -> Bool {
+  turns = network.timeline.turns_before(network.variables.size)
   solution.expected_payoff.value() == Diagram.of(network).best_payoff()
-    and are_policies(network, solution.policies, network.variables.size)
+    and solution.policies.size == turns.size
+    and every at, turn in turns { is_policy(network, turn, solution.policies[at]) }
 }
 
-// Whether these are the policies for the decisions before `end`, in order.
-spec fn are_policies(network: Network, policies: [Policy], end: Int) -> Bool {
-  decisions = decisions_before(network, end)
-  policies.size == decisions.size
-    and every at, decision in decisions { is_policy(network, decision, policies[at]) }
+spec fn options_at(network: Network, turn: Size) -> [Text] {
+  require turn < network.variables.size
+
+  if network.timeline.is_offer(turn) { ["skip", "buy"] } else { network.variables[turn].states }
 }
 
-spec fn decisions_before(network: Network, end: Int) -> [Int] {
-  if not (0 < end <= network.variables.size) { return [] }
-  earlier = decisions_before(network, end - 1)
-  if network.timeline.is_decision(end - 1) { earlier + [end - 1] } else { earlier }
-}
-
-spec fn is_policy(network: Network, decision: Int, policy: Policy) -> Bool {
+spec fn is_policy(network: Network, turn: Size, policy: Policy) -> Bool {
   opaque
 
-  if not (0 <= decision < network.variables.size) { return false }
+  if turn >= network.variables.size { return false }
   diagram = Diagram.of(network)
-  variable = network.variables[decision]
+  options = options_at(network, turn)
 
   // It depends only on what's known.
   is_known = every name in policy.depends_on {
-    network.number_of(name) is some(column) and network.timeline.is_known(column, decision)
+    network.number_of(name) is some(column) and network.timeline.is_known_by(column, turn)
   }
 
-  if policy.decision != variable.name or not is_known { return false }
+  if policy.decision != network.variables[turn].name or not is_known { return false }
 
   // Whatever comes about, it has a row for that, with the first of the full tree's best options.
   columns = network.named(policy.depends_on)
   is_best = every world: States {
     if diagram.can_happen(world) {
-      worths = diagram.tree_from(decision + 1).along(variable.axis, world)
       any situation, choice in policy.choices {
-        are_named(columns, world, situation) and any option in 0..worths.size {
-          is_first_highest(worths, option) and choice == variable.states[option]
+        are_named(columns, world, situation) and any option in 0..options.size {
+          is_first_highest(diagram.worths_at(turn, world), option) and choice == options[option]
         }
       }
     }
@@ -98,18 +92,16 @@ internal fn optimize(network: Network, timeline: Timeline, max_cells: Size) -> O
 
   chances = relevant_chances(network, timeline)
   weights = chances.map(chance => table_of(network, chance, max_cells))
-  payoffs = network.payoffs.values() + network.offers.map((_, offer) => offer.cost)
-  prove weights == diagram.tables_of(chances)
+  payoffs = network.payoffs.values() + network.offers.values().map(offer => offer.cost)
+  prove weights == diagram.tables_of(chances) and payoffs == diagram.payoffs()
   proof diagram.tables_are_weights(chances)
   var elimination = Elimination(weights, payoffs, max_cells)
 
-  revealed =
-    by_first_sight(chances.filter(chance => not timeline.is_offer(chance.variable)), timeline)
+  revealed = by_first_sight(chances, timeline)
   spec start = elimination
   elimination.average_over_all(revealed.get(none) else [])
   proof hidden_ones_go_first(diagram, chances, revealed.get(none) else [], start, elimination)
 
-  purchase = Axis { variable: timeline.size(), size: purchase_options.size }
   var choices = Map<Size, Choices>()
   for decision in reverse 0..timeline.size() {
     invariant is_rolled_back(diagram, elimination, decision)
@@ -120,25 +112,16 @@ internal fn optimize(network: Network, timeline: Timeline, max_cells: Size) -> O
       continue
     }
 
-    spec before = elimination
-    proof is_ready_to_decide(diagram, before, decision)
-    best = elimination.maximize_over(network.variables[decision].axis)
+    decide(network, timeline, decision, edit elimination, edit choices)
     spec decided = elimination
-    for _, offer in reverse timeline.offers_before(decision) {
-      choices[offer] = elimination.maximize_purchase(network.variables[offer].axis, purchase)
-    }
-
     elimination.average_over_all(revealed.get(decision) else [])
-    proof rolls_back_one_decision(
+    proof rolls_back_observations(
       diagram,
       decision,
       revealed.get(decision) else [],
-      before,
       decided,
       elimination,
-      best,
     )
-    choices[decision] = best
   }
 
   proof nothing_is_left(diagram, elimination)
@@ -147,35 +130,79 @@ internal fn optimize(network: Network, timeline: Timeline, max_cells: Size) -> O
   Optimum { expected_payoff, choices }
 }
 
-// Whether there are choices for just the decisions from `start` on.
-spec fn are_solved(diagram: Diagram, choices: Map<Size, Choices>, start: Int) -> Bool {
-  (every decision in max(start, 0)..diagram.timeline.size() {
-    if diagram.timeline.is_decision(decision) { choices.has(decision) }
-  })
-    and (every decision, best in choices {
-      decision >= start and is_solved(diagram, decision, best)
-    })
+// Eliminates a decision and then its offers, from the last to the first, and adds their choices.
+fn decide(
+  network: Network,
+  timeline: Timeline,
+  decision: Size,
+  edit elimination: Elimination,
+  edit choices: Map<Size, Choices>,
+) {
+  proved require timeline.has_shape_of(network.timeline)
+  proved require decision < timeline.size() and timeline.is_decision(decision)
+
+  spec diagram = Diagram { network, timeline }
+
+  proved require is_rolled_back(diagram, elimination, decision + 1)
+  proved require are_solved(diagram, choices, decision + 1)
+  claim if succeeds { is_decided(diagram, elimination, decision, 0) }
+  claim if succeeds { are_solved(diagram, choices, decision) }
+
+  spec undecided = elimination
+  proof is_ready_to_decide(diagram, undecided, decision)
+  best = elimination.maximize_over(network.variables[decision].axis)
+  proof rolls_back_one_decision(diagram, decision, undecided, elimination, best)
+  choices[decision] = best
+
+  // No variable has this number.
+  spare = Axis { variable: timeline.size(), size: purchase_options.size }
+  offers = timeline.offers_before(decision)
+  for at, offer in reverse offers {
+    invariant is_decided(diagram, elimination, decision, at)
+    invariant every turn, each in choices { is_solved(diagram, turn, each) and turn >= decision }
+    invariant every turn, _ in old choices { choices.has(turn) }
+    invariant choices.has(decision) and every later in offers[at..] { choices.has(later) }
+
+    spec before = elimination
+    proof is_ready_to_buy(diagram, before, decision, at)
+    purchases = elimination.maximize_purchase(network.variables[offer].axis, spare)
+    proof rolls_back_one_offer(diagram, decision, at, before, elimination, purchases)
+    choices[offer] = purchases
+  }
 }
 
-// Whether some choices use only what's known at a decision, and are the full tree's.
-spec fn is_solved(diagram: Diagram, decision: Size, best: Choices) -> Bool {
+// Whether there are choices for the decisions from `start` on and their offers, and none before.
+spec fn are_solved(diagram: Diagram, choices: Map<Size, Choices>, start: Int) -> Bool {
+  (every decision in max(start, 0)..diagram.timeline.size() {
+    if diagram.timeline.is_decision(decision) {
+      choices.has(decision)
+        and every offer in diagram.timeline.offers_before(decision) { choices.has(offer) }
+    }
+  }) and (every turn, best in choices { turn >= start and is_solved(diagram, turn, best) })
+}
+
+// Whether some choices use only what's known at a decision or an offer, and are the full tree's.
+internal spec fn is_solved(diagram: Diagram, turn: Size, best: Choices) -> Bool {
   opaque
 
-  decision < diagram.timeline.size()
-    and diagram.timeline.is_decision(decision)
+  turn < diagram.timeline.size()
+    and (diagram.timeline.is_decision(turn) or diagram.timeline.is_offer(turn))
     and (every axis in best.axes {
       is_declared(diagram.network.variables, axis)
-        and diagram.timeline.is_known(axis.variable, decision)
+        and diagram.timeline.is_known_by(axis.variable, turn)
     })
-    and best.are_best(
-      diagram.network.variables[decision].axis,
-      diagram.odds_before(decision + 1),
-      diagram.tree_from(decision + 1),
-    )
+    and best.are_among(options_at(diagram.network, turn).size)
+    and every world: States {
+      not diagram.can_happen(world)
+        or is_first_highest(diagram.worths_at(turn, world), best.options[cell_of(best.axes, world)])
+    }
 }
 
 // An offer's table is only built now, since it can be far larger than any that the user wrote.
 internal fn table_of(network: Network, chance: Axis, max_cells: Size) -> Factor {
+  proved require Diagram.of(network).is_chance(chance)
+  claim if succeeds { result == Diagram.of(network).table_of(chance) }
+
   offer = network.offers.get(chance.variable) else return network.probabilities[chance.variable]
   if not fits([offer.chance, offer.axis], max_cells) { fail TooLarge {} }
   offer.odds()
@@ -223,26 +250,30 @@ fn chances_among(axes: [Axis], timeline: Timeline) -> List<Axis> {
   axes.filter(axis => not timeline.is_decision(axis.variable))
 }
 
-// Groups chance variables by the decision at which they're first known.
+// Groups chance variables by the decision at which they're first known, leaving out the offers.
 fn by_first_sight(chances: [Axis], timeline: Timeline) -> Map<Size?, List<Axis>> {
   proved require are_distinct(chances)
     and every chance in chances { chance.variable < timeline.size() }
   claim every decision: Size? {
     group = result.get(decision) else []
     are_distinct(group) and every axis: Axis {
-      group.has(axis) == (chances.has(axis) and timeline.observed_before(axis.variable) == decision)
+      group.has(axis)
+        == (chances.has(axis)
+          and not timeline.is_offer(axis.variable)
+          and timeline.observed_before(axis.variable) == decision)
     }
   }
 
-  chances.group_by(chance => timeline.observed_before(chance.variable))
+  free = chances.filter(chance => not timeline.is_offer(chance.variable))
+  free.group_by(chance => timeline.observed_before(chance.variable))
 }
 
-fn policy(network: Network, decision: Size, best: Choices, max_cells: Size) -> Policy {
-  proved require is_solved(Diagram.of(network), decision, best)
-  claim if succeeds { is_policy(network, decision, result) }
+fn policy(network: Network, turn: Size, best: Choices, max_cells: Size) -> Policy {
+  proved require is_solved(Diagram.of(network), turn, best)
+  claim if succeeds { is_policy(network, turn, result) }
 
-  variable = network.variables[decision]
-  options = if network.timeline.is_offer(decision) { purchase_options } else { variable.states }
+  variable = network.variables[turn]
+  options = if network.timeline.is_offer(turn) { purchase_options } else { variable.states }
   known = best.axes.map(axis => network.variables[axis.variable])
   is_possible = possible_situations(network, best.axes, max_cells)
   named = Policy {
@@ -251,7 +282,8 @@ fn policy(network: Network, decision: Size, best: Choices, max_cells: Size) -> P
     choices: named_choices(options, known, best, is_possible),
   }
 
-  proof rows_make_a_policy(network, decision, known, best, is_possible, named)
+  prove options == options_at(network, turn)
+  proof rows_make_a_policy(network, turn, known, best, is_possible, named)
   named
 }
 
@@ -294,7 +326,7 @@ fn possible_situations(network: Network, axes: [Axis], max_cells: Size) -> List<
   spec diagram = Diagram.of(network)
   involved = axes_behind(network, network.timeline, axes.map(axis => axis.variable))
   chances = chances_among(involved, network.timeline)
-  supports = chances.map(chance => table_of(network, chance, max_cells).support())
+  supports = supports_of(network, chances, max_cells)
   others = involved.filter(axis => not axes.has(axis))
   proof supports_are_weights(diagram, involved, chances, supports)
 
@@ -306,6 +338,29 @@ fn possible_situations(network: Network, axes: [Axis], max_cells: Size) -> List<
   is_possible = ways.values.map(count => not count.is_zero())
   proof ways_show_what_is_possible(diagram, chances, weights, others, ways, is_possible)
   is_possible
+}
+
+fn supports_of(network: Network, chances: [Axis], max_cells: Size) -> List<Factor> {
+  spec diagram = Diagram.of(network)
+
+  proved require every chance in chances { diagram.is_chance(chance) }
+  claim if succeeds { are_supports(result, diagram.tables_of(chances)) }
+
+  var supports = List<Factor>()
+  for at, chance in chances {
+    invariant are_supports(supports, diagram.tables_of(chances[..at]))
+
+    // A table that the user wrote is read in place, since this runs for every policy.
+    supports.push(
+      if network.probabilities.get(chance.variable) is some(table) {
+        table.support()
+      } else {
+        table_of(network, chance, max_cells).support()
+      }
+    )
+  }
+
+  supports
 }
 
 // Whether the marked cells of a table over some axes are just those that can come about.

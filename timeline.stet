@@ -182,6 +182,17 @@ internal fn Timeline.is_known(self, variable: Size, at: Size) -> Bool {
   if node.is_decision { variable < at } else { node.observed_before is some(first) and first <= at }
 }
 
+// What's known when a decision or an offer comes up. An offer knows what its decision will, but for
+// its own result and those of the offers after it.
+internal spec fn Timeline.is_known_by(self, variable: Size, turn: Size) -> Bool {
+  require variable < @size() and turn < @size()
+
+  if not @is_offer(turn) { return @is_known(variable, turn) }
+  decision = @observed_before(turn) else return false
+  @is_known(variable, decision)
+    and not (@offers_before(decision).has(variable) and variable >= turn)
+}
+
 internal fn Timeline.add_decision(edit self) {
   spec added = old @nodes.size
 

@@ -14,6 +14,7 @@ internal spec type Tree =
   | outcome(weights: List<Factor>, payoffs: List<Factor>)
   | chance(axis: Axis, rest: Tree)
   | decision(axis: Axis, rest: Tree)
+  | offer(axis: Axis, rest: Tree)
 
 // What a tree is worth, where `states` has the variables that it doesn't branch on.
 internal spec fn Tree.worth(self, states: States) -> Ratio {
@@ -24,7 +25,17 @@ internal spec fn Tree.worth(self, states: States) -> Ratio {
       Ratio.sum(range_list(0, axis.size).map(state => rest.worth(states.set(axis, state))))
     :decision(axis, rest) =>
       Ratio.highest(range_list(0, axis.size).map(state => rest.worth(states.set(axis, state))))
+    :offer(axis, rest) => Ratio.highest(
+      skip_or_buy(range_list(0, axis.size).map(state => rest.worth(states.set(axis, state))))
+    )
   }
+}
+
+// What it's worth to skip an offer and to buy it, given a branch for each outcome and then one for
+// `not bought`. The leaves are weighted as if a coin decided, so a sure choice counts double.
+internal spec fn skip_or_buy(branches: [Ratio]) -> [Ratio] {
+  skipped = branches.last() else return []
+  [skipped.twice(), Ratio.sum(branches[..branches.size - 1]).twice()]
 }
 
 // What a tree is worth for each state of one variable.
@@ -35,6 +46,7 @@ internal spec fn Tree.along(self, axis: Axis, states: States) -> [Ratio] {
   claim every state in 0..axis.size { result[state] == @worth(states.set(axis, state)) }
   claim Tree.chance(axis, self).worth(states) == Ratio.sum(result)
   claim Tree.decision(axis, self).worth(states) == Ratio.highest(result)
+  claim Tree.offer(axis, self).worth(states) == Ratio.highest(skip_or_buy(result))
 
   range_list(0, axis.size).map(state => @worth(states.set(axis, state)))
 }
@@ -42,6 +54,20 @@ internal spec fn Tree.along(self, axis: Axis, states: States) -> [Ratio] {
 // Whether a tree is worth the same whatever a variable's state is.
 internal spec fn Tree.ignores(self, axis: Axis) -> Bool {
   every states: States { @worth(states.set(axis, 0)) == @worth(states) }
+}
+
+// Whether half of a tree's worth is on an offer's `not bought`, as the toss of a coin would have
+// it.
+internal spec fn Tree.is_even_on(self, offer: Axis) -> Bool {
+  every states: States {
+    @worth(states.set(offer, offer.size - 1)).twice() == Tree.chance(offer, self).worth(states)
+  }
+}
+
+// Puts a node for each of these offers in front of a tree.
+internal spec fn offered(offers: [Axis], rest: Tree) -> Tree {
+  first = offers.first() else return rest
+  :offer(first, offered(offers[1..], rest))
 }
 
 // Puts a chance node for each of these variables in front of a tree.

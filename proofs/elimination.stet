@@ -535,3 +535,150 @@ proof fn scaling_keeps_the_best(
 
   ratio.highest_is(scaled, best)
 }
+
+// Purchases.
+
+// Once the coin is overruled and the result is averaged out, the spare axis is a decision whose
+// options are worth what skipping and buying are.
+proof fn options_are_skip_and_buy(
+  before: Elimination,
+  overruled: Elimination,
+  unseen: Elimination,
+  weight: Factor,
+  purchase: Axis,
+  offer: Axis,
+) {
+  require purchase.size == 2, purchase != offer, not before.mentions(purchase)
+  require before.odds().is_even_on(offer), is_overruling(weight, purchase, offer)
+  require identical(overruled.payoffs, before.payoffs), unseen.is_average_of(overruled, [offer])
+  require every states: States {
+    product_at(overruled.weights.tables(), states)
+      == product_at(before.weights.tables() + [weight], states)
+  }
+
+  claim every states: States {
+    unseen.outcomes().along(purchase, states) == skip_or_buy(before.outcomes().along(offer, states))
+  } by {
+    overruling_picks_branches(
+      before.outcomes(),
+      overruled.outcomes(),
+      weight,
+      purchase,
+      offer,
+      states,
+    )
+    prove unseen.outcomes().along(purchase, states)
+      == Tree.chance(offer, overruled.outcomes()).along(purchase, states)
+  }
+
+  claim are_worth_the_same(unseen.odds(), :chance(offer, before.odds()))
+  claim unseen.odds().ignores(purchase)
+
+  weights = before.weights.tables()
+  prove (weights + [weight])[..weights.size] == weights
+  prove every states: States {
+    overruled.odds().worth(states)
+        == before.odds().worth(states.set(purchase, 0)).times(weight.at(states))
+      and overruled.outcomes().worth(states)
+        == before.outcomes().worth(states.set(purchase, 0)).times(weight.at(states))
+      and before.odds().worth(states.set(purchase, 0)) == before.odds().worth(states)
+      and before.outcomes().worth(states.set(purchase, 0)) == before.outcomes().worth(states)
+  } by {
+    tree.combined_ignores(:multiply, weights, states, states.set(purchase, 0))
+    tree.combined_ignores(:add, before.payoffs.tables(), states, states.set(purchase, 0))
+    payoff = sum_at(before.payoffs.tables(), states)
+    ratio.times_associates(product_at(weights, states), weight.at(states), payoff)
+    ratio.times_associates(product_at(weights, states), payoff, weight.at(states))
+    ratio.commutes(payoff, weight.at(states))
+  }
+
+  prove averaged([offer], overruled.odds()) == :chance(offer, overruled.odds())
+  prove averaged([offer], overruled.outcomes()) == :chance(offer, overruled.outcomes())
+  prove every states: States {
+    unseen.odds().worth(states) == Tree.chance(offer, before.odds()).worth(states)
+      and unseen.odds().worth(states.set(purchase, 0)) == unseen.odds().worth(states)
+  } by {
+    branches = before.odds().along(offer, states)
+    last = offer.size - 1
+    summed = Tree.chance(offer, overruled.odds())
+    overruling_picks_branches(before.odds(), overruled.odds(), weight, purchase, offer, states)
+    ratio.plus_cancels(Ratio.sum(branches[..last]), branches[last], branches[last])
+    prove summed.along(purchase, states)[0] == Ratio.sum(branches)
+    prove summed.along(purchase, states)[states.of(purchase)] == Ratio.sum(branches)
+    tree.worth_goes_by_states(summed, states, states.set(purchase, states.of(purchase)))
+  }
+}
+
+proof fn overruling_picks_branches(
+  before: Tree,
+  overruled: Tree,
+  weight: Factor,
+  purchase: Axis,
+  offer: Axis,
+  states: States,
+) {
+  require purchase.size == 2, purchase != offer, is_overruling(weight, purchase, offer)
+  require before.ignores(purchase)
+  require every there: States {
+    overruled.worth(there) == before.worth(there.set(purchase, 0)).times(weight.at(there))
+  }
+
+  claim Tree.chance(offer, overruled).along(purchase, states)
+    == skip_or_buy(before.along(offer, states))
+
+  last = offer.size - 1
+  branches = before.along(offer, states)
+  skipping = overruled.along(offer, states.set(purchase, 0))
+  buying = overruled.along(offer, states.set(purchase, 1))
+  prove every state in 0..offer.size {
+    skipping[state] == (if state == last { branches[state].twice() } else { Ratio.zero() })
+      and buying[state] == if state == last { Ratio.zero() } else { branches[state].twice() }
+  } by {
+    there = states.set(offer, state).set(purchase, 0)
+    tree.worth_goes_by_states(
+      before,
+      there,
+      states.set(purchase, 0).set(offer, state).set(purchase, 0),
+    )
+    tree.worth_goes_by_states(
+      before,
+      there,
+      states.set(purchase, 1).set(offer, state).set(purchase, 0),
+    )
+    ratio.times_two(branches[state])
+    ratio.identities(branches[state])
+  }
+
+  ratio.sum_of_one_term(skipping, last)
+  ratio.sum_of_sums(branches[..last], branches[..last], buying[..last])
+  ratio.identities(Ratio.sum(buying[..last]))
+  prove Ratio.sum(skipping) == skip_or_buy(branches)[0]
+    and Ratio.sum(buying) == skip_or_buy(branches)[1]
+}
+
+proof fn purchase_keeps_worth(
+  before: Elimination,
+  unseen: Elimination,
+  after: Elimination,
+  choices: Choices,
+  purchase: Axis,
+  offer: Axis,
+) {
+  require purchase.size == 2, after.is_maximum_of(unseen, purchase, choices)
+  require are_worth_the_same(unseen.odds(), :chance(offer, before.odds()))
+  require every states: States {
+    unseen.outcomes().along(purchase, states) == skip_or_buy(before.outcomes().along(offer, states))
+  }
+
+  require every axis: Axis {
+    if unseen.mentions(axis) {
+      axis == purchase or (before.mentions(axis) and axis != offer)
+    }
+  }
+
+  claim after.is_purchase_of(before, offer, choices)
+
+  prove every states: States {
+    after.outcomes().worth(states) == Ratio.highest(unseen.outcomes().along(purchase, states))
+  }
+}

@@ -4,7 +4,7 @@ part of full_tree
 internal proof fn Diagram.table_facts(self, chance: Axis) {
   require @is_chance(chance)
 
-  spec table = @network.probabilities[chance.variable]
+  spec table = @table_of(chance)
 
   claim every axis in table.axes {
     is_declared(@network.variables, axis)
@@ -14,10 +14,14 @@ internal proof fn Diagram.table_facts(self, chance: Axis) {
   claim every states: States {
     table.at(states).top >= 0 and Ratio.sum(table.along(chance, states)) == Ratio.one()
   } by {
-    unfold is_distribution(table)
-    prove table.axes.last() == chance
-    table.ignores_other_axes(states, states.set(chance, states.of(chance)))
-    prove table.along(chance, states)[states.of(chance)].top >= 0
+    if @network.offers.get(chance.variable) is some(offer) {
+      offer.table_facts(states)
+    } else {
+      unfold is_distribution(table)
+      prove table.axes.last() == chance
+      table.ignores_other_axes(states, states.set(chance, states.of(chance)))
+      prove table.along(chance, states)[states.of(chance)].top >= 0
+    }
   }
 }
 
@@ -112,7 +116,7 @@ proof fn Diagram.effects_drop_out(self, weights: [Factor], payoffs: [Factor], ef
   earlier = effects[..effects.size - 1]
   last = effects[effects.size - 1]
   fewer = weights + @tables_of(earlier)
-  table = @network.probabilities[last.variable]
+  table = @table_of(last)
   prove effects == earlier + [last] and weights + @tables_of(effects) == fewer + [table]
   @effects_drop_out(weights, payoffs, earlier)
   @table_facts(last)
@@ -275,6 +279,32 @@ internal proof fn Diagram.odds_ignore_the_decision(self, decision: Size) {
   }
 }
 
+// Nothing depends on an offer's result, so the coin that stands in for the choice stays fair.
+internal proof fn Diagram.odds_are_even(self, offer: Axis, summed: [Axis]) {
+  require @is_offer(offer), not summed.has(offer)
+  claim averaged(summed, :odds(@tables_of(@chances()))).is_even_on(offer)
+
+  all = @tables_of(@chances())
+  prove @chances().has(offer)
+  if @chances().find(offer) is some(at) {
+    others = @chances().without(at)
+    prove every axis in others { @is_chance(axis) and axis != offer }
+    prove @tables_of(others) == all.without(at)
+    @tables_are_weights(others)
+    prove every axis in others { not @timeline.causes(axis.variable).has(offer.variable) }
+    prove every states: States {
+      row = all[at].along(offer, states)
+      Ratio.sum(row) == row[offer.size - 1].twice()
+    } by {
+      @network.offers[offer.variable].table_facts(states)
+    }
+
+    tree.one_even_table(all, at, offer)
+  }
+
+  tree.even_when_averaged(summed, offer, :odds(all))
+}
+
 // Gives the other chance variables outcomes that can go with those of `kept`.
 internal spec fn Diagram.completed(self, kept: [Axis], states: States) -> States {
   opaque
@@ -362,7 +392,7 @@ proof fn Diagram.is_no_better_from(self, informed: Diagram, start: Size) {
   prove every axis: Axis { informed.is_chance(axis) == @is_chance(axis) }
   if start == @network.variables.size {
     all = @tables_of(@chances())
-    leaves = Tree.outcome(all, @network.payoff_tables())
+    leaves = Tree.outcome(all, @payoffs())
     prove informed.chances() == @chances() by {
       unfold @chances()
       unfold informed.chances()
@@ -386,19 +416,31 @@ proof fn Diagram.is_no_better_from(self, informed: Diagram, start: Size) {
   }
 
   made = @network.variables[start].axis
+  offers = @offers_at(start)
+  prove informed.offers_at(start) == offers
+  @offers_are_seen_alike(informed)
+  blind = Tree.decision(made, @tree_from(start + 1))
+  wiser = Tree.decision(made, rest)
   tree.no_more_behind_a_node(made, @tree_from(start + 1), averaged(later, rest))
   tree.looking_at_many_does_no_harm(made, later, rest)
-  tree.no_more_in_two_steps(
-    :decision(made, @tree_from(start + 1)),
-    :decision(made, averaged(later, rest)),
-    averaged(later, :decision(made, rest)),
-  )
+  tree.no_more_in_two_steps(blind, :decision(made, averaged(later, rest)), averaged(later, wiser))
+  tree.looking_before_offers_does_no_harm(offers, later, blind, wiser)
   tree.no_more_when_averaged(
     @revealed_at(start),
-    :decision(made, @tree_from(start + 1)),
-    averaged(later, :decision(made, rest)),
+    offered(offers, blind),
+    averaged(later, offered(offers, wiser)),
   )
-  regroups(@revealed_at(start), later, missed, informed.revealed_at(start), :decision(made, rest))
+  regroups(@revealed_at(start), later, missed, informed.revealed_at(start), offered(offers, wiser))
+}
+
+proof fn Diagram.offers_are_seen_alike(self, informed: Diagram) {
+  require identical(@network, informed.network)
+  claim every axis: Axis {
+    @is_offer(axis) == informed.is_offer(axis)
+      and (not @is_offer(axis)
+        or @timeline.observed_before(axis.variable)
+          == informed.timeline.observed_before(axis.variable))
+  }
 }
 
 proof fn regroups(a: [Axis], b: [Axis], c: [Axis], d: [Axis], rest: Tree) {

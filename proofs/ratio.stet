@@ -155,6 +155,45 @@ internal proof fn sign_of_sum(terms: [Ratio]) {
   }
 }
 
+internal proof fn sum_of_one_term(terms: [Ratio], at: Int) {
+  require 0 <= at < terms.size
+  require every other in 0..terms.size { other == at or terms[other] == Ratio.zero() }
+  claim Ratio.sum(terms) == terms[at]
+  decreases terms.size
+
+  last = terms.size - 1
+  identities(terms[at])
+  if at == last { sign_of_sum(terms[..last]) } else { sum_of_one_term(terms[..last], at) }
+}
+
+internal proof fn times_two(a: Ratio) {
+  claim a.times(Ratio.one().twice()) == a.twice() and Ratio.one().twice().times(a) == a.twice()
+
+  distributes(a, Ratio.one(), Ratio.one())
+  identities(a)
+  commutes(a, Ratio.one().twice())
+}
+
+internal proof fn plus_cancels(a: Ratio, b: Ratio, other: Ratio) {
+  require a.plus(other) == b.plus(other)
+  claim a == b
+
+  commutes(a, other)
+  commutes(b, other)
+  order_survives(a, b, other)
+  order_survives(b, a, other)
+  gcd.lowest_terms_are_unique(a.top, a.bottom, b.top, b.bottom)
+}
+
+internal proof fn twice_keeps_order(low: Ratio, high: Ratio) {
+  claim high.twice().is_below(low.twice()) == high.is_below(low)
+
+  times_two(low)
+  times_two(high)
+  signs(Ratio.one(), Ratio.one())
+  order_survives(high, low, Ratio.one().twice())
+}
+
 internal proof fn order_is_transitive(a: Ratio, b: Ratio, c: Ratio) {
   claim if not b.is_below(a) and not c.is_below(b) { not c.is_below(a) }
 }
@@ -202,4 +241,22 @@ internal proof fn sums_keep_order(low: [Ratio], high: [Ratio]) {
   order_survives(b, a, low[last])
   order_survives(high[last], low[last], b)
   order_is_transitive(a.plus(low[last]), b.plus(low[last]), b.plus(high[last]))
+}
+
+internal proof fn doubled_sums_keep_order(low: [Ratio], high: [Ratio]) {
+  require low.size == high.size, every at in 0..low.size { not high[at].is_below(low[at].twice()) }
+  claim not Ratio.sum(high).is_below(Ratio.sum(low).twice())
+
+  doubled = low.map(each => each.twice())
+  sum_of_sums(low, low, doubled)
+  sums_keep_order(doubled, high)
+}
+
+internal proof fn highest_keeps_order(low: [Ratio], high: [Ratio]) {
+  require low.size == high.size > 0, every at in 0..low.size { not high[at].is_below(low[at]) }
+  claim not Ratio.highest(high).is_below(Ratio.highest(low))
+
+  if low.find(Ratio.highest(low)) is some(at) {
+    order_is_transitive(low[at], high[at], Ratio.highest(high))
+  }
 }

@@ -97,7 +97,7 @@ internal proof fn worth_goes_by_states(tree: Tree, a: States, b: States) {
     combined_ignores(:add, payoffs, a, b)
   }
 
-  if tree is :chance(axis, rest) | :decision(axis, rest) {
+  if tree is :chance(axis, rest) | :decision(axis, rest) | :offer(axis, rest) {
     prove every state in 0..axis.size {
       rest.along(axis, a)[state] == rest.along(axis, b)[state]
     } by {
@@ -136,6 +136,7 @@ internal proof fn same_behind_a_node(axis: Axis, a: Tree, b: Tree) {
   require are_worth_the_same(a, b)
   claim are_worth_the_same(:chance(axis, a), :chance(axis, b))
   claim are_worth_the_same(:decision(axis, a), :decision(axis, b))
+  claim are_worth_the_same(:offer(axis, a), :offer(axis, b))
 
   prove every states: States { a.along(axis, states) == b.along(axis, states) }
 }
@@ -241,6 +242,63 @@ internal proof fn averaged_in_any_order(a: [Axis], b: [Axis], rest: Tree) {
   }
 }
 
+// Offers.
+
+internal proof fn one_even_table(weights: [Factor], at: Int, offer: Axis) {
+  require 0 <= at < weights.size, not mentions(weights.without(at), offer)
+  require every states: States {
+    row = weights[at].along(offer, states)
+    Ratio.sum(row) == row[offer.size - 1].twice()
+  }
+
+  claim Tree.odds(weights).is_even_on(offer)
+
+  prove every states: States {
+    branches = Tree.odds(weights).along(offer, states)
+    Ratio.sum(branches) == branches[offer.size - 1].twice()
+  } by {
+    others = product_at(weights.without(at), states)
+    row = weights[at].along(offer, states)
+    scaled = Tree.odds(weights).along(offer, states)
+    prove every state in 0..offer.size { scaled[state] == others.times(row[state]) } by {
+      combined_without(:multiply, weights, at, states.set(offer, state))
+      combined_ignores(:multiply, weights.without(at), states, states.set(offer, state))
+    }
+
+    ratio.sum_of_multiples(others, row, scaled)
+    ratio.distributes(others, row[offer.size - 1], row[offer.size - 1])
+  }
+}
+
+internal proof fn even_when_averaged(chances: [Axis], offer: Axis, rest: Tree) {
+  require rest.is_even_on(offer), not chances.has(offer)
+  claim averaged(chances, rest).is_even_on(offer)
+  decreases chances.size
+
+  if chances.size == 0 { return }
+  first = chances[0]
+  inner = averaged(chances[1..], rest)
+  last = offer.size - 1
+  even_when_averaged(chances[1..], offer, rest)
+  chances_swap(first, offer, inner)
+  prove every states: States {
+    Tree.chance(first, inner).worth(states.set(offer, last)).twice()
+      == Tree.chance(first, :chance(offer, inner)).worth(states)
+  } by {
+    skipped = inner.along(first, states.set(offer, last))
+    whole = Tree.chance(offer, inner).along(first, states)
+    prove every state in 0..first.size { whole[state] == skipped[state].twice() } by {
+      worth_goes_by_states(
+        inner,
+        states.set(offer, last).set(first, state),
+        states.set(first, state).set(offer, last),
+      )
+    }
+
+    ratio.sum_of_sums(skipped, skipped, whole)
+  }
+}
+
 // Odds that aren't 0.
 
 proof fn sign_of_odds(chances: [Axis], weights: [Factor], states: States) {
@@ -340,6 +398,29 @@ internal proof fn no_more_behind_a_node(axis: Axis, a: Tree, b: Tree) {
   }
 }
 
+internal proof fn no_more_behind_an_offer(offer: Axis, a: Tree, b: Tree) {
+  require is_worth_no_more(a, b)
+  claim is_worth_no_more(:offer(offer, a), :offer(offer, b))
+
+  prove every states: States {
+    not Ratio.highest(skip_or_buy(b.along(offer, states)))
+      .is_below(Ratio.highest(skip_or_buy(a.along(offer, states))))
+  } by {
+    purchases_keep_order(a.along(offer, states), b.along(offer, states))
+  }
+}
+
+proof fn purchases_keep_order(low: [Ratio], high: [Ratio]) {
+  require low.size == high.size > 0, every at in 0..low.size { not high[at].is_below(low[at]) }
+  claim not Ratio.highest(skip_or_buy(high)).is_below(Ratio.highest(skip_or_buy(low)))
+
+  last = low.size - 1
+  ratio.sums_keep_order(low[..last], high[..last])
+  ratio.twice_keeps_order(low[last], high[last])
+  ratio.twice_keeps_order(Ratio.sum(low[..last]), Ratio.sum(high[..last]))
+  ratio.highest_keeps_order(skip_or_buy(low), skip_or_buy(high))
+}
+
 internal proof fn no_more_when_averaged(chances: [Axis], a: Tree, b: Tree) {
   require is_worth_no_more(a, b)
   claim is_worth_no_more(averaged(chances, a), averaged(chances, b))
@@ -402,5 +483,81 @@ internal proof fn looking_at_many_does_no_harm(decision: Axis, chances: [Axis], 
     :decision(decision, :chance(first, inner)),
     :chance(first, :decision(decision, inner)),
     averaged(chances, :decision(decision, rest)),
+  )
+}
+
+// Whether it was best to skip or to buy without seeing the variable, that can still be done.
+proof fn looking_before_an_offer_does_no_harm(offer: Axis, chance: Axis, rest: Tree) {
+  require offer != chance
+  claim is_worth_no_more(:offer(offer, :chance(chance, rest)), :chance(chance, :offer(offer, rest)))
+
+  prove every states: States {
+    not Ratio.sum(Tree.offer(offer, rest).along(chance, states))
+      .is_below(Ratio.highest(skip_or_buy(Tree.chance(chance, rest).along(offer, states))))
+  } by {
+    last = offer.size - 1
+    blind = skip_or_buy(Tree.chance(chance, rest).along(offer, states))
+    informed = Tree.offer(offer, rest).along(chance, states)
+    skipping = rest.along(chance, states.set(offer, last))
+    buying = columns(offer, chance, rest, states, last)
+    prove every state in 0..chance.size {
+      not informed[state].is_below(skipping[state].twice())
+        and not informed[state].is_below(buying[state].twice())
+    } by {
+      seen = states.set(chance, state)
+      worth_goes_by_states(rest, states.set(offer, last).set(chance, state), seen.set(offer, last))
+      options = skip_or_buy(rest.along(offer, seen))
+      prove options[0] == skipping[state].twice() and options[1] == buying[state].twice()
+      prove informed[state] == Ratio.highest(options)
+    }
+
+    rows_add_up_by_columns(offer, chance, rest, states, last)
+    ratio.doubled_sums_keep_order(skipping, informed)
+    ratio.doubled_sums_keep_order(buying, informed)
+    prove blind == [Ratio.sum(skipping).twice(), Ratio.sum(buying).twice()]
+  }
+}
+
+proof fn looking_at_many_before_an_offer(offer: Axis, chances: [Axis], rest: Tree) {
+  require not chances.has(offer)
+  claim is_worth_no_more(
+    :offer(offer, averaged(chances, rest)),
+    averaged(chances, :offer(offer, rest)),
+  )
+
+  if chances.size == 0 { return }
+  first = chances[0]
+  inner = averaged(chances[1..], rest)
+  looking_at_many_before_an_offer(offer, chances[1..], rest)
+  looking_before_an_offer_does_no_harm(offer, first, inner)
+  no_more_behind_a_node(first, :offer(offer, inner), averaged(chances[1..], :offer(offer, rest)))
+  no_more_in_two_steps(
+    :offer(offer, :chance(first, inner)),
+    :chance(first, :offer(offer, inner)),
+    averaged(chances, :offer(offer, rest)),
+  )
+}
+
+internal proof fn looking_before_offers_does_no_harm(
+  offers: [Axis],
+  chances: [Axis],
+  blind: Tree,
+  informed: Tree,
+) {
+  require is_worth_no_more(blind, averaged(chances, informed))
+  require every offer in offers { not chances.has(offer) }
+  claim is_worth_no_more(offered(offers, blind), averaged(chances, offered(offers, informed)))
+  decreases offers.size
+
+  if offers.size == 0 { return }
+  first = offers[0]
+  inner = offered(offers[1..], informed)
+  looking_before_offers_does_no_harm(offers[1..], chances, blind, informed)
+  no_more_behind_an_offer(first, offered(offers[1..], blind), averaged(chances, inner))
+  looking_at_many_before_an_offer(first, chances, inner)
+  no_more_in_two_steps(
+    offered(offers, blind),
+    :offer(first, averaged(chances, inner)),
+    averaged(chances, :offer(first, inner)),
   )
 }
