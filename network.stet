@@ -5,6 +5,7 @@ part proofs/network
 import ./axis { Axis, States, are_distinct, cell_of, cell_splits }
 import ./factor { Factor }
 import ./fraction { Fraction, values_of }
+import ./full_tree { Diagram, offering_does_no_harm }
 import ./offer { Offer, not_bought }
 import ./problem { Problem }
 import ./rows {
@@ -290,6 +291,9 @@ pub fn Network.add_offer(edit self, name: Str, chance: Str, before: Str, price: 
     Fraction.parse(price) is some(amount) and @adds_offer_to(old self, name, chance, before, amount)
   }
 
+  // An offer can be turned down, so it never lowers the payoff.
+  claim not Diagram.of(self).best_payoff().is_below(Diagram.of(old self).best_payoff())
+
   claim if fails { identical(self, old self) }
 
   (number, decision) = @find_observation(chance, before)
@@ -303,6 +307,14 @@ pub fn Network.add_offer(edit self, name: Str, chance: Str, before: Str, price: 
   @timeline.add_offer(number, decision)
   @numbers[name] = variable.axis.variable
   @variables.push(variable)
+  proof offering_does_no_harm(
+    old self,
+    self,
+    name,
+    chance,
+    before,
+    @offers[old @variables.size].price,
+  )
 }
 
 spec fn Network.can_offer(self, name: Str, chance: Str, before: Str) -> Bool {

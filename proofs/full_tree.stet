@@ -456,3 +456,152 @@ proof fn regroups(a: [Axis], b: [Axis], c: [Axis], d: [Axis], rest: Tree) {
   tree.averaged_join(a, b, rest)
   tree.averaged_in_any_order(a + b, c + d, rest)
 }
+
+// An offer never lowers the best payoff.
+
+// Whether another diagram is this one with one more offer, which is the last before its decision.
+spec fn Diagram.lacks_offer(self, wider: Diagram, offer: Axis, before: Size) -> Bool {
+  size = @timeline.size()
+  added = wider.network.offers.get(size) else return false
+  offer == added.axis
+    and wider.timeline.size() == size + 1
+    and wider.network.variables[..size] == @network.variables
+    and before < size
+    and @timeline.is_decision(before)
+    and wider.timeline.adds_offer_to(@timeline, added.chance.variable, before)
+    and wider.payoffs() == @payoffs() + [added.cost]
+    and every at in 0..size {
+      wider.network.probabilities.get(at) == @network.probabilities.get(at)
+        and wider.network.offers.get(at) == @network.offers.get(at)
+    }
+}
+
+internal proof fn offering_does_no_harm(
+  earlier: Network,
+  network: Network,
+  name: Str,
+  chance: Str,
+  before: Str,
+  price: Fraction,
+) {
+  require earlier.allows(chance, before),
+    network.adds_offer_to(earlier, name, chance, before, price)
+  claim not Diagram.of(network).best_payoff().is_below(Diagram.of(earlier).best_payoff())
+
+  offer = network.variables[earlier.variables.size].axis
+  Diagram.of(earlier)
+    .is_matched_from(Diagram.of(network), offer, earlier.number_of(before) else 0, 0)
+}
+
+proof fn Diagram.has_the_other_chances(self, wider: Diagram, offer: Axis, before: Size) {
+  require @lacks_offer(wider, offer, before)
+  claim wider.is_offer(offer) and offer.variable == @timeline.size()
+  claim every axis: Axis { wider.is_chance(axis) == (@is_chance(axis) or axis == offer) }
+  claim every axis: Axis {
+    if @is_chance(axis) {
+      wider.is_offer(axis) == @is_offer(axis)
+        and wider.timeline.observed_before(axis.variable)
+          == @timeline.observed_before(axis.variable)
+        and wider.table_of(axis) == @table_of(axis)
+    }
+  }
+}
+
+proof fn Diagram.leaves_are_matched(self, wider: Diagram, offer: Axis, before: Size) {
+  require @lacks_offer(wider, offer, before)
+  claim is_matched_by_skipping(
+    :outcome(@tables_of(@chances()), @payoffs()),
+    :outcome(wider.tables_of(wider.chances()), wider.payoffs()),
+    offer,
+  )
+
+  @has_the_other_chances(wider, offer, before)
+  added = wider.network.offers[offer.variable]
+  weights = @tables_of(@chances())
+  @tables_are_weights(@chances())
+  prove not mentions(weights, offer) and not mentions(@payoffs(), offer)
+  prove are_distinct(@chances() + [offer])
+  prove wider.tables_of(@chances() + [offer]) == weights + [added.table()]
+  prove (weights + [added.table()])[..weights.size] == weights
+  prove wider.payoffs()[..@payoffs().size] == @payoffs()
+  prove every states: States {
+    Tree.outcome(wider.tables_of(wider.chances()), wider.payoffs())
+        .worth(states.set(offer, offer.size - 1))
+        .twice()
+      == Tree.outcome(weights, @payoffs()).worth(states)
+  } by {
+    skipped = states.set(offer, offer.size - 1)
+    wider.product_in_any_order(wider.chances(), @chances() + [offer], skipped)
+    tree.combined_ignores(:multiply, weights, states, skipped)
+    tree.combined_ignores(:add, @payoffs(), states, skipped)
+    added.table_facts(states)
+    ratio.identities(added.cost.at(skipped))
+    prove added.cost.at(skipped) == Ratio.zero()
+    ratio.identities(tree.sum_at(@payoffs(), states))
+    ratio.half_undoes_twice(
+      product_at(weights, states),
+      added.table().at(skipped),
+      tree.sum_at(@payoffs(), states),
+    )
+  }
+}
+
+// Skipping the new offer matches the old tree, and so the tree is no worse from the offer back.
+proof fn Diagram.is_matched_from(self, wider: Diagram, offer: Axis, before: Size, start: Size) {
+  require @lacks_offer(wider, offer, before), start <= @timeline.size()
+  claim if start > before {
+    is_matched_by_skipping(@tree_from(start), wider.tree_from(start), offer)
+  } else {
+    is_worth_no_more(@tree_from(start), wider.tree_from(start))
+  }
+
+  decreases @timeline.size() - start
+
+  @has_the_other_chances(wider, offer, before)
+  if start == @timeline.size() {
+    leaves = Tree.outcome(wider.tables_of(wider.chances()), wider.payoffs())
+    @leaves_are_matched(wider, offer, before)
+    tree.matched_behind_many(
+      @revealed_at(none),
+      :outcome(@tables_of(@chances()), @payoffs()),
+      leaves,
+      offer,
+    )
+    tree.averaged_in_any_order(@revealed_at(none), wider.revealed_at(none), leaves)
+    prove wider.tree_from(start) == wider.tree_from(start + 1)
+    return
+  }
+
+  @is_matched_from(wider, offer, before, start + 1)
+  prove wider.timeline.is_decision(start) == @timeline.is_decision(start)
+  if not @timeline.is_decision(start) { return }
+
+  made = @network.variables[start].axis
+  offers = @offers_at(start)
+  seen = @revealed_at(start)
+  narrow = Tree.decision(made, @tree_from(start + 1))
+  wide = Tree.decision(made, wider.tree_from(start + 1))
+  rest = offered(wider.offers_at(start), wide)
+  prove wider.offers_at(start) == if start == before { offers + [offer] } else { offers }
+  prove @tree_from(start) == averaged(seen, offered(offers, narrow))
+  prove wider.tree_from(start) == averaged(wider.revealed_at(start), rest)
+  tree.averaged_in_any_order(seen, wider.revealed_at(start), rest)
+  if start >= before {
+    tree.matched_behind_a_node(made, @tree_from(start + 1), wider.tree_from(start + 1), offer)
+  }
+
+  if start > before {
+    tree.matched_behind_many(offers, narrow, wide, offer)
+    tree.matched_behind_many(seen, offered(offers, narrow), rest, offer)
+    return
+  }
+
+  if start == before {
+    tree.a_last_offer_does_no_harm(offers, narrow, wide, offer)
+  } else {
+    tree.no_more_behind_a_node(made, @tree_from(start + 1), wider.tree_from(start + 1))
+    tree.looking_before_offers_does_no_harm(offers, [], narrow, wide)
+  }
+
+  tree.no_more_when_averaged(seen, offered(offers, narrow), rest)
+}

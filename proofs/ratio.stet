@@ -260,3 +260,28 @@ internal proof fn highest_keeps_order(low: [Ratio], high: [Ratio]) {
     order_is_transitive(low[at], high[at], Ratio.highest(high))
   }
 }
+
+internal proof fn highest_doubles(numbers: [Ratio], doubled: [Ratio]) {
+  require numbers.size == doubled.size > 0,
+    every at in 0..numbers.size { doubled[at] == numbers[at].twice() }
+  claim Ratio.highest(doubled) == Ratio.highest(numbers).twice()
+
+  if numbers.find(Ratio.highest(numbers)) is some(best) {
+    prove every at in 0..numbers.size { not doubled[best].is_below(doubled[at]) } by {
+      twice_keeps_order(numbers[at], numbers[best])
+    }
+
+    highest_is(doubled, best)
+  }
+}
+
+internal proof fn half_undoes_twice(a: Ratio, half: Ratio, b: Ratio) {
+  require half.twice() == Ratio.one()
+  claim a.times(half).times(b).twice() == a.times(b)
+
+  times_associates(a, half, b)
+  commutes(half, b)
+  times_associates(a, b, half)
+  distributes(a.times(b), half, half)
+  identities(a.times(b))
+}

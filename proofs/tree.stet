@@ -561,3 +561,91 @@ internal proof fn looking_before_offers_does_no_harm(
     averaged(chances, :offer(first, inner)),
   )
 }
+
+// One more offer.
+
+// Whether a tree with one more offer does at least as well as one without, by skipping it.
+internal spec fn is_matched_by_skipping(without: Tree, wider: Tree, offer: Axis) -> Bool {
+  every states: States {
+    not wider.worth(states.set(offer, offer.size - 1)).twice().is_below(without.worth(states))
+  }
+}
+
+internal proof fn matched_behind_a_node(axis: Axis, a: Tree, b: Tree, offer: Axis) {
+  require axis != offer, is_matched_by_skipping(a, b, offer)
+  claim is_matched_by_skipping(:chance(axis, a), :chance(axis, b), offer)
+  claim is_matched_by_skipping(:decision(axis, a), :decision(axis, b), offer)
+  claim is_matched_by_skipping(:offer(axis, a), :offer(axis, b), offer)
+
+  prove every states: States {
+    low = a.along(axis, states)
+    high = b.along(axis, states.set(offer, offer.size - 1))
+    not Ratio.sum(high).twice().is_below(Ratio.sum(low))
+      and not Ratio.highest(high).twice().is_below(Ratio.highest(low))
+      and not Ratio.highest(skip_or_buy(high)).twice().is_below(Ratio.highest(skip_or_buy(low)))
+  } by {
+    skipped = states.set(offer, offer.size - 1)
+    without = a.along(axis, states)
+    wider = b.along(axis, skipped)
+    prove every state in 0..axis.size { not wider[state].twice().is_below(without[state]) } by {
+      worth_goes_by_states(
+        b,
+        skipped.set(axis, state),
+        states.set(axis, state).set(offer, offer.size - 1),
+      )
+    }
+
+    doubled_branches_keep_order(without, wider)
+  }
+}
+
+proof fn doubled_branches_keep_order(low: [Ratio], high: [Ratio]) {
+  require low.size == high.size > 0,
+    every at in 0..low.size { not high[at].twice().is_below(low[at]) }
+  claim not Ratio.sum(high).twice().is_below(Ratio.sum(low))
+  claim not Ratio.highest(high).twice().is_below(Ratio.highest(low))
+  claim not Ratio.highest(skip_or_buy(high)).twice().is_below(Ratio.highest(skip_or_buy(low)))
+
+  doubled = high.map(each => each.twice())
+  last = high.size - 1
+  ratio.sum_of_sums(high, high, doubled)
+  ratio.sums_keep_order(low, doubled)
+  ratio.highest_doubles(high, doubled)
+  ratio.highest_keeps_order(low, doubled)
+  ratio.sum_of_sums(high[..last], high[..last], doubled[..last])
+  ratio.highest_doubles(skip_or_buy(high), skip_or_buy(doubled))
+  purchases_keep_order(low, doubled)
+}
+
+internal proof fn matched_behind_many(axes: [Axis], a: Tree, b: Tree, offer: Axis) {
+  require not axes.has(offer), is_matched_by_skipping(a, b, offer)
+  claim is_matched_by_skipping(averaged(axes, a), averaged(axes, b), offer)
+  claim is_matched_by_skipping(offered(axes, a), offered(axes, b), offer)
+  decreases axes.size
+
+  if axes.size == 0 { return }
+  matched_behind_many(axes[1..], a, b, offer)
+  matched_behind_a_node(axes[0], averaged(axes[1..], a), averaged(axes[1..], b), offer)
+  matched_behind_a_node(axes[0], offered(axes[1..], a), offered(axes[1..], b), offer)
+}
+
+internal proof fn a_last_offer_does_no_harm(offers: [Axis], a: Tree, b: Tree, offer: Axis) {
+  require is_matched_by_skipping(a, b, offer)
+  claim is_worth_no_more(offered(offers, a), offered(offers + [offer], b))
+  decreases offers.size
+
+  if offers.size > 0 {
+    a_last_offer_does_no_harm(offers[1..], a, b, offer)
+    prove (offers + [offer])[1..] == offers[1..] + [offer]
+    no_more_behind_an_offer(offers[0], offered(offers[1..], a), offered(offers[1..] + [offer], b))
+    return
+  }
+
+  prove offered(offers + [offer], b) == :offer(offer, b)
+  prove every states: States {
+    not Tree.offer(offer, b).worth(states).is_below(a.worth(states))
+  } by {
+    options = skip_or_buy(b.along(offer, states))
+    ratio.order_is_transitive(a.worth(states), options[0], Ratio.highest(options))
+  }
+}
