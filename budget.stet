@@ -7,6 +7,7 @@ import ./fraction { Fraction }
 import ./full_tree { Diagram }
 import ./network { Network, is_declared }
 import ./offer { goes_with }
+import ./ratio { Ratio }
 import ./solution { Purchase }
 import ./solver { is_solved, table_of }
 import ./tree { are_weights, mentions }
@@ -20,15 +21,42 @@ internal fn purchases(
   max_cells: Size,
 ) -> (List<Purchase>, Fraction) {
   proved require are_choices(network, choices)
+  proved require every offer in offers { network.offers.has(offer) }
+  claim if succeeds { is_budget(network, offers, result.0, result.1) }
 
   var purchases = List<Purchase>(), spend = Fraction.whole(0)
-  for offer in offers {
+  for at, offer in offers {
+    invariant is_budget(network, offers[..at], purchases, spend)
+
     probability = chance_of_buying(network, choices, offer, max_cells)
     spend = spend.add(probability.mul(network.offers[offer].price))
     purchases.push(Purchase { offer: network.variables[offer].name, probability })
   }
 
   (purchases, spend)
+}
+
+// Whether there's a purchase for each offer, in order, and the spend is their chances times their
+// prices. It doesn't say what the chances are.
+internal spec fn is_budget(
+  network: Network,
+  offers: [Size],
+  purchases: [Purchase],
+  spend: Fraction,
+) -> Bool {
+  purchases.size == offers.size
+    and (every at, offer in offers {
+      network.offers.has(offer) and purchases[at].offer == network.variables[offer].name
+    })
+    and spend.value() == spend_on(network, offers, purchases)
+}
+
+spec fn spend_on(network: Network, offers: [Size], purchases: [Purchase]) -> Ratio {
+  number = offers.last() else return Ratio.zero()
+  purchase = purchases.last() else return Ratio.zero()
+  offer = network.offers.get(number) else return Ratio.zero()
+  earlier = spend_on(network, offers[..offers.size - 1], purchases[..purchases.size - 1])
+  earlier.plus(purchase.probability.value().times(offer.price.value()))
 }
 
 spec fn are_choices(network: Network, choices: Map<Size, Choices>) -> Bool {

@@ -19,6 +19,7 @@ const zero = Fraction.whole(0)
 const half = Fraction.ratio(1, 2) else panic("2 isn't 0")
 
 internal type Offer {
+  // What's for sale, and the variable that holds the result.
   internal readonly chance: Axis,
   internal readonly axis: Axis,
   internal readonly price: Fraction,

@@ -33,10 +33,13 @@ internal fn solve(network: Network, max_cells: Size) -> Solution {
   Solution { expected_payoff: optimum.expected_payoff, policies, purchases, expected_spend }
 }
 
-// Whether a solution has the full tree's payoff, and the right policy for each decision and offer.
+// Whether a solution has the full tree's payoff, the right policy for each decision and offer, and
+// a budget that adds up.
 internal spec fn is_solution(network: Network, solution: Solution) -> Bool {
   turns = network.timeline.turns_before(network.variables.size)
+  offers = turns.filter(turn => network.timeline.is_offer(turn))
   solution.expected_payoff.value() == Diagram.of(network).best_payoff()
+    and budget.is_budget(network, offers, solution.purchases, solution.expected_spend)
     and solution.policies.size == turns.size
     and every at, turn in turns { is_policy(network, turn, solution.policies[at]) }
 }
