@@ -169,6 +169,28 @@ fn peeks(count: Int) -> Network {
   network
 }
 
+// After the machine's run, each day that it was broken allows a guess at a new coin, which can be
+// seen for 1/4. That's too little to change any repair.
+fn machine_with_peeks(days: Int) -> Network {
+  var network = machine(days), rows = List<Row>()
+  for guess in sides {
+    for coin in sides {
+      rows.push(Row([guess, coin, "working"], ["0"]))
+      rows.push(Row([guess, coin, "broken"], [if guess == coin { "1" } else { "0" }]))
+    }
+  }
+
+  for day in 0..days {
+    (guess, coin) = ("Guess {day}", "Coin {day}")
+    add_coin(edit network, coin, "1/2", "1/2")
+    network.add_decision(guess, sides)
+    network.add_payoff(guess, [guess, coin, "State {day}"], rows)
+    network.add_offer("Peek {day}", coin, before: guess, price: "1/4")
+  }
+
+  network
+}
+
 fn check(name: Str, is_right: fn() -> Bool fails Problem) {
   start = Clock.monotonic()
   if not is_right() { fail Wrong { network: name } }
@@ -293,6 +315,11 @@ fn main() {
   check("1,000 unrelated offers", () => {
     solution = solve(peeks(1_000))
     solution.expected_payoff == ratio(750, 1) and solution.expected_spend == ratio(250, 1)
+  })
+
+  check("200 offers that hang on a process", () => {
+    solve(machine_with_peeks(200)).purchases.map(purchase => purchase.probability)
+      == List.filled_by(200, day => ratio(1, 11).mul(ratio(1, 1).sub(power(ratio(-1, 10), day))))
   })
 
   check_requests_ignore_size()
