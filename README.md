@@ -1,6 +1,6 @@
 # influence
 
-A Stet package that solves a network of decisions, uncertain events and payoffs (an *influence diagram*). It gives a table of what to do in each situation, the expected payoff, and what it would be worth to learn something before choosing. Every number is an exact fraction.
+A Stet package that solves a network of decisions, uncertain events and payoffs (an *influence diagram*). It gives a table of what to do in each situation, the expected payoff, what it would be worth to learn something before choosing, and which information to buy. Every number is an exact fraction.
 
 Add it to a program with `stet add DIR local/influence`, where DIR is this folder.
 
@@ -37,18 +37,48 @@ fn main() {
 
 So the survey is worth paying up to 16 for. demo/main.stet has a network with two decisions.
 
+## Planning what to buy
+Say what's for sale, and `solve` plans the purchases and the decisions together. In place of the example's `observe` and all that follows it, write:
+
+```stet
+  network.add_offer("Poll", "Survey", before: "Launch", price: "2")
+  network.add_offer("Trial", "Demand", before: "Launch", price: "15")
+  solution = influence.solve(network)
+  Console.print("{solution.expected_payoff}")  // 128/5, after paying
+  Console.print(solution.choose("Poll", Map()))  // buy
+  Console.print("{solution.policies[1]}")
+  // Poll        -> Trial
+  // good        -> buy
+  // bad         -> skip
+  // not bought  -> buy
+
+  Console.print(solution.choose("Launch", Map.of_pairs([("Poll", "bad"), ("Trial", "not bought")])))  // no
+  for each in solution.purchases { Console.print("{each.offer} {each.probability}") }
+  // Poll 1
+  // Trial 14/25
+
+  Console.print("{solution.expected_spend}")  // 52/5
+```
+
+- Before a decision, its free observations come first, and then its offers, once each, in the order that they were added. You see a bought result at once, and pay only when you buy.
+- Each offer has a policy, with the options `skip` and `buy`. A tie goes to `skip`.
+- In a later policy, an offer's column holds the outcome that was seen, or `not bought`.
+- An observation's value is still what you'd gain by having it for free, so it includes any price saved. Here the survey's is 2.
+
+## Calls
 | Call | What it does |
 |-|-|
 | `network.add_decision(name, options)` | Adds a decision. They're made in the order that they're added. |
 | `network.add_chance(name, outcomes, given, rows)` | Adds an uncertain event. It needs a row for each combination of the `given` variables' states, and each row has to add up to exactly 1. |
 | `network.add_payoff(name, given, rows)` | Adds a payoff, with one number in each row. Payoffs are added up, so a cost is negative. |
 | `network.observe(chance, before)` | Makes a chance variable known at a decision. It's refused if that decision, or a later one, influences the variable. |
-| `solve(network)` | Returns the `expected_payoff`, and `policies`, one for each decision. A policy prints as a table, or you can read its `depends_on` and `choices`. |
-| `solution.choose(decision, facts)` | Looks up the option to take. |
+| `network.add_offer(name, chance, before, price)` | Lets you pay to learn a chance variable just before a decision. It's refused if `observe` would be, if the price is negative or isn't a number, if the name is taken, or if the variable has an outcome called `not bought`. An offer's name can't be given to a table, observed or offered, or stand for a decision in `before`. |
+| `solve(network)` | Returns the `expected_payoff`, net of prices, and `policies`, one for each decision and offer, in the order that they come up. A policy prints as a table, or you can read its `depends_on` and `choices`. For budgeting, `purchases` has each offer's `probability` of being bought, and `expected_spend` is for them all. |
+| `solution.choose(decision, facts)` | Looks up the option to take, at a decision or an offer. |
 | `value_of_observing(network, chance, before)` | Returns how much the expected payoff would rise with that observation. |
 | `possible_observations(network)` | Lists each allowed observation that isn't made yet, with its `value`. Values don't add up: to price two together, `observe` both in a copy of the network and solve it. |
 
-- **Nothing is forgotten.** A decision knows every earlier choice and observation.
+- **Nothing is forgotten.** A decision knows every earlier choice, observation and bought result.
 - A table can only be given variables that have already been added.
 - Numbers are written like `-70`, `0.25` or `1/3`. For computed ones, write `Row { when, numbers }` with `Fraction`s, which have `whole`, `ratio`, `parse`, `add`, `sub`, `mul`, `div`, `is_less_than` and `to_float`.
 - A refused call fails with a `Problem`, which prints as a sentence.
@@ -57,29 +87,35 @@ So the survey is worth paying up to 16 for. demo/main.stet has a network with tw
 A chain of 2,000 variables, 365 decisions that each observe the current state, or 30 days of inspecting six machines that affect each other, takes about a second or less. `possible_observations` solves the network once for each observation that it lists.
 
 - **Tables grow exponentially with the number of variables that bear on each other.** 17 two-way observations of one hidden cause make a policy of 131,072 rows, in about a second, and each one more doubles that. They cost almost as much if no payoff depends on that cause, so leave such observations out.
+- **An offer costs about as much as observing a variable with one more outcome.** 7 two-way offers about one hidden cause take a few hundredths of a second, 11 take about 2 seconds, and each one more triples that. 1,000 unrelated offers take well under a second. An offer of a variable with n outcomes also needs a table of n × (n + 1) cells.
 - By default only memory limits this. To get the failure `:too_large` instead of running out, pass `max_cells` to any of the three solving functions.
 - **Declare a process day by day,** rather than one part's whole history at a time. The solver can then follow that order, which can take far smaller tables.
-- `solve` works out each decision's possible situations from the start, so its time grows at least with the square of a process's length: 1,460 daily decisions take about 15 seconds. The valuing functions skip that work.
+- `solve` works out each decision's possible situations from the start, so its time grows at least with the square of a process's length: 1,460 daily decisions take about 15 seconds. It does the same for each offer's chance of being bought, so 365 days that each have an offer take about 6 seconds. The valuing functions skip that work.
 
 ## What's proved
-The answers are proved equal to those of the network's full decision tree, for networks of any size. That tree branches on every variable in the order that it becomes known, averages over chance and takes the best option at each decision. It's defined in full_tree.stet and tree.stet, and is never built.
+The answers are proved equal to those of the network's full decision tree, for networks of any size. That tree branches on every variable in the order that it becomes known, averages over chance and takes the best option at each decision. At each offer it takes the better of skipping, and of paying to see the outcome. It's defined in full_tree.stet and tree.stet, and is never built.
 
 **Solving**
-- The expected payoff is exactly the tree's, and there's a policy for each decision, in order.
-- A policy depends only on what's known at its decision.
+- The expected payoff is exactly the tree's, and there's a policy for each decision and each offer, in the order that they come up.
+- A policy depends only on what's known when its decision or offer comes up. That includes the results of earlier offers, but an offered variable itself only if it's been observed.
 - A policy has a row for each situation that can arise, and no others. Each row holds the first of the tree's best options, even after an earlier choice that wasn't the best.
 - `choose` returns the option in the row that matches your facts, and fails only if there's no such row.
+
+**Offers**
+- Adding an offer never lowers the tree's payoff. A row says `buy` just where the tree makes buying worth strictly more than skipping.
+- `add_offer` accepts exactly the offers that the table of calls allows. It adds one at that price, after the others before its decision, and changes nothing else.
+- `purchases` lists each offer in the order that they come up, and `expected_spend` is the sum of their chances times their prices. The chances themselves are only tested.
 
 **Observing**
 - `observe` and `value_of_observing` accept a chance variable and a decision, unless that decision or a later one influences the variable, through any chain of causes. They refuse everything else. However a network is built, nothing is known at or before a decision that influences it.
 - `observe` makes the variable known from that decision on, no sooner, and changes nothing else.
-- An observation's value is exactly what it adds to the tree's payoff, and is never negative.
+- An observation's value is exactly what it adds to the tree's payoff, with any offers standing on both sides, and is never negative.
 - `possible_observations` lists each allowed observation that isn't made yet, once and in order, with that value.
 
 **Declaring**
-- A variable or a payoff is accepted exactly when its name is new, a variable's states are distinct and there's at least one, its `given` variables exist and are distinct, and its table has one row of the right size for each combination of their states. Probabilities also have to be at least 0, and add up to 1 in each row.
+- A variable or a payoff is accepted exactly when its name is new, a variable's states are distinct and there's at least one, its `given` variables exist, are distinct and aren't offers, and its table has one row of the right size for each combination of their states. Probabilities also have to be at least 0, and add up to 1 in each row.
 - An accepted table holds each row's numbers at the states that the row names, and what was declared earlier stays as it was.
-- A refused `add_decision`, `add_chance`, `add_payoff` or `observe` leaves the network as it was.
+- A refused `add_decision`, `add_chance`, `add_payoff`, `add_offer` or `observe` leaves the network as it was.
 
 **Fractions**
 - `whole`, `ratio`, `add`, `sub`, `mul`, `div`, `sum` and `is_less_than` are exact. Every fraction is in lowest terms, so `==` compares values.
@@ -87,7 +123,8 @@ The answers are proved equal to those of the network's full decision tree, for n
 **Where the proofs stop.** They rely on the claims of Stet's `big` and standard library. No rule above rests on a check at run time. These are only tested:
 - That a call returns at all, without a panic, and in reasonable time and memory. `:too_large` is proved to be the only way for an allowed request to solve or value to fail, but not that it's only given when it has to be. The order of elimination is a heuristic, and another order may need smaller tables.
 - That the tree means what it should. The proofs take rolling it back as the definition of "best", so they don't show that no other plan earns more, or that following the policies earns the payoff. Tests follow the policies through every outcome, try every plan in small networks, and compare payoffs, rows and values with a separate model on random networks of up to 18 variables, and payoffs and values with known answers on textbook and large ones.
-- Reading a number from text, printing a fraction, a policy or a refusal, and `to_float`.
+- That following the policies buys each offer with the chance that's given. On random networks with up to four offers, tests follow the policies through every outcome, and compare the payoff, the chances and the spend. They also compare the rows and the values with a separate model that plays out each purchase.
+- Reading a number or a price from text, printing a fraction, a policy or a refusal, and `to_float`.
 - Which `Problem` a refused call gives, and which known variables a policy has columns for.
 
 The lemmas are in proofs/, in a file named after the module that they serve.
