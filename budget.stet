@@ -25,9 +25,7 @@ internal fn purchases(
   claim if succeeds { is_budget(network, offers, result.0, result.1) }
 
   var purchases = List<Purchase>(), spend = Fraction.whole(0)
-  for at, offer in offers {
-    invariant is_budget(network, offers[..at], purchases, spend)
-
+  for offer in offers {
     probability = chance_of_buying(network, choices, offer, max_cells)
     spend = spend.add(probability.mul(network.offers[offer].price))
     purchases.push(Purchase { offer: network.variables[offer].name, probability })

@@ -161,6 +161,7 @@ fn decide(
   spare = Axis { variable: timeline.size(), size: purchase_options.size }
   offers = timeline.offers_before(decision)
   for at, offer in reverse offers {
+    // The tables are worth what the tree is after the offers that are still to be eliminated.
     invariant is_decided(diagram, elimination, decision, at)
     invariant every turn, each in choices { is_solved(diagram, turn, each) and turn >= decision }
     invariant every turn, _ in old choices { choices.has(turn) }
@@ -285,7 +286,6 @@ fn policy(network: Network, turn: Size, best: Choices, max_cells: Size) -> Polic
     choices: named_choices(options, known, best, is_possible),
   }
 
-  prove options == options_at(network, turn)
   proof rows_make_a_policy(network, turn, known, best, is_possible, named)
   named
 }

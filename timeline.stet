@@ -240,8 +240,6 @@ internal fn Timeline.turns(self) -> List<Size> {
 
   var turns = List<Size>()
   for variable, node in @nodes {
-    invariant turns == @turns_before(variable)
-
     if not node.is_decision { continue }
     turns.extend(node.offers)
     turns.push(variable)

@@ -652,8 +652,6 @@ proof fn overruling_picks_branches(
   ratio.sum_of_one_term(skipping, last)
   ratio.sum_of_sums(branches[..last], branches[..last], buying[..last])
   ratio.identities(Ratio.sum(buying[..last]))
-  prove Ratio.sum(skipping) == skip_or_buy(branches)[0]
-    and Ratio.sum(buying) == skip_or_buy(branches)[1]
 }
 
 proof fn purchase_keeps_worth(

@@ -8,7 +8,6 @@ internal proof fn Offer.table_facts(self, states: States) {
   claim Ratio.sum(row) == Ratio.one() and row[@chance.size].twice() == Ratio.one()
 
   prove half.top() == 1 and half.bottom() == 2
-  ratio.ratio_is(Ratio.one(), 4, 4)
   prove half.value().twice() == Ratio.one()
   outcome = if @table().axes.size == 2 { states.of(@chance) } else { 0 }
   ratio.sum_of_one_term(row[..@chance.size], outcome)

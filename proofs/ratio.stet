@@ -163,7 +163,7 @@ internal proof fn sum_of_one_term(terms: [Ratio], at: Int) {
 
   last = terms.size - 1
   identities(terms[at])
-  if at == last { sign_of_sum(terms[..last]) } else { sum_of_one_term(terms[..last], at) }
+  if at < last { sum_of_one_term(terms[..last], at) }
 }
 
 internal proof fn times_two(a: Ratio) {
@@ -171,15 +171,12 @@ internal proof fn times_two(a: Ratio) {
 
   distributes(a, Ratio.one(), Ratio.one())
   identities(a)
-  commutes(a, Ratio.one().twice())
 }
 
 internal proof fn plus_cancels(a: Ratio, b: Ratio, other: Ratio) {
   require a.plus(other) == b.plus(other)
   claim a == b
 
-  commutes(a, other)
-  commutes(b, other)
   order_survives(a, b, other)
   order_survives(b, a, other)
   gcd.lowest_terms_are_unique(a.top, a.bottom, b.top, b.bottom)
@@ -190,7 +187,6 @@ internal proof fn twice_keeps_order(low: Ratio, high: Ratio) {
 
   times_two(low)
   times_two(high)
-  signs(Ratio.one(), Ratio.one())
   order_survives(high, low, Ratio.one().twice())
 }
 
@@ -270,8 +266,6 @@ internal proof fn highest_doubles(numbers: [Ratio], doubled: [Ratio]) {
     prove every at in 0..numbers.size { not doubled[best].is_below(doubled[at]) } by {
       twice_keeps_order(numbers[at], numbers[best])
     }
-
-    highest_is(doubled, best)
   }
 }
 
@@ -281,7 +275,6 @@ internal proof fn half_undoes_twice(a: Ratio, half: Ratio, b: Ratio) {
 
   times_associates(a, half, b)
   commutes(half, b)
-  times_associates(a, b, half)
   distributes(a.times(b), half, half)
   identities(a.times(b))
 }

@@ -177,11 +177,9 @@ proof fn is_ready_to_buy(diagram: Diagram, elimination: Elimination, decision: S
     axis.variable < diagram.timeline.size() or not elimination.mentions(axis)
   }
 
-  unfold is_decided(diagram, elimination, decision, at + 1)
   offer = diagram.offers_at(decision)[at]
   later = diagram.offers_at(decision)[at + 1..]
   unseen = diagram.unseen_before(decision + 1)
-  prove diagram.offers_at(decision).has(offer)
   tree.averaged_join(later, unseen, :odds(diagram.tables_of(diagram.chances())))
   diagram.odds_are_even(offer, later + unseen)
   tree.same_behind_a_node(
@@ -473,8 +471,6 @@ proof fn rows_make_a_policy(
   } by {
     possible_rows_can_happen(diagram, known, is_possible, situation)
   }
-
-  unfold is_policy(network, turn, policy)
 }
 
 proof fn possible_rows_can_happen(

@@ -416,7 +416,6 @@ proof fn purchases_keep_order(low: [Ratio], high: [Ratio]) {
 
   last = low.size - 1
   ratio.sums_keep_order(low[..last], high[..last])
-  ratio.twice_keeps_order(low[last], high[last])
   ratio.twice_keeps_order(Ratio.sum(low[..last]), Ratio.sum(high[..last]))
   ratio.highest_keeps_order(skip_or_buy(low), skip_or_buy(high))
 }
@@ -636,12 +635,10 @@ internal proof fn a_last_offer_does_no_harm(offers: [Axis], a: Tree, b: Tree, of
 
   if offers.size > 0 {
     a_last_offer_does_no_harm(offers[1..], a, b, offer)
-    prove (offers + [offer])[1..] == offers[1..] + [offer]
     no_more_behind_an_offer(offers[0], offered(offers[1..], a), offered(offers[1..] + [offer], b))
     return
   }
 
-  prove offered(offers + [offer], b) == :offer(offer, b)
   prove every states: States {
     not Tree.offer(offer, b).worth(states).is_below(a.worth(states))
   } by {
