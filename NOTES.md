@@ -1,16 +1,17 @@
 # Notes
 
 ## Open questions about the spec
-None.
+- Should a revision ever be accepted if it makes a decision influence something that's observed or offered before that decision? The ticket doesn't list that among its refusals, but it would break rule 4, and no such network could have been declared in the first place. So it's refused, and the observation or offer stays.
 
 ## Rules that must always hold
 1. No other way of buying and choosing earns more on average than the policies I'm given. Following them, prices included, earns exactly the expected payoff I'm told, and buys each offer with exactly the chance I'm told.
 2. I'm never told to act on something that I won't know by then, such as a result that I've neither bought nor observed.
 3. The value of an observation is exactly what I'd gain by having it for free, including any price saved, and is never negative.
-4. I can't observe or be offered a chance variable before a decision that influences it, directly or through other variables. Any other observation of one is allowed.
+4. I can't observe or be offered a chance variable before a decision that influences it, directly or through other variables. Any other observation of one is allowed. A revision that would bring that about is refused, whether for the revised variable or for one that it influences.
 5. Every result is an exact fraction. Nothing is rounded, and nothing overflows.
-6. A table or an offer with a mistake in it is refused, never repaired, and a refusal leaves my network as it was.
+6. A table, a revision or an offer with a mistake in it is refused, never repaired, and a refusal leaves my network as it was.
 7. Adding an offer never lowers my expected payoff, and I'm told to buy only where buying earns strictly more than skipping.
+8. Once a revision is accepted, the network answers just as if I had declared that table in the first place. That includes what I may observe or be offered afterward.
 
 ## Other rules
 - Influence goes by the network's shape. A decision influences a variable whose table lists it, even with the same numbers for each option.
@@ -23,5 +24,7 @@ None.
 - A variable may be offered more than once, and even if it's known for free. A price may be 0.
 - An offer is refused if observing its variable there would be, if its price is negative or isn't a number, if its name is taken, or if the variable has an outcome called `not bought`.
 - An offer's name can't be given to a table, observed or offered, and nothing can be observed or offered before it.
+- A revision replaces a chance variable's whole table. It may be given any of the decisions and chance variables that were added before that variable, and is checked as a new table is. Decisions, offers and payoffs can't be revised.
+- A revision that's refused under rule 4 gets the refusal that `observe` or `add_offer` would have given. It names the variable that's observed or for sale, which needn't be the revised one.
 - A table's rows may come in any order.
 - Names are compared exactly. Decisions, chance variables and offers share one set of names, and payoffs have their own.
