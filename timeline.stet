@@ -18,6 +18,9 @@ data Node {
   offers: List<Size> = [],
 }
 
+// A variable or an offer would be known before `by`, a decision that influences it.
+internal data KnownTooEarly { variable: Size, by: Size }
+
 internal type Timeline { nodes: List<Node> }
   claim every variable in 0..@nodes.size { is_linked(@nodes, variable) }
   claim every node in @nodes {
@@ -232,6 +235,28 @@ internal fn Timeline.add_offer(edit self, chance: Size, before: Size) {
     settled_by,
     observed_before: before,
   })
+}
+
+// Gives a chance variable other causes, unless something would then be known too early.
+internal fn Timeline.revise(edit self, chance: Size, take causes: List<Size>) fails KnownTooEarly {
+  require chance < @nodes.size and not @is_decision(chance) and not @is_offer(chance)
+  proved require every cause in causes { cause < chance and not @is_offer(cause) }
+
+  // Any later variable may gain or lose a decision's influence through this one.
+  var nodes = copy @nodes
+  nodes[chance].causes = causes
+  for at in chance..nodes.size {
+    if nodes[at].is_decision { continue }
+    nodes[at].settled_by = last_settling(nodes, nodes[at].causes)
+  }
+
+  for variable, node in nodes {
+    if node.observed_before is some(first) and node.settled_by is some(by) and by >= first {
+      fail KnownTooEarly { variable, by }
+    }
+  }
+
+  @nodes = nodes
 }
 
 // Lists the decisions and the offers, in the order that they come up.

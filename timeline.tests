@@ -55,3 +55,28 @@ test "a decision's offers come up just before it, in the order that they were ad
   expect timeline.is_known(early_forecast, spray) and not timeline.is_known(sample, spray)
   expect not timeline.is_known(weather, sell)
 }
+
+test "a revision takes a decision's influence away from all that follows, or gives it back" {
+  var timeline = farm()
+  timeline.revise(pests, [weather])
+  expect timeline.obstacle(pests, before: plant) is none
+  expect timeline.obstacle(harvest, before: spray) is none
+  expect timeline.obstacle(harvest, before: plant) == plant
+
+  timeline.revise(pests, [spray])
+  expect timeline == farm()
+}
+
+test "a revision is refused if something that follows would be known too early" {
+  var timeline = farm()
+  timeline.revise(pests, [])
+  (seen, is_offered) = each((harvest, false), (timeline.size(), true))
+  if is_offered { timeline.add_offer(harvest, spray) } else { timeline.observe(harvest, spray) }
+
+  before = timeline
+  expect timeline.revise(pests, [spray]) fails KnownTooEarly { variable: seen, by: spray }
+  expect timeline == before
+
+  timeline.revise(pests, [growth])
+  expect timeline.with_ancestors([pests]) == [weather, plant, growth, pests]
+}
