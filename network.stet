@@ -12,7 +12,7 @@ import ./rows {
   Row, Variable, are_named, are_probabilities, arrange, axes_of, check_probabilities, first_repeat,
   have_no_repeat, holds_row, is_table,
 }
-import ./timeline { Timeline }
+import ./timeline { KnownTooEarly, Timeline }
 
 pub type Network {
   internal readonly variables: List<Variable>,
@@ -177,6 +177,26 @@ pub fn Network.add_chance(edit self, name: Str, outcomes: [Text], given: [Text],
   @probabilities[variable.axis.variable] = table
   @numbers[name] = variable.axis.variable
   @variables.push(variable)
+}
+
+// Replaces a chance variable's table, as if `add_chance` had been given this one. The `given`
+// variables may be any that were added before it. It's refused if a decision would then influence
+// something that's observed or offered before that decision.
+pub fn Network.revise_chance(edit self, name: Str, given: [Text], rows: [Row]) fails Problem {
+  number = @find(name)
+  if not @probabilities.has(number) { fail :not_a_chance_variable(name) }
+  causes = @find_given(name, given)
+  if causes.first_where(cause => cause.axis.variable >= number) is some(late) {
+    fail :not_added_before(name, late.name)
+  }
+
+  table = chance_table(@variables[number], causes, rows)
+  @timeline.revise(number, causes.map(cause => cause.axis.variable)) catch KnownTooEarly(early) {
+    seen = @offers.get(early.variable)?.chance.variable else early.variable
+    fail :influenced(@variables[seen].name, @variables[early.by].name)
+  }
+
+  @probabilities[number] = table
 }
 
 spec fn is_chance_table(given: [Variable], rows: [Row], outcomes: Int) -> Bool {

@@ -24,6 +24,7 @@ pub type Problem =
   | negative_price(offer: Text)
   | reserved_outcome(variable: Text, outcome: Text)
   | given_an_offer(table: Text, offer: Text)
+  | not_added_before(table: Text, variable: Text)
 
 Problem is Shown {
   fn text(self) -> Text {
@@ -54,6 +55,8 @@ Problem is Shown {
       :reserved_outcome(variable, outcome) =>
         "{variable} can't be offered, since it has an outcome called \"{outcome}\""
       :given_an_offer(table, offer) => "{table} can't be given {offer}, which is an offer"
+      :not_added_before(table, variable) =>
+        "{table} can't be given {variable}, which wasn't added before it"
     }
   }
 }
