@@ -100,6 +100,19 @@ fn Model.random_given(self, edit rng: random.Rng) -> List<Int> {
   all.first_items([0, 1, 2, 2, 3, 3][rng.below(6)])
 }
 
+// The same model with another table for a chance variable, given up to three earlier variables.
+pub fn Model.with_new_table(take self, chance: Int, edit rng: random.Rng) -> Model {
+  var earlier = List.filled_by(chance, at => Int(at)), sixths = Map<List<Int>, List<Int>>()
+  rng.shuffle(edit earlier)
+  given = earlier.first_items(rng.below(4))
+  for states in @combinations(given) {
+    sixths[states] = random_sixths(@variables[chance].size, edit rng)
+  }
+
+  @variables[chance] = Variable { ..@variables[chance], given, sixths }
+  self
+}
+
 fn random_sixths(size: Int, edit rng: random.Rng) -> List<Int> {
   var sixths = List.filled(size, 0)
   share = [1, 1, 2, 3, 6][rng.below(5)]
@@ -114,9 +127,7 @@ pub fn Model.network(self) -> Network {
     if variable.is_decision {
       network.add_decision(name(at), states)
     } else {
-      rows =
-        variable.sixths.map((when, sixths) => row(when, sixths.map(count => "{count}/{whole}")))
-      network.add_chance(name(at), states, variable.given.map(name), rows.reversed())
+      network.add_chance(name(at), states, variable.given.map(name), variable.rows())
     }
   }
 
@@ -129,6 +140,10 @@ pub fn Model.network(self) -> Network {
   network
 }
 
+pub fn Variable.rows(self) -> List<Row> {
+  @sixths.map((when, sixths) => row(when, sixths.map(count => "{count}/{whole}"))).reversed()
+}
+
 fn row(when: [Int], numbers: [Text]) -> Row { Row(when.map(state_name), numbers) }
 
 fn Model.all_variables(self) -> List<Int> { List.filled_by(@variables.size, at => Int(at)) }
@@ -137,9 +152,13 @@ pub fn Model.decisions(self) -> List<Int> {
   @all_variables().filter(at => @variables[at].is_decision)
 }
 
+pub fn Model.chances(self) -> List<Int> {
+  @all_variables().filter(at => not @variables[at].is_decision)
+}
+
 // Every pair of a chance variable and a decision, whether or not it's allowed.
 pub fn Model.requests(self) -> List<Observation> {
-  chances = @all_variables().filter(at => not @variables[at].is_decision)
+  chances = @chances()
   @decisions().flat_map(before => chances.map(chance => Observation { chance, before }))
 }
 

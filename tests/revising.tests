@@ -175,3 +175,21 @@ test "what may be observed or offered afterward follows the revised table" {
   network.observe("Survey", before: "Advertise")
   expect payoff(network) == number("26")
 }
+
+test "revising and adding can take turns" {
+  var network = Network.new()
+  network.add_decision("Advertise", ["on", "off"])
+  network.add_payoff("Fee", ["Advertise"], [Row(["on"], ["-12"]), Row(["off"], ["0"])])
+  add_market(edit network, [])
+  make_advertising_work(edit network)
+
+  network.add_chance("Survey", ["good", "bad"], ["Demand"], even_rows(["high", "low"]))
+  expect network.observe("Survey", before: "Advertise") fails :influenced("Survey", "Advertise")
+  add_launch(edit network)
+  network.observe("Survey", before: "Launch")
+  expect payoff(network) == number("28")
+
+  rows = [Row(["high"], ["0.9", "0.1"]), Row(["low"], ["1/3", "2/3"])]
+  network.revise_chance("Survey", ["Demand"], rows)
+  expect payoff(network) == number("106/3")
+}
