@@ -242,7 +242,12 @@ internal fn Timeline.revise(edit self, chance: Size, take causes: List<Size>) fa
   require chance < @nodes.size and not @is_decision(chance) and not @is_offer(chance)
   proved require every cause in causes { cause < chance and not @is_offer(cause) }
 
-  // Any later variable may gain or lose a decision's influence through this one.
+  if last_settling(@nodes, causes) == @nodes[chance].settled_by {
+    @nodes[chance].causes = causes
+    return
+  }
+
+  // Another decision now settles this variable, so the same may go for any later one.
   var nodes = copy @nodes
   nodes[chance].causes = causes
   for at in chance..nodes.size {

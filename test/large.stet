@@ -244,6 +244,39 @@ fn check_requests_ignore_size() {
   )
 }
 
+// Revises the first day's estimate, which all the later days follow from.
+fn time_of_estimates(take network: Network) -> Duration {
+  rows = [Row([], ["0.9", "0.1"])]
+  time_of(() => {
+    for _ in 0..5_000 { network.revise_chance("State 0", [], rows) }
+  })
+}
+
+fn check_estimates_ignore_size() {
+  check_time(
+    "revising an estimate in a large network",
+    time_of_estimates(machine(500)),
+    expected: time_of_estimates(machine(2)),
+  )
+}
+
+// A decision comes to influence a whole line of echoes, and then stops.
+fn check_rewiring_is_one_pass() {
+  var network = Network.new()
+  network.add_decision("Pick", sides)
+  add_coin(edit network, "Echo 0", "1/2", "1/2")
+  start = Clock.monotonic()
+  for at in 1..=20_000 { add_echo(edit network, "Echo {at}", "Echo {at - 1}") }
+  building = Clock.monotonic() - start
+
+  rewiring = time_of(() => {
+    network.revise_chance("Echo 0", ["Pick"], sides.map(side => Row([side], ["1", "0"])))
+    network.revise_chance("Echo 0", [], [Row([], ["1", "0"])])
+  })
+
+  check_time("revising what influences 20,000 variables", rewiring, expected: building)
+}
+
 // A list takes one solving for each observation in it, however many are refused or already made.
 fn check_lists_cost_their_length() {
   for (name, network) in [
@@ -322,7 +355,16 @@ fn main() {
       == List.filled_by(200, day => ratio(1, 11).mul(ratio(1, 1).sub(power(ratio(-1, 10), day))))
   })
 
+  check("a chain of 2,000 variables, each revised", () => {
+    var network = rumor(2_000)
+    rows = [Row(["heads"], ["3/4", "1/4"]), Row(["tails"], ["1/4", "3/4"])]
+    for at in 1..=2_000 { network.revise_chance("Echo {at}", ["Echo {at - 1}"], rows) }
+    solve(network).expected_payoff == half.add(power(half, 2_001))
+  })
+
   check_requests_ignore_size()
+  check_estimates_ignore_size()
+  check_rewiring_is_one_pass()
   check_lists_cost_their_length()
   check_listing_nothing()
   check_no_limit_is_needed()
