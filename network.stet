@@ -183,6 +183,12 @@ pub fn Network.add_chance(edit self, name: Str, outcomes: [Text], given: [Text],
 // variables may be any that were added before it. It's refused if a decision would then influence
 // something that's observed or offered before that decision.
 pub fn Network.revise_chance(edit self, name: Str, given: [Text], rows: [Row]) fails Problem {
+  spec before = old self
+
+  claim succeeds == before.can_revise(name, given, rows)
+  claim if succeeds { @revises(before, name, given, rows) }
+  claim if fails { identical(self, before) }
+
   number = @find(name)
   if not @probabilities.has(number) { fail :not_a_chance_variable(name) }
   causes = @find_given(name, given)
@@ -198,6 +204,33 @@ pub fn Network.revise_chance(edit self, name: Str, given: [Text], rows: [Row]) f
 
   @probabilities[number] = table
 }
+
+spec fn Network.can_revise(self, name: Str, given: [Text], rows: [Row]) -> Bool {
+  chance = @number_of(name) else return false
+  not @timeline.is_decision(chance)
+    and not @timeline.is_offer(chance)
+    and @can_be_given(given)
+    and (every cause in @named(given) { cause.axis.variable < chance })
+    and is_chance_table(@named(given), rows, @variables[chance].states.size)
+    and not @timeline.would_know_too_early(chance, numbers_of(@named(given)))
+}
+
+// Whether this is another network with a new table for one variable, and no other change.
+spec fn Network.revises(self, earlier: Network, name: Str, given: [Text], rows: [Row]) -> Bool {
+  chance = earlier.number_of(name) else return false
+  table = @probabilities.get(chance) else return false
+  earlier.can_be_given(given)
+    and has_probabilities(table, earlier.named(given), earlier.variables[chance].axis, rows)
+    and @timeline.revises(earlier.timeline, chance, numbers_of(earlier.named(given)))
+    and @variables == earlier.variables
+    and identical(@payoffs, earlier.payoffs)
+    and identical(@offers, earlier.offers)
+    and every other: Size {
+      other == chance or @probabilities.get(other) == earlier.probabilities.get(other)
+    }
+}
+
+spec fn numbers_of(variables: [Variable]) -> [Size] { variables.map(each => each.axis.variable) }
 
 spec fn is_chance_table(given: [Variable], rows: [Row], outcomes: Int) -> Bool {
   opaque

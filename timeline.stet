@@ -6,6 +6,8 @@
 // An offer is a chance variable too, whose outcome is what the planner has seen by buying it or
 // not. Its one cause is the variable that's for sale, and it causes nothing.
 
+part proofs/timeline
+
 data Node {
   is_decision: Bool,
   causes: List<Size> = [],
@@ -147,6 +149,31 @@ internal spec fn Timeline.adds_offer_to(
     }
 }
 
+// Whether this is another timeline with these causes for one variable, and no other change.
+internal spec fn Timeline.revises(self, earlier: Timeline, chance: Int, causes: [Size]) -> Bool {
+  are_revised(@nodes, earlier.nodes, chance, causes)
+}
+
+spec fn are_revised(nodes: [Node], earlier: [Node], chance: Int, causes: [Size]) -> Bool {
+  nodes.size == earlier.size and every at, node in earlier {
+    nodes[at].causes == (if at == chance { causes } else { node.causes })
+      and nodes[at].is_decision == node.is_decision
+      and nodes[at].is_offer == node.is_offer
+      and nodes[at].observed_before == node.observed_before
+      and nodes[at].offers == node.offers
+  }
+}
+
+// Whether, if a variable had these causes, something would be observed or offered before a decision
+// that influences it.
+internal spec fn Timeline.would_know_too_early(self, chance: Int, causes: [Size]) -> Bool {
+  any variable, node in @nodes {
+    node.observed_before is some(first) and any decision in first..@nodes.size {
+      would_lead_to(@nodes, chance, causes, decision, variable)
+    }
+  }
+}
+
 // Lists some variables and all that influences them, in order.
 internal fn Timeline.with_ancestors(self, variables: [Size]) -> List<Size> {
   proved require every variable in variables { variable < @nodes.size }
@@ -238,23 +265,21 @@ internal fn Timeline.add_offer(edit self, chance: Size, before: Size) {
 }
 
 // Gives a chance variable other causes, unless something would then be known too early.
-internal fn Timeline.revise(edit self, chance: Size, take causes: List<Size>) fails KnownTooEarly {
+internal fn Timeline.revise(edit self, chance: Size, causes: [Size]) fails KnownTooEarly {
   require chance < @nodes.size and not @is_decision(chance) and not @is_offer(chance)
   proved require every cause in causes { cause < chance and not @is_offer(cause) }
+  claim fails == (old self).would_know_too_early(chance, causes)
+  claim if succeeds { @revises(old self, chance, causes) } else { self == old self }
 
   if last_settling(@nodes, causes) == @nodes[chance].settled_by {
     @nodes[chance].causes = causes
+    proof settled_by_shows_what_is_too_early(old self, chance, causes, @nodes)
     return
   }
 
   // Another decision now settles this variable, so the same may go for any later one.
-  var nodes = copy @nodes
-  nodes[chance].causes = causes
-  for at in chance..nodes.size {
-    if nodes[at].is_decision { continue }
-    nodes[at].settled_by = last_settling(nodes, nodes[at].causes)
-  }
-
+  nodes = relinked(@nodes, chance, causes)
+  proof settled_by_shows_what_is_too_early(old self, chance, causes, nodes)
   for variable, node in nodes {
     if node.observed_before is some(first) and node.settled_by is some(by) and by >= first {
       fail KnownTooEarly { variable, by }
@@ -262,6 +287,28 @@ internal fn Timeline.revise(edit self, chance: Size, take causes: List<Size>) fa
   }
 
   @nodes = nodes
+}
+
+// Replaces a chance variable's causes, and works out `settled_by` again from there on.
+fn relinked(earlier: [Node], chance: Size, causes: [Size]) -> List<Node> {
+  proved require chance < earlier.size and not earlier[chance].is_decision
+  proved require every cause in causes { cause < chance }
+  proved require every variable in 0..earlier.size { is_linked(earlier, variable) }
+  claim are_revised(result, earlier, chance, causes)
+  claim every variable in 0..result.size { is_linked(result, variable) }
+
+  var nodes = copy earlier
+  nodes[chance].causes = causes
+  for at in chance..nodes.size {
+    invariant are_revised(nodes, earlier, chance, causes)
+    invariant every variable in 0..at { is_linked(nodes, variable) }
+    invariant every later in at..nodes.size { nodes[later].settled_by == earlier[later].settled_by }
+
+    if nodes[at].is_decision { continue }
+    nodes[at].settled_by = last_settling(nodes, nodes[at].causes)
+  }
+
+  nodes
 }
 
 // Lists the decisions and the offers, in the order that they come up.
@@ -354,6 +401,24 @@ spec fn leads_to(nodes: [Node], decision: Int, variable: Int) -> Bool {
   node = nodes.get(variable) else return false
   if node.is_decision { return variable == decision }
   any cause in node.causes { cause < variable and leads_to(nodes, decision, cause) }
+}
+
+// The same, if one chance variable had these causes in place of its own.
+spec fn would_lead_to(
+  nodes: [Node],
+  chance: Int,
+  causes: [Size],
+  decision: Int,
+  variable: Int,
+) -> Bool {
+  decreases max(variable, 0)
+
+  node = nodes.get(variable) else return false
+  if node.is_decision { return variable == decision }
+  links = if variable == chance { causes } else { node.causes }
+  any cause in links {
+    cause < variable and would_lead_to(nodes, chance, causes, decision, cause)
+  }
 }
 
 // Whether a variable's `settled_by` tells the truth about one decision.
