@@ -394,6 +394,21 @@ internal proof fn nothing_is_known_too_early(
   settled_by_is_the_last_influence(timeline.nodes, decision, variable)
 }
 
+// A timeline keeps no trace of how it was built. So one that's been revised is the same as one that
+// had those causes in the first place.
+internal proof fn history_leaves_no_trace(revised: Timeline, declared: Timeline) {
+  require revised.has_shape_of(declared)
+  require every at, node in declared.nodes {
+    revised.nodes[at].observed_before == node.observed_before
+  }
+
+  claim revised == declared
+
+  prove every at, node in declared.nodes { revised.nodes[at].settled_by == node.settled_by } by {
+    causes_decide_settled_by(revised, declared, at)
+  }
+}
+
 // Whether a chain of causes, which may be empty, runs from a decision to a variable.
 spec fn leads_to(nodes: [Node], decision: Int, variable: Int) -> Bool {
   decreases max(variable, 0)

@@ -55,3 +55,15 @@ proof fn chains_are_as_foreseen(
     chains_are_as_foreseen(nodes, earlier, chance, causes, decision, cause)
   }
 }
+
+proof fn causes_decide_settled_by(a: Timeline, b: Timeline, variable: Int) {
+  require a.has_shape_of(b) and 0 <= variable < a.nodes.size
+  claim a.nodes[variable].settled_by == b.nodes[variable].settled_by
+  decreases variable
+
+  prove every cause in a.nodes[variable].causes {
+    a.nodes[cause].settled_by == b.nodes[cause].settled_by
+  } by {
+    causes_decide_settled_by(a, b, cause)
+  }
+}
