@@ -65,11 +65,31 @@ Say what's for sale, and `solve` plans the purchases and the decisions together.
 - In a later policy, an offer's column holds the outcome that was seen, or `not bought`.
 - An observation's value is still what you'd gain by having it for free, so it includes any price saved. Here the survey's is 2.
 
+## Revising an estimate
+To see how far an estimate can move before the advice does, revise its table and solve again. In place of the first example's `observe` and all that follows it, write:
+
+```stet
+  for percent in [40, 34, 33, 25] {
+    network.revise_chance("Demand", given: [], rows: [Row([], ["{percent}/100", "{100 - percent}/100"])])
+    solution = influence.solve(network)
+    Console.print("{percent}% {solution.choose("Launch", Map())} {solution.expected_payoff}")
+  }
+  // 40% yes 10
+  // 34% yes 1
+  // 33% no 0
+  // 25% no 0
+```
+
+- The new table replaces the old one entirely, and the network answers as if you'd declared it in the first place. It may be given any of the decisions and chance variables that were added before this one.
+- The variable keeps its name, its outcomes and its place. The other tables, the payoffs, the observations and the offers all stay.
+- So a revision is refused if it would make a decision influence something that's observed or offered before that decision. The refusal names that variable, which may be one that the revised one influences.
+
 ## Calls
 | Call | What it does |
 |-|-|
 | `network.add_decision(name, options)` | Adds a decision. They're made in the order that they're added. |
 | `network.add_chance(name, outcomes, given, rows)` | Adds an uncertain event. It needs a row for each combination of the `given` variables' states, and each row has to add up to exactly 1. |
+| `network.revise_chance(name, given, rows)` | Replaces a chance variable's table, which is checked as in `add_chance`. It's also refused if a `given` variable wasn't added before this one, or if something would then be observed or offered before a decision that influences it. Payoffs and prices can't be revised. |
 | `network.add_payoff(name, given, rows)` | Adds a payoff, with one number in each row. Payoffs are added up, so a cost is negative. |
 | `network.observe(chance, before)` | Makes a chance variable known at a decision. It's refused if that decision, or a later one, influences the variable. |
 | `network.add_offer(name, chance, before, price)` | Lets you pay to learn a chance variable just before a decision. It's refused if `observe` would be, if the price is negative or isn't a number, if the name is taken, or if the variable has an outcome called `not bought`. An offer's name can't be given to a table, observed or offered, or stand for a decision in `before`. |
@@ -88,6 +108,7 @@ A chain of 2,000 variables, 365 decisions that each observe the current state, o
 
 - **Tables grow exponentially with the number of variables that bear on each other.** 17 two-way observations of one hidden cause make a policy of 131,072 rows, in about a second, and each one more doubles that. They cost almost as much if no payoff depends on that cause, so leave such observations out.
 - **An offer costs about as much as observing a variable with one more outcome.** 7 two-way offers about one hidden cause take a few hundredths of a second, 11 take about 2 seconds, and each one more triples that. 1,000 unrelated offers take well under a second. An offer of a variable with n outcomes also needs a table of n × (n + 1) cells.
+- A revision takes about as long as adding its table did. One that changes which decision last influences the variable also takes one pass over the network. Nothing is kept from one `solve` to the next.
 - By default only memory limits this. To get the failure `:too_large` instead of running out, pass `max_cells` to any of the three solving functions.
 - **Declare a process day by day,** rather than one part's whole history at a time. The solver can then follow that order, which can take far smaller tables.
 - `solve` works out each decision's possible situations from the start, so its time grows at least with the square of a process's length: 1,460 daily decisions take about 15 seconds. It does the same for each offer's chance of being bought, so 365 days that each have an offer take about 6 seconds. The valuing functions skip that work.
@@ -107,7 +128,7 @@ The answers are proved equal to those of the network's full decision tree, for n
 - `purchases` lists each offer in the order that they come up, and `expected_spend` is the sum of their chances times their prices. The chances themselves are only tested.
 
 **Observing**
-- `observe` and `value_of_observing` accept a chance variable and a decision, unless that decision or a later one influences the variable, through any chain of causes. They refuse everything else. However a network is built, nothing is known at or before a decision that influences it.
+- `observe` and `value_of_observing` accept a chance variable and a decision, unless that decision or a later one influences the variable, through any chain of causes. They refuse everything else. However a network is built or revised, nothing is known at or before a decision that influences it.
 - `observe` makes the variable known from that decision on, no sooner, and changes nothing else.
 - An observation's value is exactly what it adds to the tree's payoff, with any offers standing on both sides, and is never negative.
 - `possible_observations` lists each allowed observation that isn't made yet, once and in order, with that value.
@@ -117,6 +138,11 @@ The answers are proved equal to those of the network's full decision tree, for n
 - An accepted table holds each row's numbers at the states that the row names, and what was declared earlier stays as it was.
 - A refused `add_decision`, `add_chance`, `add_payoff`, `add_offer` or `observe` leaves the network as it was.
 
+**Revising**
+- `revise_chance` accepts exactly the revisions that the table of calls allows. One that it refuses leaves the network as it was.
+- After one that it accepts, the variable depends on just the `given` variables, and its table holds each row's numbers at the states that the row names. The variables, the other tables, the payoffs, the observations and the offers stay as they were, and the record of what influences what keeps no trace of the old table.
+- Every rule above holds of a revised network too. So its payoff, its choices, its values and what it lets you observe are those of the network with that table declared in the first place. Which columns its policies have, and its chances of buying, are only tested.
+
 **Fractions**
 - `whole`, `ratio`, `add`, `sub`, `mul`, `div`, `sum` and `is_less_than` are exact. Every fraction is in lowest terms, so `==` compares values.
 
@@ -124,6 +150,7 @@ The answers are proved equal to those of the network's full decision tree, for n
 - That a call returns at all, without a panic, and in reasonable time and memory. `:too_large` is proved to be the only way for an allowed request to solve or value to fail, but not that it's only given when it has to be. The order of elimination is a heuristic, and another order may need smaller tables.
 - That the tree means what it should. The proofs take rolling it back as the definition of "best", so they don't show that no other plan earns more, or that following the policies earns the payoff. Tests follow the policies through every outcome, try every plan in small networks, and compare payoffs, rows and values with a separate model on random networks of up to 18 variables, and payoffs and values with known answers on textbook and large ones.
 - That following the policies buys each offer with the chance that's given. On random networks with up to four offers, tests follow the policies through every outcome, and compare the payoff, the chances and the spend. They also compare the rows and the values with a separate model that plays out each purchase.
+- That a revised network and one that's built afresh give equal solutions, down to the policies' columns and the chances of buying. Tests revise random networks again and again, and compare the networks themselves after each revision, and their answers at the end.
 - Reading a number or a price from text, printing a fraction, a policy or a refusal, and `to_float`.
 - Which `Problem` a refused call gives, and which known variables a policy has columns for.
 
