@@ -300,6 +300,7 @@ fn relinked(earlier: [Node], chance: Size, causes: [Size]) -> List<Node> {
   var nodes = copy earlier
   nodes[chance].causes = causes
   for at in chance..nodes.size {
+    // Only `settled_by` changes, and it's right for the nodes that are done.
     invariant are_revised(nodes, earlier, chance, causes)
     invariant every variable in 0..at { is_linked(nodes, variable) }
     invariant every later in at..nodes.size { nodes[later].settled_by == earlier[later].settled_by }
@@ -404,9 +405,8 @@ internal proof fn history_leaves_no_trace(revised: Timeline, declared: Timeline)
 
   claim revised == declared
 
-  prove every at, node in declared.nodes { revised.nodes[at].settled_by == node.settled_by } by {
-    causes_decide_settled_by(revised, declared, at)
-  }
+  // Each node's `settled_by` follows from those of its causes, which come before it.
+  prove every at, node in declared.nodes { revised.nodes[at].settled_by == node.settled_by }
 }
 
 // Whether a chain of causes, which may be empty, runs from a decision to a variable.

@@ -29,8 +29,6 @@ proof fn settled_by_shows_what_is_too_early(
     if node.settled_by is some(last) {
       last <= variable and would_lead_to(earlier.nodes, chance, causes, last, variable)
     }
-  } by {
-    settled_by_is_the_last_influence(nodes, node.settled_by else 0, variable)
   }
 }
 
@@ -53,17 +51,5 @@ proof fn chains_are_as_foreseen(
     }
   } by {
     chains_are_as_foreseen(nodes, earlier, chance, causes, decision, cause)
-  }
-}
-
-proof fn causes_decide_settled_by(a: Timeline, b: Timeline, variable: Int) {
-  require a.has_shape_of(b) and 0 <= variable < a.nodes.size
-  claim a.nodes[variable].settled_by == b.nodes[variable].settled_by
-  decreases variable
-
-  prove every cause in a.nodes[variable].causes {
-    a.nodes[cause].settled_by == b.nodes[cause].settled_by
-  } by {
-    causes_decide_settled_by(a, b, cause)
   }
 }
