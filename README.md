@@ -114,7 +114,9 @@ A chain of 2,000 variables, 365 decisions that each observe the current state, o
 - `solve` works out each decision's possible situations from the start, so its time grows at least with the square of a process's length: 1,460 daily decisions take about 15 seconds. It does the same for each offer's chance of being bought, so 365 days that each have an offer take about 6 seconds. The valuing functions skip that work.
 
 ## What's proved
-The answers are proved equal to those of the network's full decision tree, for networks of any size. That tree branches on every variable in the order that it becomes known, averages over chance and takes the best option at each decision. At each offer it takes the better of skipping, and of paying to see the outcome. It's defined in full_tree.stet and tree.stet, and is never built.
+The expected payoff, the policies' choices and the values of observations are proved equal to those of the network's full decision tree, however large the network is. The chances of buying are only tested, and so is the expected spend that follows from them.
+
+The tree branches on every variable in the order that it becomes known, averages over chance and takes the best option at each decision. At each offer it takes the better of skipping, and of paying to see the outcome. It's defined in full_tree.stet and tree.stet, and is never built.
 
 **Solving**
 - The expected payoff is exactly the tree's, and there's a policy for each decision and each offer, in the order that they come up.
@@ -125,7 +127,7 @@ The answers are proved equal to those of the network's full decision tree, for n
 **Offers**
 - Adding an offer never lowers the tree's payoff. A row says `buy` just where the tree makes buying worth strictly more than skipping.
 - `add_offer` accepts exactly the offers that the table of calls allows. It adds one at that price, after the others before its decision, and changes nothing else.
-- `purchases` lists each offer in the order that they come up, and `expected_spend` is the sum of their chances times their prices. The chances themselves are only tested.
+- `purchases` lists each offer in the order that they come up, and `expected_spend` is the sum of their chances times their prices.
 
 **Observing**
 - `observe` and `value_of_observing` accept a chance variable and a decision, unless that decision or a later one influences the variable, through any chain of causes. They refuse everything else. However a network is built or revised, nothing is known at or before a decision that influences it.
@@ -140,14 +142,15 @@ The answers are proved equal to those of the network's full decision tree, for n
 
 **Revising**
 - `revise_chance` accepts exactly the revisions that the table of calls allows. One that it refuses leaves the network as it was.
-- After one that it accepts, the variable depends on just the `given` variables, and its table holds each row's numbers at the states that the row names. The variables, the other tables, the payoffs, the observations and the offers stay as they were, and the record of what influences what keeps no trace of the old table.
-- Every rule above holds of a revised network too. So its payoff, its choices, its values and what it lets you observe are those of the network with that table declared in the first place. Which columns its policies have, and its chances of buying, are only tested.
+- After one that it accepts, the variable depends on just the `given` variables, and its table holds each row's numbers at the states that the row names. The variables, the other tables, the payoffs, the observations and the offers stay as they were.
+- Every rule above holds of a revised network too. So it has the same payoff, best choices and values as if you'd declared that table in the first place, and lets you observe the same things.
 
 **Fractions**
 - `whole`, `ratio`, `add`, `sub`, `mul`, `div`, `sum` and `is_less_than` are exact. Every fraction is in lowest terms, so `==` compares values.
 
 **Where the proofs stop.** They rely on the claims of Stet's `big` and standard library. No rule above rests on a check at run time. These are only tested:
-- That a call returns at all, without a panic, and in reasonable time and memory. `:too_large` is proved to be the only way for an allowed request to solve or value to fail, but not that it's only given when it has to be. The order of elimination is a heuristic, and another order may need smaller tables.
+- That a call returns at all, without a panic, and in reasonable time and memory.
+- When you get `:too_large`. It's proved to be the only failure of `solve`, or of valuing an allowed observation. It isn't proved that `max_cells` covers every table, and you may get it for a network that smaller tables could solve, since the order of elimination is a heuristic.
 - That the tree means what it should. The proofs take rolling it back as the definition of "best", so they don't show that no other plan earns more, or that following the policies earns the payoff. Tests follow the policies through every outcome, try every plan in small networks, and compare payoffs, rows and values with a separate model on random networks of up to 18 variables, and payoffs and values with known answers on textbook and large ones.
 - That following the policies buys each offer with the chance that's given. On random networks with up to four offers, tests follow the policies through every outcome, and compare the payoff, the chances and the spend. They also compare the rows and the values with a separate model that plays out each purchase.
 - That a revised network and one that's built afresh give equal solutions, down to the policies' columns and the chances of buying. Tests revise random networks again and again, and compare the networks themselves after each revision, and their answers at the end.
