@@ -1,13 +1,10 @@
 # Notes
 
-## Open questions about the spec
-- Should a revision ever be accepted if it makes a decision influence something that's observed or offered before that decision? The ticket doesn't list that among its refusals, but it would break rule 4, and no such network could have been declared in the first place. So it's refused, and the observation or offer stays.
-
 ## Rules that must always hold
 1. No other way of buying and choosing earns more on average than the policies I'm given. Following them, prices included, earns exactly the expected payoff I'm told, and buys each offer with exactly the chance I'm told.
 2. I'm never told to act on something that I won't know by then, such as a result that I've neither bought nor observed.
 3. The value of an observation is exactly what I'd gain by having it for free, including any price saved, and is never negative.
-4. I can't observe or be offered a chance variable before a decision that influences it, directly or through other variables. Any other observation of one is allowed. A revision that would bring that about is refused, whether for the revised variable or for one that it influences.
+4. I can't observe or be offered a chance variable before a decision that influences it, directly or through other variables. Any other observation of one is allowed. A revision that would bring that about is refused, whether for the revised variable or for one that it influences, and the observation or offer stays.
 5. Every result is an exact fraction. Nothing is rounded, and nothing overflows.
 6. A table, a revision or an offer with a mistake in it is refused, never repaired, and a refusal leaves my network as it was.
 7. Adding an offer never lowers my expected payoff, and I'm told to buy only where buying earns strictly more than skipping.
