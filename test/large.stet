@@ -4,15 +4,10 @@
 import influence {
   Fraction, Network, Problem, Row, possible_observations, solve, value_of_observing,
 }
+import ./networks { Added, insurance, ratio, sides }
 
 data Wrong { network: Text }
 data TooSlow { job: Text, took: Duration, allowed: Duration }
-
-const sides: List<Text> = ["heads", "tails"]
-
-fn ratio(top: Int, bottom: Int) -> Fraction {
-  Fraction.ratio(top, bottom) else panic("bottom is 0")
-}
 
 fn power(base: Fraction, exponent: Int) -> Fraction {
   var product = Fraction.whole(1)
@@ -303,6 +298,26 @@ fn check_no_limit_is_needed() {
   )
 }
 
+fn check_insurance() {
+  for (decision, loss, payoff, choice) in [
+    (Added.early, 4, -30, "yes"),
+    (Added.late, 4, -30, "yes"),
+    (Added.late, 2, -20, "no"),
+  ] {
+    check("insuring against a loss of {loss}, with the decision added {decision}", () => {
+      solution = solve(insurance(9, days: 30, loss, decision), max_cells: 4_096)
+      solution.expected_payoff == ratio(payoff, 1) and solution.choose("Insure", Map()) == choice
+    })
+  }
+
+  (early, late) = (insurance(9, days: 30, loss: 4, :early), insurance(9, days: 30, loss: 4, :late))
+  check_time(
+    "insuring with the decision added late, and no limit",
+    time_of(() => { _ = solve(late) }),
+    expected: time_of(() => { _ = solve(early) }),
+  )
+}
+
 fn told(take network: Network, chance: Str, before: Str) -> Network {
   network.observe(chance, before)
   network
@@ -368,4 +383,5 @@ fn main() {
   check_lists_cost_their_length()
   check_listing_nothing()
   check_no_limit_is_needed()
+  check_insurance()
 }

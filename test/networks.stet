@@ -1,0 +1,54 @@
+// Planners' networks of any size, for the tests and for large.stet.
+
+import influence { Fraction, Network, Row }
+
+pub const sides: List<Text> = ["heads", "tails"]
+
+// Whether something is added as soon as it can be, or after all the days.
+pub type Added = early | late
+
+pub fn ratio(top: Int, bottom: Int) -> Fraction {
+  Fraction.ratio(top, bottom) else panic("bottom is 0")
+}
+
+fn add_first_voters(edit network: Network, count: Int) {
+  for at in 0..count {
+    network.add_chance("{at} on 0", sides, [], [Row([], ["1/3", "2/3"])])
+  }
+}
+
+// Each voter in a ring copies one of those who stood at these offsets the day before, at even odds.
+fn add_voters(edit network: Network, count: Int, day: Int, offsets: [Int]) {
+  size = offsets.size
+  rows = List.filled_by(1 << size, cell => {
+    when = List.filled_by(size, at => sides[(cell >> at) & 1])
+    Row { when, numbers: sides.map(side => ratio(when.count(each => each == side), size)) }
+  })
+
+  for at in 0..count {
+    given = offsets.map(offset => "{(at + offset).floor_mod(count)} on {day - 1}")
+    network.add_chance("{at} on {day}", sides, given, rows)
+  }
+}
+
+// Nobody sees the voters. Each day on which the first says heads costs `loss`, unless you insure
+// for 1 a day. That's one day in three.
+pub fn insurance(count: Int, days: Int, loss: Int, decision: Added) -> Network {
+  var network = Network.new()
+  if decision is :early { network.add_decision("Insure", ["no", "yes"]) }
+  add_first_voters(edit network, count)
+  for day in 1..=days { add_voters(edit network, count, day, [0, 1]) }
+  if decision is :late { network.add_decision("Insure", ["no", "yes"]) }
+
+  rows = [
+    Row(["heads", "no"], ["{-loss}"]),
+    Row(["tails", "no"], ["0"]),
+    Row(["heads", "yes"], ["-1"]),
+    Row(["tails", "yes"], ["-1"]),
+  ]
+  for day in 1..=days {
+    network.add_payoff("Cost {day}", ["0 on {day}", "Insure"], rows)
+  }
+
+  network
+}
