@@ -3,6 +3,7 @@
 
 import influence { Network, Row, solve, value_of_observing }
 import random
+import /test/networks { Added }
 
 const parts = 6
 const days = 16
@@ -10,6 +11,9 @@ const sides: List<Text> = ["off", "on"]
 
 // One day's parts, and three that are needed while the next day's take their place.
 const room = 1 << (parts + 3)
+
+const odds: List<List<Text>> = [["1", "0"], ["0", "1"], ["1/2", "1/2"], ["1/4", "3/4"]]
+const amounts: List<List<Text>> = [["-3"], ["0"], ["1"], ["5"]]
 
 // When the planner sees each day's parts.
 type Watch = never_seen | seen_daily | seen_at_the_end
@@ -25,10 +29,8 @@ fn random_rows(given: Int, choices: [List<Text>], edit rng: random.Rng) -> List<
 }
 
 // Each part follows itself and one of its two neighbors, and has a payoff of its own.
-fn random_process(seed: u64, watch: Watch) -> Network {
-  odds: List<List<Text>> = [["1", "0"], ["0", "1"], ["1/2", "1/2"], ["1/4", "3/4"]]
-  amounts: List<List<Text>> = [["-3"], ["0"], ["1"], ["5"]]
-  var rng = random.new(seed), network = Network.new()
+fn random_process(seed: u64, watch: Watch, take network: Network = Network.new()) -> Network {
+  var rng = random.new(seed)
   for day in 0..=days {
     for part in 0..parts {
       name = part_name(part, day)
@@ -68,4 +70,42 @@ test "so is the value of seeing how it ends" {
   set_time_limit(120s)
   network = random_process(u64(each(0..12)), :never_seen)
   expect value_of_observing(network, part_name(0, days), decision_name(days), room) succeeds
+}
+
+// What bears on a bet on each day: a choice, a hidden event, or a choice by way of a daily result.
+type Terms = chosen | hidden | chosen_with_results
+
+fn add_terms(edit network: Network, terms: Terms) {
+  if terms is :hidden {
+    network.add_chance("Terms", sides, [], [Row([], ["1/4", "3/4"])])
+  } else {
+    network.add_decision("Terms", sides)
+  }
+}
+
+fn process_on_terms(seed: u64, terms: Terms, added: Added) -> Network {
+  var rng = random.new(~seed), network = Network.new()
+  if added is :early { add_terms(edit network, terms) }
+  network = random_process(seed, :never_seen, network)
+  if added is :late { add_terms(edit network, terms) }
+
+  for day in 0..=days {
+    var given = [part_name(rng.below(parts), day), "Terms"]
+    if terms is :chosen_with_results {
+      network.add_chance("Result {day}", sides, given, random_rows(2, odds, edit rng))
+      given[0] = "Result {day}"
+    }
+
+    network.add_payoff("Bet on day {day}", given, random_rows(2, amounts, edit rng))
+  }
+
+  network
+}
+
+test "a variable that bears on every day takes only its own room, wherever it's added" {
+  set_time_limit(120s)
+  (seed, terms) = (u64(each(0..8)), each(Terms.all))
+  early = solve(process_on_terms(seed, terms, :early), max_cells: room * sides.size)
+  late = solve(process_on_terms(seed, terms, :late), max_cells: room * sides.size)
+  expect late.expected_payoff == early.expected_payoff
 }
