@@ -9,7 +9,7 @@ import ./fraction { Fraction }
 import ./offer { is_overruling, overruling }
 import ./pool { Pool }
 import ./ratio { Ratio }
-import ./sweep { Sweep, is_order_of }
+import ./sweep { Sweeps, is_order_of }
 import ./tree {
   Tree, are_weights, are_worth_the_same, averaged, combined_at, mentions, product_at, skip_or_buy,
   sum_at,
@@ -167,21 +167,21 @@ fn Elimination.absorb(edit self, part: Elimination) {
 
 // It usually pays to take the cheapest variable next. But that eats into a long process at many
 // places, and joining up the gaps takes far larger tables than a sweep from one end would have. So
-// it's tried on a copy, and given up if it's going to cost more than the sweep.
+// it's tried on a copy, and given up if it's going to cost more than a sweep.
 fn Elimination.average_in_a_good_order(edit self, chances: [Axis]) {
   proved require are_distinct(chances)
   claim if succeeds { @is_average_of(old self, chances) }
 
-  var sweep = Sweep(chances, @weights.axis_lists(), @payoffs.axis_lists(), @max_cells)
+  var sweeps = Sweeps(chances, @weights.axis_lists(), @payoffs.axis_lists(), @max_cells)
   var trial = copy self
-  if trial.average_cheapest_first(chances, edit sweep) {
+  order = trial.average_cheapest_first(chances, edit sweeps) else {
     self = trial
     return
   }
 
   spec var done: List<Axis> = []
-  for at, chance in sweep.order {
-    invariant @is_average_of(old self, done) and is_order_of(done, sweep.order[..at])
+  for at, chance in order {
+    invariant @is_average_of(old self, done) and is_order_of(done, order[..at])
 
     spec before = self
     _ = @average_over(chance)
@@ -193,11 +193,20 @@ fn Elimination.average_in_a_good_order(edit self, chances: [Axis]) {
   proof tree.averaged_in_any_order(done, chances, (old self).outcomes())
 }
 
-// Stops partway and returns false if a sweep would do better.
-fn Elimination.average_cheapest_first(edit self, chances: [Axis], edit sweep: Sweep) -> Bool {
-  proved require are_distinct(chances)
-  claim if succeeds and result { @is_average_of(old self, chances) }
-  claim sweep.order == old sweep.order
+// If a sweep would do better, this stops partway and returns its order.
+fn Elimination.average_cheapest_first(
+  edit self,
+  chances: [Axis],
+  edit sweeps: Sweeps,
+) -> List<Axis>? {
+  proved require are_distinct(chances) and sweeps.chances == chances
+  claim if succeeds {
+    if result is some(order) {
+      is_order_of(order, chances)
+    } else {
+      @is_average_of(old self, chances)
+    }
+  }
 
   var costs = Map.of(chances, chance => (chance, @cost(chance))), spent = 0.0
   spec var done: List<Axis> = []
@@ -212,12 +221,12 @@ fn Elimination.average_cheapest_first(edit self, chances: [Axis], edit sweep: Sw
     }
 
     spent += costs[chance]
-    if sweep.costs_less_than(spent) { return false }
+    if sweeps.cheaper_than(spent) is some(order) { return order }
 
     _ = costs.swap_remove(chance)
     spec before = self
     neighbors = @average_over(chance) catch TooLarge(e) {
-      if sweep.costs_less_than(F64.infinity()) { return false }
+      if sweeps.cheaper_than(F64.infinity()) is some(order) { return order }
       fail e
     }
 
@@ -233,7 +242,7 @@ fn Elimination.average_cheapest_first(edit self, chances: [Axis], edit sweep: Sw
 
   proof tree.averaged_in_any_order(done, chances, (old self).odds())
   proof tree.averaged_in_any_order(done, chances, (old self).outcomes())
-  true
+  none
 }
 
 fn cheapest(costs: Map<Axis, F64>) -> Axis? {

@@ -1,20 +1,38 @@
-// An order for eliminating variables that goes through the network from its start, and what that
-// would cost. It works from the tables' axes alone, so it builds no table and affects no result.
+// Orders for eliminating variables that go through the network from one end, and what they would
+// cost. They work from the tables' axes alone, so they build no table and affect no result.
 //
 // Each variable's turn comes with the last table that mentions it. In a process that's declared day
 // by day, a table then has at most two days of the variables that are being eliminated.
 
 import ./axis { Axis, are_distinct }
 
-internal type Sweep {
-  internal readonly order: List<Axis>,
+// A sweep by each route.
+internal type Sweeps { internal readonly chances: List<Axis>, all: List<Sweep> }
+  claim every sweep in @all { is_order_of(sweep.order, @chances) }
+
+// What puts the tables in order. No one route suits every network.
+type Route =
+  // The newest of all their variables. This finishes with one decision before it starts the next.
+  | as_added
+  // The last of their variables that are being eliminated. A decision that's added late and bears
+  // on every day then doesn't keep all those days waiting.
+  | forward
+  // The first of those, from the end. This does the same for a chance variable that's added late.
+  | backward
+
+// The other routes start this many cells behind `as_added`, since it isn't worth starting again or
+// even counting to save fewer.
+const head_start = 10_000.0
+
+type Sweep {
+  order: List<Axis>,
   // The tables that each variable's turn would replace, for those whose turns are still to come.
   waiting: Map<Axis, Tables>,
   turns: Map<Axis, Size>,
   max_cells: Size,
   turns_counted: Size = 0,
   // It's a float because it can be astronomical, and is infinite if a table would be too large.
-  cost: F64 = 0.0,
+  cost: F64,
 }
 
 // The axes of the product of some weights, and of each of some payoffs.
@@ -25,8 +43,39 @@ internal spec fn is_order_of(order: [Axis], axes: [Axis]) -> Bool {
   are_distinct(order) and every axis: Axis { order.has(axis) == axes.has(axis) }
 }
 
-// `weights` and `payoffs` have the axes of each table.
-internal fn Sweep.new(
+// `chances` is in the order that they come about. `weights` and `payoffs` have each table's axes.
+internal fn Sweeps.new(
+  chances: [Axis],
+  weights: [List<Axis>],
+  payoffs: [List<Axis>],
+  max_cells: Size,
+) -> Sweeps {
+  proved require are_distinct(chances)
+  claim result.chances == chances
+
+  all = Route.all.map(route => Sweep(route, chances, weights, payoffs, max_cells))
+  Sweeps { chances, all }
+}
+
+// The order of the cheapest sweep, if that would take fewer cells than this, with no table that's
+// too large.
+internal fn Sweeps.cheaper_than(edit self, cells: F64) -> List<Axis>? {
+  claim @chances == old @chances
+  claim if result is some(order) { is_order_of(order, @chances) }
+
+  var best: List<Axis>? = none, lowest = cells
+  for edit sweep in @all {
+    if sweep.costs_less_than(lowest) {
+      best = sweep.order
+      lowest = sweep.cost
+    }
+  }
+
+  best
+}
+
+fn Sweep.new(
+  route: Route,
   chances: [Axis],
   weights: [List<Axis>],
   payoffs: [List<Axis>],
@@ -35,16 +84,19 @@ internal fn Sweep.new(
   proved require are_distinct(chances)
   claim is_order_of(result.order, chances)
 
-  var last_with = Map.of(chances, chance => (chance, chance.variable))
-  for weight in weights { note_last(edit last_with, weight) }
-  for payoff in payoffs { note_last(edit last_with, payoff) }
+  line = if route is :backward { chances.reversed() } else { copy chances }
+  places = places_in(line)
+  var last_with = Map.of(line, chance => (chance, route.place_of(chance, places) else 0))
+  for weight in weights { route.note_last(edit last_with, weight, places) }
+  for payoff in payoffs { route.note_last(edit last_with, payoff, places) }
 
-  order = chances.sorted_by(chance => last_with[chance])
+  order = line.sorted_by(chance => last_with[chance])
   var sweep = Sweep {
-    turns: Map.of_pairs(List.filled_by(order.size, turn => (order[turn], turn))),
+    turns: places_in(order),
     order,
     waiting: Map(),
     max_cells,
+    cost: if route is :as_added { 0.0 } else { head_start },
   }
 
   for weight in weights { sweep.add_weight(weight) }
@@ -52,16 +104,24 @@ internal fn Sweep.new(
   sweep
 }
 
-fn note_last(edit last_with: Map<Axis, Size>, axes: [Axis]) {
-  newest = axes.max() else return
+fn places_in(axes: [Axis]) -> Map<Axis, Size> {
+  Map.of_pairs(List.filled_by(axes.size, place => (axes[place], place)))
+}
+
+fn Route.place_of(self, axis: Axis, places: Map<Axis, Size>) -> Size? {
+  if self is :as_added { axis.variable } else { places.get(axis) }
+}
+
+fn Route.note_last(self, edit last_with: Map<Axis, Size>, axes: [Axis], places: Map<Axis, Size>) {
+  place = axes.filter_map(axis => @place_of(axis, places)).max() else return
   for axis in axes {
-    if edit last_with.get(axis) is some(last) { last = max(last, newest.variable) }
+    if edit last_with.get(axis) is some(last) { last = max(last, place) }
   }
 }
 
 // Whether the whole sweep would take fewer cells than this, with no table that's too large. It only
 // counts as far as it has to, since even counting is slow for a sweep that doesn't suit a network.
-internal fn Sweep.costs_less_than(edit self, cells: F64) -> Bool {
+fn Sweep.costs_less_than(edit self, cells: F64) -> Bool {
   claim @order == old @order
 
   while @cost < cells {

@@ -12,12 +12,19 @@ fn week(max_cells: Size) -> Sweep {
     [season, monday, tuesday],
     [season, tuesday, wednesday],
   ]
-  Sweep([monday, tuesday, season, wednesday], weights, [[wednesday, umbrella]], max_cells)
+  Sweep(
+    :as_added,
+    [monday, tuesday, season, wednesday],
+    weights,
+    [[wednesday, umbrella]],
+    max_cells,
+  )
 }
 
 test "a variable waits for the last table that mentions it" {
   expect week(max_cells: 100).order == [monday, tuesday, season, wednesday]
-  expect Sweep([season, monday], [[season, tuesday], [monday]], [], 100).order == [monday, season]
+  expect Sweep(:as_added, [season, monday], [[season, tuesday], [monday]], [], 100).order
+    == [monday, season]
 }
 
 test "a sweep costs the cells of all its tables" {
@@ -31,4 +38,24 @@ test "a sweep costs the cells of all its tables" {
 test "a sweep that needs too large a table is never the cheaper way" {
   var sweep = week(max_cells: 15)
   expect not sweep.costs_less_than(F64.infinity())
+}
+
+test "a variable that's added late and bears on every day doesn't keep them all waiting" {
+  days = List.filled_by(10, day => Axis { variable: day, size: 2 })
+  late = Axis { variable: days.size, size: 2 }
+  weights = List.filled_by(days.size - 1, day => copy days[day..day + 2])
+  payoffs = days.map(day => copy [day, late][..])
+  expect Sweep(:forward, days, weights, payoffs, 8).order == days
+  expect Sweep(:backward, days + [late], weights, payoffs, 8).order
+    == days[2..].reversed() + [late, days[1], days[0]]
+}
+
+test "the first route is kept unless another saves more than its head start" {
+  // Taking `big` first costs twice its size, and taking `small` first costs three times.
+  size = each(9_000, 11_000)
+  (small, big) = (Axis { variable: 0, size: 2 }, Axis { variable: 1, size })
+  var sweeps = Sweeps([small, big], [[small, big]], [], max_cells: 100_000)
+  expect sweeps.cheaper_than(20.0) is none
+  expect sweeps.cheaper_than(F64.infinity())
+    == if size < 10_000 { [small, big] } else { [big, small] }
 }

@@ -105,7 +105,10 @@ fn process_on_terms(seed: u64, terms: Terms, added: Added) -> Network {
 test "a variable that bears on every day takes only its own room, wherever it's added" {
   set_time_limit(120s)
   (seed, terms) = (u64(each(0..8)), each(Terms.all))
-  early = solve(process_on_terms(seed, terms, :early), max_cells: room * sides.size)
-  late = solve(process_on_terms(seed, terms, :late), max_cells: room * sides.size)
+
+  // The results tie the terms to the parts, so the last decision's bets have to make room for both.
+  max_cells = room * sides.size * if terms is :chosen_with_results { sides.size } else { 1 }
+  early = solve(process_on_terms(seed, terms, :early), max_cells)
+  late = solve(process_on_terms(seed, terms, :late), max_cells)
   expect late.expected_payoff == early.expected_payoff
 }
