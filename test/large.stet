@@ -4,7 +4,7 @@
 import influence {
   Fraction, Network, Problem, Row, possible_observations, solve, value_of_observing,
 }
-import ./networks { Added, insurance, ratio, sides }
+import ./networks { Added, insurance, ratio, shop, sides }
 
 data Wrong { network: Text }
 data TooSlow { job: Text, took: Duration, allowed: Duration }
@@ -318,6 +318,36 @@ fn check_insurance() {
   )
 }
 
+fn with_a_study(take network: Network, price: Str) -> Network {
+  network.add_offer("Study", "Demand", before: "Order", price)
+  network
+}
+
+// Four times the room that observing takes has to do, where 125 million cells would take gigabytes.
+fn check_shop() {
+  (cheap, dear) = (with_a_study(shop(500), price: "10"), with_a_study(shop(500), price: "300"))
+  max_cells = 4 * 500 * 500
+  check("a study of 500 outcomes", () => {
+    solution = solve(cheap, max_cells)
+    solution.expected_payoff == ratio(489, 1)
+      and solution.purchases[0].probability == ratio(1, 1)
+      and solution.expected_spend == ratio(10, 1)
+      and solution.choose("Order", Map.of_pairs([("Study", "137")])) == "137"
+      and solution.choose("Order", Map.of_pairs([("Study", "not bought")])) == "199"
+  })
+
+  check("observing what that study is of", () => {
+    value_of_observing(cheap, "Demand", before: "Order", max_cells) == ratio(10, 1)
+  })
+
+  check("a study that costs all that it's worth", () => {
+    solution = solve(dear, max_cells)
+    solution.expected_payoff == ratio(199, 1)
+      and solution.choose("Study", Map()) == "skip"
+      and solution.expected_spend.is_zero()
+  })
+}
+
 fn told(take network: Network, chance: Str, before: Str) -> Network {
   network.observe(chance, before)
   network
@@ -384,4 +414,5 @@ fn main() {
   check_listing_nothing()
   check_no_limit_is_needed()
   check_insurance()
+  check_shop()
 }

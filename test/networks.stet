@@ -52,3 +52,20 @@ pub fn insurance(count: Int, days: Int, loss: Int, decision: Added) -> Network {
 
   network
 }
+
+pub fn numbers_below(count: Int) -> List<Text> { List.filled_by(count, number => "{number}") }
+
+// A shop orders once, buys at 3 and sells at 5. Each demand is as likely as the others.
+pub fn shop(size: Int) -> Network {
+  var network = Network.new(), rows = List<Row>()
+  network.add_chance("Demand", numbers_below(size), [], [Row([], List.filled(size, "1/{size}"))])
+  network.add_decision("Order", numbers_below(size))
+  for order in 0..size {
+    for demand in 0..size {
+      rows.push(Row(["{order}", "{demand}"], ["{5 * min(order, demand) - 3 * order}"]))
+    }
+  }
+
+  network.add_payoff("Profit", ["Order", "Demand"], rows)
+  network
+}
