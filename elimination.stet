@@ -4,7 +4,7 @@
 part proofs/elimination
 
 import ./axis { Axis, States, are_distinct, cell_count, cell_of, cell_splits }
-import ./factor { Factor, Operation, is_first_highest }
+import ./factor { Factor, Operation, is_first_highest, products }
 import ./fraction { Fraction }
 import ./offer { is_overruling, overruling }
 import ./pool { Pool }
@@ -291,9 +291,11 @@ fn Elimination.average_over(edit self, chance: Axis) -> Set<Axis> {
   proof parts_of((old self).weights.tables(), @weights.tables(), weights)
   proof parts_of((old self).payoffs.tables(), @payoffs.tables(), payoffs)
 
-  joint = @product(weights, axes_ending_in(chance, axes_in(weights)))
-  totals = joint.summed()
-  proof totals_are_odds(weights, joint, totals, chance)
+  spec taken = weights
+  guide = best_guide(weights, payoffs)
+  joint = @joint(weights, guide, chance)
+  totals = @summed(joint.guide, joint.rest, joint.axes)
+  proof totals_are_odds(taken, joint, totals, chance)
   averages = @averages(payoffs, joint, totals, chance)
   touched = Set.of(copy joint.axes + axes_in(averages))
 
@@ -305,15 +307,71 @@ fn Elimination.average_over(edit self, chance: Axis) -> Set<Axis> {
   touched
 }
 
+// The product of a chance variable's weights, kept as two tables. If one is mostly zeros, as an
+// offer's is, their product would be far larger than the work that it takes to sum it.
+data Joint { axes: List<Axis>, guide: Factor, rest: Factor }
+
+spec fn Joint.at(self, states: States) -> Ratio { @guide.at(states).times(@rest.at(states)) }
+
+spec fn Joint.along(self, chance: Axis, states: States) -> [Ratio] {
+  products(@guide.along(chance, states), @rest.along(chance, states))
+}
+
+spec fn Joint.is_for(self, chance: Axis) -> Bool {
+  ends_in(@axes, chance)
+    and ends_in(@guide.axes, chance)
+    and ends_in(@rest.axes, chance)
+    and every axis: Axis {
+      @axes.has(axis) == (@guide.axes.has(axis) or @rest.axes.has(axis))
+    }
+}
+
+fn Elimination.joint(self, take weights: List<Factor>, guide: Size?, chance: Axis) -> Joint {
+  proved require if guide is some(at) { at < weights.size }
+  claim if succeeds {
+    result.is_for(chance)
+      and (every axis: Axis {
+        result.axes.has(axis) == (axis == chance or mentions(weights, axis))
+      })
+      and every states: States { result.at(states) == product_at(weights, states) }
+  }
+
+  spec all = weights
+  axes = axes_ending_in(chance, axes_in(weights))
+  var others = take weights
+  guides: List<Factor> = if guide is some(at) { [others.remove(at)] } else { [] }
+  proof parts_of(all, guides, others)
+  Joint {
+    axes,
+    guide: @product(guides, axes_ending_in(chance, axes_in(guides))),
+    rest: @product(others, axes_ending_in(chance, axes_in(others))),
+  }
+}
+
+// Picks the weight that leaves the least work, as a share of all the tables' product. Its zeros are
+// passed over, and the axes that only it has stay out of the rest. This affects no result.
+fn best_guide(weights: [Factor], payoffs: [Factor]) -> Size? {
+  var uses = Map<Axis, Int>()
+  for axis in axes_in(weights) + axes_in(payoffs) { uses.increment(axis) }
+  weights.find_min_by(weight => {
+    var rest = 1.0
+    for axis in weight.axes {
+      if uses[axis] == 1 { rest /= F64(axis.size) }
+    }
+
+    rest + F64(weight.nonzero_count()) / F64(weight.values.size)
+  })
+}
+
 // Averages some payoffs over a chance variable, where `totals` is `joint` summed along it.
 fn Elimination.averages(
   self,
   payoffs: [Factor],
-  joint: Factor,
+  joint: Joint,
   totals: Factor,
   chance: Axis,
 ) -> List<Factor> {
-  proved require are_totals(totals, joint, chance)
+  proved require joint.is_for(chance) and are_totals(totals, joint, chance)
   claim if succeeds { are_averages(result, payoffs, joint, totals, chance) }
 
   // Payoffs that would come out over the same axes are averaged as one.
@@ -366,13 +424,16 @@ fn grouped(payoffs: [Factor], joint: [Axis], chance: Axis) -> List<Group> {
   groups
 }
 
-fn Elimination.average(self, group: Group, joint: Factor, totals: Factor, chance: Axis) -> Factor {
-  proved require are_totals(totals, joint, chance) and group.is_for(joint.axes, chance)
+fn Elimination.average(self, group: Group, joint: Joint, totals: Factor, chance: Axis) -> Factor {
+  proved require joint.is_for(chance)
+    and are_totals(totals, joint, chance)
+    and group.is_for(joint.axes, chance)
   claim if succeeds { are_averages([result], group.payoffs, joint, totals, chance) }
 
-  var weighted = @sum(group.payoffs, group.axes)
-  weighted.merge(joint, :multiply)
-  var average = weighted.summed()
+  axes = axes_ending_in(chance, copy joint.rest.axes + axes_in(group.payoffs))
+  var weighted = @sum(group.payoffs, axes)
+  weighted.merge(joint.rest, :multiply)
+  var average = @summed(joint.guide, weighted, group.axes)
 
   // A total of 0 means that these states can't occur together, so any payoff will do for them.
   average.merge(totals, :divide)
@@ -516,7 +577,34 @@ spec fn covers(axes: [Axis], factors: [Factor]) -> Bool {
   are_distinct(axes) and every axis: Axis { axes.has(axis) or not mentions(factors, axis) }
 }
 
-// Only this makes one of an elimination's tables larger, so it's where the limit is checked.
+// Sums the product of two tables along the last of its axes. For the limit, that product counts as
+// a table, less the cells where `guide` is 0.
+fn Elimination.summed(self, guide: Factor, other: Factor, axes: [Axis]) -> Factor {
+  spec chance = axes[axes.size - 1]
+
+  proved require axes.size > 0 and are_distinct(axes)
+  proved require ends_in(guide.axes, chance) and ends_in(other.axes, chance)
+  proved require every axis: Axis {
+    if guide.axes.has(axis) or other.axes.has(axis) { axes.has(axis) }
+  }
+
+  claim if succeeds {
+    result.axes == axes[..axes.size - 1] and every states: States {
+      result.at(states)
+        == Ratio.sum(products(guide.along(chance, states), other.along(chance, states)))
+    }
+  }
+
+  left = axes[..axes.size - 1]
+  beyond = axes.filter(axis => not guide.axes.has(axis))
+  if not fits(left, @max_cells) or not fits(beyond, @max_cells / max(guide.nonzero_count(), 1)) {
+    fail TooLarge {}
+  }
+
+  guide.summed_with(other, left)
+}
+
+// Only this and `summed` make an elimination's tables larger, so they check the limit.
 fn Elimination.combined(self, factors: [Factor], axes: [Axis], operation: Operation) -> Factor {
   proved require covers(axes, factors) and operation is not :divide
   claim fails == (cell_count(axes) > @max_cells)

@@ -3,8 +3,8 @@
 part proofs/factor
 
 import ./axis {
-  Axis, States, are_distinct, cell_count, cell_moves, cell_of, cell_splits, positions, stride,
-  stride_at, stride_of,
+  Axis, States, are_distinct, cell_count, cell_moves, cell_of, cell_splits, positions, same_cell,
+  stride, stride_at, stride_of,
 }
 import ./fraction { Fraction, values_of }
 import ./ratio { Ratio }
@@ -130,20 +130,86 @@ internal fn Factor.merge(edit self, other: Factor, operation: Operation) {
   }
 }
 
-// Drops the last axis, by adding up the values along it.
-internal fn Factor.summed(self) -> Factor {
-  proved require @axes.size > 0
-  claim result.axes == @axes[..@axes.size - 1]
-  claim every states: States { result.at(states) == Ratio.sum(@along(@last_axis(), states)) } by {
+// Multiplies two tables that have the same last axis, and adds up along it, for a table over
+// `axes`. Their product is never built, and this one's zeros are passed over.
+internal fn Factor.summed_with(self, other: Factor, take axes: List<Axis>) -> Factor {
+  proved require @axes.size > 0 and other.axes.size > 0 and other.last_axis() == @last_axis()
+  proved require are_distinct(axes)
+  proved require every axis in @other_axes() { axes.has(axis) }
+  proved require every axis in other.other_axes() { axes.has(axis) }
+  claim result.axes == axes
+  claim every states: States {
+    result.at(states)
+      == Ratio.sum(products(@along(@last_axis(), states), other.along(@last_axis(), states)))
+  } by {
     @run_is_along_last_axis(states)
+    other.run_is_along_last_axis(states)
+    same_cell(@other_axes(), states, states.only(axes))
+    same_cell(other.other_axes(), states, states.only(axes))
   }
 
   proof @has_a_run_for_each_cell()
-  Factor {
-    axes: @axes[..@axes.size - 1],
-    values: List.filled_by(@run_count(), cell => Fraction.sum(@run(cell))),
-  }
+  proof other.has_a_run_for_each_cell()
+  places = List.filled_by(@run_count(), cell => nonzero_places(@run(cell)))
+  (mine, theirs) = (positions(@other_axes(), axes), positions(other.other_axes(), axes))
+  values = List.filled_by(mine.size, cell => {
+    sum_of_products(@run(mine[cell]), other.run(theirs[cell]), places[mine[cell]])
+  })
+
+  Factor { axes, values }
 }
+
+internal spec fn products(a: [Ratio], b: [Ratio]) -> [Ratio] {
+  opaque
+
+  claim result.size == min(a.size, b.size)
+  claim every at in 0..result.size { result[at] == a[at].times(b[at]) }
+
+  range_list(0, min(a.size, b.size)).map(at => a[at].times(b[at]))
+}
+
+spec fn are_nonzero_places(places: [Size], numbers: [Fraction]) -> Bool {
+  (every j in 0..places.size {
+    places[j] < numbers.size and every i in 0..j { places[i] < places[j] }
+  }) and every at, number in numbers { number.top() == 0 or places.has(at) }
+}
+
+fn nonzero_places(numbers: [Fraction]) -> List<Size> {
+  claim are_nonzero_places(result, numbers)
+
+  var places = List<Size>()
+  for at, number in numbers {
+    invariant are_nonzero_places(places, numbers[..at])
+
+    if not number.is_zero() { places.push(at) }
+  }
+
+  places
+}
+
+fn sum_of_products(a: [Fraction], b: [Fraction], places: [Size]) -> Fraction {
+  proved require a.size == b.size and are_nonzero_places(places, a)
+
+  spec terms = products(values_of(a), values_of(b))
+
+  claim result.value() == Ratio.sum(terms)
+
+  var total = Fraction.whole(0)
+  spec var done = 0
+  for at, place in places {
+    invariant done == if at == 0 { 0 } else { places[at - 1] + 1 }
+    invariant total.value() == Ratio.sum(terms[..done])
+
+    proof zeros_add_nothing(a, b, done, place)
+    total = total.add(a[place].mul(b[place]))
+    spec done = place + 1
+  }
+
+  proof zeros_add_nothing(a, b, done, a.size)
+  total
+}
+
+internal fn Factor.nonzero_count(self) -> Int { @values.count(value => not value.is_zero()) }
 
 // Drops the last axis, by keeping the highest value along it. It also returns, for each cell that's
 // left, the first state that had that value.
@@ -188,6 +254,7 @@ fn best_option(payoffs: [Fraction]) -> Size {
 }
 
 fn Factor.last_axis(self) -> Axis { @axes[@axes.size - 1] }
+fn Factor.other_axes(self) -> [Axis] { @axes[..@axes.size - 1] }
 
 // A run is the values along the last axis, for one cell of the others.
 fn Factor.run(self, cell: Int) -> [Fraction] {

@@ -22,9 +22,16 @@ test "merging lines up cells by their states" {
 
 test "an axis is dropped by adding along it or by fixing its state" {
   both = factor([coin, color], [1, 2, 3, 4, 5, 6])
-  expect both.summed() == factor([coin], [6, 15])
+  expect both.summed_with(factor([color], [1, 1, 1]), [coin]) == factor([coin], [6, 15])
   expect both.at_first_state(coin) == factor([color], [1, 2, 3])
   expect both.at_first_state(color) == factor([coin], [1, 4])
+}
+
+test "adding along a product lines up the other axes, whichever table has the zeros" {
+  die = Axis { variable: 2, size: 2 }
+  (a, b) = (factor([coin, color], [0, 2, 0, 1, 0, 3]), factor([die, color], [1, 2, 3, 40, 50, 60]))
+  expect a.summed_with(b, [die, coin]) == factor([die, coin], [4, 10, 100, 220])
+  expect b.summed_with(a, [coin, die]) == factor([coin, die], [4, 100, 10, 220])
 }
 
 test "a tie goes to the first option" {

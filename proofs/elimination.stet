@@ -29,8 +29,8 @@ proof fn one_table_combines_to_itself(table: Factor) {
 
 // Averaging.
 
-spec fn are_totals(totals: Factor, joint: Factor, chance: Axis) -> Bool {
-  are_weights([joint])
+spec fn are_totals(totals: Factor, joint: Joint, chance: Axis) -> Bool {
+  (every states: States { joint.at(states).top >= 0 })
     and (every axis in totals.axes { joint.axes.has(axis) and axis != chance })
     and every states: States { totals.at(states) == Ratio.sum(joint.along(chance, states)) }
 }
@@ -39,7 +39,7 @@ spec fn are_totals(totals: Factor, joint: Factor, chance: Axis) -> Bool {
 spec fn are_averages(
   averages: [Factor],
   payoffs: [Factor],
-  joint: Factor,
+  joint: Joint,
   totals: Factor,
   chance: Axis,
 ) -> Bool {
@@ -54,7 +54,7 @@ spec fn are_averages(
     }
 }
 
-spec fn weighted_along(payoffs: [Factor], joint: Factor, chance: Axis, states: States) -> [Ratio] {
+spec fn weighted_along(payoffs: [Factor], joint: Joint, chance: Axis, states: States) -> [Ratio] {
   opaque
 
   claim result.size == chance.size
@@ -68,7 +68,7 @@ spec fn weighted_along(payoffs: [Factor], joint: Factor, chance: Axis, states: S
   )
 }
 
-proof fn totals_are_odds(weights: [Factor], joint: Factor, totals: Factor, chance: Axis) {
+proof fn totals_are_odds(weights: [Factor], joint: Joint, totals: Factor, chance: Axis) {
   require are_weights(weights),
     ends_in(joint.axes, chance),
     totals.axes == joint.axes[..joint.axes.size - 1]
@@ -85,7 +85,7 @@ proof fn totals_are_odds(weights: [Factor], joint: Factor, totals: Factor, chanc
   }
 }
 
-proof fn no_payoffs_need_no_averages(joint: Factor, totals: Factor, chance: Axis) {
+proof fn no_payoffs_need_no_averages(joint: Joint, totals: Factor, chance: Axis) {
   claim are_averages([], [], joint, totals, chance)
 
   prove every states: States {
@@ -106,7 +106,7 @@ proof fn quotient_is_average(
   average: Factor,
   weighted: Factor,
   payoffs: [Factor],
-  joint: Factor,
+  joint: Joint,
   totals: Factor,
   chance: Axis,
 ) {
@@ -116,11 +116,13 @@ proof fn quotient_is_average(
   }
 
   require every states: States {
-    weighted.at(states) == sum_at(payoffs, states).times(joint.at(states))
+    weighted.at(states) == sum_at(payoffs, states).times(joint.rest.at(states))
   }
 
   require every states: States {
-    average.at(states) == Ratio.sum(weighted.along(chance, states)).over(totals.at(states))
+    average.at(states)
+      == Ratio.sum(products(joint.guide.along(chance, states), weighted.along(chance, states)))
+        .over(totals.at(states))
   }
 
   claim are_averages([average], payoffs, joint, totals, chance)
@@ -131,9 +133,14 @@ proof fn quotient_is_average(
       == Ratio.sum(weighted_along(payoffs, joint, chance, states))
   } by {
     terms = weighted_along(payoffs, joint, chance, states)
-    prove every state in 0..chance.size { terms[state] == weighted.along(chance, states)[state] }
+    summed = products(joint.guide.along(chance, states), weighted.along(chance, states))
+    prove every state in 0..chance.size { terms[state] == summed[state] } by {
+      there = states.set(chance, state)
+      ratio.times_associates(joint.guide.at(there), joint.rest.at(there), sum_at(payoffs, there))
+      ratio.commutes(joint.rest.at(there), sum_at(payoffs, there))
+    }
 
-    prove terms == weighted.along(chance, states)
+    prove terms == summed
     if totals.at(states) != Ratio.zero() {
       ratio.times_undoes_over(Ratio.sum(terms), totals.at(states))
     } else {
@@ -155,7 +162,7 @@ proof fn averages_join(
   payoffs: [Factor],
   average: Factor,
   more: [Factor],
-  joint: Factor,
+  joint: Joint,
   totals: Factor,
   chance: Axis,
 ) {
@@ -186,7 +193,7 @@ proof fn averages_in_any_order(
   averages: [Factor],
   a: [Factor],
   b: [Factor],
-  joint: Factor,
+  joint: Joint,
   totals: Factor,
   chance: Axis,
 ) {
@@ -225,7 +232,7 @@ proof fn averaging_keeps_worth(
   before: Elimination,
   rest: Elimination,
   after: Elimination,
-  joint: Factor,
+  joint: Joint,
   payoffs: [Factor],
   totals: Factor,
   averages: [Factor],

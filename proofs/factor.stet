@@ -31,6 +31,22 @@ internal proof fn Factor.run_is_along_last_axis(self, states: States) {
   }
 }
 
+proof fn zeros_add_nothing(a: [Fraction], b: [Fraction], start: Int, end: Int) {
+  spec terms = products(values_of(a), values_of(b))
+
+  require a.size == b.size, 0 <= start <= end <= a.size, every at in start..end { a[at].top() == 0 }
+
+  claim Ratio.sum(terms[..end]) == Ratio.sum(terms[..start])
+
+  decreases end - start
+
+  if start == end { return }
+  zeros_add_nothing(a, b, start, end - 1)
+  ratio.identities(b[end - 1].value())
+  ratio.identities(Ratio.sum(terms[..start]))
+  prove terms[..end][..end - 1] == terms[..end - 1]
+}
+
 // Whether each value in a block equals the one that's `step` before it.
 spec fn repeats_in(values: [Fraction], start: Int, size: Int, step: Int) -> Bool {
   0 <= start

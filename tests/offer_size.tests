@@ -8,7 +8,8 @@ import /test/networks { numbers_below, ratio }
 const many = 16
 
 // A network that's being drawn, and how many states each of its variables has.
-type Draft { network: Network, sizes: Map<Text, Int>, rng: random.Rng }
+// `signs` is how many outcomes of an effect of the demand can be seen.
+type Draft { network: Network, sizes: Map<Text, Int>, rng: random.Rng, signs: Int = 1 }
 
 fn Draft.situations(self, given: [Text]) -> List<List<Text>> {
   var all: List<List<Text>> = [[]]
@@ -45,19 +46,23 @@ fn Draft.add_payoff(edit self, given: [Text]) {
 }
 
 // The demand may have a hidden cause, and an effect that a second decision may see.
-fn random_shop(seed: u64) -> Network {
+fn random_shop(seed: u64) -> Draft {
   var draft = Draft { network: Network.new(), sizes: Map(), rng: random.new(seed) }
   draft.add_chance("Season", 1 + draft.rng.below(2), [])
   draft.add_chance("Demand", many, ["Season"])
   draft.add_decision("Order", [2, many][draft.rng.below(2)])
   draft.add_payoff(["Order", "Demand"])
-  if draft.rng.below(3) == 0 { return draft.network }
+  if draft.rng.below(3) == 0 { return draft }
 
   draft.add_chance("Sales", [2, many][draft.rng.below(2)], ["Demand"])
   draft.add_decision("Reorder", [2, many][draft.rng.below(2)])
   draft.add_payoff(["Reorder", ["Demand", "Sales"][draft.rng.below(2)]])
-  if draft.rng.below(2) == 0 { draft.network.observe("Sales", before: "Reorder") }
-  draft.network
+  if draft.rng.below(2) == 0 {
+    draft.network.observe("Sales", before: "Reorder")
+    draft.signs = draft.sizes["Sales"]
+  }
+
+  draft
 }
 
 // The best payoff, and the first power of two that's room enough to find it.
@@ -75,7 +80,8 @@ fn payoff_and_room(network: Network) -> (Fraction, Size) {
 
 test "an offer takes a few times the room of seeing its variable or not, and earns the better" {
   set_time_limit(120s)
-  hidden = random_shop(u64(each(0..60)))
+  draft = random_shop(u64(each(0..60)))
+  hidden = draft.network
   var seen = copy hidden, offered = copy hidden
   seen.observe("Demand", before: "Order")
   offered.add_offer("Study", "Demand", before: "Order", price: "3")
@@ -84,7 +90,9 @@ test "an offer takes a few times the room of seeing its variable or not, and ear
   (seeing, seen_room) = payoff_and_room(seen)
   buying = seeing.sub(ratio(3, 1))
   best = if skipping.is_less_than(buying) { buying } else { skipping }
-  max_cells = 4 * max(hidden_room, seen_room)
+
+  // A sign still matters if the study is skipped. So each sign, demand and option counts twice.
+  max_cells = max(4 * max(hidden_room, seen_room), 2 * draft.signs * many * many)
   expect solve(offered, max_cells).expected_payoff == best
   expect value_of_observing(offered, "Demand", before: "Order", max_cells) == seeing.sub(best)
 }
