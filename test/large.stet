@@ -4,7 +4,7 @@
 import influence {
   Fraction, Network, Problem, Row, possible_observations, solve, value_of_observing,
 }
-import ./networks { Added, insurance, ratio, shop, sides }
+import ./networks { Added, insurance, ratio, shop, sides, stock }
 
 data Wrong { network: Text }
 data TooSlow { job: Text, took: Duration, allowed: Duration }
@@ -348,6 +348,32 @@ fn check_shop() {
   })
 }
 
+fn rounded(number: Fraction) -> Text { (number.to_float() else panic("too large")).to_fixed(6) }
+
+// Valuing an observation finds the best payoff twice, and lists no situations or purchases.
+fn check_solving_keeps_up(name: Str, network: Network, chance: Str, before: Str) {
+  check_time("solving {name}", time_of(() => { _ = solve(network) }), expected: time_of(() => {
+    _ = value_of_observing(network, chance, before)
+  }))
+}
+
+fn check_stock() {
+  check("2 days of orders", () => solve(stock(2)).expected_payoff == ratio(81, 4))
+  year = stock(365)
+  check("365 days of orders", () => {
+    solution = solve(year)
+    orders =
+      solution.policies.map(policy => policy.choices.map((held, order) => "{held[0]}:{order}"))
+    rounded(solution.expected_payoff) == "5923.402577"
+      and solution.policies[0].choices.values() == ["5"]
+      and orders[1].join(" ") == "0:5 2:0 3:0 4:0 5:0 7:0 8:0 9:0 10:0"
+      and orders[2..].all(rows => rows.size == 21)
+      and solution.policies[364].choices.values().all(order => order == "0")
+  })
+
+  check_solving_keeps_up("365 days of orders", year, "Demand 0", before: "Order 0")
+}
+
 fn told(take network: Network, chance: Str, before: Str) -> Network {
   network.observe(chance, before)
   network
@@ -415,4 +441,5 @@ fn main() {
   check_no_limit_is_needed()
   check_insurance()
   check_shop()
+  check_stock()
 }

@@ -69,3 +69,37 @@ pub fn shop(size: Int) -> Network {
   network.add_payoff("Profit", ["Order", "Demand"], rows)
   network
 }
+
+// Each day, a shop sees its stock and orders 0, 5 or 10, and then up to 3 are asked for.
+pub fn stock(days: Int) -> Network {
+  levels = numbers_below(21)
+  var moves = List<Row>(), profits = List<Row>()
+  for held in 0..levels.size {
+    for order in [0, 5, 10] {
+      for demand in 0..4 {
+        when: List<Text> = ["{held}", "{order}", "{demand}"]
+        left = max(min(held + order, 20) - demand, 0)
+        fee = if order == 0 { 0 } else { 10 }
+        moves.push(Row(when, surely("{left}", levels)))
+        profits.push(Row(when, ["{20 * min(held + order, demand) - held - 5 * order - fee}"]))
+      }
+    }
+  }
+
+  var network = Network.new()
+  network.add_chance("Stock 0", levels, [], [Row([], surely("0", levels))])
+  for day in 0..days {
+    given: List<Text> = ["Stock {day}", "Order {day}", "Demand {day}"]
+    network.add_decision("Order {day}", ["0", "5", "10"])
+    network.observe("Stock {day}", before: "Order {day}")
+    network.add_chance("Demand {day}", numbers_below(4), [], [Row([], List.filled(4, "1/4"))])
+    network.add_chance("Stock {day + 1}", levels, given, moves)
+    network.add_payoff("Profit {day}", given, profits)
+  }
+
+  network
+}
+
+fn surely(outcome: Str, outcomes: [Text]) -> List<Text> {
+  outcomes.map(each => if each == outcome { "1" } else { "0" })
+}
