@@ -4,7 +4,7 @@
 import influence {
   Fraction, Network, Problem, Row, possible_observations, solve, value_of_observing,
 }
-import ./networks { Added, insurance, ratio, shop, sides, stock }
+import ./networks { Added, daily_process, insurance, ratio, shop, sides, stock }
 
 data Wrong { network: Text }
 data TooSlow { job: Text, took: Duration, allowed: Duration }
@@ -374,6 +374,13 @@ fn check_stock() {
   check_solving_keeps_up("365 days of orders", year, "Demand 0", before: "Order 0")
 }
 
+fn check_daily_processes() {
+  for seed in 0..6 {
+    network = daily_process(u64(seed), days: 400)
+    check_solving_keeps_up("daily process {seed}", network, "Luck 0", before: "Decision 0")
+  }
+}
+
 fn told(take network: Network, chance: Str, before: Str) -> Network {
   network.observe(chance, before)
   network
@@ -441,5 +448,6 @@ fn main() {
   check_no_limit_is_needed()
   check_insurance()
   check_shop()
+  check_daily_processes()
   check_stock()
 }
