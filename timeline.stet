@@ -336,6 +336,45 @@ internal spec fn Timeline.turns_before(self, end: Int) -> [Size] {
   if @is_decision(last) { earlier + @offers_before(last) + [last] } else { earlier }
 }
 
+internal spec fn Timeline.is_ranked_by(self, ranks: [Int]) -> Bool {
+  ranks.size == @size() and every variable in 0..@size() {
+    every cause in @causes(variable) { ranks[cause] < ranks[variable] }
+  }
+}
+
+// Gives each variable a rank in the order of events, wherever it was added, and as late as it can
+// have. `needs` has the known variables that each turn's choice depends on, which rank below it.
+internal fn Timeline.ranks(self, needs: [List<Size>]) -> List<Int> {
+  claim @is_ranked_by(result)
+
+  // There's room between two turns for the longest chain of causes.
+  turns = @turns()
+  var ranks = List.filled(@size(), turns.size * @size())
+  for at, turn in turns {
+    ranks[turn] = at * @size()
+    for known in needs[at] { ranks[known] = min(ranks[known], ranks[turn] - 1) }
+  }
+
+  for variable, node in reverse @nodes {
+    invariant ranks.size == @size() and every later in variable..@size() {
+      every cause in @causes(later) { ranks[cause] < ranks[later] }
+    }
+
+    spec before = ranks
+    for at, cause in node.causes {
+      invariant ranks.size == before.size and every other in 0..ranks.size {
+        if other < variable { ranks[other] <= before[other] } else { ranks[other] == before[other] }
+      }
+
+      invariant every done in node.causes[..at] { ranks[done] < ranks[variable] }
+
+      ranks[cause] = min(ranks[cause], ranks[variable] - 1)
+    }
+  }
+
+  ranks
+}
+
 fn last_settling(nodes: [Node], causes: [Size]) -> Size? {
   proved require every cause in causes { cause < nodes.size }
   claim every cause in causes { is_no_later(nodes[cause].settled_by, result) }

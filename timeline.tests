@@ -80,3 +80,16 @@ test "a revision is refused if something that follows would be known too early" 
   timeline.revise(pests, [growth])
   expect timeline.with_ancestors([pests]) == [weather, plant, growth, pests]
 }
+
+test "a variable ranks as late as it can, but before all that follows from it or needs it" {
+  var timeline = farm()
+  timeline.observe(growth, before: spray)
+  timeline.add_offer(weather, before: spray)
+  timeline.add_offer(pests, before: sell)
+
+  // The growth is known when spraying, but only the sale depends on it.
+  (forecast, count) = (7, 8)
+  ranks = timeline.ranks([[], [], [forecast], [], [growth, count]])
+  expect List.filled_by(ranks.size, variable => variable).sorted_by(variable => ranks[variable])
+    == [plant, weather, forecast, spray, pests, count, growth, sell, harvest]
+}
