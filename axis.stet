@@ -55,6 +55,23 @@ internal spec fn are_distinct(axes: [Axis]) -> Bool {
   }
 }
 
+// Lists each axis once, in the order that its variable was added.
+internal fn in_order(axes: [Axis]) -> List<Axis> {
+  claim are_distinct(result) and every axis: Axis { result.has(axis) == axes.has(axis) }
+
+  var sorted = axes.sorted()
+  sorted.dedup()
+  sorted
+}
+
+// About how many cells a table has, for weighing costs. It's a float because it can be
+// astronomical.
+internal fn rough_cell_count(axes: [Axis]) -> F64 {
+  var cells = 1.0
+  for axis in axes { cells *= F64(axis.size) }
+  cells
+}
+
 internal spec fn cell_count(axes: [Axis]) -> Int {
   claim result >= 1
 

@@ -3,7 +3,7 @@
 
 part proofs/elimination
 
-import ./axis { Axis, States, are_distinct, cell_count, cell_of, cell_splits }
+import ./axis { Axis, States, are_distinct, cell_count, cell_of, cell_splits, in_order }
 import ./factor { Factor, Operation, is_first_highest, products }
 import ./fraction { Fraction }
 import ./offer { is_overruling, overruling }
@@ -120,7 +120,8 @@ internal fn Elimination.new(
 
 // Eliminates chance variables that are all revealed at the same time, or never. Any order gives the
 // same answer, but not the same size of tables. The tables that mention them are worked on apart
-// from the rest, so that starting again in another order costs little.
+// from the rest, so that starting again in another order costs little. List them in the order that
+// they come about.
 internal fn Elimination.average_over_all(edit self, chances: [Axis]) {
   proved require are_distinct(chances)
   claim if succeeds { @is_average_of(old self, chances) }
@@ -208,7 +209,7 @@ fn Elimination.average_cheapest_first(
     }
   }
 
-  var costs = Map.of(chances, chance => (chance, @cost(chance))), spent = 0.0
+  var costs = Map.of(chances.sorted(), chance => (chance, @cost(chance))), spent = 0.0
   spec var done: List<Axis> = []
   while cheapest(costs) is some(chance) {
     invariant are_distinct(done) and @is_average_of(old self, done)
@@ -549,9 +550,7 @@ fn axes_ending_in(last: Axis, axes: [Axis]) -> List<Axis> {
   claim ends_in(result, last)
   claim every axis: Axis { result.has(axis) == (axis == last or axes.has(axis)) }
 
-  var others = axes.filter(axis => axis != last).sorted()
-  others.dedup()
-  others + [last]
+  in_order(axes.filter(axis => axis != last)) + [last]
 }
 
 fn Elimination.product(self, factors: [Factor], axes: [Axis]) -> Factor {

@@ -9,6 +9,7 @@ import ./axis {
 import ./budget
 import ./elimination { Choices, Elimination, TooLarge, axes_in, fits }
 import ./factor { Factor, is_first_highest }
+import ./forecast { Forecast, Story, is_allowed_by }
 import ./fraction { Fraction }
 import ./full_tree { Diagram, is_ascending }
 import ./network { Network, is_declared }
@@ -27,7 +28,10 @@ internal fn solve(network: Network, max_cells: Size) -> Solution {
 
   optimum = optimize(network, network.timeline, max_cells)
   turns = network.timeline.turns()
-  policies = turns.map(turn => policy(network, turn, optimum.choices[turn], max_cells))
+  columns = turns.map(turn => optimum.choices[turn].axes)
+  ranks = network.timeline.ranks(columns.map(axes => axes.map(axis => axis.variable)))
+  forecast = Forecast(possibilities(network, ranks, max_cells), columns, max_cells)
+  policies = turns.map(turn => policy(network, forecast, turn, optimum.choices[turn]))
   offers = turns.filter(turn => network.timeline.is_offer(turn))
   (purchases, expected_spend) = budget.purchases(network, offers, optimum.choices, max_cells)
   Solution { expected_payoff: optimum.expected_payoff, policies, purchases, expected_spend }
@@ -272,14 +276,15 @@ fn by_first_sight(chances: [Axis], timeline: Timeline) -> Map<Size?, List<Axis>>
   free.group_by(chance => timeline.observed_before(chance.variable))
 }
 
-fn policy(network: Network, turn: Size, best: Choices, max_cells: Size) -> Policy {
+fn policy(network: Network, forecast: Forecast, turn: Size, best: Choices) -> Policy {
+  proved require is_story_of(Diagram.of(network), forecast.story)
   proved require is_solved(Diagram.of(network), turn, best)
   claim if succeeds { is_policy(network, turn, result) }
 
   variable = network.variables[turn]
   options = if network.timeline.is_offer(turn) { purchase_options } else { variable.states }
   known = best.axes.map(axis => network.variables[axis.variable])
-  is_possible = possible_situations(network, best.axes, max_cells)
+  is_possible = possible_situations(network, forecast, best.axes)
   named = Policy {
     decision: variable.name,
     depends_on: known.map(each => each.name),
@@ -320,50 +325,48 @@ fn named_choices(
 }
 
 // Says of each combination of states, in reading order, whether any choices could bring it about.
-// It counts the ways, treating decisions like chance. Only a table's zeros matter for that, so one
-// that has none is trimmed to nothing.
-fn possible_situations(network: Network, axes: [Axis], max_cells: Size) -> List<Bool> {
-  proved require are_distinct(axes) and every axis in axes { is_declared(network.variables, axis) }
+fn possible_situations(network: Network, forecast: Forecast, axes: [Axis]) -> List<Bool> {
+  proved require are_distinct(axes) and is_story_of(Diagram.of(network), forecast.story)
   claim if succeeds { are_possible(Diagram.of(network), axes, result) }
 
-  spec diagram = Diagram.of(network)
-  involved = axes_behind(network, network.timeline, axes.map(axis => axis.variable))
-  chances = chances_among(involved, network.timeline)
-  supports = supports_of(network, chances, max_cells)
-  others = involved.filter(axis => not axes.has(axis))
-  proof supports_are_weights(diagram, involved, chances, supports)
-
-  spec weights = supports
-  var elimination = Elimination(supports, [], max_cells)
-  proof tree.same_when_averaged(others, elimination.odds(), :odds(weights))
-  elimination.average_over_all(others)
-  ways = elimination.joint_weights(axes)
+  ways = forecast.odds_of(axes)
   is_possible = ways.values.map(count => not count.is_zero())
-  proof ways_show_what_is_possible(diagram, chances, weights, others, ways, is_possible)
+  proof ways_show_what_is_possible(Diagram.of(network), forecast.story, ways, is_possible)
   is_possible
 }
 
-fn supports_of(network: Network, chances: [Axis], max_cells: Size) -> List<Factor> {
+// The story in which a decision can go any way. Only a table's zeros matter for what's possible, so
+// one that has none is trimmed to nothing.
+fn possibilities(network: Network, take ranks: List<Int>, max_cells: Size) -> Story {
   spec diagram = Diagram.of(network)
 
-  proved require every chance in chances { diagram.is_chance(chance) }
-  claim if succeeds { are_supports(result, diagram.tables_of(chances)) }
+  proved require network.timeline.is_ranked_by(ranks)
+  claim if succeeds { is_story_of(diagram, result) }
 
-  var supports = List<Factor>()
-  for at, chance in chances {
-    invariant are_supports(supports, diagram.tables_of(chances[..at]))
+  var tables = Map<Axis, List<Factor>>()
+  for at, variable in network.variables {
+    invariant every axis: Axis {
+      tables.has(axis) == (diagram.is_chance(axis) and axis.variable < at)
+    }
 
-    // A table that the user wrote is read in place, since this runs for every policy.
-    supports.push(
-      if network.probabilities.get(chance.variable) is some(table) {
-        table.support()
-      } else {
-        table_of(network, chance, max_cells).support()
-      }
-    )
+    invariant every axis, each in tables {
+      diagram.is_chance(axis) and each.size == 1 and is_support(each[0], diagram.table_of(axis))
+    }
+
+    if network.timeline.is_decision(at) { continue }
+    tables[variable.axis] = [table_of(network, variable.axis, max_cells).support().trimmed()]
   }
 
-  supports
+  story = Story { tables, ranks }
+  proof supports_tell_the_story(diagram, story)
+  story
+}
+
+// Whether a story allows just what can happen.
+spec fn is_story_of(diagram: Diagram, story: Story) -> Bool {
+  story.has_weights()
+    and story.is_causal()
+    and every world: States { story.allows(world) == diagram.can_happen(world) }
 }
 
 // Whether the marked cells of a table over some axes are just those that can come about.

@@ -4,7 +4,7 @@
 // Each variable's turn comes with the last table that mentions it. In a process that's declared day
 // by day, a table then has at most two days of the variables that are being eliminated.
 
-import ./axis { Axis, are_distinct }
+import ./axis { Axis, are_distinct, in_order, rough_cell_count }
 
 // A sweep by each route.
 internal type Sweeps { internal readonly chances: List<Axis>, all: List<Sweep> }
@@ -53,7 +53,7 @@ internal fn Sweeps.new(
   proved require are_distinct(chances)
   claim result.chances == chances
 
-  all = Route.all.map(route => Sweep(route, chances, weights, payoffs, max_cells))
+  all = Route.all.map(route => Sweep(route, route.line_up(chances), weights, payoffs, max_cells))
   Sweeps { chances, all }
 }
 
@@ -74,6 +74,17 @@ internal fn Sweeps.cheaper_than(edit self, cells: F64) -> List<Axis>? {
   best
 }
 
+fn Route.line_up(self, chances: [Axis]) -> List<Axis> {
+  proved require are_distinct(chances)
+  claim is_order_of(result, chances)
+
+  match self {
+    :as_added => chances.sorted()
+    :forward => copy chances
+    :backward => chances.reversed()
+  }
+}
+
 fn Sweep.new(
   route: Route,
   chances: [Axis],
@@ -84,13 +95,12 @@ fn Sweep.new(
   proved require are_distinct(chances)
   claim is_order_of(result.order, chances)
 
-  line = if route is :backward { chances.reversed() } else { copy chances }
-  places = places_in(line)
-  var last_with = Map.of(line, chance => (chance, route.place_of(chance, places) else 0))
+  places = places_in(chances)
+  var last_with = Map.of(chances, chance => (chance, route.place_of(chance, places) else 0))
   for weight in weights { route.note_last(edit last_with, weight, places) }
   for payoff in payoffs { route.note_last(edit last_with, payoff, places) }
 
-  order = line.sorted_by(chance => last_with[chance])
+  order = chances.sorted_by(chance => last_with[chance])
   var sweep = Sweep {
     turns: places_in(order),
     order,
@@ -139,16 +149,14 @@ fn Sweep.count_turn(edit self, chance: Axis) {
   @count_table(others, chance)
   @add_weight(others)
   for payoff in tables.payoffs {
-    var axes = (copy others + payoff.filter(axis => axis != chance)).sorted()
-    axes.dedup()
+    axes = in_order(copy others + payoff.filter(axis => axis != chance))
     @count_table(axes, chance)
     @add_payoff(axes)
   }
 }
 
 fn Sweep.count_table(edit self, others: [Axis], chance: Axis) {
-  var cells = F64(chance.size)
-  for axis in others { cells *= F64(axis.size) }
+  cells = F64(chance.size) * rough_cell_count(others)
   @cost += if cells <= F64(@max_cells) { cells } else { F64.infinity() }
 }
 

@@ -46,7 +46,7 @@ test "a variable that's added late and bears on every day doesn't keep them all 
   weights = List.filled_by(days.size - 1, day => copy days[day..day + 2])
   payoffs = days.map(day => copy [day, late][..])
   expect Sweep(:forward, days, weights, payoffs, 8).order == days
-  expect Sweep(:backward, days + [late], weights, payoffs, 8).order
+  expect Sweep(:backward, [late] + days.reversed(), weights, payoffs, 8).order
     == days[2..].reversed() + [late, days[1], days[0]]
 }
 

@@ -281,98 +281,96 @@ proof fn nothing_is_left(diagram: Diagram, elimination: Elimination) {
 
 // Possible situations.
 
-// Whether some tables are 1 where the chance variables' tables aren't 0, and 0 elsewhere.
-spec fn are_supports(supports: [Factor], tables: [Factor]) -> Bool {
-  supports.size == tables.size and every at, support in supports {
-    support.axes == tables[at].axes and every states: States {
-      support.at(states)
-        == if tables[at].at(states) == Ratio.zero() { Ratio.zero() } else { Ratio.one() }
+// Whether a table is 1 where another isn't 0, and 0 elsewhere, with no more axes.
+spec fn is_support(support: Factor, table: Factor) -> Bool {
+  (every axis in support.axes { table.axes.has(axis) }) and every states: States {
+    support.at(states) == if table.at(states) == Ratio.zero() { Ratio.zero() } else { Ratio.one() }
+  }
+}
+
+spec fn has_supports(diagram: Diagram, story: Story) -> Bool {
+  every axis: Axis {
+    tables = story.tables_of(axis)
+    if diagram.is_chance(axis) {
+      tables.size == 1 and is_support(tables[0], diagram.table_of(axis))
+    } else {
+      tables.size == 0
     }
   }
 }
 
-proof fn supports_are_weights(
-  diagram: Diagram,
-  involved: [Axis],
-  chances: [Axis],
-  supports: [Factor],
-) {
-  require has_its_causes(diagram, involved), is_ascending(chances)
-  require every axis: Axis {
-    chances.has(axis) == (involved.has(axis) and diagram.is_chance(axis))
+proof fn supports_tell_the_story(diagram: Diagram, story: Story) {
+  require has_supports(diagram, story), diagram.timeline.is_ranked_by(story.ranks)
+  claim is_story_of(diagram, story)
+
+  prove every world: States { story.allows(world) == diagram.can_happen(world) } by {
+    supports_allow_alike(diagram, story, diagram.chances(), world)
   }
 
-  require every axis in chances { diagram.is_chance(axis) }
-  require are_supports(supports, diagram.tables_of(chances))
-  claim are_weights(supports) and diagram.is_closed(chances)
-  claim every axis: Axis {
-    if mentions(supports, axis) { involved.has(axis) }
-  }
-
-  claim every states: States {
-    (product_at(supports, states).top == 0)
-      == (product_at(diagram.tables_of(chances), states).top == 0)
+  prove story.allows(diagram.completed([], States.first()))
+  prove every axis: Axis {
+    every cause: Axis {
+      if mentions(story.tables_of(axis), cause) {
+        cause == axis or story.rank_of(cause) < story.rank_of(axis)
+      }
+    }
   } by {
-    tree.sign_of_product(supports, states)
-    tree.sign_of_product(diagram.tables_of(chances), states)
+    diagram.table_facts(axis)
   }
+
+  prove every rank: Int {
+    every start: States {
+      if story.allows_up_to(rank, start) { story.can_go_on(rank, start) }
+    }
+  } by {
+    any_start_can_go_on(diagram, story, rank, start)
+  }
+
+  prove story.is_causal() by { unfold story.is_causal() }
+}
+
+proof fn supports_allow_alike(diagram: Diagram, story: Story, chances: [Axis], world: States) {
+  require has_supports(diagram, story), every axis in chances { diagram.is_chance(axis) }
+  claim (product_at(diagram.tables_of(chances), world).top != 0)
+    == every axis in chances { is_allowed_by(story.tables_of(axis), world) }
 
   diagram.tables_are_weights(chances)
+  tree.sign_of_product(diagram.tables_of(chances), world)
+  prove every at, axis in chances {
+    (diagram.tables_of(chances)[at].at(world).top != 0)
+      == is_allowed_by(story.tables_of(axis), world)
+  }
+}
+
+proof fn any_start_can_go_on(diagram: Diagram, story: Story, rank: Int, start: States) {
+  require has_supports(diagram, story),
+    diagram.timeline.is_ranked_by(story.ranks),
+    story.allows_up_to(rank, start)
+  claim story.can_go_on(rank, start)
+
+  kept = diagram.chances().filter(axis => story.rank_of(axis) <= rank)
+  prove is_ascending(kept)
+  prove every axis: Axis {
+    kept.has(axis) == (diagram.is_chance(axis) and story.rank_of(axis) <= rank)
+  }
+
+  prove diagram.is_closed(kept)
+  supports_allow_alike(diagram, story, kept, start)
+  world = diagram.completed(kept, start)
+  supports_allow_alike(diagram, story, diagram.chances(), world)
+  prove story.allows(world)
 }
 
 proof fn ways_show_what_is_possible(
   diagram: Diagram,
-  chances: [Axis],
-  supports: [Factor],
-  others: [Axis],
+  story: Story,
   ways: Factor,
   is_possible: [Bool],
 ) {
-  require diagram.is_closed(chances), are_weights(supports)
-  require every states: States {
-    (product_at(supports, states).top == 0)
-      == (product_at(diagram.tables_of(chances), states).top == 0)
-  }
-
-  require every axis in ways.axes {
-    not others.has(axis) and (chances.has(axis) or not diagram.is_chance(axis))
-  }
-
-  require every axis: Axis {
-    if mentions(supports, axis) { others.has(axis) or ways.axes.has(axis) }
-  }
-
-  require every states: States {
-    ways.at(states) == averaged(others, :odds(supports)).worth(states)
-  }
-
+  require is_story_of(diagram, story), story.is_shown_by(ways)
   require is_possible.size == ways.values.size
   require every at, count in ways.values { is_possible[at] == (count.top() != 0) }
   claim are_possible(diagram, ways.axes, is_possible)
-
-  prove every states: States {
-    if ways.at(states).top != 0 {
-      any world: States {
-        diagram.can_happen(world) and every axis in ways.axes { world.of(axis) == states.of(axis) }
-      }
-    }
-  } by {
-    world = diagram.completed(chances, tree.likely_leaf(others, supports, states))
-    prove diagram.can_happen(world)
-      and every axis in ways.axes { world.of(axis) == states.of(axis) }
-  }
-
-  prove every states: States {
-    every world: States {
-      if diagram.can_happen(world)
-          and every axis in ways.axes { world.of(axis) == states.of(axis) } {
-        ways.at(states).top != 0
-      }
-    }
-  } by {
-    diagram.parts_can_happen(chances, world)
-    tree.likely_leaf_counts(others, supports, states, world)
-  }
 }
 
 // Policies.

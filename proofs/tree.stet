@@ -301,7 +301,7 @@ internal proof fn even_when_averaged(chances: [Axis], offer: Axis, rest: Tree) {
 
 // Odds that aren't 0.
 
-proof fn sign_of_odds(chances: [Axis], weights: [Factor], states: States) {
+internal proof fn sign_of_odds(chances: [Axis], weights: [Factor], states: States) {
   require are_weights(weights)
   claim averaged(chances, :odds(weights)).worth(states).top >= 0
   decreases chances.size

@@ -1,0 +1,68 @@
+import ./axis { cell_count }
+import ./fraction { Fraction }
+
+fn factor(axes: [Axis], values: [Int]) -> Factor {
+  proved require are_distinct(axes) and values.size == cell_count(axes)
+
+  Factor(axes, values.map(value => Fraction.whole(value)))
+}
+
+fn possible(odds: Factor) -> List<Bool> { odds.values.map(value => not value.is_zero()) }
+
+fn rung(part: Size, day: Size) -> Axis { Axis { variable: 2 * day + part, size: 3 } }
+
+// Some climbers start on the first of three rungs. Each day, each stays or goes up one.
+fn climb(parts: Size, days: Size) -> Story {
+  var tables = Map<Axis, List<Factor>>()
+  for part in 0..parts {
+    tables[rung(part, 0)] = [factor([rung(part, 0)], [1, 0, 0])]
+    for day in 0..days {
+      (today, tomorrow) = (rung(part, day), rung(part, day + 1))
+      tables[tomorrow] = [factor([today, tomorrow], [1, 1, 0, 0, 1, 1, 0, 0, 2])]
+    }
+  }
+
+  Story { tables, ranks: List.filled_by(2 * days + 2, variable => variable / 2) }
+}
+
+test "there's a junction wherever traces meet, and none for a lone question" {
+  story = climb(parts: 1, days: 9)
+  expect story.junctions_of([[rung(0, 9)], [rung(0, 2)], [rung(0, 5)], []], max_cells: 9)
+    == [[rung(0, 2)], [rung(0, 5)]]
+  expect story.junctions_of([[rung(0, 9)]], max_cells: 9).is_empty()
+}
+
+test "a trace stops at the first junction" {
+  forecast = Forecast(climb(parts: 1, days: 9), [[rung(0, 7)], [rung(0, 9)]], max_cells: 9)
+  expect forecast.story.trace([rung(0, 9)], forecast.junctions).1
+    == [rung(0, 7), rung(0, 8), rung(0, 9)]
+}
+
+test "a junction keeps what it rules out" {
+  (first, second) = (rung(0, 1), rung(0, 2))
+  forecast = Forecast(climb(parts: 1, days: 2), [[first], [second, first]], max_cells: 9)
+  expect possible(forecast.odds_of([first])) == [true, true, false]
+  expect possible(forecast.odds_of([second, first]))
+    == [true, false, false, true, true, false, false, true, false]
+}
+
+test "a junction waits until its table fits the limit" {
+  questions: List<List<Axis>> = [[rung(0, 1), rung(1, 1)], [rung(0, 2), rung(1, 2)]]
+  story = climb(parts: 2, days: 2)
+  expect story.junctions_of(questions, max_cells: 9) == [questions[0]]
+  expect story.junctions_of(questions, max_cells: 8) == [[rung(0, 0)]]
+}
+
+test "a junction that takes too large a table to reach is left out" {
+  forecast = Forecast(climb(parts: 1, days: 2), [[rung(0, 1)], [rung(0, 2)]], max_cells: 3)
+  expect forecast.junctions.is_empty()
+  expect possible(forecast.odds_of([rung(0, 0)])) == [true, false, false]
+}
+
+test "a question goes back to the start if a junction would make it too large" {
+  (first, second) = ([rung(0, 1), rung(1, 1)], [rung(0, 2), rung(1, 2)])
+  story = climb(parts: 2, days: 2)
+  forecast = Forecast(story, [first, second], max_cells: 9)
+  expect story.odds_of(second, forecast.junctions, max_cells: 9) fails TooLarge
+  expect possible(forecast.odds_of(second)) == List.filled(9, true)
+}

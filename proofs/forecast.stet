@@ -1,0 +1,141 @@
+part of forecast
+
+proof fn nothing_leads_from_itself(story: Story, axes: [Axis], front: [Axis]) {
+  require every axis in axes { front.has(axis) }
+  claim story.leads_to(axes, [], front)
+
+  unfold story.leads_to(axes, [], front)
+}
+
+proof fn junction_leads_from_the_start(
+  story: Story,
+  axes: [Axis],
+  tables: [Factor],
+  junction: Factor,
+) {
+  require if story.is_causal() {
+    story.leads_to(axes, tables, junction.axes) and story.is_shown_by(junction)
+  }
+
+  claim if story.is_causal() { story.leads_to(axes, tables + [junction], []) }
+
+  unfold story.leads_to(axes, tables, junction.axes)
+  unfold story.leads_to(axes, tables + [junction], [])
+}
+
+proof fn causes_lead_to_their_effect(
+  story: Story,
+  axes: [Axis],
+  tables: [Factor],
+  front: [Axis],
+  latest: Axis,
+  earlier: [Axis],
+) {
+  spec more = story.tables_of(latest)
+
+  require every axis in front { story.rank_of(axis) <= story.rank_of(latest) }
+  require every axis: Axis {
+    earlier.has(axis) == (axis != latest and (front.has(axis) or mentions(more, axis)))
+  }
+
+  require if story.is_causal() { story.leads_to(axes, tables, front) }
+
+  claim if story.is_causal() { story.leads_to(axes, tables + more, earlier) }
+
+  if not story.is_causal() { return }
+  prove every states: States {
+    every world: States {
+      if is_allowed_by(more, states)
+          and story.allows(world)
+          and every axis in earlier { world.of(axis) == states.of(axis) } {
+        story.can_arise(front, states)
+      }
+    }
+  } by {
+    an_effect_can_follow(story, front, latest, states, world)
+  }
+
+  unfold story.leads_to(axes, tables, front)
+  unfold story.leads_to(axes, tables + more, earlier)
+}
+
+// The latest variable can be put in any state that its causes allow, and the world goes on from
+// there.
+proof fn an_effect_can_follow(
+  story: Story,
+  front: [Axis],
+  latest: Axis,
+  states: States,
+  world: States,
+) {
+  require story.is_causal(), story.allows(world), is_allowed_by(story.tables_of(latest), states)
+  require every axis in front { story.rank_of(axis) <= story.rank_of(latest) }
+  require every axis: Axis {
+    if axis != latest and (front.has(axis) or mentions(story.tables_of(latest), axis)) {
+      world.of(axis) == states.of(axis)
+    }
+  }
+
+  claim story.can_arise(front, states)
+
+  unfold story.is_causal()
+  rank = story.rank_of(latest)
+  start = world.set(latest, states.of(latest))
+  prove every axis: Axis {
+    if story.rank_of(axis) <= rank { is_allowed_by(story.tables_of(axis), start) }
+  } by {
+    allowed_alike(story.tables_of(axis), start, if axis == latest { states } else { world })
+  }
+
+  prove story.allows_up_to(rank, start)
+  prove story.can_go_on(rank, start)
+}
+
+proof fn allowed_alike(tables: [Factor], a: States, b: States) {
+  require every axis: Axis { a.of(axis) == b.of(axis) or not mentions(tables, axis) }
+  claim is_allowed_by(tables, a) == is_allowed_by(tables, b)
+
+  prove every table in tables { table.at(a) == table.at(b) } by { table.ignores_other_axes(a, b) }
+}
+
+proof fn sums_show_what_can_arise(story: Story, weights: [Factor], others: [Axis], odds: Factor) {
+  require are_weights(weights), every axis in odds.axes { not others.has(axis) }
+  require every axis: Axis {
+    if mentions(weights, axis) { others.has(axis) or odds.axes.has(axis) }
+  }
+
+  require every states: States {
+    odds.at(states) == averaged(others, :odds(weights)).worth(states)
+  }
+
+  require if story.is_causal() { story.leads_to(odds.axes, weights, []) }
+  claim are_weights([odds])
+  claim if story.is_causal() { story.is_shown_by(odds) }
+
+  prove every states: States { odds.at(states).top >= 0 } by {
+    tree.sign_of_odds(others, weights, states)
+  }
+
+  if not story.is_causal() { return }
+  prove any world: States { story.allows(world) } by { unfold story.is_causal() }
+  unfold story.leads_to(odds.axes, weights, [])
+  prove every states: States {
+    if odds.at(states).top != 0 { story.can_arise(odds.axes, states) }
+  } by {
+    leaf = tree.likely_leaf(others, weights, states)
+    tree.sign_of_product(weights, leaf)
+    prove story.can_arise([], leaf)
+    prove story.can_arise(odds.axes, leaf)
+  }
+
+  prove every states: States {
+    every world: States {
+      if story.allows(world) and every axis in odds.axes { world.of(axis) == states.of(axis) } {
+        odds.at(states).top != 0
+      }
+    }
+  } by {
+    tree.sign_of_product(weights, world)
+    tree.likely_leaf_counts(others, weights, states, world)
+  }
+}
