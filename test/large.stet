@@ -4,7 +4,7 @@
 import influence {
   Fraction, Network, Problem, Row, possible_observations, solve, value_of_observing,
 }
-import ./networks { Added, daily_process, insurance, ratio, shop, sides, stock }
+import ./networks { Added, daily_process, insurance, ratio, ring, shop, sides, stock }
 
 data Wrong { network: Text }
 data TooSlow { job: Text, took: Duration, allowed: Duration }
@@ -192,13 +192,14 @@ fn check(name: Str, is_right: fn() -> Bool fails Problem) {
   Console.print("{name}: {(Clock.monotonic() - start).ms()} ms")
 }
 
-// The fastest of three runs, since a busy machine can delay any one.
+// The fastest of three runs, since a busy machine can delay any one. A long run needs no other.
 fn time_of(job: fn() fails Problem) -> Duration {
   var fastest = 24h
   for _ in 0..3 {
     start = Clock.monotonic()
     job()
     fastest = min(fastest, Clock.monotonic() - start)
+    if fastest > 1s { break }
   }
 
   fastest
@@ -374,6 +375,25 @@ fn check_stock() {
   check_solving_keeps_up("365 days of orders", year, "Demand 0", before: "Order 0")
 }
 
+fn check_ring() {
+  for offers in Added.all {
+    check("3 days of peeks, added {offers}", () => {
+      solve(ring(3, offers)).expected_payoff == ratio(438_485, 177_147)
+    })
+
+    check("20 days of peeks, added {offers}", () => {
+      solution = solve(ring(20, offers), max_cells: 50_000)
+      chances = solution.purchases.map(purchase => purchase.probability)
+      rounded(solution.expected_payoff) == "18.100941"
+        and rounded(solution.expected_spend) == "1.147273"
+        and chances[..2] == [ratio(2, 3), ratio(2_788, 6_561)]
+        and rounded(chances[19]) == "0.020345"
+    })
+  }
+
+  check_solving_keeps_up("60 days of peeks", ring(60, :late), "1 on 1", before: "Guess 0")
+}
+
 fn check_daily_processes() {
   for seed in 0..6 {
     network = daily_process(u64(seed), days: 400)
@@ -450,4 +470,5 @@ fn main() {
   check_shop()
   check_daily_processes()
   check_stock()
+  check_ring()
 }

@@ -54,6 +54,39 @@ pub fn insurance(count: Int, days: Int, loss: Int, decision: Added) -> Network {
   network
 }
 
+// Each day you see eight voters, and guess what the first will say next. Changing your guess costs
+// 1/4, and so does a peek at the answer.
+pub fn ring(days: Int, offers: Added) -> Network {
+  var network = Network.new()
+  add_first_voters(edit network, 8)
+  for day in 0..days {
+    guess = "Guess {day}"
+    add_voters(edit network, 8, day + 1, [-1, 0, 1])
+    network.add_decision(guess, sides)
+    for at in 0..8 { network.observe("{at} on {day}", before: guess) }
+    network.add_payoff("Prize {day}", [guess, "0 on {day + 1}"], by_agreement("1", "0"))
+    if day > 0 {
+      network.add_payoff("Fee {day}", [guess, "Guess {day - 1}"], by_agreement("0", "-1/4"))
+    }
+
+    if offers is :early { add_peek(edit network, "0 on {day + 1}", day) }
+  }
+
+  if offers is :late {
+    for day in 0..days { add_peek(edit network, "0 on {day + 1}", day) }
+  }
+
+  network
+}
+
+fn by_agreement(same: Str, different: Str) -> List<Row> {
+  sides.flat_map(a => sides.map(b => Row([a, b], [if a == b { same } else { different }])))
+}
+
+fn add_peek(edit network: Network, chance: Str, day: Int) {
+  network.add_offer("Peek {day}", chance, before: "Guess {day}", price: "1/4")
+}
+
 fn numbers_below(count: Int) -> List<Text> { List.filled_by(count, number => "{number}") }
 
 // A shop orders once, buys at 3 and sells at 5. Each demand is as likely as the others.
