@@ -396,8 +396,17 @@ fn check_ring() {
 
 fn check_daily_processes() {
   for seed in 0..6 {
-    network = daily_process(u64(seed), days: 400)
+    network = daily_process(u64(seed), parts: 1 + seed % 2, days: 400, offers: none)
     check_solving_keeps_up("daily process {seed}", network, "Luck 0", before: "Decision 0")
+  }
+}
+
+fn check_daily_offers() {
+  for seed in 0..4 {
+    offers = Added.all[seed % 2]
+    network = daily_process(u64(seed), parts: 1, days: 1_500, offers)
+    name = "daily process {seed}, with offers added {offers}"
+    check_solving_keeps_up(name, network, "Luck 0", before: "Decision 0")
   }
 }
 
@@ -469,6 +478,7 @@ fn main() {
   check_insurance()
   check_shop()
   check_daily_processes()
+  check_daily_offers()
   check_stock()
   check_ring()
 }

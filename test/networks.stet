@@ -69,11 +69,11 @@ pub fn ring(days: Int, offers: Added) -> Network {
       network.add_payoff("Fee {day}", [guess, "Guess {day - 1}"], by_agreement("0", "-1/4"))
     }
 
-    if offers is :early { add_peek(edit network, "0 on {day + 1}", day) }
+    if offers is :early { add_peek(edit network, day) }
   }
 
   if offers is :late {
-    for day in 0..days { add_peek(edit network, "0 on {day + 1}", day) }
+    for day in 0..days { add_peek(edit network, day) }
   }
 
   network
@@ -83,8 +83,8 @@ fn by_agreement(same: Str, different: Str) -> List<Row> {
   sides.flat_map(a => sides.map(b => Row([a, b], [if a == b { same } else { different }])))
 }
 
-fn add_peek(edit network: Network, chance: Str, day: Int) {
-  network.add_offer("Peek {day}", chance, before: "Guess {day}", price: "1/4")
+fn add_peek(edit network: Network, day: Int) {
+  network.add_offer("Peek {day}", "0 on {day + 1}", before: "Guess {day}", price: "1/4")
 }
 
 fn numbers_below(count: Int) -> List<Text> { List.filled_by(count, number => "{number}") }
@@ -179,12 +179,11 @@ pub fn Draft.add_payoff(edit self, given: [Text]) {
   @network.add_payoff("{given}", given, rows)
 }
 
-// Each day's decision sees one or two parts, and is a bet on that day's luck. A part follows itself
+// Each day's decision sees all the parts, and is a bet on that day's luck. A part follows itself
 // and another, and maybe the decision or the luck. There may be a fee that links one decision to
 // the next.
-pub fn daily_process(seed: u64, days: Int) -> Network {
+pub fn daily_process(seed: u64, parts: Int, days: Int, offers: Added?) -> Network {
   var draft = Draft(seed)
-  parts = 1 + draft.rng.below(2)
   has_fees = draft.rng.below(2) == 0
   for part in 0..parts { draft.add_chance("{part} on 0", 3, []) }
   for day in 0..days {
@@ -199,7 +198,16 @@ pub fn daily_process(seed: u64, days: Int) -> Network {
 
     draft.add_payoff([decision, luck, "{draft.rng.below(parts)} on {day + 1}"])
     if has_fees and day > 0 { draft.add_payoff(["Decision {day - 1}", decision]) }
+    if offers == :early { add_tip(edit draft.network, day) }
+  }
+
+  if offers == :late {
+    for day in 0..days { add_tip(edit draft.network, day) }
   }
 
   draft.network
+}
+
+fn add_tip(edit network: Network, day: Int) {
+  network.add_offer("Tip {day}", "Luck {day}", before: "Decision {day}", price: "1/2")
 }
