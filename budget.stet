@@ -1,8 +1,9 @@
 // How likely each offer is to be bought when the policies are followed.
 
 import ./axis { Axis, States, are_distinct, cell_count, cell_splits }
-import ./elimination { Choices, Elimination, TooLarge, axes_in, fits }
+import ./elimination { Choices, TooLarge, axes_in, fits }
 import ./factor { Factor }
+import ./forecast { Forecast, Story }
 import ./fraction { Fraction }
 import ./full_tree { Diagram }
 import ./network { Network, is_declared }
@@ -13,20 +14,26 @@ import ./solver { is_solved, table_of }
 import ./tree { are_weights, mentions }
 
 // Returns a purchase for each of these offers, and the expected spend on them all. `choices` has
-// those of every decision and offer, by its number.
+// those of every decision and offer, by its number, and `ranks` puts each above its policy's
+// columns.
 internal fn purchases(
   network: Network,
   offers: [Size],
   choices: Map<Size, Choices>,
+  ranks: [Int],
   max_cells: Size,
 ) -> (List<Purchase>, Fraction) {
   proved require are_choices(network, choices)
   proved require every offer in offers { network.offers.has(offer) }
   claim if succeeds { is_budget(network, offers, result.0, result.1) }
 
+  buys = offers.map(offer => buying(choices[offer]))
+  story = story_behind(network, choices, axes_in(buys), ranks, max_cells)
+  forecast = Forecast(story, buys.map(each => each.axes), :odds, max_cells)
+
   var purchases = List<Purchase>(), spend = Fraction.whole(0)
-  for offer in offers {
-    probability = chance_of_buying(network, choices, offer, max_cells)
+  for at, offer in offers {
+    probability = forecast.average_of(buys[at])
     spend = spend.add(probability.mul(network.offers[offer].price))
     purchases.push(Purchase { offer: network.variables[offer].name, probability })
   }
@@ -61,36 +68,39 @@ spec fn are_choices(network: Network, choices: Map<Size, Choices>) -> Bool {
   every turn, best in choices { is_solved(Diagram.of(network), turn, best) }
 }
 
-// With the policies followed, every variable is a chance variable. So this is the average of a
-// payoff that's 1 for `buy` and 0 for `skip`, over all that leads to the choice.
-fn chance_of_buying(
+// A payoff that's 1 for `buy` and 0 for `skip`, so its average is the chance of buying.
+fn buying(best: Choices) -> Factor {
+  proved require best.are_among(2)
+  claim every axis in result.axes { best.axes.has(axis) }
+
+  Factor(best.axes, best.options.map(option => Fraction.whole(option))).trimmed()
+}
+
+// With the policies followed, every variable is a chance variable. This has the tables of some
+// variables, and of all that leads to them.
+fn story_behind(
   network: Network,
   choices: Map<Size, Choices>,
-  offer: Size,
+  axes: [Axis],
+  ranks: [Int],
   max_cells: Size,
-) -> Fraction {
+) -> Story {
   proved require are_choices(network, choices)
+  proved require every axis in axes { is_declared(network.variables, axis) }
+  claim if succeeds { result.has_weights() }
 
-  best = choices[offer]
-  buys = Factor(best.axes, best.options.map(option => Fraction.whole(option))).trimmed()
-  var weights = List<Factor>(), involved = Set<Axis>(), waiting = copy buys.axes
+  var tables = Map<Axis, List<Factor>>(), waiting = copy axes
   while waiting.pop() is some(axis) {
-    invariant are_weights(weights)
-      and every each in waiting { is_declared(network.variables, each) }
-    invariant every each: Axis {
-      if mentions(weights, each) or buys.axes.has(each) { involved.has(each) or waiting.has(each) }
-    }
+    invariant every _, weights in tables { are_weights(weights) }
+    invariant every each in waiting { is_declared(network.variables, each) }
 
-    if involved.has(axis) { continue }
-    involved.add(axis)
-    tables = weights_of(network, choices, axis, max_cells)
-    waiting.extend(axes_in(tables))
-    weights.append(tables)
+    if tables.has(axis) { continue }
+    weights = weights_of(network, choices, axis, max_cells)
+    waiting.extend(axes_in(weights))
+    tables[axis] = weights
   }
 
-  var elimination = Elimination(weights, [buys], max_cells)
-  elimination.average_over_all(involved.keys().sorted())
-  elimination.expected_payoff()
+  Story { tables, ranks }
 }
 
 // The tables whose product is proportional to the chance of each of a variable's states.
@@ -112,7 +122,7 @@ fn weights_of(
   }
 
   proof Diagram.of(network).tables_are_weights([axis])
-  table = table_of(network, axis, max_cells)
+  table = table_of(network, axis, max_cells).trimmed()
   best = choices.get(axis.variable) else return [table]
   [table, following(best, axis, max_cells, (option, state) => goes_with(axis, option, state))]
 }

@@ -11,7 +11,7 @@ import sorted { SortedMap }
 import ./axis { Axis, States, are_distinct, in_order, rough_cell_count }
 import ./elimination { Elimination, TooLarge, axes_in }
 import ./factor { Factor }
-import ./ratio { Ratio }
+import ./fraction { Fraction }
 import ./tree { are_weights, averaged, mentions, product_at }
 
 // Each variable's tables are over itself and some of a lower rank, and their product is in
@@ -92,8 +92,16 @@ internal type Forecast {
 }
   claim @story.has_weights() and @story.has_junctions(@junctions)
 
+// What a junction keeps. Whether each state is possible takes far shorter numbers than its odds.
+internal type Detail = possibility | odds
+
 // Gets ready for questions about each of these lists of variables.
-internal fn Forecast.new(take story: Story, questions: [List<Axis>], max_cells: Size) -> Forecast {
+internal fn Forecast.new(
+  take story: Story,
+  questions: [List<Axis>],
+  detail: Detail,
+  max_cells: Size,
+) -> Forecast {
   proved require story.has_weights()
   claim identical(result.story, story)
 
@@ -103,7 +111,7 @@ internal fn Forecast.new(take story: Story, questions: [List<Axis>], max_cells: 
 
     // The questions can do without a junction that it takes too large a table to reach.
     odds = story.odds_of(in_order(axes), junctions, max_cells) catch TooLarge(_) { continue }
-    junctions[odds.axes] = odds.support()
+    junctions[odds.axes] = if detail is :possibility { odds.support() } else { odds }
   }
 
   Forecast { story, junctions, max_cells }
@@ -120,6 +128,27 @@ internal fn Forecast.odds_of(self, axes: [Axis]) -> Factor {
   @story.odds_of(axes, @junctions, @max_cells) catch TooLarge(_) {
     @story.odds_of(axes, Map(), @max_cells)
   }
+}
+
+// What a payoff comes to on average, if the junctions have kept their odds.
+internal fn Forecast.average_of(self, payoff: Factor) -> Fraction {
+  @story.average_of(payoff, @junctions, @max_cells) catch TooLarge(_) {
+    @story.average_of(payoff, Map(), @max_cells)
+  }
+}
+
+fn Story.average_of(
+  self,
+  payoff: Factor,
+  junctions: Map<List<Axis>, Factor>,
+  max_cells: Size,
+) -> Fraction {
+  proved require @has_weights() and @has_junctions(junctions)
+
+  (weights, involved) = @trace(payoff.axes, junctions)
+  var elimination = Elimination(weights, [payoff], max_cells)
+  elimination.average_over_all(involved)
+  elimination.expected_payoff()
 }
 
 fn Story.odds_of(

@@ -33,14 +33,16 @@ test "there's a junction wherever traces meet, and none for a lone question" {
 }
 
 test "a trace stops at the first junction" {
-  forecast = Forecast(climb(parts: 1, days: 9), [[rung(0, 7)], [rung(0, 9)]], max_cells: 9)
+  forecast =
+    Forecast(climb(parts: 1, days: 9), [[rung(0, 7)], [rung(0, 9)]], :possibility, max_cells: 9)
   expect forecast.story.trace([rung(0, 9)], forecast.junctions).1
     == [rung(0, 7), rung(0, 8), rung(0, 9)]
 }
 
 test "a junction keeps what it rules out" {
   (first, second) = (rung(0, 1), rung(0, 2))
-  forecast = Forecast(climb(parts: 1, days: 2), [[first], [second, first]], max_cells: 9)
+  forecast =
+    Forecast(climb(parts: 1, days: 2), [[first], [second, first]], :possibility, max_cells: 9)
   expect possible(forecast.odds_of([first])) == [true, true, false]
   expect possible(forecast.odds_of([second, first]))
     == [true, false, false, true, true, false, false, true, false]
@@ -54,7 +56,8 @@ test "a junction waits until its table fits the limit" {
 }
 
 test "a junction that takes too large a table to reach is left out" {
-  forecast = Forecast(climb(parts: 1, days: 2), [[rung(0, 1)], [rung(0, 2)]], max_cells: 3)
+  forecast =
+    Forecast(climb(parts: 1, days: 2), [[rung(0, 1)], [rung(0, 2)]], :possibility, max_cells: 3)
   expect forecast.junctions.is_empty()
   expect possible(forecast.odds_of([rung(0, 0)])) == [true, false, false]
 }
@@ -62,7 +65,17 @@ test "a junction that takes too large a table to reach is left out" {
 test "a question goes back to the start if a junction would make it too large" {
   (first, second) = ([rung(0, 1), rung(1, 1)], [rung(0, 2), rung(1, 2)])
   story = climb(parts: 2, days: 2)
-  forecast = Forecast(story, [first, second], max_cells: 9)
+  forecast = Forecast(story, [first, second], :possibility, max_cells: 9)
   expect story.odds_of(second, forecast.junctions, max_cells: 9) fails TooLarge
   expect possible(forecast.odds_of(second)) == List.filled(9, true)
+}
+
+test "an average is the same from a junction as from the start, whichever fits" {
+  (first, second) = ([rung(0, 1), rung(1, 1)], [rung(0, 3), rung(1, 3)])
+  forecast = Forecast(climb(parts: 2, days: 3), [first, second], :odds, max_cells: each(9, 100))
+
+  // Each is on the top rung half of the time.
+  both_on_top = factor(second, [0, 0, 0, 0, 0, 0, 0, 0, 1])
+  expect forecast.junctions.keys() == [first]
+  expect forecast.average_of(both_on_top) == Fraction.ratio(1, 4)
 }

@@ -30,10 +30,10 @@ internal fn solve(network: Network, max_cells: Size) -> Solution {
   turns = network.timeline.turns()
   columns = turns.map(turn => optimum.choices[turn].axes)
   ranks = network.timeline.ranks(columns.map(axes => axes.map(axis => axis.variable)))
-  forecast = Forecast(possibilities(network, ranks, max_cells), columns, max_cells)
+  forecast = Forecast(possibilities(network, ranks, max_cells), columns, :possibility, max_cells)
   policies = turns.map(turn => policy(network, forecast, turn, optimum.choices[turn]))
   offers = turns.filter(turn => network.timeline.is_offer(turn))
-  (purchases, expected_spend) = budget.purchases(network, offers, optimum.choices, max_cells)
+  (purchases, expected_spend) = budget.purchases(network, offers, optimum.choices, ranks, max_cells)
   Solution { expected_payoff: optimum.expected_payoff, policies, purchases, expected_spend }
 }
 

@@ -360,6 +360,13 @@ internal fn Timeline.ranks(self, needs: [List<Size>]) -> List<Int> {
       every cause in @causes(later) { ranks[cause] < ranks[later] }
     }
 
+    // What's seen together stays together, or the parts of a process would drift days apart. But a
+    // variable with no causes holds nothing back, so it can wait until it's needed.
+    if node.observed_before is some(decision) and not node.is_offer and node.causes.size > 0 {
+      first_turn = @offers_before(decision).first() else decision
+      ranks[variable] = min(ranks[variable], ranks[first_turn] - 1)
+    }
+
     spec before = ranks
     for at, cause in node.causes {
       invariant ranks.size == before.size and every other in 0..ranks.size {

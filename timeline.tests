@@ -81,15 +81,25 @@ test "a revision is refused if something that follows would be known too early" 
   expect timeline.with_ancestors([pests]) == [weather, plant, growth, pests]
 }
 
+fn in_order_of(ranks: [Int]) -> List<Int> {
+  List.filled_by(ranks.size, variable => variable).sorted_by(variable => ranks[variable])
+}
+
 test "a variable ranks as late as it can, but before all that follows from it or needs it" {
   var timeline = farm()
-  timeline.observe(growth, before: spray)
   timeline.add_offer(weather, before: spray)
   timeline.add_offer(pests, before: sell)
 
-  // The growth is known when spraying, but only the sale depends on it.
   (forecast, count) = (7, 8)
-  ranks = timeline.ranks([[], [], [forecast], [], [growth, count]])
-  expect List.filled_by(ranks.size, variable => variable).sorted_by(variable => ranks[variable])
-    == [plant, weather, forecast, spray, pests, count, growth, sell, harvest]
+  expect in_order_of(timeline.ranks([[], [], [forecast], [], [count]]))
+    == [plant, weather, forecast, spray, pests, count, sell, growth, harvest]
+}
+
+test "an observed variable ranks where it's seen, unless it has no causes and can wait" {
+  var timeline = farm()
+  timeline.observe(weather, before: plant)
+  expect in_order_of(timeline.ranks([[], [], [weather]]))[..4] == [plant, spray, weather, sell]
+
+  timeline.observe(growth, before: spray)
+  expect in_order_of(timeline.ranks([[], [], [weather]]))[..4] == [plant, weather, growth, spray]
 }

@@ -80,9 +80,7 @@ pub fn random_model(seed: u64, shape: Shape = small) -> Model {
   for _ in 0..1 + rng.below(shape.most_payoffs) {
     var given = model.random_given(edit rng)
     if rng.below(2) == 0 and rng.choice(bets) is some(bet) { given = [bet.before, bet.chance] }
-    var amounts = Map<List<Int>, Int>()
-    for states in model.combinations(given) { amounts[states] = rng.below(11) - 5 }
-    model.payoffs.push(Payoff { given, amounts })
+    model.add_payoff(given, edit rng)
   }
 
   for observation in model.requests() {
@@ -111,6 +109,25 @@ pub fn Model.with_new_table(take self, chance: Int, edit rng: random.Rng) -> Mod
 
   @variables[chance] = Variable { ..@variables[chance], given, sixths }
   self
+}
+
+// These add a variable with two states, and return its position.
+pub fn Model.add_decision(edit self) -> Int {
+  @variables.push(Variable { is_decision: true, size: 2, given: [], sixths: Map() })
+  @variables.size - 1
+}
+
+pub fn Model.add_chance(edit self, given: [Int], edit rng: random.Rng) -> Int {
+  var sixths = Map<List<Int>, List<Int>>()
+  for states in @combinations(given) { sixths[states] = random_sixths(2, edit rng) }
+  @variables.push(Variable { is_decision: false, size: 2, given, sixths })
+  @variables.size - 1
+}
+
+pub fn Model.add_payoff(edit self, given: [Int], edit rng: random.Rng) {
+  var amounts = Map<List<Int>, Int>()
+  for states in @combinations(given) { amounts[states] = rng.below(11) - 5 }
+  @payoffs.push(Payoff { given, amounts })
 }
 
 fn random_sixths(size: Int, edit rng: random.Rng) -> List<Int> {

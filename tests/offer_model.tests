@@ -3,7 +3,7 @@
 
 import influence { Fraction, Network }
 import random
-import ./model { Model, Payoff, Shape, World, name, pick, random_model, state_name }
+import ./model { Model, Observation, Shape, World, name, pick, random_model, state_name }
 
 // Prices are in sixths, since whole ones would seldom be worth paying.
 pub data Offer { name: Text, chance: Int, before: Int, sixths: Int }
@@ -37,12 +37,36 @@ pub fn random_market(seed: u64) -> Market {
 
     // This bet's stakes depend on what may have been seen by then, so a purchase can too.
     stakes = rng.choice(allowed.filter(each => each.before == request.before)) else request
-    given = Set.of([request.before, request.chance, stakes.chance]).keys()
-    var amounts = Map<List<Int>, Int>()
-    for states in model.combinations(given) { amounts[states] = rng.below(11) - 5 }
-    model.payoffs.push(Payoff { given, amounts })
+    model.add_payoff(Set.of([request.before, request.chance, stakes.chance]).keys(), edit rng)
   }
 
+  Market { model, offers }
+}
+
+// A process of one or two parts, which are seen each day. The day's decision is a bet on some luck
+// that's for sale, and both may bear on the next day. So each purchase hangs on all the earlier
+// ones.
+pub fn random_daily_market(seed: u64) -> Market {
+  var rng = random.new(seed), model = Model { variables: [], payoffs: [], observations: [] }
+  var parts = List<Int>(), offers = List<Offer>()
+  for _ in 0..1 + rng.below(2) { parts.push(model.add_chance([], edit rng)) }
+
+  days = 6 - parts.size
+  for day in 0..days {
+    before = model.add_decision()
+    luck = model.add_chance([], edit rng)
+    for chance in parts { model.observations.push(Observation { chance, before }) }
+    model.add_payoff([before, luck] + parts, edit rng)
+    offers.push(Offer { name: "o{day}", chance: luck, before, sixths: 1 + rng.below(3) })
+    if day == days - 1 { break }
+
+    others = [before, luck] + parts
+    for edit part in parts {
+      part = model.add_chance(Set.of([part, others[rng.below(others.size)]]).keys(), edit rng)
+    }
+  }
+
+  rng.shuffle(edit offers)
   Market { model, offers }
 }
 

@@ -1,6 +1,6 @@
 import influence { Fraction, Purchase, Solution, possible_observations, solve, value_of_observing }
 import ./model { Model, Observation, World, name, state_name }
-import ./offer_model { Market, Past, random_market }
+import ./offer_model { Market, Past, random_daily_market, random_market }
 
 // Each fork has to get the first of its best options, from only what's known there, and each row of
 // a policy has to be for some fork.
@@ -79,6 +79,19 @@ test "so do those of the first 2,000 networks, in which many purchases hang on w
   }
 
   expect uncertain >= 200
+}
+
+test "the budget is true of processes too, where each day's chance builds on the day before" {
+  set_time_limit(120s)
+  var linked = 0
+  for seed in 0..100 {
+    market = random_daily_market(u64(seed))
+    solution = solve(market.network())
+    expect_true_budget(market, solution)
+    if solution.purchases.count(is_uncertain) >= 2 { linked += 1 }
+  }
+
+  expect linked >= 30
 }
 
 test "adding an offer never lowers the payoff" (seed: u64) {
