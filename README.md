@@ -104,14 +104,32 @@ To see how far an estimate can move before the advice does, revise its table and
 - A refused call fails with a `Problem`, which prints as a sentence.
 
 ## Size
-A chain of 2,000 variables, 365 decisions that each observe the current state, or 30 days of inspecting six machines that affect each other, takes about a second or less. `possible_observations` solves the network once for each observation that it lists.
+These times were measured on one core, with an optimized build.
 
-- **Tables grow exponentially with the number of variables that bear on each other.** 17 two-way observations of one hidden cause make a policy of 131,072 rows, in about a second, and each one more doubles that. They cost almost as much if no payoff depends on that cause, so leave such observations out.
-- **An offer costs about as much as observing a variable with one more outcome.** 7 two-way offers about one hidden cause take a few hundredths of a second, 11 take about 2 seconds, and each one more triples that. 1,000 unrelated offers take well under a second. An offer of a variable with n outcomes also needs a table of n × (n + 1) cells.
+| Network | Time | Memory |
+|-|-|-|
+| A chain of 2,000 variables | 0.1 s | 7 MB |
+| 1,460 daily decisions that each see a two-way state | 0.03 s | 7 MB |
+| 30 days of inspecting six machines that affect each other | 0.1 s | 3 MB |
+| Insuring against 30 days of nine unseen voters who sway each other | 0.8 s | 55 MB |
+| A year of daily orders that each see a stock of 0 to 20 | 0.8 s | 480 MB |
+| One order from 500 options, with a demand of 500 outcomes on offer | 0.25 s | 200 MB |
+| 20 days of seeing eight voters, with an offer each day | 0.6 s | 25 MB |
+| 60 days of that | 4 s | 80 MB |
+
+`possible_observations` solves the network once for each observation that it lists.
+
+- **Tables grow exponentially with the number of variables that bear on each other.** 17 two-way observations of one hidden cause make a policy of 131,072 rows, in under a second, and each one more doubles that. They cost almost as much if no payoff depends on that cause, so leave such observations out.
+- **An offer costs about as much as observing a variable with one more outcome,** plus a table of n × (n + 1) cells for n outcomes. With 1,000 outcomes and options, the order above takes 1.2 seconds and 780 MB. 1,000 unrelated offers take well under a second.
+- **But an offer may be skipped, so other evidence of its variable still counts,** and the sizes multiply. 7 two-way offers about one hidden cause take a hundredth of a second, 11 take under a second, and each one more triples that.
+- **A process takes time in step with its days, apart from the fractions getting longer,** if each decision sees the day's state. Two years of orders take 1.7 seconds. The voters' fractions grow fast, so 120 days of them take 14.
+- **Declare a process's chance variables day by day,** rather than one part's whole history at a time. The solver can then follow that order, which can take far smaller tables. A decision costs about the same if it's added after them, and so does an offer.
 - A revision takes about as long as adding its table did. One that changes which decision last influences the variable also takes one pass over the network. Nothing is kept from one `solve` to the next.
-- By default only memory limits this. To get the failure `:too_large` instead of running out, pass `max_cells` to any of the three solving functions.
-- **Declare a process day by day,** rather than one part's whole history at a time. The solver can then follow that order, which can take far smaller tables.
-- `solve` works out each decision's possible situations from the start, so its time grows at least with the square of a process's length: 1,460 daily decisions take about 15 seconds. It does the same for each offer's chance of being bought, so 365 days that each have an offer take about 6 seconds. The valuing functions skip that work.
+
+### Limiting the tables
+By default only memory limits a table's size. Pass `max_cells` to any of the three solving functions, and it fails with `:too_large` before it builds a larger one. A product of tables that's only summed over counts as a table too, less some of its zeros.
+
+**The limit is on each table. It doesn't bound the total, so you can still run out of memory.** Many tables are kept together, and every policy's rows are held at once. With 14 observed witnesses of one hidden coin, 300 guesses at the coin fit a limit of 100,000 cells, but their policies have 16,384 rows each, and take 10 seconds and 3.2 GB.
 
 ## What's proved
 The expected payoff, the policies' choices and the values of observations are proved equal to those of the network's full decision tree, however large the network is. The chances of buying are only tested, and so is the expected spend that follows from them.
@@ -152,7 +170,7 @@ The tree branches on every variable in the order that it becomes known, averages
 - That a call returns at all, without a panic, and in reasonable time and memory.
 - When you get `:too_large`. It's proved to be the only failure of `solve`, or of valuing an allowed observation. It isn't proved that `max_cells` covers every table, and you may get it for a network that smaller tables could solve, since the order of elimination is a heuristic.
 - That the tree means what it should. The proofs take rolling it back as the definition of "best", so they don't show that no other plan earns more, or that following the policies earns the payoff. Tests follow the policies through every outcome, try every plan in small networks, and compare payoffs, rows and values with a separate model on random networks of up to 18 variables, and payoffs and values with known answers on textbook and large ones.
-- That following the policies buys each offer with the chance that's given. On random networks with up to four offers, tests follow the policies through every outcome, and compare the payoff, the chances and the spend. They also compare the rows and the values with a separate model that plays out each purchase.
+- That following the policies buys each offer with the chance that's given. On random networks with up to four offers, tests follow the policies through every outcome, and compare the payoff, the chances and the spend. They also compare the rows and the values with a separate model that plays out each purchase. The budget is checked in the same way on random processes of up to five days, and against known answers on longer ones.
 - That a revised network and one that's built afresh give equal solutions, down to the policies' columns and the chances of buying. Tests revise random networks again and again, and compare the networks themselves after each revision, and their answers at the end.
 - Reading a number or a price from text, printing a fraction, a policy or a refusal, and `to_float`.
 - Which `Problem` a refused call gives, and which known variables a policy has columns for.

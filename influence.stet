@@ -32,7 +32,8 @@ const no_limit = Size.max_items()
 // buy.
 //
 // Tables can grow exponentially with the number of variables that bear on each other. This and the
-// functions below fail with `:too_large` before they would build one of more than `max_cells`.
+// functions below fail with `:too_large` before they would build one of more than `max_cells`. That
+// doesn't bound the total, and every policy's rows are held at once.
 pub fn solve(network: Network, max_cells: Size = no_limit) -> Solution fails Problem {
   claim if succeeds { solver.is_solution(network, result) }
   claim succeeds or fails :too_large(_)

@@ -410,6 +410,19 @@ fn check_daily_offers() {
   }
 }
 
+fn check_limit_is_on_each_table() {
+  check("3 policies of 2^14 rows, under a limit", () => {
+    var network = jury(14)
+    for at in 0..2 { add_guess(edit network, "Guess {at}", "Coin") }
+    solve(network, max_cells: 100_000).expected_payoff == ratio(1_874_813_839_713, 625_000_000_000)
+  })
+
+  check("a policy of 2^17 rows, over that limit", () => {
+    _ = solve(jury(17), max_cells: 100_000) catch :too_large(_) { return true }
+    false
+  })
+}
+
 fn told(take network: Network, chance: Str, before: Str) -> Network {
   network.observe(chance, before)
   network
@@ -481,4 +494,5 @@ fn main() {
   check_daily_offers()
   check_stock()
   check_ring()
+  check_limit_is_on_each_table()
 }
