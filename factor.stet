@@ -149,7 +149,6 @@ internal fn Factor.summed_with(self, other: Factor, take axes: List<Axis>) -> Fa
   }
 
   proof @has_a_run_for_each_cell()
-  proof other.has_a_run_for_each_cell()
   places = List.filled_by(@run_count(), cell => nonzero_places(@run(cell)))
   (mine, theirs) = (positions(@other_axes(), axes), positions(other.other_axes(), axes))
   values = List.filled_by(mine.size, cell => {
@@ -179,8 +178,6 @@ fn nonzero_places(numbers: [Fraction]) -> List<Size> {
 
   var places = List<Size>()
   for at, number in numbers {
-    invariant are_nonzero_places(places, numbers[..at])
-
     if not number.is_zero() { places.push(at) }
   }
 

@@ -329,10 +329,7 @@ fn possible_situations(network: Network, forecast: Forecast, axes: [Axis]) -> Li
   proved require are_distinct(axes) and is_story_of(Diagram.of(network), forecast.story)
   claim if succeeds { are_possible(Diagram.of(network), axes, result) }
 
-  ways = forecast.odds_of(axes)
-  is_possible = ways.values.map(count => not count.is_zero())
-  proof ways_show_what_is_possible(Diagram.of(network), forecast.story, ways, is_possible)
-  is_possible
+  forecast.odds_of(axes).values.map(ways => not ways.is_zero())
 }
 
 // The story in which a decision can go any way. Only a table's zeros matter for what's possible, so

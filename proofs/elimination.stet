@@ -137,7 +137,6 @@ proof fn quotient_is_average(
     prove every state in 0..chance.size { terms[state] == summed[state] } by {
       there = states.set(chance, state)
       ratio.times_associates(joint.guide.at(there), joint.rest.at(there), sum_at(payoffs, there))
-      ratio.commutes(joint.rest.at(there), sum_at(payoffs, there))
     }
 
     prove terms == summed

@@ -44,7 +44,6 @@ proof fn zeros_add_nothing(a: [Fraction], b: [Fraction], start: Int, end: Int) {
   zeros_add_nothing(a, b, start, end - 1)
   ratio.identities(b[end - 1].value())
   ratio.identities(Ratio.sum(terms[..start]))
-  prove terms[..end][..end - 1] == terms[..end - 1]
 }
 
 // Whether each value in a block equals the one that's `step` before it.

@@ -3,8 +3,6 @@ part of forecast
 proof fn nothing_leads_from_itself(story: Story, axes: [Axis], front: [Axis]) {
   require every axis in axes { front.has(axis) }
   claim story.leads_to(axes, [], front)
-
-  unfold story.leads_to(axes, [], front)
 }
 
 proof fn junction_leads_from_the_start(
@@ -18,9 +16,6 @@ proof fn junction_leads_from_the_start(
   }
 
   claim if story.is_causal() { story.leads_to(axes, tables + [junction], []) }
-
-  unfold story.leads_to(axes, tables, junction.axes)
-  unfold story.leads_to(axes, tables + [junction], [])
 }
 
 proof fn causes_lead_to_their_effect(
@@ -54,9 +49,6 @@ proof fn causes_lead_to_their_effect(
   } by {
     an_effect_can_follow(story, front, latest, states, world)
   }
-
-  unfold story.leads_to(axes, tables, front)
-  unfold story.leads_to(axes, tables + more, earlier)
 }
 
 // The latest variable can be put in any state that its causes allow, and the world goes on from
@@ -78,7 +70,6 @@ proof fn an_effect_can_follow(
 
   claim story.can_arise(front, states)
 
-  unfold story.is_causal()
   rank = story.rank_of(latest)
   start = world.set(latest, states.of(latest))
   prove every axis: Axis {
@@ -87,7 +78,6 @@ proof fn an_effect_can_follow(
     allowed_alike(story.tables_of(axis), start, if axis == latest { states } else { world })
   }
 
-  prove story.allows_up_to(rank, start)
   prove story.can_go_on(rank, start)
 }
 
@@ -118,13 +108,11 @@ proof fn sums_show_what_can_arise(story: Story, weights: [Factor], others: [Axis
 
   if not story.is_causal() { return }
   prove any world: States { story.allows(world) } by { unfold story.is_causal() }
-  unfold story.leads_to(odds.axes, weights, [])
   prove every states: States {
     if odds.at(states).top != 0 { story.can_arise(odds.axes, states) }
   } by {
     leaf = tree.likely_leaf(others, weights, states)
     tree.sign_of_product(weights, leaf)
-    prove story.can_arise([], leaf)
     prove story.can_arise(odds.axes, leaf)
   }
 

@@ -361,18 +361,6 @@ proof fn any_start_can_go_on(diagram: Diagram, story: Story, rank: Int, start: S
   prove story.allows(world)
 }
 
-proof fn ways_show_what_is_possible(
-  diagram: Diagram,
-  story: Story,
-  ways: Factor,
-  is_possible: [Bool],
-) {
-  require is_story_of(diagram, story), story.is_shown_by(ways)
-  require is_possible.size == ways.values.size
-  require every at, count in ways.values { is_possible[at] == (count.top() != 0) }
-  claim are_possible(diagram, ways.axes, is_possible)
-}
-
 // Policies.
 
 spec fn are_aligned(
