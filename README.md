@@ -60,7 +60,7 @@ Say what's for sale, and `solve` plans the purchases and the decisions together.
   Console.print("{solution.expected_spend}")  // 52/5
 ```
 
-- Before a decision, its free observations come first, and then its offers, once each, in the order that they were added. You see a bought result at once, and pay only when you buy.
+- Before a decision, its free observations come first, whenever they were declared, and then its offers, once each, in the order that they were added. You see a bought result at once, and pay only when you buy.
 - Each offer has a policy, with the options `skip` and `buy`. A tie goes to `skip`.
 - In a later policy, an offer's column holds the outcome that was seen, or `not bought`.
 - An observation's value is still what you'd gain by having it for free, so it includes any price saved. Here the survey's is 2.
@@ -89,7 +89,7 @@ To see how far an estimate can move before the advice does, revise its table and
 |-|-|
 | `network.add_decision(name, options)` | Adds a decision. They're made in the order that they're added. |
 | `network.add_chance(name, outcomes, given, rows)` | Adds an uncertain event. It needs a row for each combination of the `given` variables' states, and each row has to add up to exactly 1. |
-| `network.revise_chance(name, given, rows)` | Replaces a chance variable's table, which is checked as in `add_chance`. It's also refused if a `given` variable wasn't added before this one, or if something would then be observed or offered before a decision that influences it. Payoffs and prices can't be revised. |
+| `network.revise_chance(name, given, rows)` | Replaces a chance variable's table, which is checked as in `add_chance`. It's also refused if a `given` variable wasn't added before this one, or if something would then be observed or offered before a decision that influences it. Decisions, offers and payoffs can't be revised. |
 | `network.add_payoff(name, given, rows)` | Adds a payoff, with one number in each row. Payoffs are added up, so a cost is negative. |
 | `network.observe(chance, before)` | Makes a chance variable known at a decision. It's refused if that decision, or a later one, influences the variable. |
 | `network.add_offer(name, chance, before, price)` | Lets you pay to learn a chance variable just before a decision. It's refused if `observe` would be, if the price is negative or isn't a number, if the name is taken, or if the variable has an outcome called `not bought`. An offer's name can't be given to a table, observed or offered, or stand for a decision in `before`. |
@@ -99,6 +99,7 @@ To see how far an estimate can move before the advice does, revise its table and
 | `possible_observations(network)` | Lists each allowed observation that isn't made yet, with its `value`. Values don't add up: to price two together, `observe` both in a copy of the network and solve it. |
 
 - **Nothing is forgotten.** A decision knows every earlier choice, observation and bought result.
+- When options tie, a policy takes the one that was listed first.
 - A table can only be given variables that have already been added.
 - Numbers are written like `-70`, `0.25` or `1/3`. For computed ones, write `Row { when, numbers }` with `Fraction`s, which have `whole`, `ratio`, `parse`, `add`, `sub`, `mul`, `div`, `is_less_than` and `to_float`.
 - A refused call fails with a `Problem`, which prints as a sentence.
