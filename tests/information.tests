@@ -16,6 +16,19 @@ test "a test's result can't be had before choosing to test" {
   )
 }
 
+test "observing, valuing or offering too early is refused by naming the last decision in the way" {
+  var network = Network.new()
+  options: List<Text> = ["yes", "no"]
+  network.add_decision("Plant", options)
+  network.add_decision("Spray", options)
+  rows = options.flat_map(plant => options.map(spray => Row([plant, spray], ["1/2", "1/2"])))
+  network.add_chance("Crop", ["good", "bad"], ["Plant", "Spray"], rows)
+
+  expect network.observe("Crop", before: "Plant") fails :influenced("Crop", "Spray")
+  expect value_of_observing(network, "Crop", before: "Plant") fails :influenced("Crop", "Spray")
+  expect network.add_offer("Tip", "Crop", "Plant", "1") fails :influenced("Crop", "Spray")
+}
+
 test "every observation that Monty Hall's contestant could make is valued" {
   lines =
     possible_observations(monty_hall()).map(each => "{each.chance} {each.before} {each.value}")

@@ -141,6 +141,67 @@ test "the budget has each offer's chance of being bought, in the order that they
   expect budget(with_lease(late_price: "6")) == "Early 0, Late 1, spend 6"
 }
 
+test "a free poll is skipped once a trial has shown the demand" {
+  var network = launch()
+  network.add_offer("Trial", "Demand", before: "Launch", price: "0")
+  network.add_offer("Poll", "Survey", before: "Launch", price: "0")
+  solution = solve(network)
+  expect solution.expected_payoff == number("40")
+  expect budget(network) == "Trial 1, Poll 0, spend 0"
+  expect "{solution.policies[1]}" == """
+    Trial       -> Poll
+    high        -> skip
+    low         -> skip
+    not bought  -> buy
+    """
+}
+
+test "an offer of a sure thing is skipped, and its other outcomes get no rows" {
+  var network = launch()
+  network.revise_chance("Demand", [], [Row([], ["1", "0"])])
+  network.add_offer("Trial", "Demand", before: "Launch", price: "0")
+  solution = solve(network)
+  expect solution.expected_payoff == number("100") and solution.choose("Trial", Map()) == "skip"
+  expect "{solution.policies[1]}" == """
+    Trial       -> Launch
+    high        -> yes
+    not bought  -> yes
+    """
+
+  answer = solution.choose("Launch", Map.of_pairs([("Trial", "low")])) catch e { "{e}" }
+  expect answer == "the situation [low] can't arise at Launch"
+}
+
+test "columns are in the order that they were added, whether they're offered or observed" {
+  var network = launch()
+  is_poll_first = each(false, true)
+  if is_poll_first {
+    network.add_offer("Poll", "Survey", before: "Launch", price: "2")
+  }
+
+  rows = [Row(["high"], ["0.9", "0.1"]), Row(["low"], ["1/3", "2/3"])]
+  network.add_chance("Rumor", ["good", "bad"], ["Demand"], rows)
+  network.observe("Rumor", before: "Launch")
+  if not is_poll_first {
+    network.add_offer("Poll", "Survey", before: "Launch", price: "2")
+  }
+
+  solution = solve(network)
+  expect solution.expected_payoff == number("2096/75")
+  expect "{solution.policies[0]}" == "Rumor  -> Poll\ngood   -> buy\nbad    -> skip"
+  expect budget(network) == "Poll 14/25, spend 28/25"
+  expect solution.policies[1].depends_on
+    == if is_poll_first { ["Poll", "Rumor"] } else { ["Rumor", "Poll"] }
+}
+
+test "an offer's names are compared exactly, so demand isn't Demand" {
+  var network = launch()
+  expect network.add_offer("Trial", "demand", "Launch", "5") fails :unknown_variable("demand")
+  network.add_offer("demand", "Demand", before: "Launch", price: "5.")
+  expect solve(network).expected_payoff == number("35")
+  expect budget(network) == "demand 1, spend 5"
+}
+
 test "seven surveys are bought one by one, until the answer is clear enough" {
   surveys = List.filled_by(7, at => "S{at + 1}")
   var network = launch(surveys)

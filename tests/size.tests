@@ -35,6 +35,11 @@ test "a caller can limit the size of the tables" {
   expect possible_observations(network, max_cells: 64).size == 2
 }
 
+test "even an empty network needs one cell" {
+  expect solve(Network.new(), max_cells: 0) fails :too_large(0)
+  expect solve(Network.new(), max_cells: 1).expected_payoff == number("0")
+}
+
 test "a table that no machine could hold is refused, and not begun" {
   count = each(50, 62, 63, 200)
   expect solve(bet(witnesses: count, heard: count)) fails :too_large(_)
