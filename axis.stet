@@ -64,6 +64,18 @@ internal fn in_order(axes: [Axis]) -> List<Axis> {
   sorted
 }
 
+internal spec fn ends_in(axes: [Axis], last: Axis) -> Bool {
+  are_distinct(axes) and axes.size > 0 and axes[axes.size - 1] == last
+}
+
+// Lists each axis once, in the order that its variable was added, but with `last` at the end.
+internal fn axes_ending_in(last: Axis, axes: [Axis]) -> List<Axis> {
+  claim ends_in(result, last)
+  claim every axis: Axis { result.has(axis) == (axis == last or axes.has(axis)) }
+
+  in_order(axes.filter(axis => axis != last)) + [last]
+}
+
 // About how many cells a table has, for weighing costs. It's a float because it can be
 // astronomical.
 internal fn rough_cell_count(axes: [Axis]) -> F64 {

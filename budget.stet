@@ -1,17 +1,18 @@
 // How likely each offer is to be bought when the policies are followed.
 
 import ./axis { Axis, States, are_distinct, cell_count, cell_splits }
-import ./elimination { Choices, TooLarge, axes_in, fits }
-import ./factor { Factor }
+import ./elimination { Choices }
+import ./factor { Factor, axes_in, mentions }
 import ./forecast { Forecast, Story }
 import ./fraction { Fraction }
 import ./full_tree { Diagram }
+import ./limit { TooLarge, fits }
 import ./network { Network, is_declared }
 import ./offer { goes_with }
 import ./ratio { Ratio }
 import ./solution { Purchase }
 import ./solver { is_solved, table_of }
-import ./tree { are_weights, mentions }
+import ./tree { are_weights }
 
 // Returns a purchase for each of these offers, and the expected spend on them all. `choices` has
 // those of every decision and offer, by its number, and `ranks` puts each above its policy's

@@ -3,16 +3,17 @@
 
 part proofs/elimination
 
-import ./axis { Axis, States, are_distinct, cell_count, cell_of, cell_splits, in_order }
-import ./factor { Factor, Operation, is_first_highest, products }
+import ./axis { Axis, States, are_distinct, axes_ending_in, cell_count, cell_of, ends_in, in_order }
+import ./factor { Factor, axes_in, is_first_highest, mentions, products }
 import ./fraction { Fraction }
+import ./limit { TooLarge }
 import ./offer { is_overruling, overruling }
 import ./pool { Pool }
 import ./ratio { Ratio }
 import ./sweep { Sweeps, is_order_of }
 import ./tree {
-  Tree, are_weights, are_worth_the_same, averaged, combined_at, mentions, product_at, skip_or_buy,
-  sum_at,
+  Tree, are_weights, are_worth_the_same, averaged, one_table_combines_to_itself, parts_of,
+  product_at, skip_or_buy, sum_at,
 }
 
 // For any states of the variables that are left, the product of the weights is proportional to how
@@ -77,9 +78,6 @@ internal spec fn Elimination.is_purchase_of(
       if @mentions(axis) or choices.axes.has(axis) { earlier.mentions(axis) and axis != offer }
     }
 }
-
-// The only way that eliminating can fail.
-internal data TooLarge {}
 
 // The best option for each combination of some variables' states, in reading order.
 internal data Choices { axes: List<Axis>, options: List<Size> }
@@ -295,7 +293,7 @@ fn Elimination.average_over(edit self, chance: Axis) -> Set<Axis> {
   spec taken = weights
   guide = best_guide(weights, payoffs)
   joint = @joint(weights, guide, chance)
-  totals = @summed(joint.guide, joint.rest, joint.axes)
+  totals = limit.summed(joint.guide, joint.rest, joint.axes, @max_cells)
   proof totals_are_odds(taken, joint, totals, chance)
   averages = @averages(payoffs, joint, totals, chance)
   touched = Set.of(copy joint.axes + axes_in(averages))
@@ -344,8 +342,8 @@ fn Elimination.joint(self, take weights: List<Factor>, guide: Size?, chance: Axi
   proof parts_of(all, guides, others)
   Joint {
     axes,
-    guide: @product(guides, axes_ending_in(chance, axes_in(guides))),
-    rest: @product(others, axes_ending_in(chance, axes_in(others))),
+    guide: limit.product(guides, axes_ending_in(chance, axes_in(guides)), @max_cells),
+    rest: limit.product(others, axes_ending_in(chance, axes_in(others)), @max_cells),
   }
 }
 
@@ -432,9 +430,9 @@ fn Elimination.average(self, group: Group, joint: Joint, totals: Factor, chance:
   claim if succeeds { are_averages([result], group.payoffs, joint, totals, chance) }
 
   axes = axes_ending_in(chance, copy joint.rest.axes + axes_in(group.payoffs))
-  var weighted = @sum(group.payoffs, axes)
+  var weighted = limit.sum(group.payoffs, axes, @max_cells)
   weighted.merge(joint.rest, :multiply)
-  var average = @summed(joint.guide, weighted, group.axes)
+  var average = limit.summed(joint.guide, weighted, group.axes, @max_cells)
 
   // A total of 0 means that these states can't occur together, so any payoff will do for them.
   average.merge(totals, :divide)
@@ -456,7 +454,7 @@ internal fn Elimination.maximize_over(edit self, decision: Axis) -> Choices {
   payoffs = @payoffs.extract(decision)
   spec rest = self
   proof parts_of(before.payoffs.tables(), @payoffs.tables(), payoffs)
-  total = @sum(payoffs, axes_ending_in(decision, axes_in(payoffs)))
+  total = limit.sum(payoffs, axes_ending_in(decision, axes_in(payoffs)), @max_cells)
   (best, options) = total.maximized()
   choices = Choices { axes: best.axes, options }
   spec gained = best
@@ -522,7 +520,7 @@ internal fn Elimination.expected_payoff(self) -> Fraction {
     }
   }
 
-  @sum(@payoffs.factors(), []).values[0]
+  limit.sum(@payoffs.factors(), [], @max_cells).values[0]
 }
 
 // The product of the weights, once these axes are all that's left.
@@ -532,109 +530,5 @@ internal fn Elimination.joint_weights(self, axes: [Axis]) -> Factor {
     result.axes == axes and every states: States { result.at(states) == @odds().worth(states) }
   }
 
-  @product(@weights.factors(), axes)
-}
-
-internal fn axes_in(factors: [Factor]) -> List<Axis> {
-  claim every axis: Axis { result.has(axis) == mentions(factors, axis) }
-
-  factors.flat_map(factor => factor.axes)
-}
-
-spec fn ends_in(axes: [Axis], last: Axis) -> Bool {
-  are_distinct(axes) and axes.size > 0 and axes[axes.size - 1] == last
-}
-
-// Lists each axis once, in the order that its variable was added, but with `last` at the end.
-fn axes_ending_in(last: Axis, axes: [Axis]) -> List<Axis> {
-  claim ends_in(result, last)
-  claim every axis: Axis { result.has(axis) == (axis == last or axes.has(axis)) }
-
-  in_order(axes.filter(axis => axis != last)) + [last]
-}
-
-fn Elimination.product(self, factors: [Factor], axes: [Axis]) -> Factor {
-  proved require covers(axes, factors)
-  claim if succeeds {
-    result.axes == axes
-      and every states: States { result.at(states) == product_at(factors, states) }
-  }
-
-  @combined(factors, axes, :multiply)
-}
-
-fn Elimination.sum(self, factors: [Factor], axes: [Axis]) -> Factor {
-  proved require covers(axes, factors)
-  claim if succeeds {
-    result.axes == axes and every states: States { result.at(states) == sum_at(factors, states) }
-  }
-
-  @combined(factors, axes, :add)
-}
-
-spec fn covers(axes: [Axis], factors: [Factor]) -> Bool {
-  are_distinct(axes) and every axis: Axis { axes.has(axis) or not mentions(factors, axis) }
-}
-
-// Sums the product of two tables along the last of its axes. For the limit, that product counts as
-// a table, less the cells where `guide` is 0.
-fn Elimination.summed(self, guide: Factor, other: Factor, axes: [Axis]) -> Factor {
-  spec chance = axes[axes.size - 1]
-
-  proved require axes.size > 0 and are_distinct(axes)
-  proved require ends_in(guide.axes, chance) and ends_in(other.axes, chance)
-  proved require every axis: Axis {
-    if guide.axes.has(axis) or other.axes.has(axis) { axes.has(axis) }
-  }
-
-  claim if succeeds {
-    result.axes == axes[..axes.size - 1] and every states: States {
-      result.at(states)
-        == Ratio.sum(products(guide.along(chance, states), other.along(chance, states)))
-    }
-  }
-
-  left = axes[..axes.size - 1]
-  beyond = axes.filter(axis => not guide.axes.has(axis))
-  if not fits(left, @max_cells) or not fits(beyond, @max_cells / max(guide.nonzero_count(), 1)) {
-    fail TooLarge {}
-  }
-
-  guide.summed_with(other, left)
-}
-
-// Only this and `summed` make an elimination's tables larger, so they check the limit.
-fn Elimination.combined(self, factors: [Factor], axes: [Axis], operation: Operation) -> Factor {
-  proved require covers(axes, factors) and operation is not :divide
-  claim fails == (cell_count(axes) > @max_cells)
-  claim if succeeds {
-    result.axes == axes
-      and every states: States { result.at(states) == combined_at(operation, factors, states) }
-  }
-
-  if not fits(axes, @max_cells) { fail TooLarge {} }
-
-  if factors.is_empty() {
-    return Factor.constant(Fraction.whole(if operation is :add { 0 } else { 1 })).spread(axes)
-  }
-
-  var all = factors[0].spread(axes)
-  proof one_table_combines_to_itself(factors[0])
-  for at in 1..factors.size { all.merge(factors[at], operation) }
-
-  all
-}
-
-internal fn fits(axes: [Axis], max_cells: Size) -> Bool {
-  claim result == (cell_count(axes) <= max_cells)
-
-  var cells = 1
-  for at, axis in reverse axes {
-    invariant cells == cell_count(axes[at..])
-
-    proof cell_splits(axes, at, States.first())
-    cells = cells.checked_mul(axis.size) else return false
-  }
-
-  cells <= max_cells
+  limit.product(@weights.factors(), axes, @max_cells)
 }

@@ -31,6 +31,16 @@ internal spec fn Factor.along(self, axis: Axis, states: States) -> [Ratio] {
   range_list(0, axis.size).map(state => @at(states.set(axis, state)))
 }
 
+internal spec fn mentions(tables: [Factor], axis: Axis) -> Bool {
+  any table in tables { table.axes.has(axis) }
+}
+
+internal fn axes_in(factors: [Factor]) -> List<Axis> {
+  claim every axis: Axis { result.has(axis) == mentions(factors, axis) }
+
+  factors.flat_map(factor => factor.axes)
+}
+
 internal fn Factor.new(take axes: List<Axis>, take values: List<Fraction>) -> Factor {
   proved require are_distinct(axes) and values.size == cell_count(axes)
   claim result.axes == axes and result.values == values

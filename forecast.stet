@@ -9,10 +9,11 @@ part proofs/forecast
 
 import sorted { SortedMap }
 import ./axis { Axis, States, are_distinct, in_order, rough_cell_count }
-import ./elimination { Elimination, TooLarge, axes_in }
-import ./factor { Factor }
+import ./elimination { Elimination }
+import ./factor { Factor, axes_in, mentions }
 import ./fraction { Fraction }
-import ./tree { are_weights, averaged, mentions, product_at }
+import ./limit { TooLarge }
+import ./tree { are_weights, averaged, product_at }
 
 // Each variable's tables are over itself and some of a lower rank, and their product is in
 // proportion to the chances of its states. One that has none may be in any state. The ranks are by

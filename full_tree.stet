@@ -4,14 +4,14 @@
 part proofs/full_tree
 
 import ./axis { Axis, States, are_distinct }
-import ./factor { Factor }
+import ./factor { Factor, mentions }
 import ./fraction { Fraction }
 import ./network { Network, is_declared, is_distribution }
 import ./ratio { Ratio }
 import ./timeline { Timeline }
 import ./tree {
   Tree, are_weights, are_worth_the_same, averaged, is_matched_by_skipping, is_worth_no_more,
-  mentions, offered, product_at, skip_or_buy,
+  offered, product_at, skip_or_buy,
 }
 
 // A network, with its own timeline or one that has more observations.

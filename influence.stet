@@ -3,9 +3,9 @@
 
 pub module
 
-import ./elimination { TooLarge }
 import ./fraction
 import ./information
+import ./limit { TooLarge }
 import ./network
 import ./problem
 import ./ratio

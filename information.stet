@@ -1,8 +1,8 @@
 // What it would be worth to learn something before choosing.
 
-import ./elimination { TooLarge }
 import ./fraction { Fraction }
 import ./full_tree { Diagram, observing_does_no_harm }
+import ./limit { TooLarge }
 import ./network { Network }
 import ./problem { Problem }
 import ./ratio { Ratio }

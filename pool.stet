@@ -1,8 +1,8 @@
 // A collection of tables that can quickly find the ones that mention a variable.
 
 import ./axis { Axis, States }
-import ./factor { Factor, Operation }
-import ./tree { are_weights, combined_at, mentions }
+import ./factor { Factor, Operation, mentions }
+import ./tree { are_weights, combined_at }
 
 internal type Pool {
   factors: Map<Int, Factor> = Map(),

@@ -7,18 +7,19 @@ import ./axis {
   rank_decides_states, rank_is_cell,
 }
 import ./budget
-import ./elimination { Choices, Elimination, TooLarge, axes_in, fits }
-import ./factor { Factor, is_first_highest }
+import ./elimination { Choices, Elimination }
+import ./factor { Factor, axes_in, is_first_highest, mentions }
 import ./forecast { Forecast, Story, is_allowed_by }
 import ./fraction { Fraction }
 import ./full_tree { Diagram, is_ascending }
+import ./limit { TooLarge, fits }
 import ./network { Network, is_declared }
 import ./offer { purchase_options }
 import ./ratio { Ratio }
 import ./rows { Variable, are_named, axes_of, state_names }
 import ./solution { Policy, Solution }
 import ./timeline { Timeline }
-import ./tree { Tree, are_worth_the_same, are_weights, averaged, mentions, product_at, skip_or_buy }
+import ./tree { Tree, are_weights, are_worth_the_same, averaged, product_at, skip_or_buy }
 
 // The choices are by the number of each decision and offer.
 internal data Optimum { expected_payoff: Fraction, choices: Map<Size, Choices> }

@@ -6,7 +6,7 @@
 part proofs/tree
 
 import ./axis { Axis, States, are_distinct }
-import ./factor { Factor, Operation }
+import ./factor { Factor, Operation, mentions }
 import ./ratio { Ratio }
 
 internal spec type Tree =
@@ -95,10 +95,6 @@ internal spec fn sum_at(tables: [Factor], states: States) -> Ratio {
 internal spec fn combined_at(operation: Operation, tables: [Factor], states: States) -> Ratio {
   last = tables.last() else return if operation is :add { Ratio.zero() } else { Ratio.one() }
   operation.of(combined_at(operation, tables[..tables.size - 1], states), last.at(states))
-}
-
-internal spec fn mentions(tables: [Factor], axis: Axis) -> Bool {
-  any table in tables { table.axes.has(axis) }
 }
 
 internal spec fn are_weights(tables: [Factor]) -> Bool {

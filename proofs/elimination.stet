@@ -1,32 +1,5 @@
 part of elimination
 
-// What follows from splitting some tables into those that are left and those that were taken.
-proof fn parts_of(whole: [Factor], left: [Factor], taken: [Factor]) {
-  require is_permutation(whole, left + taken)
-  claim every states: States {
-    product_at(whole, states) == product_at(left, states).times(product_at(taken, states))
-      and sum_at(whole, states) == sum_at(left, states).plus(sum_at(taken, states))
-  } by {
-    tree.combined_in_any_order(:multiply, whole, left + taken, states)
-    tree.combined_join(:multiply, left, taken, states)
-    tree.combined_join(:add, left, taken, states)
-  }
-
-  claim every axis: Axis {
-    mentions(whole, axis) == (mentions(left, axis) or mentions(taken, axis))
-  }
-
-  claim if are_weights(whole) { are_weights(left) and are_weights(taken) }
-}
-
-proof fn one_table_combines_to_itself(table: Factor) {
-  claim every states: States {
-    product_at([table], states) == table.at(states) and sum_at([table], states) == table.at(states)
-  } by {
-    ratio.identities(table.at(states))
-  }
-}
-
 // Averaging.
 
 spec fn are_totals(totals: Factor, joint: Joint, chance: Axis) -> Bool {

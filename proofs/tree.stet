@@ -64,6 +64,33 @@ internal proof fn combined_in_any_order(
   }
 }
 
+// What follows from splitting some tables into those that are left and those that were taken.
+internal proof fn parts_of(whole: [Factor], left: [Factor], taken: [Factor]) {
+  require is_permutation(whole, left + taken)
+  claim every states: States {
+    product_at(whole, states) == product_at(left, states).times(product_at(taken, states))
+      and sum_at(whole, states) == sum_at(left, states).plus(sum_at(taken, states))
+  } by {
+    combined_in_any_order(:multiply, whole, left + taken, states)
+    combined_join(:multiply, left, taken, states)
+    combined_join(:add, left, taken, states)
+  }
+
+  claim every axis: Axis {
+    mentions(whole, axis) == (mentions(left, axis) or mentions(taken, axis))
+  }
+
+  claim if are_weights(whole) { are_weights(left) and are_weights(taken) }
+}
+
+internal proof fn one_table_combines_to_itself(table: Factor) {
+  claim every states: States {
+    product_at([table], states) == table.at(states) and sum_at([table], states) == table.at(states)
+  } by {
+    ratio.identities(table.at(states))
+  }
+}
+
 internal proof fn combined_ignores(operation: Operation, tables: [Factor], a: States, b: States) {
   require every axis: Axis { a.of(axis) == b.of(axis) or not mentions(tables, axis) }
   claim combined_at(operation, tables, a) == combined_at(operation, tables, b)
