@@ -3,17 +3,17 @@
 
 part proofs/elimination
 
-import ./axis { Axis, States, are_distinct, axes_ending_in, cell_count, cell_of, ends_in, in_order }
-import ./factor { Factor, axes_in, is_first_highest, mentions, products }
+import ./axis { Axis, States, are_distinct, axes_ending_in, cell_count, cell_of }
+import ./factor { Factor, axes_in, is_first_highest, mentions }
 import ./fraction { Fraction }
+import ./joint { Joint, are_averages, are_totals, average_payoffs, totals_are_odds, weighted_along }
 import ./limit { TooLarge }
 import ./offer { is_overruling, overruling }
 import ./pool { Pool }
 import ./ratio { Ratio }
 import ./sweep { Sweeps, is_order_of }
 import ./tree {
-  Tree, are_weights, are_worth_the_same, averaged, one_table_combines_to_itself, parts_of,
-  product_at, skip_or_buy, sum_at,
+  Tree, are_weights, are_worth_the_same, averaged, parts_of, product_at, skip_or_buy, sum_at,
 }
 
 // For any states of the variables that are left, the product of the weights is proportional to how
@@ -292,10 +292,10 @@ fn Elimination.average_over(edit self, chance: Axis) -> Set<Axis> {
 
   spec taken = weights
   guide = best_guide(weights, payoffs)
-  joint = @joint(weights, guide, chance)
+  joint = Joint(weights, guide, chance, @max_cells)
   totals = limit.summed(joint.guide, joint.rest, joint.axes, @max_cells)
   proof totals_are_odds(taken, joint, totals, chance)
-  averages = @averages(payoffs, joint, totals, chance)
+  averages = average_payoffs(payoffs, joint, totals, chance, @max_cells)
   touched = Set.of(copy joint.axes + axes_in(averages))
 
   spec replaced = [totals]
@@ -304,47 +304,6 @@ fn Elimination.average_over(edit self, chance: Axis) -> Set<Axis> {
   @weights.add_all([totals])
   proof averaging_keeps_worth(old self, rest, self, joint, payoffs, replaced[0], gained, chance)
   touched
-}
-
-// The product of a chance variable's weights, kept as two tables. If one is mostly zeros, as an
-// offer's is, their product would be far larger than the work that it takes to sum it.
-data Joint { axes: List<Axis>, guide: Factor, rest: Factor }
-
-spec fn Joint.at(self, states: States) -> Ratio { @guide.at(states).times(@rest.at(states)) }
-
-spec fn Joint.along(self, chance: Axis, states: States) -> [Ratio] {
-  products(@guide.along(chance, states), @rest.along(chance, states))
-}
-
-spec fn Joint.is_for(self, chance: Axis) -> Bool {
-  ends_in(@axes, chance)
-    and ends_in(@guide.axes, chance)
-    and ends_in(@rest.axes, chance)
-    and every axis: Axis {
-      @axes.has(axis) == (@guide.axes.has(axis) or @rest.axes.has(axis))
-    }
-}
-
-fn Elimination.joint(self, take weights: List<Factor>, guide: Size?, chance: Axis) -> Joint {
-  proved require if guide is some(at) { at < weights.size }
-  claim if succeeds {
-    result.is_for(chance)
-      and (every axis: Axis {
-        result.axes.has(axis) == (axis == chance or mentions(weights, axis))
-      })
-      and every states: States { result.at(states) == product_at(weights, states) }
-  }
-
-  spec all = weights
-  axes = axes_ending_in(chance, axes_in(weights))
-  var others = take weights
-  guides: List<Factor> = if guide is some(at) { [others.remove(at)] } else { [] }
-  proof parts_of(all, guides, others)
-  Joint {
-    axes,
-    guide: limit.product(guides, axes_ending_in(chance, axes_in(guides)), @max_cells),
-    rest: limit.product(others, axes_ending_in(chance, axes_in(others)), @max_cells),
-  }
 }
 
 // Picks the weight that leaves the least work, as a share of all the tables' product. Its zeros are
@@ -360,84 +319,6 @@ fn best_guide(weights: [Factor], payoffs: [Factor]) -> Size? {
 
     rest + F64(weight.nonzero_count()) / F64(weight.values.size)
   })
-}
-
-// Averages some payoffs over a chance variable, where `totals` is `joint` summed along it.
-fn Elimination.averages(
-  self,
-  payoffs: [Factor],
-  joint: Joint,
-  totals: Factor,
-  chance: Axis,
-) -> List<Factor> {
-  proved require joint.is_for(chance) and are_totals(totals, joint, chance)
-  claim if succeeds { are_averages(result, payoffs, joint, totals, chance) }
-
-  // Payoffs that would come out over the same axes are averaged as one.
-  groups = grouped(payoffs, joint.axes, chance)
-  var averages = List<Factor>()
-  spec var done: List<Factor> = []
-  proof no_payoffs_need_no_averages(joint, totals, chance)
-  for at, group in groups {
-    invariant done == groups[..at].flat_map(each => each.payoffs)
-
-    average = @average(group, joint, totals, chance)
-    proof averages_join(averages, done, average, group.payoffs, joint, totals, chance)
-    spec done = done + group.payoffs
-    averages.push(average)
-  }
-
-  proof averages_in_any_order(averages, done, payoffs, joint, totals, chance)
-  averages
-}
-
-// Some payoffs, and all the axes that it takes to average them.
-data Group { axes: List<Axis>, payoffs: List<Factor> }
-
-spec fn Group.is_for(self, joint: [Axis], chance: Axis) -> Bool {
-  ends_in(@axes, chance) and every axis: Axis {
-    @axes.has(axis) == (axis == chance or joint.has(axis) or mentions(@payoffs, axis))
-  }
-}
-
-fn grouped(payoffs: [Factor], joint: [Axis], chance: Axis) -> List<Group> {
-  claim is_permutation(result.flat_map(group => group.payoffs), payoffs)
-  claim every group in result { group.is_for(joint, chance) }
-
-  var groups = List<Group>(), places = Map<List<Axis>, Size>()
-  for at, payoff in payoffs {
-    invariant is_permutation(groups.flat_map(group => group.payoffs), payoffs[..at])
-    invariant every axes, place in places { place < groups.size and groups[place].axes == axes }
-
-    axes = axes_ending_in(chance, copy joint + payoff.axes)
-    spec before = groups
-    if places.get(axes) is some(place) {
-      groups[place].payoffs.push(payoff)
-      proof one_group_grows(before, groups, place, payoff)
-    } else {
-      places[axes] = groups.size
-      groups.push(Group { axes, payoffs: [payoff] })
-    }
-  }
-
-  groups
-}
-
-fn Elimination.average(self, group: Group, joint: Joint, totals: Factor, chance: Axis) -> Factor {
-  proved require joint.is_for(chance)
-    and are_totals(totals, joint, chance)
-    and group.is_for(joint.axes, chance)
-  claim if succeeds { are_averages([result], group.payoffs, joint, totals, chance) }
-
-  axes = axes_ending_in(chance, copy joint.rest.axes + axes_in(group.payoffs))
-  var weighted = limit.sum(group.payoffs, axes, @max_cells)
-  weighted.merge(joint.rest, :multiply)
-  var average = limit.summed(joint.guide, weighted, group.axes, @max_cells)
-
-  // A total of 0 means that these states can't occur together, so any payoff will do for them.
-  average.merge(totals, :divide)
-  proof quotient_is_average(average, weighted, group.payoffs, joint, totals, chance)
-  average
 }
 
 // Eliminates a decision. Everything that isn't known when it's made has to be gone already.
