@@ -78,9 +78,14 @@ internal fn axes_ending_in(last: Axis, axes: [Axis]) -> List<Axis> {
 
 // About how many cells a table has, for weighing costs. It's a float because it can be
 // astronomical.
-internal fn rough_cell_count(axes: [Axis]) -> F64 {
+internal fn rough_cell_count(axes: [Axis]) -> F64 { rough_cell_count_where(axes, _ => true) }
+
+internal fn rough_cell_count_where(axes: [Axis], is_counted: fn(Axis) -> Bool) -> F64 {
   var cells = 1.0
-  for axis in axes { cells *= F64(axis.size) }
+  for axis in axes {
+    if is_counted(axis) { cells *= F64(axis.size) }
+  }
+
   cells
 }
 

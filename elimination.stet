@@ -9,9 +9,9 @@ import ./fraction { Fraction }
 import ./joint { Joint, are_averages, are_totals, average_payoffs, totals_are_odds, weighted_along }
 import ./limit { TooLarge }
 import ./offer { is_overruling, overruling }
+import ./planner { Planner, best_guide, is_order_of }
 import ./pool { Pool }
 import ./ratio { Ratio }
-import ./sweep { Sweeps, is_order_of }
 import ./tree {
   Tree, are_weights, are_worth_the_same, averaged, parts_of, product_at, skip_or_buy, sum_at,
 }
@@ -164,19 +164,68 @@ fn Elimination.absorb(edit self, part: Elimination) {
   proof tables_make_a_whole(self, old self, part, weights, payoffs)
 }
 
-// It usually pays to take the cheapest variable next. But that eats into a long process at many
-// places, and joining up the gaps takes far larger tables than a sweep from one end would have. So
-// it's tried on a copy, and given up if it's going to cost more than a sweep.
+// Cheapest-first is tried on a copy, so that a sweep can start again from here.
 fn Elimination.average_in_a_good_order(edit self, chances: [Axis]) {
   proved require are_distinct(chances)
   claim if succeeds { @is_average_of(old self, chances) }
 
-  var sweeps = Sweeps(chances, @weights.axis_lists(), @payoffs.axis_lists(), @max_cells)
   var trial = copy self
-  order = trial.average_cheapest_first(chances, edit sweeps) else {
-    self = trial
-    return
+  match trial.try_cheapest_first(chances) {
+    :finished => self = trial
+    :gave_up(sweep) => {
+      @average_in_order(sweep)
+      proof tree.averaged_in_any_order(sweep, chances, (old self).odds())
+      proof tree.averaged_in_any_order(sweep, chances, (old self).outcomes())
+    }
   }
+}
+
+// An attempt that gives up stops partway, and has the order of a sweep that would do better.
+type Attempt = finished | gave_up(sweep: List<Axis>)
+
+fn Elimination.try_cheapest_first(edit self, chances: [Axis]) -> Attempt {
+  proved require are_distinct(chances)
+  claim if succeeds {
+    match result {
+      :finished => @is_average_of(old self, chances)
+      :gave_up(sweep) => is_order_of(sweep, chances)
+    }
+  }
+
+  var planner = Planner(chances, @weights, @payoffs, @max_cells)
+  spec var done: List<Axis> = []
+  while planner.take_cheapest() is some(chance) {
+    invariant planner.chances() == chances
+    invariant are_distinct(done) and @is_average_of(old self, done)
+    invariant every axis: Axis {
+      if chances.has(axis) {
+        planner.is_left(axis) != done.has(axis)
+      } else {
+        not planner.is_left(axis) and not done.has(axis)
+      }
+    }
+
+    if planner.cheaper_sweep() is some(sweep) { return :gave_up(sweep) }
+
+    spec before = self
+    changed = @average_over(chance) catch TooLarge(e) {
+      sweep = planner.sweep_that_fits() else fail e
+      return :gave_up(sweep)
+    }
+
+    proof averages_chain(old self, before, self, done, chance)
+    spec done = [chance] + done
+    planner.update_costs(changed, @weights, @payoffs)
+  }
+
+  proof tree.averaged_in_any_order(done, chances, (old self).odds())
+  proof tree.averaged_in_any_order(done, chances, (old self).outcomes())
+  :finished
+}
+
+fn Elimination.average_in_order(edit self, order: [Axis]) {
+  proved require are_distinct(order)
+  claim if succeeds { @is_average_of(old self, order) }
 
   spec var done: List<Axis> = []
   for at, chance in order {
@@ -188,96 +237,8 @@ fn Elimination.average_in_a_good_order(edit self, chances: [Axis]) {
     spec done = [chance] + done
   }
 
-  proof tree.averaged_in_any_order(done, chances, (old self).odds())
-  proof tree.averaged_in_any_order(done, chances, (old self).outcomes())
-}
-
-// If a sweep would do better, this stops partway and returns its order.
-fn Elimination.average_cheapest_first(
-  edit self,
-  chances: [Axis],
-  edit sweeps: Sweeps,
-) -> List<Axis>? {
-  proved require are_distinct(chances) and sweeps.chances == chances
-  claim if succeeds {
-    if result is some(order) {
-      is_order_of(order, chances)
-    } else {
-      @is_average_of(old self, chances)
-    }
-  }
-
-  var costs = Map.of(chances.sorted(), chance => (chance, @cost(chance))), spent = 0.0
-  spec var done: List<Axis> = []
-  while cheapest(costs) is some(chance) {
-    invariant are_distinct(done) and @is_average_of(old self, done)
-    invariant every axis: Axis {
-      if chances.has(axis) {
-        costs.has(axis) != done.has(axis)
-      } else {
-        not costs.has(axis) and not done.has(axis)
-      }
-    }
-
-    spent += costs[chance]
-    if sweeps.cheaper_than(spent) is some(order) { return order }
-
-    _ = costs.swap_remove(chance)
-    spec before = self
-    neighbors = @average_over(chance) catch TooLarge(e) {
-      if sweeps.cheaper_than(F64.infinity()) is some(order) { return order }
-      fail e
-    }
-
-    proof averages_chain(old self, before, self, done, chance)
-    spec done = [chance] + done
-    spec left = costs
-    for neighbor in neighbors {
-      invariant every axis: Axis { costs.has(axis) == left.has(axis) }
-
-      if costs.has(neighbor) { costs[neighbor] = @cost(neighbor) }
-    }
-  }
-
-  proof tree.averaged_in_any_order(done, chances, (old self).odds())
-  proof tree.averaged_in_any_order(done, chances, (old self).outcomes())
-  none
-}
-
-fn cheapest(costs: Map<Axis, F64>) -> Axis? {
-  claim if result is some(chance) { costs.has(chance) } else { costs.is_empty() }
-
-  var best: Axis? = none, lowest = F64.infinity()
-  for chance, cost in costs {
-    if best is none or cost < lowest {
-      best = chance
-      lowest = cost
-    }
-  }
-
-  best
-}
-
-// About how many cells it would take to eliminate a variable. It's a float because it can be
-// astronomical, and it affects no result.
-fn Elimination.cost(self, chance: Axis) -> F64 {
-  var joint_axes = Set.of([chance])
-  @weights.each_mentioning(chance, weight => joint_axes.extend(weight.axes))
-
-  var joint_cells = 1.0
-  for axis in joint_axes { joint_cells *= F64(axis.size) }
-
-  var total = joint_cells
-  @payoffs.each_mentioning(chance, payoff => {
-    var cells = joint_cells
-    for axis in payoff.axes {
-      if not joint_axes.has(axis) { cells *= F64(axis.size) }
-    }
-
-    total += cells
-  })
-
-  total
+  proof tree.averaged_in_any_order(done, order, (old self).odds())
+  proof tree.averaged_in_any_order(done, order, (old self).outcomes())
 }
 
 // Eliminates a chance variable, and returns the axes of the tables that this replaced.
@@ -304,21 +265,6 @@ fn Elimination.average_over(edit self, chance: Axis) -> Set<Axis> {
   @weights.add_all([totals])
   proof averaging_keeps_worth(old self, rest, self, joint, payoffs, replaced[0], gained, chance)
   touched
-}
-
-// Picks the weight that leaves the least work, as a share of all the tables' product. Its zeros are
-// passed over, and the axes that only it has stay out of the rest. This affects no result.
-fn best_guide(weights: [Factor], payoffs: [Factor]) -> Size? {
-  var uses = Map<Axis, Int>()
-  for axis in axes_in(weights) + axes_in(payoffs) { uses.increment(axis) }
-  weights.find_min_by(weight => {
-    var rest = 1.0
-    for axis in weight.axes {
-      if uses[axis] == 1 { rest /= F64(axis.size) }
-    }
-
-    rest + F64(weight.nonzero_count()) / F64(weight.values.size)
-  })
 }
 
 // Eliminates a decision. Everything that isn't known when it's made has to be gone already.

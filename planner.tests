@@ -21,6 +21,12 @@ fn week(max_cells: Size) -> Sweep {
   )
 }
 
+test "an estimate counts each axis once, and the variable's own even if no weight mentions it" {
+  estimate = Estimate(monday, Set.of([season, monday]))
+  expect estimate.joint_cells == 8.0 and estimate.payoff_cells([season, monday, umbrella]) == 24.0
+  expect Estimate(monday, Set()).joint_cells == 2.0
+}
+
 test "a variable waits for the last table that mentions it" {
   expect week(max_cells: 100).order == [monday, tuesday, season, wednesday]
   expect Sweep(:as_added, [season, monday], [[season, tuesday], [monday]], [], 100).order
