@@ -59,7 +59,7 @@ internal spec fn Diagram.worths_at(self, turn: Size, world: States) -> [Ratio] {
 
   axis = @network.variables[turn].axis
   if not @timeline.is_offer(turn) { return @tree_from(turn + 1).along(axis, world) }
-  decision = @timeline.observed_before(turn) else return []
+  decision = @timeline.first_seen_at(turn) else return []
   at = @timeline.offers_before(decision).find(turn) else return []
   skip_or_buy(@tree_after(decision, at + 1).along(axis, world))
 }
@@ -97,7 +97,7 @@ internal spec fn Diagram.is_offer(self, axis: Axis) -> Bool {
 }
 
 internal spec fn Diagram.is_seen_before(self, chance: Axis, start: Int) -> Bool {
-  @is_chance(chance) and @timeline.observed_before(chance.variable) is some(first) and first < start
+  @is_chance(chance) and @timeline.first_seen_at(chance.variable) is some(first) and first < start
 }
 
 internal spec fn Diagram.chances(self) -> [Axis] {
@@ -109,7 +109,7 @@ internal spec fn Diagram.chances(self) -> [Axis] {
 }
 
 internal spec fn Diagram.is_first_seen(self, chance: Axis, decision: Size?) -> Bool {
-  @is_chance(chance) and @timeline.observed_before(chance.variable) == decision
+  @is_chance(chance) and @timeline.first_seen_at(chance.variable) == decision
 }
 
 internal spec fn Diagram.revealed_at(self, decision: Size?) -> [Axis] {

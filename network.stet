@@ -163,7 +163,7 @@ pub fn Network.add_chance(edit self, name: Str, outcomes: [Text], given: [Text],
       and is_chance_table(before.named(given), rows, outcomes.size))
   claim if succeeds {
     @adds_to(before, name, outcomes)
-      and @timeline.observed_before(added) is none
+      and @timeline.first_seen_at(added) is none
       and @probabilities.get(added) is some(table)
       and has_probabilities(table, before.named(given), @variables[added].axis, rows)
   }

@@ -230,10 +230,10 @@ fn relevant_chances(network: Network, timeline: Timeline) -> List<Axis> {
     }
 
     invariant every earlier in 0..variable {
-      if timeline.observed_before(earlier) is not none { targets.has(earlier) }
+      if timeline.first_seen_at(earlier) is not none { targets.has(earlier) }
     }
 
-    if timeline.observed_before(variable) is not none { targets.push(variable) }
+    if timeline.first_seen_at(variable) is not none { targets.push(variable) }
   }
 
   chances_among(axes_behind(network, timeline, targets), timeline)
@@ -269,12 +269,12 @@ fn by_first_sight(chances: [Axis], timeline: Timeline) -> Map<Size?, List<Axis>>
       group.has(axis)
         == (chances.has(axis)
           and not timeline.is_offer(axis.variable)
-          and timeline.observed_before(axis.variable) == decision)
+          and timeline.first_seen_at(axis.variable) == decision)
     }
   }
 
   free = chances.filter(chance => not timeline.is_offer(chance.variable))
-  free.group_by(chance => timeline.observed_before(chance.variable))
+  free.group_by(chance => timeline.first_seen_at(chance.variable))
 }
 
 fn policy(network: Network, forecast: Forecast, turn: Size, best: Choices) -> Policy {

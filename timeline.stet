@@ -1,23 +1,42 @@
 // The shape of a network: what influences what, and what is known at each decision.
 //
-// A variable is a decision or a chance variable, and is numbered in the order that it was added.
-// So a cause has a lower number than its effect, and decisions are made in numerical order.
+// A variable is a decision, a chance variable or an offer's result, and is numbered in the order
+// that it was added. So a cause has a lower number than its effect, and decisions are made in
+// numerical order. An offer's one cause is the variable that's for sale, and it causes nothing.
 //
-// An offer is a chance variable too, whose outcome is what the planner has seen by buying it or
-// not. Its one cause is the variable that's for sale, and it causes nothing.
+// A turn is a point at which there's a choice to make, so it's a decision or an offer.
 
 part proofs/timeline
 
+type Kind =
+  // It has the offers that come up just before it, in order.
+  | decision(offers: List<Size>)
+  // It has the first decision at which it's observed for free, if there is one.
+  | chance(observed_before: Size?)
+  // It has the decision that it comes up before.
+  | offer(before: Size)
+
 data Node {
-  is_decision: Bool,
+  kind: Kind,
   causes: List<Size> = [],
   // The last decision that influences this variable, or the variable itself if it's a decision.
-  settled_by: Size? = none,
-  // The first decision at which this chance variable is known.
-  observed_before: Size? = none,
-  is_offer: Bool = false,
-  // The offers that come up just before this decision, in order.
-  offers: List<Size> = [],
+  settled_by: Size?,
+}
+
+fn Node.is_decision(self) -> Bool { @kind is :decision(_) }
+fn Node.is_offer(self) -> Bool { @kind is :offer(_) }
+
+fn Node.offers(self) -> [Size] {
+  :decision(offers) = @kind else return []
+  offers
+}
+
+fn Node.first_seen_at(self) -> Size? {
+  match @kind {
+    :decision(_) => none
+    :chance(observed_before) => observed_before
+    :offer(before) => before
+  }
 }
 
 // A variable or an offer would be known before `by`, a decision that influences it.
@@ -26,25 +45,25 @@ internal data KnownTooEarly { variable: Size, by: Size }
 internal type Timeline { nodes: List<Node> }
   claim every variable in 0..@nodes.size { is_linked(@nodes, variable) }
   claim every node in @nodes {
-    if node.observed_before is some(first) and node.settled_by is some(last) { last < first }
+    if node.first_seen_at() is some(first) and node.settled_by is some(last) { last < first }
   }
   claim every node in @nodes {
-    if node.observed_before is some(first) {
-      not node.is_decision and first < @nodes.size and @nodes[first].is_decision
+    if node.first_seen_at() is some(first) {
+      not node.is_decision() and first < @nodes.size and @nodes[first].is_decision()
     }
   }
   claim every decision, node in @nodes {
-    are_rising(node.offers) and every offer in node.offers {
-      offer < @nodes.size and @nodes[offer].is_offer and @nodes[offer].observed_before == decision
+    are_rising(node.offers()) and every offer in node.offers() {
+      offer < @nodes.size and @nodes[offer].is_offer() and @nodes[offer].first_seen_at() == decision
     }
   }
   claim every offer, node in @nodes {
-    if node.is_offer {
-      node.observed_before is some(first) and first < offer and @nodes[first].offers.has(offer)
+    if node.is_offer() {
+      node.first_seen_at() is some(first) and first < offer and @nodes[first].offers().has(offer)
     }
   }
   claim every node in @nodes {
-    every cause in node.causes { cause < @nodes.size and not @nodes[cause].is_offer }
+    every cause in node.causes { cause < @nodes.size and not @nodes[cause].is_offer() }
   }
 
 internal spec fn are_rising(variables: [Size]) -> Bool {
@@ -65,28 +84,29 @@ internal fn Timeline.is_decision(self, variable: Size) -> Bool {
   require variable < @nodes.size
   claim never panics
 
-  @nodes[variable].is_decision
+  @nodes[variable].is_decision()
 }
 
 internal fn Timeline.is_offer(self, variable: Size) -> Bool {
   require variable < @nodes.size
   claim never panics
 
-  @nodes[variable].is_offer
+  @nodes[variable].is_offer()
 }
 
 internal fn Timeline.offers_before(self, decision: Size) -> [Size] {
   require decision < @nodes.size
   claim never panics
 
-  @nodes[decision].offers
+  @nodes[decision].offers()
 }
 
-internal fn Timeline.observed_before(self, variable: Size) -> Size? {
+// The first decision that knows a chance variable or an offer's result.
+internal fn Timeline.first_seen_at(self, variable: Size) -> Size? {
   require variable < @nodes.size
   claim never panics
 
-  @nodes[variable].observed_before
+  @nodes[variable].first_seen_at()
 }
 
 internal spec fn Timeline.causes(self, variable: Int) -> [Size] {
@@ -122,12 +142,14 @@ internal spec fn Timeline.is_informed(self, earlier: Timeline, variable: Int, be
 
 internal spec fn Timeline.has_shape_of(self, other: Timeline) -> Bool {
   @nodes.size == other.nodes.size and every at, node in other.nodes {
-    @nodes[at].is_like(node) and @nodes[at].offers == node.offers
+    @nodes[at].is_like(node) and @nodes[at].offers() == node.offers()
   }
 }
 
 spec fn Node.is_like(self, other: Node) -> Bool {
-  @is_decision == other.is_decision and @is_offer == other.is_offer and @causes == other.causes
+  @is_decision() == other.is_decision()
+    and @is_offer() == other.is_offer()
+    and @causes == other.causes
 }
 
 // Whether this is another timeline with one more offer, after the others that its decision has.
@@ -139,13 +161,14 @@ internal spec fn Timeline.adds_offer_to(
 ) -> Bool {
   added = earlier.nodes.size
   @nodes.size == added + 1
-    and @nodes[added].is_offer
+    and @nodes[added].is_offer()
     and @nodes[added].causes == [chance]
-    and @nodes[added].observed_before == before
+    and @nodes[added].first_seen_at() == before
     and every at, node in earlier.nodes {
       @nodes[at].is_like(node)
-        and @nodes[at].observed_before == node.observed_before
-        and @nodes[at].offers == if at == before { node.offers + [added] } else { node.offers }
+        and @nodes[at].first_seen_at() == node.first_seen_at()
+        and @nodes[at].offers()
+          == if at == before { node.offers() + [added] } else { node.offers() }
     }
 }
 
@@ -157,10 +180,10 @@ internal spec fn Timeline.revises(self, earlier: Timeline, chance: Int, causes: 
 spec fn are_revised(nodes: [Node], earlier: [Node], chance: Int, causes: [Size]) -> Bool {
   nodes.size == earlier.size and every at, node in earlier {
     nodes[at].causes == (if at == chance { causes } else { node.causes })
-      and nodes[at].is_decision == node.is_decision
-      and nodes[at].is_offer == node.is_offer
-      and nodes[at].observed_before == node.observed_before
-      and nodes[at].offers == node.offers
+      and nodes[at].is_decision() == node.is_decision()
+      and nodes[at].is_offer() == node.is_offer()
+      and nodes[at].first_seen_at() == node.first_seen_at()
+      and nodes[at].offers() == node.offers()
   }
 }
 
@@ -168,7 +191,7 @@ spec fn are_revised(nodes: [Node], earlier: [Node], chance: Int, causes: [Size])
 // that influences it.
 internal spec fn Timeline.would_know_too_early(self, chance: Int, causes: [Size]) -> Bool {
   any variable, node in @nodes {
-    node.observed_before is some(first) and any decision in first..@nodes.size {
+    node.first_seen_at() is some(first) and any decision in first..@nodes.size {
       would_lead_to(@nodes, chance, causes, decision, variable)
     }
   }
@@ -209,7 +232,11 @@ internal fn Timeline.with_ancestors(self, variables: [Size]) -> List<Size> {
 // Nothing is forgotten, so a decision knows all the earlier choices and observations.
 internal fn Timeline.is_known(self, variable: Size, at: Size) -> Bool {
   node = @nodes[variable]
-  if node.is_decision { variable < at } else { node.observed_before is some(first) and first <= at }
+  if node.is_decision() {
+    variable < at
+  } else {
+    node.first_seen_at() is some(first) and first <= at
+  }
 }
 
 // What's known when a decision or an offer comes up. An offer knows what its decision will, but for
@@ -218,7 +245,7 @@ internal spec fn Timeline.is_known_by(self, variable: Size, turn: Size) -> Bool 
   require variable < @size() and turn < @size()
 
   if not @is_offer(turn) { return @is_known(variable, turn) }
-  decision = @observed_before(turn) else return false
+  decision = @first_seen_at(turn) else return false
   @is_known(variable, decision)
     and not (@offers_before(decision).has(variable) and variable >= turn)
 }
@@ -229,7 +256,7 @@ internal fn Timeline.add_decision(edit self) {
   claim @follows(old self) and @is_decision(added)
   claim every at: Size { @is_known(added, at) == (at > added) }
 
-  @nodes.push(Node { is_decision: true, settled_by: @nodes.size })
+  @nodes.push(Node { kind: :decision([]), settled_by: @nodes.size })
 }
 
 internal fn Timeline.add_chance(edit self, take causes: List<Size>) {
@@ -241,27 +268,21 @@ internal fn Timeline.add_chance(edit self, take causes: List<Size>) {
   claim every at: Size { not @is_known(added, at) }
 
   settled_by = last_settling(@nodes, causes)
-  @nodes.push(Node { is_decision: false, causes, settled_by })
+  @nodes.push(Node { kind: :chance(none), causes, settled_by })
 }
 
 // Puts a chance variable up for sale just before a decision, after the offers that are there.
 internal fn Timeline.add_offer(edit self, chance: Size, before: Size) {
-  require chance < @nodes.size and not @nodes[chance].is_offer
-  require before < @nodes.size and @nodes[before].is_decision
+  require chance < @nodes.size and not @nodes[chance].is_offer()
+  require before < @nodes.size and @nodes[before].is_decision()
   proved require not @is_unsettled(chance, before)
   claim @adds_offer_to(old self, chance, before)
 
   added = @nodes.size
   settled_by = @nodes[chance].settled_by
   proof settled_by_is_the_last_influence(@nodes, settled_by else 0, chance)
-  @nodes[before].offers.push(added)
-  @nodes.push(Node {
-    is_decision: false,
-    is_offer: true,
-    causes: [chance],
-    settled_by,
-    observed_before: before,
-  })
+  if edit @nodes[before].kind is :decision(offers) { offers.push(added) }
+  @nodes.push(Node { kind: :offer(before), causes: [chance], settled_by })
 }
 
 // Gives a chance variable other causes, unless something would then be known too early.
@@ -281,7 +302,7 @@ internal fn Timeline.revise(edit self, chance: Size, causes: [Size]) fails Known
   nodes = relinked(@nodes, chance, causes)
   proof settled_by_shows_what_is_too_early(old self, chance, causes, nodes)
   for variable, node in nodes {
-    if node.observed_before is some(first) and node.settled_by is some(by) and by >= first {
+    if node.first_seen_at() is some(first) and node.settled_by is some(by) and by >= first {
       fail KnownTooEarly { variable, by }
     }
   }
@@ -291,7 +312,7 @@ internal fn Timeline.revise(edit self, chance: Size, causes: [Size]) fails Known
 
 // Replaces a chance variable's causes, and works out `settled_by` again from there on.
 fn relinked(earlier: [Node], chance: Size, causes: [Size]) -> List<Node> {
-  proved require chance < earlier.size and not earlier[chance].is_decision
+  proved require chance < earlier.size and not earlier[chance].is_decision()
   proved require every cause in causes { cause < chance }
   proved require every variable in 0..earlier.size { is_linked(earlier, variable) }
   claim are_revised(result, earlier, chance, causes)
@@ -305,7 +326,7 @@ fn relinked(earlier: [Node], chance: Size, causes: [Size]) -> List<Node> {
     invariant every variable in 0..at { is_linked(nodes, variable) }
     invariant every later in at..nodes.size { nodes[later].settled_by == earlier[later].settled_by }
 
-    if nodes[at].is_decision { continue }
+    if nodes[at].is_decision() { continue }
     nodes[at].settled_by = last_settling(nodes, nodes[at].causes)
   }
 
@@ -318,8 +339,8 @@ internal fn Timeline.turns(self) -> List<Size> {
 
   var turns = List<Size>()
   for variable, node in @nodes {
-    if not node.is_decision { continue }
-    turns.extend(node.offers)
+    if not node.is_decision() { continue }
+    turns.extend(node.offers())
     turns.push(variable)
   }
 
@@ -362,7 +383,7 @@ internal fn Timeline.ranks(self, needs: [List<Size>]) -> List<Int> {
 
     // What's seen together stays together, or the parts of a process would drift days apart. But a
     // variable with no causes holds nothing back, so it can wait until it's needed.
-    if node.observed_before is some(decision) and not node.is_offer and node.causes.size > 0 {
+    if node.first_seen_at() is some(decision) and not node.is_offer() and node.causes.size > 0 {
       first_turn = @offers_before(decision).first() else decision
       ranks[variable] = min(ranks[variable], ranks[first_turn] - 1)
     }
@@ -416,15 +437,15 @@ internal fn Timeline.obstacle(self, variable: Size, before: Size) -> Size? {
 
 // Makes a chance variable known from a decision onward.
 internal fn Timeline.observe(edit self, variable: Size, before: Size) {
-  require variable < @nodes.size and not @nodes[variable].is_decision
-  require not @nodes[variable].is_offer
-  require before < @nodes.size and @nodes[before].is_decision
+  require variable < @nodes.size and not @nodes[variable].is_decision()
+  require not @nodes[variable].is_offer()
+  require before < @nodes.size and @nodes[before].is_decision()
   proved require not @is_unsettled(variable, before)
   claim @is_informed(old self, variable, before)
 
   proof settled_by_is_the_last_influence(@nodes, @nodes[variable].settled_by else 0, variable)
   edit node = @nodes[variable]
-  node.observed_before = min(before, node.observed_before else before)
+  node.kind = :chance(min(before, node.first_seen_at() else before))
 }
 
 // However a timeline was built, nothing is known at a decision that influences it, or before one.
@@ -446,7 +467,7 @@ internal proof fn nothing_is_known_too_early(
 internal proof fn history_leaves_no_trace(revised: Timeline, declared: Timeline) {
   require revised.has_shape_of(declared)
   require every at, node in declared.nodes {
-    revised.nodes[at].observed_before == node.observed_before
+    revised.nodes[at].first_seen_at() == node.first_seen_at()
   }
 
   claim revised == declared
@@ -460,7 +481,7 @@ spec fn leads_to(nodes: [Node], decision: Int, variable: Int) -> Bool {
   decreases max(variable, 0)
 
   node = nodes.get(variable) else return false
-  if node.is_decision { return variable == decision }
+  if node.is_decision() { return variable == decision }
   any cause in node.causes { cause < variable and leads_to(nodes, decision, cause) }
 }
 
@@ -475,7 +496,7 @@ spec fn would_lead_to(
   decreases max(variable, 0)
 
   node = nodes.get(variable) else return false
-  if node.is_decision { return variable == decision }
+  if node.is_decision() { return variable == decision }
   links = if variable == chance { causes } else { node.causes }
   any cause in links {
     cause < variable and would_lead_to(nodes, chance, causes, decision, cause)
@@ -508,7 +529,7 @@ spec fn is_no_later(a: Size?, b: Size?) -> Bool {
 // Whether a node's causes come before it, and its `settled_by` follows from theirs.
 spec fn is_linked(nodes: [Node], variable: Int) -> Bool {
   node = nodes.get(variable) else return false
-  if node.is_decision {
+  if node.is_decision() {
     return node.causes.size == 0 and node.settled_by is some(last) and last == variable
   }
 

@@ -341,7 +341,7 @@ internal proof fn Diagram.parts_can_happen(self, chances: [Axis], world: States)
 
 spec fn Diagram.knows_no_more(self, informed: Diagram) -> Bool {
   identical(@network, informed.network) and every axis: Axis {
-    if @is_chance(axis) and @timeline.observed_before(axis.variable) is some(first) {
+    if @is_chance(axis) and @timeline.first_seen_at(axis.variable) is some(first) {
       informed.is_seen_before(axis, first + 1)
     }
   }
@@ -438,8 +438,7 @@ proof fn Diagram.offers_are_seen_alike(self, informed: Diagram) {
   claim every axis: Axis {
     @is_offer(axis) == informed.is_offer(axis)
       and (not @is_offer(axis)
-        or @timeline.observed_before(axis.variable)
-          == informed.timeline.observed_before(axis.variable))
+        or @timeline.first_seen_at(axis.variable) == informed.timeline.first_seen_at(axis.variable))
   }
 }
 
@@ -500,8 +499,7 @@ proof fn Diagram.has_the_other_chances(self, wider: Diagram, offer: Axis, before
   claim every axis: Axis {
     if @is_chance(axis) {
       wider.is_offer(axis) == @is_offer(axis)
-        and wider.timeline.observed_before(axis.variable)
-          == @timeline.observed_before(axis.variable)
+        and wider.timeline.first_seen_at(axis.variable) == @timeline.first_seen_at(axis.variable)
         and wider.table_of(axis) == @table_of(axis)
     }
   }

@@ -11,7 +11,7 @@ proof fn settled_by_shows_what_is_too_early(
   require are_revised(nodes, earlier.nodes, chance, causes)
   require every variable in 0..nodes.size { is_linked(nodes, variable) }
   claim earlier.would_know_too_early(chance, causes) == any node in nodes {
-    node.observed_before is some(first) and node.settled_by is some(last) and last >= first
+    node.first_seen_at() is some(first) and node.settled_by is some(last) and last >= first
   }
 
   prove every variable in 0..nodes.size {
