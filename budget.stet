@@ -124,7 +124,10 @@ fn weights_of(
 
   proof Diagram.of(network).tables_are_weights([axis])
   table = table_of(network, axis, max_cells).trimmed()
-  best = choices.get(axis.variable) else return [table]
+  if not network.timeline.is_offer(axis.variable) { return [table] }
+
+  // The policy drops the side of the offer's coin that disagrees with it.
+  best = choices[axis.variable]
   [table, following(best, axis, max_cells, (option, state) => goes_with(axis, option, state))]
 }
 

@@ -291,8 +291,7 @@ internal fn Elimination.maximize_over(edit self, decision: Axis) -> Choices {
 }
 
 // Eliminates an offer, by choosing whether to buy it. Everything that isn't known when it comes up
-// has to be gone already. `purchase` is a spare axis for that choice, which is gone again
-// afterward.
+// has to be gone already. offer.stet explains the steps, and the `purchase` axis.
 internal fn Elimination.maximize_purchase(edit self, offer: Axis, purchase: Axis) -> Choices {
   spec before = old self
 

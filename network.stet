@@ -198,7 +198,8 @@ pub fn Network.revise_chance(edit self, name: Str, given: [Text], rows: [Row]) f
 
   table = chance_table(@variables[number], causes, rows)
   @timeline.revise(number, causes.map(cause => cause.axis.variable)) catch KnownTooEarly(early) {
-    seen = @offers.get(early.variable)?.chance.variable else early.variable
+    known = early.variable
+    seen = if @timeline.is_offer(known) { @offers[known].chance.variable } else { known }
     fail :influenced(@variables[seen].name, @variables[early.by].name)
   }
 

@@ -1,7 +1,23 @@
-// The tables that stand for an offer.
+// How an offer is solved, and the tables that stand for it.
 //
-// An offer's result is one variable. It has a state for each outcome of what's for sale, and then
-// one for `not bought`, so whether it was bought takes no axis of its own in any later table.
+// To a user, an offer is a choice to skip or to buy. So it takes a turn, as a decision does, and it
+// gets a policy. Inside, it has three parts:
+//
+// 1. Its *result* is its only variable. That has a state for each outcome of what's for sale, and
+//    then one for `not bought`, so whether it was bought takes no axis of its own in any later
+//    table. `Timeline.is_offer` says which variables are results.
+// 2. A *coin* stands in for the choice at first. The solver works backward, so it needs the
+//    result's odds before it has made that choice. `Offer.odds` supposes that a toss decides, which
+//    puts 1/2 on the true outcome and 1/2 on `not bought`. Each later choice knows the result, so
+//    that halves all of its options alike, and the best one stays the best.
+// 3. The *purchase* is the real choice. When the solver gets back to the offer, it adds a two-way
+//    axis for it, and a weight that overrules the coin. For each option, that weight drops the side
+//    of the coin that disagrees, and doubles the other from 1/2 back to 1. The result is then
+//    averaged out, and the purchase is maximized over like any decision.
+//
+// The full tree has the same coin, so its `skip_or_buy` doubles too. Following a policy drops one
+// side of the coin but doesn't double the other, since a story's odds only have to be in
+// proportion.
 
 part proofs/offer
 
@@ -40,8 +56,7 @@ internal fn Offer.new(chance: Axis, axis: Axis, take price: Fraction) -> Offer {
   Offer { chance, axis, price, cost: Factor([axis], amounts) }
 }
 
-// The result's probabilities if the offer were bought on the toss of a coin. That makes it a chance
-// variable like any other, until a choice overrules the coin.
+// The result's probabilities while the coin decides, as the full tree has them.
 internal spec fn Offer.table(self) -> Factor {
   opaque
 
@@ -75,6 +90,7 @@ spec fn odds_at(cell: Int, offer: Axis) -> Fraction {
 // do.
 spec fn Offer.fits_in_a_list(self) -> Bool { cell_count([@chance, @axis]) <= Size.max_items() }
 
+// The same probabilities, as the solver builds them.
 internal fn Offer.odds(self) -> Factor {
   claim result == @table()
 
@@ -84,6 +100,12 @@ internal fn Offer.odds(self) -> Factor {
   })
 
   Factor([@chance, @axis], values)
+}
+
+// The axis of the choice to skip or to buy. It takes the first number that no variable has. All the
+// offers can share it, since it's gone again before the next one is eliminated.
+internal fn purchase_axis(variable_count: Size) -> Axis {
+  Axis { variable: variable_count, size: purchase_options.size }
 }
 
 // The weight that overrules the coin. It's 0 for the results that don't go with a choice to skip or

@@ -14,7 +14,7 @@ import ./fraction { Fraction }
 import ./full_tree { Diagram, is_ascending }
 import ./limit { TooLarge, fits }
 import ./network { Network, is_declared }
-import ./offer { purchase_options }
+import ./offer { purchase_axis, purchase_options }
 import ./ratio { Ratio }
 import ./rows { Variable, are_named, axes_of, state_names }
 import ./solution { Policy, Solution }
@@ -162,8 +162,7 @@ fn decide(
   proof rolls_back_one_decision(diagram, decision, undecided, elimination, best)
   choices[decision] = best
 
-  // No variable has this number.
-  spare = Axis { variable: timeline.size(), size: purchase_options.size }
+  purchase = purchase_axis(timeline.size())
   offers = timeline.offers_before(decision)
   for at, offer in reverse offers {
     // The tables are worth what the tree is after the offers that are still to be eliminated.
@@ -174,7 +173,7 @@ fn decide(
 
     spec before = elimination
     proof is_ready_to_buy(diagram, before, decision, at)
-    purchases = elimination.maximize_purchase(network.variables[offer].axis, spare)
+    purchases = elimination.maximize_purchase(network.variables[offer].axis, purchase)
     proof rolls_back_one_offer(diagram, decision, at, before, elimination, purchases)
     choices[offer] = purchases
   }
@@ -212,7 +211,11 @@ internal fn table_of(network: Network, chance: Axis, max_cells: Size) -> Factor 
   proved require Diagram.of(network).is_chance(chance)
   claim if succeeds { result == Diagram.of(network).table_of(chance) }
 
-  offer = network.offers.get(chance.variable) else return network.probabilities[chance.variable]
+  if not network.timeline.is_offer(chance.variable) {
+    return network.probabilities[chance.variable]
+  }
+
+  offer = network.offers[chance.variable]
   if not fits([offer.chance, offer.axis], max_cells) { fail TooLarge {} }
   offer.odds()
 }

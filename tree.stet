@@ -32,7 +32,8 @@ internal spec fn Tree.worth(self, states: States) -> Ratio {
 }
 
 // What it's worth to skip an offer and to buy it, given a branch for each outcome and then one for
-// `not bought`. The leaves are weighted as if a coin decided, so a sure choice counts double.
+// `not bought`. The leaves are weighted by the coin that offer.stet explains, so a sure choice
+// counts double.
 internal spec fn skip_or_buy(branches: [Ratio]) -> [Ratio] {
   skipped = branches.last() else return []
   [skipped.twice(), Ratio.sum(branches[..branches.size - 1]).twice()]

@@ -320,7 +320,7 @@ proof fn scaling_keeps_the_best(
 
 // Purchases.
 
-// Once the coin is overruled and the result is averaged out, the spare axis is a decision whose
+// Once the coin is overruled and the result is averaged out, the purchase is a decision whose
 // options are worth what skipping and buying are.
 proof fn options_are_skip_and_buy(
   before: Elimination,
