@@ -9,9 +9,9 @@ import ./full_tree { Diagram }
 import ./limit { TooLarge, fits }
 import ./network { Network, is_declared }
 import ./offer { goes_with }
+import ./optimum { is_solved, table_of }
 import ./ratio { Ratio }
 import ./solution { Purchase }
-import ./solver { is_solved, table_of }
 import ./tree { are_weights }
 
 // Returns a purchase for each of these offers, and the expected spend on them all. `choices` has

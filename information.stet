@@ -4,9 +4,9 @@ import ./fraction { Fraction }
 import ./full_tree { Diagram, observing_does_no_harm }
 import ./limit { TooLarge }
 import ./network { Network }
+import ./optimum { optimize }
 import ./problem { Problem }
 import ./ratio { Ratio }
-import ./solver { optimize }
 import ./timeline { Timeline }
 
 // `value` is the most that it's worth paying to learn `chance` just before the decision `before`.
