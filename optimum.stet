@@ -211,5 +211,8 @@ fn by_first_sight(chances: [Axis], timeline: Timeline) -> Map<Size?, List<Axis>>
   }
 
   free = chances.filter(chance => not timeline.is_offer(chance.variable))
+
+  // The proof takes a long search without this step.
+  prove are_distinct(free)
   free.group_by(chance => timeline.first_seen_at(chance.variable))
 }
