@@ -15,13 +15,13 @@ import ./solution { Purchase }
 import ./tree { are_weights }
 
 // Returns a purchase for each of these offers, and the expected spend on them all. `choices` has
-// those of every decision and offer, by its number, and `ranks` puts each above its policy's
+// those of every decision and offer, by its number, and `times` puts each after its policy's
 // columns.
 internal fn purchases(
   network: Network,
   offers: [Size],
   choices: Map<Size, Choices>,
-  ranks: [Int],
+  times: [Int],
   max_cells: Size,
 ) -> (List<Purchase>, Fraction) {
   proved require are_choices(network, choices)
@@ -29,7 +29,7 @@ internal fn purchases(
   claim if succeeds { is_budget(network, offers, result.0, result.1) }
 
   buys = offers.map(offer => buying(choices[offer]))
-  story = story_behind(network, choices, axes_in(buys), ranks, max_cells)
+  story = story_behind(network, choices, axes_in(buys), times, max_cells)
   forecast = Forecast(story, buys.map(each => each.axes), :odds, max_cells)
 
   var purchases = List<Purchase>(), spend = Fraction.whole(0)
@@ -83,7 +83,7 @@ fn story_behind(
   network: Network,
   choices: Map<Size, Choices>,
   axes: [Axis],
-  ranks: [Int],
+  times: [Int],
   max_cells: Size,
 ) -> Story {
   proved require are_choices(network, choices)
@@ -101,7 +101,7 @@ fn story_behind(
     tables[axis] = weights
   }
 
-  Story { tables, ranks }
+  Story { tables, times }
 }
 
 // The tables whose product is proportional to the chance of each of a variable's states.

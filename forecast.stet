@@ -15,14 +15,14 @@ import ./fraction { Fraction }
 import ./limit { TooLarge }
 import ./tree { are_weights, averaged, product_at }
 
-// Each variable's tables are over itself and some of a lower rank, and their product is in
-// proportion to the chances of its states. One that has none may be in any state. The ranks are by
+// Each variable's tables are over itself and some of a lower time, and their product is in
+// proportion to the chances of its states. One that has none may be in any state. The times are by
 // the variables' numbers.
-internal data Story { tables: Map<Axis, List<Factor>>, ranks: List<Int> }
+internal data Story { tables: Map<Axis, List<Factor>>, times: List<Int> }
 
 internal spec fn Story.tables_of(self, axis: Axis) -> [Factor] { @tables.get(axis) else [] }
 
-internal spec fn Story.rank_of(self, axis: Axis) -> Int { @ranks.get(axis.variable) else 0 }
+internal spec fn Story.time_of(self, axis: Axis) -> Int { @times.get(axis.variable) else 0 }
 
 internal spec fn Story.has_weights(self) -> Bool {
   every axis: Axis { are_weights(@tables_of(axis)) }
@@ -50,26 +50,26 @@ internal spec fn Story.is_causal(self) -> Bool {
   (any world: States { @allows(world) })
     and (every axis: Axis {
       every cause: Axis {
-        if mentions(@tables_of(axis), cause) { cause == axis or @rank_of(cause) < @rank_of(axis) }
+        if mentions(@tables_of(axis), cause) { cause == axis or @time_of(cause) < @time_of(axis) }
       }
     })
-    and every rank: Int {
+    and every time: Int {
       every start: States {
-        if @allows_up_to(rank, start) { @can_go_on(rank, start) }
+        if @allows_up_to(time, start) { @can_go_on(time, start) }
       }
     }
 }
 
-internal spec fn Story.allows_up_to(self, rank: Int, start: States) -> Bool {
+internal spec fn Story.allows_up_to(self, time: Int, start: States) -> Bool {
   every axis: Axis {
-    @rank_of(axis) > rank or is_allowed_by(@tables_of(axis), start)
+    @time_of(axis) > time or is_allowed_by(@tables_of(axis), start)
   }
 }
 
-internal spec fn Story.can_go_on(self, rank: Int, start: States) -> Bool {
+internal spec fn Story.can_go_on(self, time: Int, start: States) -> Bool {
   any world: States {
     @allows(world)
-      and every axis: Axis { @rank_of(axis) > rank or world.of(axis) == start.of(axis) }
+      and every axis: Axis { @time_of(axis) > time or world.of(axis) == start.of(axis) }
   }
 }
 
@@ -211,7 +211,7 @@ fn Story.trace(
     front = earlier
   }
 
-  (weights, involved.keys().sorted_by(axis => @place_of(axis)))
+  (weights, involved.keys().sorted_by(axis => @sort_key(axis)))
 }
 
 // Whether these tables rule out nothing that can happen, and enough to take whatever can arise of
@@ -227,16 +227,16 @@ spec fn Story.leads_to(self, axes: [Axis], tables: [Factor], front: [Axis]) -> B
     }
 }
 
-fn Story.place_of(self, axis: Axis) -> (Int, Axis) { (@ranks[axis.variable], axis) }
+fn Story.sort_key(self, axis: Axis) -> (Int, Axis) { (@times[axis.variable], axis) }
 
 fn Story.latest(self, front: [Axis]) -> Axis? {
   claim if result is some(latest) {
-    every axis in front { @rank_of(axis) <= @rank_of(latest) }
+    every axis in front { @time_of(axis) <= @time_of(latest) }
   } else {
     front.size == 0
   }
 
-  front.max_by(axis => @place_of(axis))
+  front.max_by(axis => @sort_key(axis))
 }
 
 // Replaces a variable with its causes.
@@ -287,7 +287,7 @@ fn Story.join(
   more: Traces,
 ) {
   latest = @latest(front) else return
-  edit traces = waiting.get_or_insert((@place_of(latest), front), Traces { count: 0, cells: 0.0 })
+  edit traces = waiting.get_or_insert((@sort_key(latest), front), Traces { count: 0, cells: 0.0 })
   traces.count += more.count
   traces.cells += more.cells
 }

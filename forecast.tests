@@ -22,7 +22,7 @@ fn climb(parts: Size, days: Size) -> Story {
     }
   }
 
-  Story { tables, ranks: List.filled_by(2 * days + 2, variable => variable / 2) }
+  Story { tables, times: List.filled_by(2 * days + 2, variable => variable / 2) }
 }
 
 test "there's a junction wherever traces meet, and none for a lone question" {

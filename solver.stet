@@ -26,11 +26,12 @@ internal fn solve(network: Network, max_cells: Size) -> Solution {
   Optimum { expected_payoff, choices } = optimize(network, network.timeline, max_cells)
   turns = network.timeline.turns()
   columns = turns.map(turn => choices[turn].axes)
-  ranks = network.timeline.ranks(columns.map(axes => axes.map(axis => axis.variable)))
-  forecast = Forecast(possibilities(network, ranks, max_cells), columns, :possibility, max_cells)
+  needs = Map.of(turns, turn => (turn, choices[turn].axes.map(axis => axis.variable)))
+  times = network.timeline.times(needs)
+  forecast = Forecast(possibilities(network, times, max_cells), columns, :possibility, max_cells)
   policies = turns.map(turn => policy(network, forecast, turn, choices[turn]))
   offers = turns.filter(turn => network.timeline.is_offer(turn))
-  (purchases, expected_spend) = budget.purchases(network, offers, choices, ranks, max_cells)
+  (purchases, expected_spend) = budget.purchases(network, offers, choices, times, max_cells)
   Solution { expected_payoff, policies, purchases, expected_spend }
 }
 
@@ -137,10 +138,10 @@ fn possible_situations(network: Network, forecast: Forecast, axes: [Axis]) -> Li
 
 // The story in which a decision can go any way. Only a table's zeros matter for what's possible, so
 // one that has none is trimmed to nothing.
-fn possibilities(network: Network, take ranks: List<Int>, max_cells: Size) -> Story {
+fn possibilities(network: Network, take times: List<Int>, max_cells: Size) -> Story {
   spec diagram = Diagram.of(network)
 
-  proved require network.timeline.is_ranked_by(ranks)
+  proved require network.timeline.is_timed_by(times)
   claim if succeeds { is_story_of(diagram, result) }
 
   var tables = Map<Axis, List<Factor>>()
@@ -157,7 +158,7 @@ fn possibilities(network: Network, take ranks: List<Int>, max_cells: Size) -> St
     tables[variable.axis] = [table_of(network, variable.axis, max_cells).support().trimmed()]
   }
 
-  story = Story { tables, ranks }
+  story = Story { tables, times }
   proof supports_tell_the_story(diagram, story)
   story
 }

@@ -357,50 +357,52 @@ internal spec fn Timeline.turns_before(self, end: Int) -> [Size] {
   if @is_decision(last) { earlier + @offers_before(last) + [last] } else { earlier }
 }
 
-internal spec fn Timeline.is_ranked_by(self, ranks: [Int]) -> Bool {
-  ranks.size == @size() and every variable in 0..@size() {
-    every cause in @causes(variable) { ranks[cause] < ranks[variable] }
+// Whether each variable has a time, and it's later than those of its causes.
+internal spec fn Timeline.is_timed_by(self, times: [Int]) -> Bool {
+  times.size == @size() and every variable in 0..@size() {
+    every cause in @causes(variable) { times[cause] < times[variable] }
   }
 }
 
-// Gives each variable a rank in the order of events, wherever it was added, and as late as it can
-// have. `needs` has the known variables that each turn's choice depends on, which rank below it.
-internal fn Timeline.ranks(self, needs: [List<Size>]) -> List<Int> {
-  claim @is_ranked_by(result)
+// Gives each variable a time in the order of events, wherever it was added, and as late as it can
+// have. `needs` has the known variables that a turn's choice depends on, by the turn's number, and
+// they come before it.
+internal fn Timeline.times(self, needs: Map<Size, List<Size>>) -> List<Int> {
+  claim @is_timed_by(result)
 
   // There's room between two turns for the longest chain of causes.
   turns = @turns()
-  var ranks = List.filled(@size(), turns.size * @size())
+  var times = List.filled(@size(), turns.size * @size())
   for at, turn in turns {
-    ranks[turn] = at * @size()
-    for known in needs[at] { ranks[known] = min(ranks[known], ranks[turn] - 1) }
+    times[turn] = at * @size()
+    for known in needs.get(turn) else [] { times[known] = min(times[known], times[turn] - 1) }
   }
 
   for variable, node in reverse @nodes {
-    invariant ranks.size == @size() and every later in variable..@size() {
-      every cause in @causes(later) { ranks[cause] < ranks[later] }
+    invariant times.size == @size() and every later in variable..@size() {
+      every cause in @causes(later) { times[cause] < times[later] }
     }
 
     // What's seen together stays together, or the parts of a process would drift days apart. But a
     // variable with no causes holds nothing back, so it can wait until it's needed.
     if node.first_seen_at() is some(decision) and not node.is_offer() and node.causes.size > 0 {
       first_turn = @offers_before(decision).first() else decision
-      ranks[variable] = min(ranks[variable], ranks[first_turn] - 1)
+      times[variable] = min(times[variable], times[first_turn] - 1)
     }
 
-    spec before = ranks
+    spec before = times
     for at, cause in node.causes {
-      invariant ranks.size == before.size and every other in 0..ranks.size {
-        if other < variable { ranks[other] <= before[other] } else { ranks[other] == before[other] }
+      invariant times.size == before.size and every other in 0..times.size {
+        if other < variable { times[other] <= before[other] } else { times[other] == before[other] }
       }
 
-      invariant every done in node.causes[..at] { ranks[done] < ranks[variable] }
+      invariant every done in node.causes[..at] { times[done] < times[variable] }
 
-      ranks[cause] = min(ranks[cause], ranks[variable] - 1)
+      times[cause] = min(times[cause], times[variable] - 1)
     }
   }
 
-  ranks
+  times
 }
 
 fn last_settling(nodes: [Node], causes: [Size]) -> Size? {

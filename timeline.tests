@@ -81,25 +81,27 @@ test "a revision is refused if something that follows would be known too early" 
   expect timeline.with_ancestors([pests]) == [weather, plant, growth, pests]
 }
 
-fn in_order_of(ranks: [Int]) -> List<Int> {
-  List.filled_by(ranks.size, variable => variable).sorted_by(variable => ranks[variable])
+fn in_order_of(times: [Int]) -> List<Int> {
+  List.filled_by(times.size, variable => variable).sorted_by(variable => times[variable])
 }
 
-test "a variable ranks as late as it can, but before all that follows from it or needs it" {
+test "a variable comes as late as it can, but before all that follows from it or needs it" {
   var timeline = farm()
   timeline.add_offer(weather, before: spray)
   timeline.add_offer(pests, before: sell)
 
   (forecast, count) = (7, 8)
-  expect in_order_of(timeline.ranks([[], [], [forecast], [], [count]]))
+  needs = Map<Size, List<Size>>.of_pairs([(spray, [forecast]), (sell, [count])])
+  expect in_order_of(timeline.times(needs))
     == [plant, weather, forecast, spray, pests, count, sell, growth, harvest]
 }
 
-test "an observed variable ranks where it's seen, unless it has no causes and can wait" {
+test "an observed variable comes where it's seen, unless it has no causes and can wait" {
   var timeline = farm()
+  needs = Map<Size, List<Size>>.of_pairs([(sell, [weather])])
   timeline.observe(weather, before: plant)
-  expect in_order_of(timeline.ranks([[], [], [weather]]))[..4] == [plant, spray, weather, sell]
+  expect in_order_of(timeline.times(needs))[..4] == [plant, spray, weather, sell]
 
   timeline.observe(growth, before: spray)
-  expect in_order_of(timeline.ranks([[], [], [weather]]))[..4] == [plant, weather, growth, spray]
+  expect in_order_of(timeline.times(needs))[..4] == [plant, weather, growth, spray]
 }

@@ -28,7 +28,7 @@ proof fn causes_lead_to_their_effect(
 ) {
   spec more = story.tables_of(latest)
 
-  require every axis in front { story.rank_of(axis) <= story.rank_of(latest) }
+  require every axis in front { story.time_of(axis) <= story.time_of(latest) }
   require every axis: Axis {
     earlier.has(axis) == (axis != latest and (front.has(axis) or mentions(more, axis)))
   }
@@ -61,7 +61,7 @@ proof fn an_effect_can_follow(
   world: States,
 ) {
   require story.is_causal(), story.allows(world), is_allowed_by(story.tables_of(latest), states)
-  require every axis in front { story.rank_of(axis) <= story.rank_of(latest) }
+  require every axis in front { story.time_of(axis) <= story.time_of(latest) }
   require every axis: Axis {
     if axis != latest and (front.has(axis) or mentions(story.tables_of(latest), axis)) {
       world.of(axis) == states.of(axis)
@@ -70,15 +70,15 @@ proof fn an_effect_can_follow(
 
   claim story.can_arise(front, states)
 
-  rank = story.rank_of(latest)
+  time = story.time_of(latest)
   start = world.set(latest, states.of(latest))
   prove every axis: Axis {
-    if story.rank_of(axis) <= rank { is_allowed_by(story.tables_of(axis), start) }
+    if story.time_of(axis) <= time { is_allowed_by(story.tables_of(axis), start) }
   } by {
     allowed_alike(story.tables_of(axis), start, if axis == latest { states } else { world })
   }
 
-  prove story.can_go_on(rank, start)
+  prove story.can_go_on(time, start)
 }
 
 proof fn allowed_alike(tables: [Factor], a: States, b: States) {

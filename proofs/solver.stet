@@ -21,7 +21,7 @@ spec fn has_supports(diagram: Diagram, story: Story) -> Bool {
 }
 
 proof fn supports_tell_the_story(diagram: Diagram, story: Story) {
-  require has_supports(diagram, story), diagram.timeline.is_ranked_by(story.ranks)
+  require has_supports(diagram, story), diagram.timeline.is_timed_by(story.times)
   claim is_story_of(diagram, story)
 
   prove every world: States { story.allows(world) == diagram.can_happen(world) } by {
@@ -32,19 +32,19 @@ proof fn supports_tell_the_story(diagram: Diagram, story: Story) {
   prove every axis: Axis {
     every cause: Axis {
       if mentions(story.tables_of(axis), cause) {
-        cause == axis or story.rank_of(cause) < story.rank_of(axis)
+        cause == axis or story.time_of(cause) < story.time_of(axis)
       }
     }
   } by {
     diagram.table_facts(axis)
   }
 
-  prove every rank: Int {
+  prove every time: Int {
     every start: States {
-      if story.allows_up_to(rank, start) { story.can_go_on(rank, start) }
+      if story.allows_up_to(time, start) { story.can_go_on(time, start) }
     }
   } by {
-    any_start_can_go_on(diagram, story, rank, start)
+    any_start_can_go_on(diagram, story, time, start)
   }
 
   prove story.is_causal() by { unfold story.is_causal() }
@@ -63,16 +63,16 @@ proof fn supports_allow_alike(diagram: Diagram, story: Story, chances: [Axis], w
   }
 }
 
-proof fn any_start_can_go_on(diagram: Diagram, story: Story, rank: Int, start: States) {
+proof fn any_start_can_go_on(diagram: Diagram, story: Story, time: Int, start: States) {
   require has_supports(diagram, story),
-    diagram.timeline.is_ranked_by(story.ranks),
-    story.allows_up_to(rank, start)
-  claim story.can_go_on(rank, start)
+    diagram.timeline.is_timed_by(story.times),
+    story.allows_up_to(time, start)
+  claim story.can_go_on(time, start)
 
-  kept = diagram.chances().filter(axis => story.rank_of(axis) <= rank)
+  kept = diagram.chances().filter(axis => story.time_of(axis) <= time)
   prove is_ascending(kept)
   prove every axis: Axis {
-    kept.has(axis) == (diagram.is_chance(axis) and story.rank_of(axis) <= rank)
+    kept.has(axis) == (diagram.is_chance(axis) and story.time_of(axis) <= time)
   }
 
   prove diagram.is_closed(kept)
