@@ -13,76 +13,14 @@ import ./elimination { Elimination }
 import ./factor { Factor, axes_in, mentions }
 import ./fraction { Fraction }
 import ./limit { TooLarge }
+import ./story { Story, is_allowed_by }
 import ./tree { are_weights, averaged, product_at }
 
-// Each variable's tables are over itself and some of a lower time, and their product is in
-// proportion to the chances of its states. One that has none may be in any state. The times are by
-// the variables' numbers.
-internal data Story { tables: Map<Axis, List<Factor>>, times: List<Int> }
-
-internal spec fn Story.tables_of(self, axis: Axis) -> [Factor] { @tables.get(axis) else [] }
-
-internal spec fn Story.time_of(self, axis: Axis) -> Int { @times.get(axis.variable) else 0 }
-
-internal spec fn Story.has_weights(self) -> Bool {
-  every axis: Axis { are_weights(@tables_of(axis)) }
-}
-
-internal spec fn is_allowed_by(tables: [Factor], states: States) -> Bool {
-  every table in tables { table.at(states).top != 0 }
-}
-
-internal spec fn Story.allows(self, world: States) -> Bool {
-  every axis: Axis { is_allowed_by(@tables_of(axis), world) }
-}
-
-// Whether some variables can be in these states together.
-internal spec fn Story.can_arise(self, axes: [Axis], states: States) -> Bool {
-  any world: States {
-    @allows(world) and every axis in axes { world.of(axis) == states.of(axis) }
-  }
-}
-
-// Whether nothing that comes later can rule out what came before.
-internal spec fn Story.is_causal(self) -> Bool {
-  opaque
-
-  (any world: States { @allows(world) })
-    and (every axis: Axis {
-      every cause: Axis {
-        if mentions(@tables_of(axis), cause) { cause == axis or @time_of(cause) < @time_of(axis) }
-      }
-    })
-    and every time: Int {
-      every start: States {
-        if @allows_up_to(time, start) { @can_go_on(time, start) }
-      }
-    }
-}
-
-internal spec fn Story.allows_up_to(self, time: Int, start: States) -> Bool {
-  every axis: Axis {
-    @time_of(axis) > time or is_allowed_by(@tables_of(axis), start)
-  }
-}
-
-internal spec fn Story.can_go_on(self, time: Int, start: States) -> Bool {
-  any world: States {
-    @allows(world)
-      and every axis: Axis { @time_of(axis) > time or world.of(axis) == start.of(axis) }
-  }
-}
-
-// Whether a table has zeros for just the states that can't arise.
-internal spec fn Story.is_shown_by(self, table: Factor) -> Bool {
-  every states: States {
-    (table.at(states).top != 0) == @can_arise(table.axes, states)
-  }
-}
-
-spec fn Story.has_junctions(self, junctions: Map<List<Axis>, Factor>) -> Bool {
+spec fn are_junctions(story: Story, junctions: Map<List<Axis>, Factor>) -> Bool {
   every axes, table in junctions {
-    table.axes == axes and are_weights([table]) and (not @is_causal() or @is_shown_by(table))
+    table.axes == axes
+      and are_weights([table])
+      and (not story.is_causal() or story.is_shown_by(table))
   }
 }
 
@@ -91,7 +29,7 @@ internal type Forecast {
   junctions: Map<List<Axis>, Factor>,
   max_cells: Size,
 }
-  claim @story.has_weights() and @story.has_junctions(@junctions)
+  claim @story.has_weights() and are_junctions(@story, @junctions)
 
 // What a junction keeps. Whether each state is possible takes far shorter numbers than its odds.
 internal type Detail = possibility | odds
@@ -107,11 +45,11 @@ internal fn Forecast.new(
   claim identical(result.story, story)
 
   var junctions = Map<List<Axis>, Factor>()
-  for axes in story.junctions_of(questions, max_cells) {
-    invariant story.has_junctions(junctions)
+  for axes in choose_junctions(story, questions, max_cells) {
+    invariant are_junctions(story, junctions)
 
     // The questions can do without a junction that it takes too large a table to reach.
-    odds = story.odds_of(in_order(axes), junctions, max_cells) catch TooLarge(_) { continue }
+    odds = odds_from(story, in_order(axes), junctions, max_cells) catch TooLarge(_) { continue }
     junctions[odds.axes] = if detail is :possibility { odds.support() } else { odds }
   }
 
@@ -126,126 +64,120 @@ internal fn Forecast.odds_of(self, axes: [Axis]) -> Factor {
   }
 
   // A junction is one table, so going back to the start may take smaller ones.
-  @story.odds_of(axes, @junctions, @max_cells) catch TooLarge(_) {
-    @story.odds_of(axes, Map(), @max_cells)
+  odds_from(@story, axes, @junctions, @max_cells) catch TooLarge(_) {
+    odds_from(@story, axes, Map(), @max_cells)
   }
 }
 
 // What a payoff comes to on average, if the junctions have kept their odds.
 internal fn Forecast.average_of(self, payoff: Factor) -> Fraction {
-  @story.average_of(payoff, @junctions, @max_cells) catch TooLarge(_) {
-    @story.average_of(payoff, Map(), @max_cells)
+  average_from(@story, payoff, @junctions, @max_cells) catch TooLarge(_) {
+    average_from(@story, payoff, Map(), @max_cells)
   }
 }
 
-fn Story.average_of(
-  self,
+fn average_from(
+  story: Story,
   payoff: Factor,
   junctions: Map<List<Axis>, Factor>,
   max_cells: Size,
 ) -> Fraction {
-  proved require @has_weights() and @has_junctions(junctions)
+  proved require story.has_weights() and are_junctions(story, junctions)
 
-  (weights, involved) = @trace(payoff.axes, junctions)
+  (weights, involved) = trace_back(story, payoff.axes, junctions)
   var elimination = Elimination(weights, [payoff], max_cells)
   elimination.average_over_all(involved)
   elimination.expected_payoff()
 }
 
-fn Story.odds_of(
-  self,
+fn odds_from(
+  story: Story,
   axes: [Axis],
   junctions: Map<List<Axis>, Factor>,
   max_cells: Size,
 ) -> Factor {
-  proved require are_distinct(axes) and @has_weights() and @has_junctions(junctions)
+  proved require are_distinct(axes) and story.has_weights() and are_junctions(story, junctions)
   claim if succeeds {
-    result.axes == axes and are_weights([result]) and (not @is_causal() or @is_shown_by(result))
+    result.axes == axes
+      and are_weights([result])
+      and (not story.is_causal() or story.is_shown_by(result))
   }
 
-  (weights, involved) = @trace(axes, junctions)
+  (weights, involved) = trace_back(story, axes, junctions)
   others = involved.filter(axis => not axes.has(axis))
   spec traced = weights
   var elimination = Elimination(weights, [], max_cells)
   proof tree.same_when_averaged(others, elimination.odds(), :odds(traced))
   elimination.average_over_all(others)
   odds = elimination.joint_weights(axes)
-  proof sums_show_what_can_arise(self, traced, others, odds)
+  proof sums_show_what_can_arise(story, traced, others, odds)
   odds
 }
 
 // The tables that lead to some variables from a junction or from the start, and all the variables
 // that those involve, in the order of events.
-fn Story.trace(
-  self,
+fn trace_back(
+  story: Story,
   axes: [Axis],
   junctions: Map<List<Axis>, Factor>,
 ) -> (List<Factor>, List<Axis>) {
-  proved require @has_weights() and @has_junctions(junctions)
+  proved require story.has_weights() and are_junctions(story, junctions)
   claim are_weights(result.0) and are_distinct(result.1)
   claim every axis: Axis {
     if axes.has(axis) or mentions(result.0, axis) { result.1.has(axis) }
   }
 
-  claim if @is_causal() { @leads_to(axes, result.0, []) }
+  claim if story.is_causal() { leads_to(story, axes, result.0, []) }
 
   var weights = List<Factor>(), involved = Set.of(axes), front = in_order(axes)
-  proof nothing_leads_from_itself(self, axes, front)
-  while @latest(front) is some(latest) {
-    invariant are_weights(weights) and if @is_causal() { @leads_to(axes, weights, front) }
+  proof nothing_leads_from_itself(story, axes, front)
+  while story.latest(front) is some(latest) {
+    invariant are_weights(weights)
+      and if story.is_causal() { leads_to(story, axes, weights, front) }
     invariant every axis: Axis {
       if axes.has(axis) or front.has(axis) or mentions(weights, axis) { involved.has(axis) }
     }
 
     if junctions.get(front) is some(junction) {
-      proof junction_leads_from_the_start(self, axes, weights, junction)
+      proof junction_leads_from_the_start(story, axes, weights, junction)
       weights.push(junction)
       front = []
       continue
     }
 
-    earlier = @before(front, latest)
-    proof causes_lead_to_their_effect(self, axes, weights, front, latest, earlier)
-    weights.extend(@tables.get(latest) else [])
+    earlier = step_back(story, front, latest)
+    proof causes_lead_to_their_effect(story, axes, weights, front, latest, earlier)
+    weights.extend(story.tables.get(latest) else [])
     involved.extend(earlier)
     front = earlier
   }
 
-  (weights, involved.keys().sorted_by(axis => @sort_key(axis)))
+  (weights, involved.keys().sorted_by(axis => story.sort_key(axis)))
 }
 
 // Whether these tables rule out nothing that can happen, and enough to take whatever can arise of
 // `front` to what can arise of `axes`.
-spec fn Story.leads_to(self, axes: [Axis], tables: [Factor], front: [Axis]) -> Bool {
+spec fn leads_to(story: Story, axes: [Axis], tables: [Factor], front: [Axis]) -> Bool {
   opaque
 
   (every world: States {
-    if @allows(world) { is_allowed_by(tables, world) }
+    if story.allows(world) { is_allowed_by(tables, world) }
   })
     and every states: States {
-      if is_allowed_by(tables, states) and @can_arise(front, states) { @can_arise(axes, states) }
+      if is_allowed_by(tables, states) and story.can_arise(front, states) {
+        story.can_arise(axes, states)
+      }
     }
 }
 
-fn Story.sort_key(self, axis: Axis) -> (Int, Axis) { (@times[axis.variable], axis) }
-
-fn Story.latest(self, front: [Axis]) -> Axis? {
-  claim if result is some(latest) {
-    every axis in front { @time_of(axis) <= @time_of(latest) }
-  } else {
-    front.size == 0
-  }
-
-  front.max_by(axis => @sort_key(axis))
-}
-
 // Replaces a variable with its causes.
-fn Story.before(self, front: [Axis], latest: Axis) -> List<Axis> {
+fn step_back(story: Story, front: [Axis], latest: Axis) -> List<Axis> {
   claim every axis: Axis {
-    result.has(axis) == (axis != latest and (front.has(axis) or mentions(@tables_of(latest), axis)))
+    result.has(axis)
+      == (axis != latest and (front.has(axis) or mentions(story.tables_of(latest), axis)))
   }
 
-  causes = axes_in(@tables.get(latest) else [])
+  causes = axes_in(story.tables.get(latest) else [])
   in_order((causes + front).filter(axis => axis != latest))
 }
 
@@ -254,10 +186,10 @@ fn Story.before(self, front: [Axis], latest: Axis) -> List<Axis> {
 data Traces { count: Int, cells: F64 }
 
 // Traces all the questions back together, and lists the junctions that pay, from the earliest.
-fn Story.junctions_of(self, questions: [List<Axis>], max_cells: Size) -> List<List<Axis>> {
+fn choose_junctions(story: Story, questions: [List<Axis>], max_cells: Size) -> List<List<Axis>> {
   var waiting = SortedMap<((Int, Axis), List<Axis>), Traces>(), junctions = List<List<Axis>>()
   for axes in questions {
-    @join(edit waiting, in_order(axes), Traces { count: 1, cells: rough_cell_count(axes) })
+    join(story, edit waiting, in_order(axes), Traces { count: 1, cells: rough_cell_count(axes) })
   }
 
   while waiting.pop_last() is some(entry) {
@@ -269,8 +201,8 @@ fn Story.junctions_of(self, questions: [List<Axis>], max_cells: Size) -> List<Li
       traces = Traces { count: 1, cells: 0.0 }
     }
 
-    for table in @tables.get(latest) else [] { traces.cells += rough_cell_count(table.axes) }
-    @join(edit waiting, @before(front, latest), traces)
+    for table in story.tables.get(latest) else [] { traces.cells += rough_cell_count(table.axes) }
+    join(story, edit waiting, step_back(story, front, latest), traces)
   }
 
   junctions.reversed()
@@ -280,14 +212,15 @@ fn Story.junctions_of(self, questions: [List<Axis>], max_cells: Size) -> List<Li
 // until its table is at most this many times the cells that have been traced to it.
 const most_growth = 4.0
 
-fn Story.join(
-  self,
+fn join(
+  story: Story,
   edit waiting: SortedMap<((Int, Axis), List<Axis>), Traces>,
   take front: List<Axis>,
   more: Traces,
 ) {
-  latest = @latest(front) else return
-  edit traces = waiting.get_or_insert((@sort_key(latest), front), Traces { count: 0, cells: 0.0 })
+  latest = story.latest(front) else return
+  edit traces =
+    waiting.get_or_insert((story.sort_key(latest), front), Traces { count: 0, cells: 0.0 })
   traces.count += more.count
   traces.cells += more.cells
 }

@@ -27,15 +27,15 @@ fn climb(parts: Size, days: Size) -> Story {
 
 test "there's a junction wherever traces meet, and none for a lone question" {
   story = climb(parts: 1, days: 9)
-  expect story.junctions_of([[rung(0, 9)], [rung(0, 2)], [rung(0, 5)], []], max_cells: 9)
+  expect choose_junctions(story, [[rung(0, 9)], [rung(0, 2)], [rung(0, 5)], []], max_cells: 9)
     == [[rung(0, 2)], [rung(0, 5)]]
-  expect story.junctions_of([[rung(0, 9)]], max_cells: 9).is_empty()
+  expect choose_junctions(story, [[rung(0, 9)]], max_cells: 9).is_empty()
 }
 
 test "a trace stops at the first junction" {
   forecast =
     Forecast(climb(parts: 1, days: 9), [[rung(0, 7)], [rung(0, 9)]], :possibility, max_cells: 9)
-  expect forecast.story.trace([rung(0, 9)], forecast.junctions).1
+  expect trace_back(forecast.story, [rung(0, 9)], forecast.junctions).1
     == [rung(0, 7), rung(0, 8), rung(0, 9)]
 }
 
@@ -51,8 +51,8 @@ test "a junction keeps what it rules out" {
 test "a junction waits until its table fits the limit" {
   questions: List<List<Axis>> = [[rung(0, 1), rung(1, 1)], [rung(0, 2), rung(1, 2)]]
   story = climb(parts: 2, days: 2)
-  expect story.junctions_of(questions, max_cells: 9) == [questions[0]]
-  expect story.junctions_of(questions, max_cells: 8) == [[rung(0, 0)]]
+  expect choose_junctions(story, questions, max_cells: 9) == [questions[0]]
+  expect choose_junctions(story, questions, max_cells: 8) == [[rung(0, 0)]]
 }
 
 test "a junction that takes too large a table to reach is left out" {
@@ -66,7 +66,7 @@ test "a question goes back to the start if a junction would make it too large" {
   (first, second) = ([rung(0, 1), rung(1, 1)], [rung(0, 2), rung(1, 2)])
   story = climb(parts: 2, days: 2)
   forecast = Forecast(story, [first, second], :possibility, max_cells: 9)
-  expect story.odds_of(second, forecast.junctions, max_cells: 9) fails TooLarge
+  expect odds_from(story, second, forecast.junctions, max_cells: 9) fails TooLarge
   expect possible(forecast.odds_of(second)) == List.filled(9, true)
 }
 

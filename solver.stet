@@ -8,17 +8,15 @@ import ./axis {
 }
 import ./budget
 import ./elimination { Choices }
-import ./factor { Factor, is_first_highest, mentions }
-import ./forecast { Forecast, Story, is_allowed_by }
-import ./fraction { Fraction }
-import ./full_tree { Diagram, is_ascending }
+import ./factor { is_first_highest }
+import ./forecast { Forecast }
+import ./full_tree { Diagram }
 import ./network { Network }
 import ./offer { purchase_options }
-import ./optimum { Optimum, is_solved, optimize, options_at, table_of }
-import ./ratio { Ratio }
+import ./optimum { Optimum, is_solved, optimize, options_at }
 import ./rows { Variable, are_named, axes_of, state_names }
 import ./solution { Policy, Solution }
-import ./tree { product_at }
+import ./story { Story, is_story_of }
 
 internal fn solve(network: Network, max_cells: Size) -> Solution {
   claim if succeeds { is_solution(network, result) }
@@ -28,7 +26,8 @@ internal fn solve(network: Network, max_cells: Size) -> Solution {
   columns = turns.map(turn => choices[turn].axes)
   needs = Map.of(turns, turn => (turn, choices[turn].axes.map(axis => axis.variable)))
   times = network.timeline.times(needs)
-  forecast = Forecast(possibilities(network, times, max_cells), columns, :possibility, max_cells)
+  forecast =
+    Forecast(Story.of_any_choices(network, times, max_cells), columns, :possibility, max_cells)
   policies = turns.map(turn => policy(network, forecast, turn, choices[turn]))
   offers = turns.filter(turn => network.timeline.is_offer(turn))
   (purchases, expected_spend) = budget.purchases(network, offers, choices, times, max_cells)
@@ -134,40 +133,6 @@ fn possible_situations(network: Network, forecast: Forecast, axes: [Axis]) -> Li
   claim if succeeds { are_possible(Diagram.of(network), axes, result) }
 
   forecast.odds_of(axes).values.map(ways => not ways.is_zero())
-}
-
-// The story in which a decision can go any way. Only a table's zeros matter for what's possible, so
-// one that has none is trimmed to nothing.
-fn possibilities(network: Network, take times: List<Int>, max_cells: Size) -> Story {
-  spec diagram = Diagram.of(network)
-
-  proved require network.timeline.is_timed_by(times)
-  claim if succeeds { is_story_of(diagram, result) }
-
-  var tables = Map<Axis, List<Factor>>()
-  for at, variable in network.variables {
-    invariant every axis: Axis {
-      tables.has(axis) == (diagram.is_chance(axis) and axis.variable < at)
-    }
-
-    invariant every axis, each in tables {
-      diagram.is_chance(axis) and each.size == 1 and is_support(each[0], diagram.table_of(axis))
-    }
-
-    if network.timeline.is_decision(at) { continue }
-    tables[variable.axis] = [table_of(network, variable.axis, max_cells).support().trimmed()]
-  }
-
-  story = Story { tables, times }
-  proof supports_tell_the_story(diagram, story)
-  story
-}
-
-// Whether a story allows just what can happen.
-spec fn is_story_of(diagram: Diagram, story: Story) -> Bool {
-  story.has_weights()
-    and story.is_causal()
-    and every world: States { story.allows(world) == diagram.can_happen(world) }
 }
 
 // Whether the marked cells of a table over some axes are just those that can come about.

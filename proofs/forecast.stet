@@ -2,7 +2,7 @@ part of forecast
 
 proof fn nothing_leads_from_itself(story: Story, axes: [Axis], front: [Axis]) {
   require every axis in axes { front.has(axis) }
-  claim story.leads_to(axes, [], front)
+  claim leads_to(story, axes, [], front)
 }
 
 proof fn junction_leads_from_the_start(
@@ -12,10 +12,10 @@ proof fn junction_leads_from_the_start(
   junction: Factor,
 ) {
   require if story.is_causal() {
-    story.leads_to(axes, tables, junction.axes) and story.is_shown_by(junction)
+    leads_to(story, axes, tables, junction.axes) and story.is_shown_by(junction)
   }
 
-  claim if story.is_causal() { story.leads_to(axes, tables + [junction], []) }
+  claim if story.is_causal() { leads_to(story, axes, tables + [junction], []) }
 }
 
 proof fn causes_lead_to_their_effect(
@@ -33,9 +33,9 @@ proof fn causes_lead_to_their_effect(
     earlier.has(axis) == (axis != latest and (front.has(axis) or mentions(more, axis)))
   }
 
-  require if story.is_causal() { story.leads_to(axes, tables, front) }
+  require if story.is_causal() { leads_to(story, axes, tables, front) }
 
-  claim if story.is_causal() { story.leads_to(axes, tables + more, earlier) }
+  claim if story.is_causal() { leads_to(story, axes, tables + more, earlier) }
 
   if not story.is_causal() { return }
   prove every states: States {
@@ -98,7 +98,7 @@ proof fn sums_show_what_can_arise(story: Story, weights: [Factor], others: [Axis
     odds.at(states) == averaged(others, :odds(weights)).worth(states)
   }
 
-  require if story.is_causal() { story.leads_to(odds.axes, weights, []) }
+  require if story.is_causal() { leads_to(story, odds.axes, weights, []) }
   claim are_weights([odds])
   claim if story.is_causal() { story.is_shown_by(odds) }
 
