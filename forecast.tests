@@ -35,7 +35,7 @@ test "there's a junction wherever traces meet, and none for a lone question" {
 test "a trace stops at the first junction" {
   forecast =
     Forecast(climb(parts: 1, days: 9), [[rung(0, 7)], [rung(0, 9)]], :possibility, max_cells: 9)
-  expect trace_back(forecast.story, [rung(0, 9)], forecast.junctions).1
+  expect trace_back(forecast.story, [rung(0, 9)], forecast.junctions).involved
     == [rung(0, 7), rung(0, 8), rung(0, 9)]
 }
 
