@@ -2,7 +2,7 @@
 
 import ./elimination { Choices }
 import ./factor { Factor, axes_in }
-import ./forecast { Forecast }
+import ./forecast { Averages }
 import ./fraction { Fraction }
 import ./network { Network }
 import ./ratio { Ratio }
@@ -25,11 +25,11 @@ internal fn purchases(
 
   buys = offers.map(offer => buying(choices[offer]))
   story = Story.of_best_choices(network, choices, axes_in(buys), times, max_cells)
-  forecast = Forecast(story, buys.map(each => each.axes), :odds, max_cells)
+  averages = Averages(story, buys, max_cells)
 
   var purchases = List<Purchase>(), spend = Fraction.whole(0)
   for at, offer in offers {
-    probability = forecast.average_of(buys[at])
+    probability = averages.of(buys[at])
     spend = spend.add(probability.mul(network.offers[offer].price))
     purchases.push(Purchase { offer: network.variables[offer].name, probability })
   }

@@ -7,8 +7,6 @@ fn factor(axes: [Axis], values: [Int]) -> Factor {
   Factor(axes, values.map(value => Fraction.whole(value)))
 }
 
-fn possible(odds: Factor) -> List<Bool> { odds.values.map(value => not value.is_zero()) }
-
 fn rung(part: Size, day: Size) -> Axis { Axis { variable: 2 * day + part, size: 3 } }
 
 // Some climbers start on the first of three rungs. Each day, each stays or goes up one.
@@ -41,10 +39,9 @@ test "a trace stops at the first junction" {
 
 test "a junction keeps what it rules out" {
   (first, second) = (rung(0, 1), rung(0, 2))
-  forecast =
-    Forecast(climb(parts: 1, days: 2), [[first], [second, first]], :possibility, max_cells: 9)
-  expect possible(forecast.odds_of([first])) == [true, true, false]
-  expect possible(forecast.odds_of([second, first]))
+  possibilities = Possibilities(climb(parts: 1, days: 2), [[first], [second, first]], max_cells: 9)
+  expect possibilities.of([first]) == [true, true, false]
+  expect possibilities.of([second, first])
     == [true, false, false, true, true, false, false, true, false]
 }
 
@@ -56,26 +53,27 @@ test "a junction waits until its table fits the limit" {
 }
 
 test "a junction that takes too large a table to reach is left out" {
-  forecast =
-    Forecast(climb(parts: 1, days: 2), [[rung(0, 1)], [rung(0, 2)]], :possibility, max_cells: 3)
-  expect forecast.junctions.is_empty()
-  expect possible(forecast.odds_of([rung(0, 0)])) == [true, false, false]
+  possibilities =
+    Possibilities(climb(parts: 1, days: 2), [[rung(0, 1)], [rung(0, 2)]], max_cells: 3)
+  expect possibilities.forecast.junctions.is_empty()
+  expect possibilities.of([rung(0, 0)]) == [true, false, false]
 }
 
 test "a question goes back to the start if a junction would make it too large" {
   (first, second) = ([rung(0, 1), rung(1, 1)], [rung(0, 2), rung(1, 2)])
   story = climb(parts: 2, days: 2)
-  forecast = Forecast(story, [first, second], :possibility, max_cells: 9)
-  expect odds_from(story, second, forecast.junctions, max_cells: 9) fails TooLarge
-  expect possible(forecast.odds_of(second)) == List.filled(9, true)
+  possibilities = Possibilities(story, [first, second], max_cells: 9)
+  expect weights_from(story, second, possibilities.forecast.junctions, max_cells: 9) fails TooLarge
+  expect possibilities.of(second) == List.filled(9, true)
 }
 
 test "an average is the same from a junction as from the start, whichever fits" {
   (first, second) = ([rung(0, 1), rung(1, 1)], [rung(0, 3), rung(1, 3)])
-  forecast = Forecast(climb(parts: 2, days: 3), [first, second], :odds, max_cells: each(9, 100))
 
   // Each is on the top rung half of the time.
   both_on_top = factor(second, [0, 0, 0, 0, 0, 0, 0, 0, 1])
-  expect forecast.junctions.keys() == [first]
-  expect forecast.average_of(both_on_top) == Fraction.ratio(1, 4)
+  questions = [factor(first, List.filled(9, 1)), both_on_top]
+  averages = Averages(climb(parts: 2, days: 3), questions, max_cells: each(9, 100))
+  expect averages.forecast.junctions.keys() == [first]
+  expect averages.of(both_on_top) == Fraction.ratio(1, 4)
 }

@@ -9,7 +9,7 @@ import ./axis {
 import ./budget
 import ./elimination { Choices }
 import ./factor { is_first_highest }
-import ./forecast { Forecast }
+import ./forecast { Possibilities }
 import ./full_tree { Diagram }
 import ./network { Network }
 import ./offer { purchase_options }
@@ -26,9 +26,8 @@ internal fn solve(network: Network, max_cells: Size) -> Solution {
   columns = turns.map(turn => choices[turn].axes)
   needs = Map.of(turns, turn => (turn, choices[turn].axes.map(axis => axis.variable)))
   times = network.timeline.times(needs)
-  forecast =
-    Forecast(Story.of_any_choices(network, times, max_cells), columns, :possibility, max_cells)
-  policies = turns.map(turn => policy(network, forecast, turn, choices[turn]))
+  possibilities = Possibilities(Story.of_any_choices(network, times, max_cells), columns, max_cells)
+  policies = turns.map(turn => policy(network, possibilities, turn, choices[turn]))
   offers = turns.filter(turn => network.timeline.is_offer(turn))
   (purchases, expected_spend) = budget.purchases(network, offers, choices, times, max_cells)
   Solution { expected_payoff, policies, purchases, expected_spend }
@@ -79,15 +78,15 @@ spec fn is_policy(network: Network, turn: Size, policy: Policy) -> Bool {
   }
 }
 
-fn policy(network: Network, forecast: Forecast, turn: Size, best: Choices) -> Policy {
-  proved require is_story_of(Diagram.of(network), forecast.story)
+fn policy(network: Network, possibilities: Possibilities, turn: Size, best: Choices) -> Policy {
+  proved require is_story_of(Diagram.of(network), possibilities.story())
   proved require is_solved(Diagram.of(network), turn, best)
   claim if succeeds { is_policy(network, turn, result) }
 
   variable = network.variables[turn]
   options = if network.timeline.is_offer(turn) { purchase_options } else { variable.states }
   known = best.axes.map(axis => network.variables[axis.variable])
-  is_possible = possible_situations(network, forecast, best.axes)
+  is_possible = possibilities.of(best.axes)
   named = Policy {
     decision: variable.name,
     depends_on: known.map(each => each.name),
@@ -125,21 +124,4 @@ fn named_choices(
   }
 
   choices
-}
-
-// Says of each combination of states, in reading order, whether any choices could bring it about.
-fn possible_situations(network: Network, forecast: Forecast, axes: [Axis]) -> List<Bool> {
-  proved require are_distinct(axes) and is_story_of(Diagram.of(network), forecast.story)
-  claim if succeeds { are_possible(Diagram.of(network), axes, result) }
-
-  forecast.odds_of(axes).values.map(ways => not ways.is_zero())
-}
-
-// Whether the marked cells of a table over some axes are just those that can come about.
-spec fn are_possible(diagram: Diagram, axes: [Axis], is_possible: [Bool]) -> Bool {
-  is_possible.size == cell_count(axes) and every states: States {
-    is_possible[cell_of(axes, states)] == any world: States {
-      diagram.can_happen(world) and every axis in axes { world.of(axis) == states.of(axis) }
-    }
-  }
 }

@@ -1,5 +1,14 @@
 part of solver
 
+// Whether the marked cells of a table over some axes are just those that can come about.
+spec fn are_possible(diagram: Diagram, axes: [Axis], is_possible: [Bool]) -> Bool {
+  is_possible.size == cell_count(axes) and every states: States {
+    is_possible[cell_of(axes, states)] == any world: States {
+      diagram.can_happen(world) and every axis in axes { world.of(axis) == states.of(axis) }
+    }
+  }
+}
+
 spec fn are_aligned(
   options: [Text],
   known: [Variable],
