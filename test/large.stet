@@ -4,187 +4,15 @@
 import influence {
   Fraction, Network, Problem, Row, possible_observations, solve, value_of_observing,
 }
-import ./networks { Added, daily_process, insurance, ratio, ring, shop, sides, stock }
+import ./draft { daily_process }
+import ./networks {
+  Added, add_coin, add_echo, add_guess, guesses, insurance, jury, jury_on_offer, machine,
+  machine_payoff, machine_with_peeks, majority, peeks, power, ratio, ring, rumor, shop, sides,
+  stock, told, voters, with_a_bet, with_a_study,
+}
 
 data Wrong { network: Text }
 data TooSlow { job: Text, took: Duration, allowed: Duration }
-
-fn power(base: Fraction, exponent: Int) -> Fraction {
-  var product = Fraction.whole(1)
-  for _ in 0..exponent { product = product.mul(base) }
-  product
-}
-
-fn add_coin(edit network: Network, name: Str, heads: Str, tails: Str) {
-  network.add_chance(name, sides, [], [Row([], [heads, tails])])
-}
-
-// Adds a variable that agrees with another nine times in ten.
-fn add_echo(edit network: Network, name: Str, source: Str) {
-  network.add_chance(
-    name,
-    sides,
-    [source],
-    [Row(["heads"], ["0.9", "0.1"]), Row(["tails"], ["0.1", "0.9"])],
-  )
-}
-
-// Adds a decision that pays 1 if it agrees with a variable.
-fn add_guess(edit network: Network, name: Str, target: Str) {
-  network.add_decision(name, sides)
-  rows = sides.flat_map(a => sides.map(b => Row([a, b], [if a == b { "1" } else { "0" }])))
-  network.add_payoff(name, [name, target], rows)
-}
-
-// A coin is passed along a line of echoes, and the last is guessed from the first.
-fn rumor(length: Int) -> Network {
-  var network = Network.new()
-  add_coin(edit network, "Echo 0", "1/2", "1/2")
-  for at in 1..=length { add_echo(edit network, "Echo {at}", "Echo {at - 1}") }
-  add_guess(edit network, "Guess", "Echo {length}")
-  network.observe("Echo 0", before: "Guess")
-  network
-}
-
-// One hidden coin is guessed many times.
-fn guesses(count: Int) -> Network {
-  var network = Network.new()
-  add_coin(edit network, "Coin", "2/3", "1/3")
-  for at in 0..count { add_guess(edit network, "Guess {at}", "Coin") }
-  network
-}
-
-// A machine is inspected each day. It earns 10 if it's working, and a repair costs 3 and always
-// works. Left alone, it breaks one night in ten, and then stays broken.
-fn machine(days: Int) -> Network {
-  states: List<Text> = ["working", "broken"]
-  var network = Network.new()
-  network.add_chance("State 0", states, [], [Row([], ["1", "0"])])
-  for day in 0..days {
-    (today, action, tomorrow) = ("State {day}", "Action {day}", "State {day + 1}")
-    network.add_decision(action, ["run", "repair"])
-    network.observe(today, before: action)
-    network.add_chance(
-      tomorrow,
-      states,
-      [today, action],
-      [
-        Row(["working", "run"], ["0.9", "0.1"]),
-        Row(["broken", "run"], ["0", "1"]),
-        Row(["working", "repair"], ["1", "0"]),
-        Row(["broken", "repair"], ["1", "0"]),
-      ],
-    )
-    network.add_payoff(action, [action], [Row(["run"], ["0"]), Row(["repair"], ["-3"])])
-    network.add_payoff(tomorrow, [tomorrow], [Row(["working"], ["10"]), Row(["broken"], ["0"])])
-  }
-
-  network
-}
-
-// The best plan repairs just when it's broken, so that happens on (1 - (-1/10)^day) / 11 of days.
-fn machine_payoff(days: Int) -> Fraction {
-  breakdowns = ratio(days, 11).sub(ratio(10, 121).mul(ratio(1, 1).sub(power(ratio(-1, 10), days))))
-  ratio(9 * days, 1).sub(ratio(2, 1).mul(breakdowns))
-}
-
-// A hidden coin is guessed after hearing from many witnesses, so the policy has 2^count rows.
-fn jury(count: Int) -> Network {
-  var network = Network.new()
-  add_coin(edit network, "Coin", "1/2", "1/2")
-  add_guess(edit network, "Guess", "Coin")
-  for at in 0..count {
-    add_echo(edit network, "Witness {at}", "Coin")
-    network.observe("Witness {at}", before: "Guess")
-  }
-
-  network
-}
-
-// The chance that most of an odd number of witnesses are right.
-fn majority(count: Int) -> Fraction {
-  var total = 0, ways = 1
-  for wrong in 0..=count / 2 {
-    total += ways * 9.pow(count - wrong)
-    ways = ways * (count - wrong) / (wrong + 1)
-  }
-
-  ratio(total, 10.pow(count))
-}
-
-// Each day, each voter in a ring copies a neighbor or stays put, at even odds, so the number who
-// say heads stays level on average. Each of those pays 1 on the last day, and nobody sees anything.
-fn voters(count: Int, days: Int) -> Network {
-  var network = Network.new()
-  for at in 0..count { add_coin(edit network, "{at} on 0", "1/3", "2/3") }
-
-  rows = [
-    Row(["heads", "heads"], ["1", "0"]),
-    Row(["heads", "tails"], ["1/2", "1/2"]),
-    Row(["tails", "heads"], ["1/2", "1/2"]),
-    Row(["tails", "tails"], ["0", "1"]),
-  ]
-  for day in 0..days {
-    for at in 0..count {
-      given = ["{at} on {day}", "{(at + 1) % count} on {day}"]
-      network.add_chance("{at} on {day + 1}", sides, given, rows)
-    }
-  }
-
-  for at in 0..count {
-    last = "{at} on {days}"
-    network.add_payoff(last, [last], [Row(["heads"], ["1"]), Row(["tails"], ["0"])])
-  }
-
-  network
-}
-
-// The jury's witnesses are offered one at a time, at no charge.
-fn jury_on_offer(count: Int) -> Network {
-  var network = Network.new()
-  add_coin(edit network, "Coin", "1/2", "1/2")
-  add_guess(edit network, "Guess", "Coin")
-  for at in 0..count {
-    add_echo(edit network, "Witness {at}", "Coin")
-    network.add_offer("Ask {at}", "Witness {at}", before: "Guess", price: "0")
-  }
-
-  network
-}
-
-// Each guess is of a new coin, which can be seen for 1/4.
-fn peeks(count: Int) -> Network {
-  var network = Network.new()
-  for at in 0..count {
-    add_coin(edit network, "Coin {at}", "1/2", "1/2")
-    add_guess(edit network, "Guess {at}", "Coin {at}")
-    network.add_offer("Peek {at}", "Coin {at}", before: "Guess {at}", price: "1/4")
-  }
-
-  network
-}
-
-// After the machine's run, each day that it was broken allows a guess at a new coin, which can be
-// seen for 1/4. That's too little to change any repair.
-fn machine_with_peeks(days: Int) -> Network {
-  var network = machine(days), rows = List<Row>()
-  for guess in sides {
-    for coin in sides {
-      rows.push(Row([guess, coin, "working"], ["0"]))
-      rows.push(Row([guess, coin, "broken"], [if guess == coin { "1" } else { "0" }]))
-    }
-  }
-
-  for day in 0..days {
-    (guess, coin) = ("Guess {day}", "Coin {day}")
-    add_coin(edit network, coin, "1/2", "1/2")
-    network.add_decision(guess, sides)
-    network.add_payoff(guess, [guess, coin, "State {day}"], rows)
-    network.add_offer("Peek {day}", coin, before: guess, price: "1/4")
-  }
-
-  network
-}
 
 fn check(name: Str, is_right: fn() -> Bool fails Problem) {
   start = Clock.monotonic()
@@ -319,11 +147,6 @@ fn check_insurance() {
   )
 }
 
-fn with_a_study(take network: Network, price: Str) -> Network {
-  network.add_offer("Study", "Demand", before: "Order", price)
-  network
-}
-
 // Four times the room that observing takes has to do, where 125 million cells would take gigabytes.
 fn check_shop() {
   (cheap, dear) = (with_a_study(shop(500), price: "10"), with_a_study(shop(500), price: "300"))
@@ -421,20 +244,6 @@ fn check_limit_is_on_each_table() {
     _ = solve(jury(17), max_cells: 100_000) catch :too_large(_) { return true }
     false
   })
-}
-
-fn told(take network: Network, chance: Str, before: Str) -> Network {
-  network.observe(chance, before)
-  network
-}
-
-// Ends a network with a bet on a toss that its last decision influences, so only the bet can see
-// it.
-fn with_a_bet(take network: Network) -> Network {
-  network.add_decision("Pick", sides)
-  add_echo(edit network, "Toss", "Pick")
-  add_guess(edit network, "Bet", "Toss")
-  network
 }
 
 fn main() {

@@ -1,7 +1,7 @@
-// Planners' networks of any size, for the tests and for large.stet.
+// Planners' networks of any size, with the longer formulas for their answers. Random networks are
+// in draft.stet.
 
 import influence { Fraction, Network, Row }
-import random
 
 pub const sides: List<Text> = ["heads", "tails"]
 
@@ -12,10 +12,181 @@ pub fn ratio(top: Int, bottom: Int) -> Fraction {
   Fraction.ratio(top, bottom) else panic("bottom is 0")
 }
 
-fn add_first_voters(edit network: Network, count: Int) {
+pub fn power(base: Fraction, exponent: Int) -> Fraction {
+  var product = Fraction.whole(1)
+  for _ in 0..exponent { product = product.mul(base) }
+  product
+}
+
+// Coins and guesses.
+
+pub fn add_coin(edit network: Network, name: Str, heads: Str, tails: Str) {
+  network.add_chance(name, sides, [], [Row([], [heads, tails])])
+}
+
+// Adds a variable that agrees with another nine times in ten.
+pub fn add_echo(edit network: Network, name: Str, source: Str) {
+  network.add_chance(
+    name,
+    sides,
+    [source],
+    [Row(["heads"], ["0.9", "0.1"]), Row(["tails"], ["0.1", "0.9"])],
+  )
+}
+
+// Adds a decision that pays 1 if it agrees with a variable.
+pub fn add_guess(edit network: Network, name: Str, target: Str) {
+  network.add_decision(name, sides)
+  network.add_payoff(name, [name, target], by_agreement("1", "0"))
+}
+
+fn by_agreement(same: Str, different: Str) -> List<Row> {
+  sides.flat_map(a => sides.map(b => Row([a, b], [if a == b { same } else { different }])))
+}
+
+// Ends a network with a bet on a toss that its last decision influences, so only the bet can see
+// it.
+pub fn with_a_bet(take network: Network) -> Network {
+  network.add_decision("Pick", sides)
+  add_echo(edit network, "Toss", "Pick")
+  add_guess(edit network, "Bet", "Toss")
+  network
+}
+
+pub fn told(take network: Network, chance: Str, before: Str) -> Network {
+  network.observe(chance, before)
+  network
+}
+
+// A coin is passed along a line of echoes, and the last is guessed from the first.
+pub fn rumor(length: Int) -> Network {
+  var network = Network.new()
+  add_coin(edit network, "Echo 0", "1/2", "1/2")
+  for at in 1..=length { add_echo(edit network, "Echo {at}", "Echo {at - 1}") }
+  add_guess(edit network, "Guess", "Echo {length}")
+  network.observe("Echo 0", before: "Guess")
+  network
+}
+
+// One hidden coin is guessed many times.
+pub fn guesses(count: Int) -> Network {
+  var network = Network.new()
+  add_coin(edit network, "Coin", "2/3", "1/3")
+  for at in 0..count { add_guess(edit network, "Guess {at}", "Coin") }
+  network
+}
+
+// Each guess is of a new coin, which can be seen for 1/4.
+pub fn peeks(count: Int) -> Network {
+  var network = Network.new()
   for at in 0..count {
-    network.add_chance("{at} on 0", sides, [], [Row([], ["1/3", "2/3"])])
+    add_coin(edit network, "Coin {at}", "1/2", "1/2")
+    add_guess(edit network, "Guess {at}", "Coin {at}")
+    network.add_offer("Peek {at}", "Coin {at}", before: "Guess {at}", price: "1/4")
   }
+
+  network
+}
+
+// A hidden coin is guessed after hearing from many witnesses, so the policy has 2^count rows.
+pub fn jury(count: Int) -> Network {
+  var network = Network.new()
+  add_coin(edit network, "Coin", "1/2", "1/2")
+  add_guess(edit network, "Guess", "Coin")
+  for at in 0..count {
+    add_echo(edit network, "Witness {at}", "Coin")
+    network.observe("Witness {at}", before: "Guess")
+  }
+
+  network
+}
+
+// The jury's witnesses are offered one at a time, at no charge.
+pub fn jury_on_offer(count: Int) -> Network {
+  var network = Network.new()
+  add_coin(edit network, "Coin", "1/2", "1/2")
+  add_guess(edit network, "Guess", "Coin")
+  for at in 0..count {
+    add_echo(edit network, "Witness {at}", "Coin")
+    network.add_offer("Ask {at}", "Witness {at}", before: "Guess", price: "0")
+  }
+
+  network
+}
+
+// The chance that most of an odd number of witnesses are right.
+pub fn majority(count: Int) -> Fraction {
+  var total = 0, ways = 1
+  for wrong in 0..=count / 2 {
+    total += ways * 9.pow(count - wrong)
+    ways = ways * (count - wrong) / (wrong + 1)
+  }
+
+  ratio(total, 10.pow(count))
+}
+
+// Machines.
+
+// A machine is inspected each day. It earns 10 if it's working, and a repair costs 3 and always
+// works. Left alone, it breaks one night in ten, and then stays broken.
+pub fn machine(days: Int) -> Network {
+  states: List<Text> = ["working", "broken"]
+  var network = Network.new()
+  network.add_chance("State 0", states, [], [Row([], ["1", "0"])])
+  for day in 0..days {
+    (today, action, tomorrow) = ("State {day}", "Action {day}", "State {day + 1}")
+    network.add_decision(action, ["run", "repair"])
+    network.observe(today, before: action)
+    network.add_chance(
+      tomorrow,
+      states,
+      [today, action],
+      [
+        Row(["working", "run"], ["0.9", "0.1"]),
+        Row(["broken", "run"], ["0", "1"]),
+        Row(["working", "repair"], ["1", "0"]),
+        Row(["broken", "repair"], ["1", "0"]),
+      ],
+    )
+    network.add_payoff(action, [action], [Row(["run"], ["0"]), Row(["repair"], ["-3"])])
+    network.add_payoff(tomorrow, [tomorrow], [Row(["working"], ["10"]), Row(["broken"], ["0"])])
+  }
+
+  network
+}
+
+// The best plan repairs just when it's broken, so that happens on (1 - (-1/10)^day) / 11 of days.
+pub fn machine_payoff(days: Int) -> Fraction {
+  breakdowns = ratio(days, 11).sub(ratio(10, 121).mul(ratio(1, 1).sub(power(ratio(-1, 10), days))))
+  ratio(9 * days, 1).sub(ratio(2, 1).mul(breakdowns))
+}
+
+// After the machine's run, each day that it was broken allows a guess at a new coin, which can be
+// seen for 1/4. That's too little to change any repair.
+pub fn machine_with_peeks(days: Int) -> Network {
+  var network = machine(days), rows = List<Row>()
+  for guess in sides {
+    for coin in sides {
+      rows.push(Row([guess, coin, "working"], ["0"]))
+      rows.push(Row([guess, coin, "broken"], [if guess == coin { "1" } else { "0" }]))
+    }
+  }
+
+  for day in 0..days {
+    (guess, coin) = ("Guess {day}", "Coin {day}")
+    add_coin(edit network, coin, "1/2", "1/2")
+    network.add_decision(guess, sides)
+    network.add_payoff(guess, [guess, coin, "State {day}"], rows)
+    network.add_offer("Peek {day}", coin, before: guess, price: "1/4")
+  }
+
+  network
+}
+
+// Voters.
+
+fn add_first_voters(edit network: Network, count: Int) {
+  for at in 0..count { add_coin(edit network, "{at} on 0", "1/3", "2/3") }
 }
 
 // Each voter in a ring copies one of those who stood at these offsets the day before, at even odds.
@@ -30,6 +201,20 @@ fn add_voters(edit network: Network, count: Int, day: Int, offsets: [Int]) {
     given = offsets.map(offset => "{(at + offset).floor_mod(count)} on {day - 1}")
     network.add_chance("{at} on {day}", sides, given, rows)
   }
+}
+
+// Each day, each voter in a ring copies a neighbor or stays put, at even odds, so the number who
+// say heads stays level on average. Each of those pays 1 on the last day, and nobody sees anything.
+pub fn voters(count: Int, days: Int) -> Network {
+  var network = Network.new()
+  add_first_voters(edit network, count)
+  for day in 1..=days { add_voters(edit network, count, day, [0, 1]) }
+  for at in 0..count {
+    last = "{at} on {days}"
+    network.add_payoff(last, [last], [Row(["heads"], ["1"]), Row(["tails"], ["0"])])
+  }
+
+  network
 }
 
 // Nobody sees the voters. Each day on which the first says heads costs `loss`, unless you insure
@@ -79,15 +264,13 @@ pub fn ring(days: Int, offers: Added) -> Network {
   network
 }
 
-fn by_agreement(same: Str, different: Str) -> List<Row> {
-  sides.flat_map(a => sides.map(b => Row([a, b], [if a == b { same } else { different }])))
-}
-
 fn add_peek(edit network: Network, day: Int) {
   network.add_offer("Peek {day}", "0 on {day + 1}", before: "Guess {day}", price: "1/4")
 }
 
-fn numbers_below(count: Int) -> List<Text> { List.filled_by(count, number => "{number}") }
+// Shops.
+
+pub fn numbers_below(count: Int) -> List<Text> { List.filled_by(count, number => "{number}") }
 
 // A shop orders once, buys at 3 and sells at 5. Each demand is as likely as the others.
 pub fn shop(size: Int) -> Network {
@@ -101,6 +284,11 @@ pub fn shop(size: Int) -> Network {
   }
 
   network.add_payoff("Profit", ["Order", "Demand"], rows)
+  network
+}
+
+pub fn with_a_study(take network: Network, price: Str) -> Network {
+  network.add_offer("Study", "Demand", before: "Order", price)
   network
 }
 
@@ -136,78 +324,4 @@ pub fn stock(days: Int) -> Network {
 
 fn surely(outcome: Str, outcomes: [Text]) -> List<Text> {
   outcomes.map(each => if each == outcome { "1" } else { "0" })
-}
-
-// A network that's being drawn, and how many states each of its variables has.
-pub data Draft { network: Network, sizes: Map<Text, Int>, rng: random.Rng }
-
-pub fn Draft.new(seed: u64) -> Draft {
-  Draft { network: Network.new(), sizes: Map(), rng: random.new(seed) }
-}
-
-fn Draft.situations(self, given: [Text]) -> List<List<Text>> {
-  var all: List<List<Text>> = [[]]
-  for name in given {
-    all = all.flat_map(start => numbers_below(@sizes[name]).map(state => copy start + [state]))
-  }
-
-  all
-}
-
-// In each row of a table, one outcome is sure, or a few are possible, or nearly all.
-pub fn Draft.add_chance(edit self, name: Str, size: Int, given: [Text]) {
-  draws = [1, 3, 4 * size][@rng.below(3)]
-  var rows = List<Row>()
-  for when in @situations(given) {
-    var counts = List.filled(size, 0)
-    for _ in 0..draws { counts[@rng.below(size)] += 1 }
-    rows.push(Row { when, numbers: counts.map(count => ratio(count, draws)) })
-  }
-
-  @network.add_chance(name, numbers_below(size), given, rows)
-  @sizes[name] = size
-}
-
-pub fn Draft.add_decision(edit self, name: Str, size: Int) {
-  @network.add_decision(name, numbers_below(size))
-  @sizes[name] = size
-}
-
-pub fn Draft.add_payoff(edit self, given: [Text]) {
-  var rows = List<Row>()
-  for when in @situations(given) { rows.push(Row(when, ["{@rng.below(21) - 10}"])) }
-  @network.add_payoff("{given}", given, rows)
-}
-
-// Each day's decision sees all the parts, and is a bet on that day's luck. A part follows itself
-// and another, and maybe the decision or the luck. There may be a fee that links one decision to
-// the next.
-pub fn daily_process(seed: u64, parts: Int, days: Int, offers: Added?) -> Network {
-  var draft = Draft(seed)
-  has_fees = draft.rng.below(2) == 0
-  for part in 0..parts { draft.add_chance("{part} on 0", 3, []) }
-  for day in 0..days {
-    (decision, luck) = ("Decision {day}", "Luck {day}")
-    draft.add_decision(decision, 2)
-    draft.add_chance(luck, 2, ["0 on {day}"])
-    for part in 0..parts {
-      draft.network.observe("{part} on {day}", before: decision)
-      other = ["{draft.rng.below(parts)} on {day}", decision, luck][draft.rng.below(3)]
-      draft.add_chance("{part} on {day + 1}", 3, Set.of(["{part} on {day}", other]).keys())
-    }
-
-    draft.add_payoff([decision, luck, "{draft.rng.below(parts)} on {day + 1}"])
-    if has_fees and day > 0 { draft.add_payoff(["Decision {day - 1}", decision]) }
-    if offers == :early { add_tip(edit draft.network, day) }
-  }
-
-  if offers == :late {
-    for day in 0..days { add_tip(edit draft.network, day) }
-  }
-
-  draft.network
-}
-
-fn add_tip(edit network: Network, day: Int) {
-  network.add_offer("Tip {day}", "Luck {day}", before: "Decision {day}", price: "1/2")
 }

@@ -2,7 +2,8 @@
 // room that the network does with the variable observed, or with it hidden.
 
 import influence { Fraction, Network, solve, value_of_observing }
-import /test/networks { Draft, ratio }
+import /test/draft { Draft }
+import /test/networks { ratio }
 
 const many = 16
 

@@ -1,0 +1,79 @@
+// Draws random networks, for the tests and for large.stet.
+
+import influence { Network, Row }
+import random
+import ./networks { Added, numbers_below, ratio }
+
+// A network that's being drawn, and how many states each of its variables has.
+pub data Draft { network: Network, sizes: Map<Text, Int>, rng: random.Rng }
+
+pub fn Draft.new(seed: u64) -> Draft {
+  Draft { network: Network.new(), sizes: Map(), rng: random.new(seed) }
+}
+
+fn Draft.situations(self, given: [Text]) -> List<List<Text>> {
+  var all: List<List<Text>> = [[]]
+  for name in given {
+    all = all.flat_map(start => numbers_below(@sizes[name]).map(state => copy start + [state]))
+  }
+
+  all
+}
+
+// In each row of a table, one outcome is sure, or a few are possible, or nearly all.
+pub fn Draft.add_chance(edit self, name: Str, size: Int, given: [Text]) {
+  draws = [1, 3, 4 * size][@rng.below(3)]
+  var rows = List<Row>()
+  for when in @situations(given) {
+    var counts = List.filled(size, 0)
+    for _ in 0..draws { counts[@rng.below(size)] += 1 }
+    rows.push(Row { when, numbers: counts.map(count => ratio(count, draws)) })
+  }
+
+  @network.add_chance(name, numbers_below(size), given, rows)
+  @sizes[name] = size
+}
+
+pub fn Draft.add_decision(edit self, name: Str, size: Int) {
+  @network.add_decision(name, numbers_below(size))
+  @sizes[name] = size
+}
+
+pub fn Draft.add_payoff(edit self, given: [Text]) {
+  var rows = List<Row>()
+  for when in @situations(given) { rows.push(Row(when, ["{@rng.below(21) - 10}"])) }
+  @network.add_payoff("{given}", given, rows)
+}
+
+// Each day's decision sees all the parts, and is a bet on that day's luck. A part follows itself
+// and another, and maybe the decision or the luck. There may be a fee that links one decision to
+// the next.
+pub fn daily_process(seed: u64, parts: Int, days: Int, offers: Added?) -> Network {
+  var draft = Draft(seed)
+  has_fees = draft.rng.below(2) == 0
+  for part in 0..parts { draft.add_chance("{part} on 0", 3, []) }
+  for day in 0..days {
+    (decision, luck) = ("Decision {day}", "Luck {day}")
+    draft.add_decision(decision, 2)
+    draft.add_chance(luck, 2, ["0 on {day}"])
+    for part in 0..parts {
+      draft.network.observe("{part} on {day}", before: decision)
+      other = ["{draft.rng.below(parts)} on {day}", decision, luck][draft.rng.below(3)]
+      draft.add_chance("{part} on {day + 1}", 3, Set.of(["{part} on {day}", other]).keys())
+    }
+
+    draft.add_payoff([decision, luck, "{draft.rng.below(parts)} on {day + 1}"])
+    if has_fees and day > 0 { draft.add_payoff(["Decision {day - 1}", decision]) }
+    if offers == :early { add_tip(edit draft.network, day) }
+  }
+
+  if offers == :late {
+    for day in 0..days { add_tip(edit draft.network, day) }
+  }
+
+  draft.network
+}
+
+fn add_tip(edit network: Network, day: Int) {
+  network.add_offer("Tip {day}", "Luck {day}", before: "Decision {day}", price: "1/2")
+}
