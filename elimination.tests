@@ -1,16 +1,9 @@
+import ./helpers { factor }
 import ./offer { Offer }
 
 const rain = Axis { variable: 0, size: 2 }
 const forecast = Axis { variable: 1, size: 2 }
 const umbrella = Axis { variable: 2, size: 2 }
-
-fn wholes(numbers: [Int]) -> List<Fraction> { numbers.map(number => Fraction.whole(number)) }
-
-fn factor(axes: [Axis], values: [Int]) -> Factor {
-  proved require are_distinct(axes) and values.size == cell_count(axes)
-
-  Factor(axes, wholes(values))
-}
 
 // It rains one day in four, and the forecast is right four times in five.
 fn walk() -> Elimination {

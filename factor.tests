@@ -1,11 +1,7 @@
+import ./helpers { factor }
+
 const coin = Axis { variable: 0, size: 2 }
 const color = Axis { variable: 1, size: 3 }
-
-fn factor(axes: [Axis], values: [Int]) -> Factor {
-  proved require are_distinct(axes) and values.size == cell_count(axes)
-
-  Factor(axes, values.map(value => Fraction.whole(value)))
-}
 
 test "spreading reorders axes and repeats values" {
   both = factor([coin, color], [1, 2, 3, 4, 5, 6])

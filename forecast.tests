@@ -1,11 +1,4 @@
-import ./axis { cell_count }
-import ./fraction { Fraction }
-
-fn factor(axes: [Axis], values: [Int]) -> Factor {
-  proved require are_distinct(axes) and values.size == cell_count(axes)
-
-  Factor(axes, values.map(value => Fraction.whole(value)))
-}
+import ./helpers { factor }
 
 fn rung(part: Size, day: Size) -> Axis { Axis { variable: 2 * day + part, size: 3 } }
 

@@ -1,4 +1,5 @@
 import influence { Observation, Solution, possible_observations, solve, value_of_observing }
+import ./attempts { first_fit }
 import ./model { Fork, Model, World, large, name, pick, random_model, state_name }
 
 // Whether every choice in this world is the one that the solution gives, told only what's known.
@@ -165,19 +166,14 @@ test "a limit only ever refuses, and never once every combination of states woul
   for variable in model.variables { everything *= variable.size }
 
   // The tightest limits are the likeliest to change the order of elimination.
-  var max_cells: Size = 1
-  loop {
-    solution = solve(network, max_cells) catch :too_large(limit) {
-      expect limit == max_cells and limit < everything
-      max_cells += 1 + max_cells / 8
-      continue
-    }
+  (solution, _) = first_fit(network, from: 1, limit => {
+    expect limit < everything
+    limit + 1 + limit / 8
+  })
 
-    expect solution.expected_payoff == model.best_payoff()
-    _ = expect_best_choices(model, solution)
-    expect_possible_situations(model, solution)
-    return
-  }
+  expect solution.expected_payoff == model.best_payoff()
+  _ = expect_best_choices(model, solution)
+  expect_possible_situations(model, solution)
 }
 
 test "the most valuable observation in such a network is worth what the tree gains by it" {

@@ -1,4 +1,5 @@
 import influence { Network, Problem, Row }
+import ./attempts { refusal }
 
 fn picnic() -> Network {
   var network = Network.new()
@@ -13,15 +14,8 @@ fn picnic() -> Network {
   network
 }
 
-// What a user is told when a change to the picnic is refused.
-fn refusal(change: fn(edit Network) fails Problem) -> Text {
-  var network = picnic()
-  change(edit network) catch e { return "{e}" }
-  "accepted"
-}
-
 fn refusal_of_rows(rows: [Row]) -> Text {
-  refusal((edit network) => network.add_chance("Ants", ["few", "many"], ["Sky"], rows))
+  refusal(picnic(), (edit network) => network.add_chance("Ants", ["few", "many"], ["Sky"], rows))
 }
 
 test "names and states have to be distinct" {
@@ -35,7 +29,8 @@ test "names and states have to be distinct" {
 }
 
 test "a payoff may share a variable's name" {
-  expect refusal((edit network) => network.add_payoff("Mood", [], [Row([], ["1"])])) == "accepted"
+  expect refusal(picnic(), (edit network) => network.add_payoff("Mood", [], [Row([], ["1"])]))
+    == "accepted"
 }
 
 test "a table can only be given variables that are already there, so there are no cycles" {
@@ -79,10 +74,11 @@ test "a table that could never be complete is refused without being built" {
 }
 
 test "nothing is observed before a decision that influences it" {
-  expect refusal((edit network) => network.observe("Mood", before: "Place"))
+  expect refusal(picnic(), (edit network) => network.observe("Mood", before: "Place"))
     == "Mood can't be observed until after Place, which influences it"
-  expect refusal((edit network) => network.observe("Mood", before: "Dessert")) == "accepted"
-  expect refusal((edit network) => network.observe("Sky", before: "Place")) == "accepted"
+  expect refusal(picnic(), (edit network) => network.observe("Mood", before: "Dessert"))
+    == "accepted"
+  expect refusal(picnic(), (edit network) => network.observe("Sky", before: "Place")) == "accepted"
 }
 
 test "an observation is of a chance variable, before a decision" {

@@ -97,3 +97,9 @@ pub fn launch(surveys: [Text] = ["Survey"]) -> Network {
   add_launch(edit network)
   network
 }
+
+pub fn with_poll(price: Str) -> Network {
+  var network = launch()
+  network.add_offer("Poll", "Survey", before: "Launch", price)
+  network
+}

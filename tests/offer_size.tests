@@ -2,6 +2,7 @@
 // room that the network does with the variable observed, or with it hidden.
 
 import influence { Fraction, Network, solve, value_of_observing }
+import ./attempts { first_fit }
 import /test/draft { Draft }
 import /test/networks { ratio }
 
@@ -32,15 +33,8 @@ fn random_shop(seed: u64) -> Shop {
 
 // The best payoff, and the first power of two that's room enough to find it.
 fn payoff_and_room(network: Network) -> (Fraction, Size) {
-  var room: Size = many * many
-  loop {
-    solution = solve(network, max_cells: room) catch :too_large(_) {
-      room *= 2
-      continue
-    }
-
-    return (solution.expected_payoff, room)
-  }
+  (solution, room) = first_fit(network, from: many * many, limit => 2 * limit)
+  (solution.expected_payoff, room)
 }
 
 test "an offer takes a few times the room of seeing its variable or not, and earns the better" {

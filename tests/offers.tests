@@ -1,11 +1,6 @@
-import influence { Network, Problem, Row, possible_observations, solve, value_of_observing }
-import ./examples { add_launch, add_market, launch, number }
-
-fn with_poll(price: Str) -> Network {
-  var network = launch()
-  network.add_offer("Poll", "Survey", before: "Launch", price)
-  network
-}
+import influence { Network, Row, possible_observations, solve, value_of_observing }
+import ./attempts { refusal }
+import ./examples { add_launch, add_market, launch, number, with_poll }
 
 fn with_poll_and_trial() -> Network {
   var network = with_poll("2")
@@ -232,8 +227,8 @@ test "unrelated offers are solved apart" {
   expect solution.purchases.map(purchase => purchase.probability) == List.filled(40, number("1"))
 }
 
-// What a user is told when a change is refused, once it's been seen to leave the answer as it was.
-fn refusal(change: fn(edit Network) fails Problem) -> Text {
+// The launch with a poll, and with two variables that can't be offered before it.
+fn with_pitfalls() -> Network {
   var network = with_poll("10")
   network.add_chance(
     "Sales",
@@ -242,20 +237,15 @@ fn refusal(change: fn(edit Network) fails Problem) -> Text {
     [Row(["yes"], ["1/2", "1/2"]), Row(["no"], ["0", "1"])],
   )
   network.add_chance("Audit", ["passed", "not bought"], [], [Row([], ["1/2", "1/2"])])
-  before = solve(network)
-  change(edit network) catch e {
-    expect solve(network) == before and before.expected_payoff == number("16")
-    return "{e}"
-  }
-
-  "accepted"
+  network
 }
 
 fn offering(name: Str, chance: Str, before: Str, price: Str) -> Text {
-  refusal((edit network) => network.add_offer(name, chance, before, price))
+  refusal(with_pitfalls(), (edit network) => network.add_offer(name, chance, before, price))
 }
 
 test "an offer with a mistake in it is refused" {
+  expect solve(with_pitfalls()).expected_payoff == number("16")
   expect offering("Tip", "Sales", "Launch", "1")
     == "Sales can't be observed until after Launch, which influences it"
   expect offering("Tip", "Audit", "Launch", "1")
@@ -270,23 +260,25 @@ test "an offer with a mistake in it is refused" {
 }
 
 test "offers share their names with decisions and chance variables, but not with payoffs" {
+  start = with_pitfalls()
   expect offering("Demand", "Survey", "Launch", "1") == "Demand has already been added"
   expect offering("Poll", "Demand", "Launch", "1") == "Poll has already been added"
-  expect refusal((edit network) => network.add_decision("Poll", ["yes"]))
+  expect refusal(start, (edit network) => network.add_decision("Poll", ["yes"]))
     == "Poll has already been added"
-  expect refusal((edit network) => network.add_chance("Poll", ["yes"], [], [Row([], ["1"])]))
+  expect refusal(start, (edit network) => network.add_chance("Poll", ["yes"], [], [Row([], ["1"])]))
     == "Poll has already been added"
   expect offering("Profit", "Demand", "Launch", "1") == "accepted"
 }
 
 test "an offer's name can't stand for a chance variable or a decision" {
-  expect refusal((edit network) => network.add_payoff("Fee", ["Poll"], []))
+  start = with_pitfalls()
+  expect refusal(start, (edit network) => network.add_payoff("Fee", ["Poll"], []))
     == "Fee can't be given Poll, which is an offer"
-  expect refusal((edit network) => network.add_chance("Leak", ["yes"], ["Poll"], []))
+  expect refusal(start, (edit network) => network.add_chance("Leak", ["yes"], ["Poll"], []))
     == "Leak can't be given Poll, which is an offer"
-  expect refusal((edit network) => network.observe("Poll", before: "Launch"))
+  expect refusal(start, (edit network) => network.observe("Poll", before: "Launch"))
     == "Poll isn't a chance variable"
-  expect refusal((edit network) => network.observe("Demand", before: "Poll"))
+  expect refusal(start, (edit network) => network.observe("Demand", before: "Poll"))
     == "Poll isn't a decision"
   expect offering("Tip", "Poll", "Launch", "1") == "Poll isn't a chance variable"
   expect offering("Tip", "Demand", "Poll", "1") == "Poll isn't a decision"

@@ -1,4 +1,5 @@
 import influence { Fraction, Purchase, Solution, possible_observations, solve, value_of_observing }
+import ./attempts { first_fit }
 import ./model { Model, Observation, World, name, state_name }
 import ./offer_model { Market, Past, random_daily_market, random_market }
 
@@ -127,16 +128,7 @@ test "a limit only ever refuses" {
   set_time_limit(120s)
   network = random_market(u64(each(200..300))).network()
   expected = solve(network)
-  var max_cells: Size = 1
-  loop {
-    solution = solve(network, max_cells) catch :too_large(limit) {
-      expect limit == max_cells
-      max_cells += 1 + max_cells / 4
-      continue
-    }
-
-    expect solution.expected_payoff == expected.expected_payoff
-    expect solution.purchases == expected.purchases
-    return
-  }
+  (solution, _) = first_fit(network, from: 1, limit => limit + 1 + limit / 4)
+  expect solution.expected_payoff == expected.expected_payoff
+  expect solution.purchases == expected.purchases
 }

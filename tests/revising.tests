@@ -1,19 +1,14 @@
 import influence {
   Fraction, Network, Problem, Row, possible_observations, solve, value_of_observing,
 }
-import ./examples { add_launch, add_market, launch, number }
+import ./attempts { refusal }
+import ./examples { add_launch, add_market, launch, number, with_poll }
 
 fn revise_demand(edit network: Network, high: Str, low: Str) {
   network.revise_chance("Demand", given: [], rows: [Row([], [high, low])])
 }
 
 fn payoff(network: Network) -> Fraction { solve(network).expected_payoff }
-
-fn with_poll(price: Str) -> Network {
-  var network = launch()
-  network.add_offer("Poll", "Survey", before: "Launch", price)
-  network
-}
 
 // Advertising is settled ahead of the demand, and costs 12, but doesn't yet influence anything.
 fn with_advertising() -> Network {
@@ -102,50 +97,43 @@ test "revising step by step shows where the advice changes" {
   expect payoffs[25..27] == ["0", "16/15"] and payoffs[53..55] == ["448/15", "31"]
 }
 
-// What a user is told when a revision is refused, once it's been seen to change nothing.
-fn refusal(name: Str, given: [Text], rows: [Row]) -> Text {
-  var network = with_poll("10")
-  network.revise_chance(name, given, rows) catch e {
-    expect network == with_poll("10") and payoff(network) == number("16")
-    return "{e}"
-  }
-
-  "accepted"
+fn revising(name: Str, given: [Text], rows: [Row]) -> Text {
+  refusal(with_poll("10"), (edit network) => network.revise_chance(name, given, rows))
 }
 
 fn even_rows(states: [Text]) -> List<Row> { states.map(state => Row([state], ["1/2", "1/2"])) }
 
 test "a revised table is checked as a new one is" {
-  expect refusal("Demand", [], [Row([], ["0.5", "0.4"])])
+  expect revising("Demand", [], [Row([], ["0.5", "0.4"])])
     == "the row [] of Demand adds up to 9/10, and not to 1"
-  expect refusal("Demand", [], [Row([], ["0.5", "0.25", "0.25"])])
+  expect revising("Demand", [], [Row([], ["0.5", "0.25", "0.25"])])
     == "the row [] of Demand needs 2 numbers"
-  expect refusal("Demand", [], [Row([], ["1.5", "-0.5"])])
+  expect revising("Demand", [], [Row([], ["1.5", "-0.5"])])
     == "the row [] of Demand has a negative probability"
-  expect refusal("Survey", ["Demand"], even_rows(["high"])) == "the row [low] of Survey is missing"
-  expect refusal("Survey", ["Demand", "Demand"], []) == "Survey is given Demand twice"
-  expect refusal("Survey", ["Poll"], even_rows(["good", "bad", "not bought"]))
+  expect revising("Survey", ["Demand"], even_rows(["high"])) == "the row [low] of Survey is missing"
+  expect revising("Survey", ["Demand", "Demand"], []) == "Survey is given Demand twice"
+  expect revising("Survey", ["Poll"], even_rows(["good", "bad", "not bought"]))
     == "Survey can't be given Poll, which is an offer"
-  expect refusal("Survey", ["Weather"], [])
+  expect revising("Survey", ["Weather"], [])
     == "no decision or chance variable called Weather has been added"
 }
 
 test "a revised table can't be given its own variable, or a later one" {
-  expect refusal("Demand", ["Demand"], even_rows(["high", "low"]))
+  expect revising("Demand", ["Demand"], even_rows(["high", "low"]))
     == "Demand can't be given Demand, which wasn't added before it"
-  expect refusal("Demand", ["Survey"], even_rows(["good", "bad"]))
+  expect revising("Demand", ["Survey"], even_rows(["good", "bad"]))
     == "Demand can't be given Survey, which wasn't added before it"
-  expect refusal("Survey", ["Launch"], even_rows(["yes", "no"]))
+  expect revising("Survey", ["Launch"], even_rows(["yes", "no"]))
     == "Survey can't be given Launch, which wasn't added before it"
 }
 
 test "only a chance variable can be revised" {
   rows = [Row([], ["1/2", "1/2"])]
-  expect refusal("Launch", [], rows) == "Launch isn't a chance variable"
-  expect refusal("Poll", [], [Row([], ["1", "0", "0"])]) == "Poll isn't a chance variable"
-  expect refusal("Profit", [], [Row([], ["1"])])
+  expect revising("Launch", [], rows) == "Launch isn't a chance variable"
+  expect revising("Poll", [], [Row([], ["1", "0", "0"])]) == "Poll isn't a chance variable"
+  expect revising("Profit", [], [Row([], ["1"])])
     == "no decision or chance variable called Profit has been added"
-  expect refusal("Weather", [], rows)
+  expect revising("Weather", [], rows)
     == "no decision or chance variable called Weather has been added"
 }
 
