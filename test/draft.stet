@@ -30,6 +30,16 @@ pub fn Draft.add_chance(edit self, name: Str, size: Int, given: [Text]) {
     rows.push(Row { when, numbers: counts.map(count => ratio(count, draws)) })
   }
 
+  @add_chance_with(rows, name, given)
+}
+
+pub fn Draft.add_chance_from(edit self, odds: [List<Text>], name: Str, given: [Text]) {
+  rows = @rows_from(odds, given)
+  @add_chance_with(rows, name, given)
+}
+
+pub fn Draft.add_chance_with(edit self, rows: [Row], name: Str, given: [Text]) {
+  size = rows[0].numbers.size
   @network.add_chance(name, numbers_below(size), given, rows)
   @sizes[name] = size
 }
@@ -39,10 +49,21 @@ pub fn Draft.add_decision(edit self, name: Str, size: Int) {
   @sizes[name] = size
 }
 
+// Each amount is from -10 to 10.
 pub fn Draft.add_payoff(edit self, given: [Text]) {
-  var rows = List<Row>()
-  for when in @situations(given) { rows.push(Row(when, ["{@rng.below(21) - 10}"])) }
+  @add_payoff_from(List.filled_by(21, at => at - 10), given)
+}
+
+pub fn Draft.add_payoff_from(edit self, amounts: [Int], given: [Text]) {
+  rows = @rows_from(amounts.map(amount => List.filled(1, "{amount}")), given)
   @network.add_payoff("{given}", given, rows)
+}
+
+// Each row gets one of these lists of numbers.
+fn Draft.rows_from(edit self, choices: [List<Text>], given: [Text]) -> List<Row> {
+  var rows = List<Row>()
+  for when in @situations(given) { rows.push(Row(when, choices[@rng.below(choices.size)])) }
+  rows
 }
 
 // Each day's decision sees all the parts, and is a bet on that day's luck. A part follows itself
