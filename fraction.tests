@@ -35,7 +35,7 @@ test "a ratio is its top over its bottom, and what's shown reads back" (top: Int
   expect number("{cube}") == cube
 }
 
-test "anything else isn't a number" {
+test "text that isn't a whole number, a decimal or a ratio is refused" {
   text = each("", ".", "-", "1/0", "1/-2", "1/", "/2", ".-5", "1.2.3", "0.5/2", " 1", "1e3", "5%")
   expect Fraction.parse(text) is none
 }

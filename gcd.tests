@@ -8,7 +8,7 @@ fn expect_library_gcd(a: Integer, b: Integer) {
   expect greatest_common_divisor(a, b) == expected and greatest_common_divisor(b, a) == expected
 }
 
-test "it agrees with the library on numbers that share a factor" (
+test "the gcd agrees with the library's on numbers that share a factor" (
   a: List<u64>,
   b: List<u64>,
   shared: List<u64>,
@@ -19,7 +19,7 @@ test "it agrees with the library on numbers that share a factor" (
   expect_library_gcd(integer(signs.0, a).mul(factor), integer(signs.1, b).mul(factor))
 }
 
-test "it agrees on numbers beside each power of two at which it changes its method" {
+test "the gcd agrees with the library's beside each power of two at which it changes its method" {
   var numbers = List<Integer>()
   for bits in [0, 31, 32, 33, 61, 62, 63, 64, 93, 94, 123, 124, 125, 128, 155, 156, 157, 250] {
     for offset in -1..=1 {
@@ -33,7 +33,7 @@ test "it agrees on numbers beside each power of two at which it changes its meth
   }
 }
 
-test "it agrees on neighboring Fibonacci numbers, which take the most steps" {
+test "the gcd is right for neighboring Fibonacci numbers, which take the most steps" {
   var a = Integer.from_int(1), b = Integer.from_int(1)
   for _ in 0..600 {
     (a, b) = (a.add(b), a)

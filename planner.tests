@@ -27,7 +27,7 @@ test "an estimate counts each axis once, and the variable's own even if no weigh
   expect Estimate(monday, Set()).joint_cells == 2.0
 }
 
-test "a variable waits for the last table that mentions it" {
+test "in a sweep, a variable waits for the last table that mentions it" {
   expect week(max_cells: 100).order == [monday, tuesday, season, wednesday]
   expect Sweep(:as_added, [season, monday], [[season, tuesday], [monday]], [], 100).order
     == [monday, season]

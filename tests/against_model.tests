@@ -48,7 +48,7 @@ test "the expected payoff is the best that the decision tree allows" (seed: u64)
 }
 
 // Generated seeds are too few to be sure of meeting the rarer shapes, such as indirect evidence.
-test "the same holds for each of the first 3,000 networks" {
+test "each of the first 3,000 networks has the decision tree's best payoff" {
   set_time_limit(120s)
   for seed in 0..3_000 {
     model = random_model(u64(seed))
@@ -86,7 +86,7 @@ test "every row has the first best option, even after a choice that wasn't the b
   _ = expect_best_choices(model, solve(model.network()))
 }
 
-test "so does every row of the first 3,000 networks, which have many ties" {
+test "in the first 3,000 networks, which have many ties, every row has the first best option" {
   set_time_limit(120s)
   var late_ties = 0
   for seed in 0..3_000 {
@@ -176,7 +176,7 @@ test "a limit only ever refuses, and never once every combination of states woul
   expect_possible_situations(model, solution)
 }
 
-test "the most valuable observation in such a network is worth what the tree gains by it" {
+test "the most valuable observation among 8 to 18 variables is worth what the tree gains by it" {
   set_time_limit(120s)
   model = random_model(u64(each(100..160)), large)
   network = model.network()

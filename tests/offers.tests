@@ -41,7 +41,7 @@ test "a poll that's worth 16 is bought at 10, and is one column of the launch's 
     """
 }
 
-test "at 16 it's a tie, so the poll is skipped" {
+test "a poll that costs just what it's worth is skipped" {
   solution = solve(with_poll("16"))
   expect solution.expected_payoff == number("10") and solution.choose("Poll", Map()) == "skip"
 }

@@ -68,7 +68,7 @@ test "the policies are the tree's, and earn and buy just what the solution says"
   expect_true_budget(market, solution)
 }
 
-test "so do those of the first 2,000 networks, in which many purchases hang on what's been seen" {
+test "the first 2,000 networks with offers have the tree's policies, and true budgets" {
   set_time_limit(120s)
   var uncertain = 0
   for seed in 0..2_000 {
@@ -82,7 +82,7 @@ test "so do those of the first 2,000 networks, in which many purchases hang on w
   expect uncertain >= 200
 }
 
-test "the budget is true of processes too, where each day's chance builds on the day before" {
+test "the budget is true of a process, where each day's chance builds on the day before" {
   set_time_limit(120s)
   var linked = 0
   for seed in 0..100 {
@@ -104,7 +104,7 @@ test "adding an offer never lowers the payoff" (seed: u64) {
   for at in 1..payoffs.size { expect not payoffs[at].is_less_than(payoffs[at - 1]) }
 }
 
-test "the same observations are possible, and each is worth what the tree gains by it" {
+test "offers leave the same observations possible, and each is worth what the tree gains by it" {
   set_time_limit(120s)
   market = random_market(u64(each(0..200)))
   (model, network) = (market.model, market.network())
@@ -124,7 +124,7 @@ test "the same observations are possible, and each is worth what the tree gains 
   }
 }
 
-test "a limit only ever refuses" {
+test "a limit may refuse a network with offers, but never changes its payoff or purchases" {
   set_time_limit(120s)
   network = random_market(u64(each(200..300))).network()
   expected = solve(network)

@@ -62,7 +62,7 @@ test "a process is solved in little more room than one day takes, whenever it's 
   expect solve(network, max_cells: room) succeeds
 }
 
-test "so is the value of seeing how it ends" {
+test "seeing how a process ends is valued in little more room than one day takes" {
   set_time_limit(120s)
   network = random_process(u64(each(0..12)), :never_seen)
   expect value_of_observing(network, part_name(0, days), decision_name(days), room) succeeds

@@ -36,7 +36,7 @@ test "an estimate can be revised, and revised back" {
   expect value_of_observing(network, "Survey", before: "Launch") == number("16")
 }
 
-test "an observed variable stays observed, and may be given fewer variables" {
+test "a revised variable stays observed, and may be given fewer variables" {
   var network = launch()
   network.observe("Survey", before: "Launch")
   expect payoff(network) == number("26")
@@ -51,7 +51,7 @@ test "an observed variable stays observed, and may be given fewer variables" {
   expect solve(network).choose("Launch", Map.of_pairs([("Survey", "bad")])) == "yes"
 }
 
-test "offers stay, and are planned for afresh" {
+test "offers stay after a revision, and are planned for afresh" {
   var network = with_poll("2")
   network.add_offer("Trial", "Demand", before: "Launch", price: "15")
   revise_demand(edit network, "0.25", "0.75")
@@ -61,7 +61,7 @@ test "offers stay, and are planned for afresh" {
     == ["Poll 1", "Trial 19/40"]
 }
 
-test "a variable may be given a chance variable that it wasn't" {
+test "a revised variable may be given a chance variable that it wasn't" {
   var network = Network.new()
   network.add_chance("Economy", ["boom", "slump"], [], [Row([], ["1/2", "1/2"])])
   add_market(edit network, ["Survey"])
@@ -75,7 +75,7 @@ test "a variable may be given a chance variable that it wasn't" {
     == ["Economy Launch 35/2", "Demand Launch 30", "Survey Launch 16"]
 }
 
-test "a variable may be given a decision that it wasn't" {
+test "a revised variable may be given a decision that it wasn't" {
   var network = with_advertising()
   network.observe("Survey", before: "Launch")
   expect payoff(network) == number("26") and solve(network).choose("Advertise", Map()) == "off"
