@@ -44,17 +44,6 @@ pub spec fn values_of(fractions: [Fraction]) -> [Ratio] { fractions.map(each => 
 pub spec fn Fraction.top(self) -> Int { @numerator.value() }
 pub spec fn Fraction.bottom(self) -> Int { @denominator.value() }
 
-pub proof fn equal_exactly_when_values_are(a: Fraction, b: Fraction) {
-  claim (a == b) == a.is_ratio(b.top(), b.bottom())
-
-  if a.is_ratio(b.top(), b.bottom()) {
-    gcd.lowest_terms_are_unique(a.top(), a.bottom(), b.top(), b.bottom())
-  }
-
-  a.numerator.equals_by_value(b.numerator)
-  a.denominator.equals_by_value(b.denominator)
-}
-
 pub fn Fraction.whole(number: Int) -> Fraction {
   claim result.top() == number and result.bottom() == 1
 

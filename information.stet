@@ -1,5 +1,7 @@
 // What it would be worth to learn something before choosing.
 
+part proofs/information
+
 import ./fraction { Fraction }
 import ./full_tree { Diagram, observing_does_no_harm }
 import ./limit { TooLarge }
@@ -128,31 +130,4 @@ spec fn is_open(network: Network, place: Place) -> Bool {
     and not timeline.is_offer(variable)
     and not timeline.is_known(variable, decision)
     and not timeline.is_unsettled(variable, decision)
-}
-
-// Free information can be ignored, so it never lowers the payoff.
-proof fn gain_is_the_value(
-  network: Network,
-  informed: Timeline,
-  chance: Str,
-  before: Str,
-  baseline: Fraction,
-  best: Fraction,
-  gain: Fraction,
-) {
-  require network.allows(chance, before), network.observes_in(informed, chance, before)
-  require baseline.value() == Diagram.of(network).best_payoff()
-  require best.value() == Diagram { network, timeline: informed }.best_payoff()
-  require gain.value().plus(baseline.value()) == best.value()
-  claim is_value_of(network, chance, before, gain) and gain.top() >= 0
-
-  observing_does_no_harm(
-    network,
-    informed,
-    network.number_of(chance) else 0,
-    network.number_of(before) else 0,
-  )
-  ratio.commutes(gain.value(), baseline.value())
-  ratio.identities(baseline.value())
-  ratio.order_survives(gain.value(), Ratio.zero(), baseline.value())
 }

@@ -1,5 +1,7 @@
 // A collection of tables that can quickly find the ones that mention a variable.
 
+part proofs/pool
+
 import ./axis { Axis, States }
 import ./factor { Factor, Operation, mentions }
 import ./tree { are_weights, combined_at }
@@ -130,17 +132,4 @@ internal fn Pool.factors(self) -> List<Factor> {
   claim result == @tables()
 
   @factors.values()
-}
-
-proof fn stand_ins_combine_alike(tables: [Factor], originals: [Factor]) {
-  require stand_for(tables, originals)
-  claim every states: States {
-    every operation: Operation {
-      combined_at(operation, tables, states) == combined_at(operation, originals, states)
-    }
-  }
-
-  if tables.size > 0 {
-    stand_ins_combine_alike(tables[..tables.size - 1], originals[..tables.size - 1])
-  }
 }

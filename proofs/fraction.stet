@@ -1,5 +1,16 @@
 part of fraction
 
+pub proof fn equal_exactly_when_values_are(a: Fraction, b: Fraction) {
+  claim (a == b) == a.is_ratio(b.top(), b.bottom())
+
+  if a.is_ratio(b.top(), b.bottom()) {
+    gcd.lowest_terms_are_unique(a.top(), a.bottom(), b.top(), b.bottom())
+  }
+
+  a.numerator.equals_by_value(b.numerator)
+  a.denominator.equals_by_value(b.denominator)
+}
+
 proof fn sum_is_in_lowest_terms(a: Fraction, b: Fraction, bottoms: Canceled, reduced: Canceled) {
   spec left = bottoms.left.value()
   spec right = bottoms.right.value()
