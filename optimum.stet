@@ -173,26 +173,9 @@ fn relevant_chances(network: Network, timeline: Timeline) -> List<Axis> {
     if timeline.first_seen_at(variable) is not none { targets.push(variable) }
   }
 
-  chances_among(axes_behind(network, timeline, targets), timeline)
-}
-
-// Lists these variables and all that influences them, in order.
-fn axes_behind(network: Network, timeline: Timeline, targets: [Size]) -> List<Axis> {
-  proved require timeline.has_shape_of(network.timeline)
-  proved require every target in targets { target < timeline.size() }
-  claim has_its_causes(Diagram { network, timeline }, result)
-  claim every target in targets { result.has(network.variables[target].axis) }
-
-  timeline.with_ancestors(targets).map(variable => network.variables[variable].axis)
-}
-
-fn chances_among(axes: [Axis], timeline: Timeline) -> List<Axis> {
-  proved require is_ascending(axes) and every axis in axes { axis.variable < timeline.size() }
-  claim is_ascending(result)
-  claim every axis: Axis {
-    result.has(axis) == (axes.has(axis) and not timeline.is_decision(axis.variable))
-  }
-
+  axes = timeline.with_ancestors(targets).map(variable => network.variables[variable].axis)
+  prove has_its_causes(Diagram { network, timeline }, axes)
+  prove every target in targets { axes.has(network.variables[target].axis) }
   axes.filter(axis => not timeline.is_decision(axis.variable))
 }
 

@@ -321,22 +321,6 @@ internal spec fn Diagram.completed(self, kept: [Axis], states: States) -> States
   tree.likely_leaf(others, @tables_of(@chances()), states)
 }
 
-internal proof fn Diagram.parts_can_happen(self, chances: [Axis], world: States) {
-  require @can_happen(world), every axis in chances { @is_chance(axis) }
-  claim product_at(@tables_of(chances), world).top != 0
-
-  @tables_are_weights(chances)
-  @tables_are_weights(@chances())
-  tree.sign_of_product(@tables_of(chances), world)
-  tree.sign_of_product(@tables_of(@chances()), world)
-  prove every at in 0..chances.size { @tables_of(chances)[at].at(world).top != 0 } by {
-    prove @chances().has(chances[at])
-    if @chances().find(chances[at]) is some(place) {
-      prove @tables_of(@chances())[place] == @tables_of(chances)[at]
-    }
-  }
-}
-
 // Free information never lowers the best payoff.
 
 spec fn Diagram.knows_no_more(self, informed: Diagram) -> Bool {
