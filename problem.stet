@@ -9,6 +9,8 @@ pub type Problem =
   | no_states(variable: Text)
   | repeated_state(variable: Text, state: Text)
   | repeated_given(table: Text, variable: Text)
+  | given_an_offer(table: Text, offer: Text)
+  | not_added_before(table: Text, variable: Text)
   | unknown_row(table: Text, when: List<Text>)
   | repeated_row(table: Text, when: List<Text>)
   | missing_row(table: Text, when: List<Text>)
@@ -18,13 +20,11 @@ pub type Problem =
   | not_a_decision(name: Text)
   | not_a_chance_variable(name: Text)
   | influenced(variable: Text, by: Text)
+  | negative_price(offer: Text)
+  | reserved_outcome(variable: Text, outcome: Text)
   | missing_fact(decision: Text, variable: Text)
   | impossible_situation(decision: Text, situation: List<Text>)
   | too_large(max_cells: Size)
-  | negative_price(offer: Text)
-  | reserved_outcome(variable: Text, outcome: Text)
-  | given_an_offer(table: Text, offer: Text)
-  | not_added_before(table: Text, variable: Text)
 
 Problem is Shown {
   fn text(self) -> Text {
@@ -35,6 +35,9 @@ Problem is Shown {
       :no_states(variable) => "{variable} needs at least one option or outcome"
       :repeated_state(variable, state) => "{variable} lists {state} twice"
       :repeated_given(table, variable) => "{table} is given {variable} twice"
+      :given_an_offer(table, offer) => "{table} can't be given {offer}, which is an offer"
+      :not_added_before(table, variable) =>
+        "{table} can't be given {variable}, which wasn't added before it"
       :unknown_row(table, when) => "{row(table, when)} has to name one state of each given variable"
       :repeated_row(table, when) => "{row(table, when)} appears twice"
       :missing_row(table, when) => "{row(table, when)} is missing"
@@ -46,17 +49,14 @@ Problem is Shown {
       :not_a_chance_variable(name) => "{name} isn't a chance variable"
       :influenced(variable, by) =>
         "{variable} can't be observed until after {by}, which influences it"
+      :negative_price(offer) => "{offer} has a negative price"
+      :reserved_outcome(variable, outcome) =>
+        "{variable} can't be offered, since it has an outcome called \"{outcome}\""
       :missing_fact(decision, variable) => "the choice at {decision} depends on {variable}"
       :impossible_situation(decision, situation) =>
         "the situation [{situation.join(", ")}] can't arise at {decision}"
       :too_large(max_cells) =>
         "solving this needs a table of more than {max_cells} cells (max_cells)"
-      :negative_price(offer) => "{offer} has a negative price"
-      :reserved_outcome(variable, outcome) =>
-        "{variable} can't be offered, since it has an outcome called \"{outcome}\""
-      :given_an_offer(table, offer) => "{table} can't be given {offer}, which is an offer"
-      :not_added_before(table, variable) =>
-        "{table} can't be given {variable}, which wasn't added before it"
     }
   }
 }
