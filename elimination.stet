@@ -195,7 +195,7 @@ fn Elimination.try_cheapest_first(edit self, chances: [Axis]) -> Attempt {
   var planner = Planner(chances, @weights, @payoffs, @max_cells)
   spec var done: List<Axis> = []
   while planner.take_cheapest() is some(chance) {
-    invariant planner.chances() == chances
+    // Each variable is either averaged out already, or still with the planner.
     invariant are_distinct(done) and @is_average_of(old self, done)
     invariant every axis: Axis {
       if chances.has(axis) {

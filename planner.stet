@@ -62,8 +62,6 @@ internal fn Planner.update_costs(edit self, axes: Set<Axis>, weights: Pool, payo
   claim every axis: Axis { @is_left(axis) == (old self).is_left(axis) }
 
   for changed in axes {
-    invariant every axis: Axis { @is_left(axis) == (old self).is_left(axis) }
-
     if @costs.has(changed) { @costs[changed] = cost_of(changed, weights, payoffs) }
   }
 }
