@@ -10,7 +10,7 @@ import ./fraction { Fraction }
 import ./limit { TooLarge }
 import ./story { Story }
 import ./tracing { Junctions, Trace, are_junctions, choose_junctions, leads_to, trace_back }
-import ./tree { are_weights, averaged, product_at }
+import ./tree { are_weights, averaged }
 
 // Says which states can arise. Its junctions don't keep their odds.
 internal type Possibilities { forecast: Forecast }
@@ -81,7 +81,7 @@ fn Forecast.new(
   proved require story.has_weights()
   claim identical(result.story, story)
 
-  var junctions = Map<List<Axis>, Factor>()
+  var junctions = Junctions()
   for axes in choose_junctions(story, questions, max_cells) {
     invariant are_junctions(story, junctions)
 

@@ -49,8 +49,6 @@ fn check_rumors() {
     )
   })
 
-  // With nothing to pay, asking in turn does as well as hearing everyone.
-
   check("a chain of 2,000 variables, each revised", () => {
     var network = rumor(2_000)
     rows = [Row(["heads"], ["3/4", "1/4"]), Row(["tails"], ["1/4", "3/4"])]
@@ -74,6 +72,7 @@ fn check_juries() {
     solution.expected_payoff == majority(17) and solution.policies[0].choices.size == 1 << 17
   })
 
+  // With nothing to pay, asking in turn does as well as hearing everyone.
   check("11 offers before one decision", () => {
     solution = solve(jury_on_offer(11))
     solution.expected_payoff == majority(11) and solution.policies[11].choices.size == 3.pow(11)

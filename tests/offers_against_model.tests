@@ -1,6 +1,6 @@
 import influence { Fraction, Purchase, Solution, possible_observations, solve, value_of_observing }
 import ./attempts { first_fit }
-import ./model { Model, Observation, World, name, state_name }
+import ./model { Model, World, name, state_name }
 import ./offer_model { Market, Past, random_daily_market, random_market }
 
 // Each fork has to get the first of its best options, from only what's known there, and each row of
