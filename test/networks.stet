@@ -127,32 +127,46 @@ pub fn majority(count: Int) -> Fraction {
 
 // Machines.
 
+const conditions: List<Text> = ["working", "broken"]
+
 // A machine is inspected each day. It earns 10 if it's working, and a repair costs 3 and always
 // works. Left alone, it breaks one night in ten, and then stays broken.
 pub fn machine(days: Int) -> Network {
-  states: List<Text> = ["working", "broken"]
   var network = Network.new()
-  network.add_chance("State 0", states, [], [Row([], ["1", "0"])])
+  network.add_chance("State 0", conditions, [], [Row([], ["1", "0"])])
+  for day in 0..days { add_machine_day(edit network, day, seen: "State {day}") }
+  network
+}
+
+// The same machine is seen only through a daily reading, which is always right.
+pub fn machine_with_readings(days: Int) -> Network {
+  rows = conditions.map(condition => Row([condition], surely(condition, conditions)))
+  var network = machine(0)
   for day in 0..days {
-    (today, action, tomorrow) = ("State {day}", "Action {day}", "State {day + 1}")
-    network.add_decision(action, ["run", "repair"])
-    network.observe(today, before: action)
-    network.add_chance(
-      tomorrow,
-      states,
-      [today, action],
-      [
-        Row(["working", "run"], ["0.9", "0.1"]),
-        Row(["broken", "run"], ["0", "1"]),
-        Row(["working", "repair"], ["1", "0"]),
-        Row(["broken", "repair"], ["1", "0"]),
-      ],
-    )
-    network.add_payoff(action, [action], [Row(["run"], ["0"]), Row(["repair"], ["-3"])])
-    network.add_payoff(tomorrow, [tomorrow], [Row(["working"], ["10"]), Row(["broken"], ["0"])])
+    network.add_chance("Reading {day}", conditions, ["State {day}"], rows)
+    add_machine_day(edit network, day, seen: "Reading {day}")
   }
 
   network
+}
+
+fn add_machine_day(edit network: Network, day: Int, seen: Str) {
+  (today, action, tomorrow) = ("State {day}", "Action {day}", "State {day + 1}")
+  network.add_decision(action, ["run", "repair"])
+  network.observe(seen, before: action)
+  network.add_chance(
+    tomorrow,
+    conditions,
+    [today, action],
+    [
+      Row(["working", "run"], ["0.9", "0.1"]),
+      Row(["broken", "run"], ["0", "1"]),
+      Row(["working", "repair"], ["1", "0"]),
+      Row(["broken", "repair"], ["1", "0"]),
+    ],
+  )
+  network.add_payoff(action, [action], [Row(["run"], ["0"]), Row(["repair"], ["-3"])])
+  network.add_payoff(tomorrow, [tomorrow], [Row(["working"], ["10"]), Row(["broken"], ["0"])])
 }
 
 // The best plan repairs just when it's broken, so that happens on (1 - (-1/10)^day) / 11 of days.
@@ -239,6 +253,32 @@ pub fn insurance(count: Int, days: Int, loss: Int, decision: Added) -> Network {
   network
 }
 
+// Each day you guess what the first voter will say next, and see nothing.
+fn guessed_voters(count: Int, days: Int) -> Network {
+  var network = Network.new()
+  add_first_voters(edit network, count)
+  for day in 0..days {
+    add_voters(edit network, count, day + 1, [0, 1])
+    add_guess(edit network, "Guess {day}", "0 on {day + 1}")
+  }
+
+  network
+}
+
+// Before each guess at the first voter, you see just the second.
+pub fn voters_with_one_seen(count: Int, days: Int) -> Network {
+  var network = guessed_voters(count, days)
+  for day in 0..days { network.observe("1 on {day}", before: "Guess {day}") }
+  network
+}
+
+// Before each guess at the first voter, the answer can be seen for 1/10.
+pub fn voters_with_peeks(count: Int, days: Int) -> Network {
+  var network = guessed_voters(count, days)
+  for day in 0..days { add_peek(edit network, day, price: "1/10") }
+  network
+}
+
 // Each day you see eight voters, and guess what the first will say next. Changing your guess costs
 // 1/4, and so does a peek at the answer.
 pub fn ring(days: Int, offers: Added) -> Network {
@@ -254,18 +294,18 @@ pub fn ring(days: Int, offers: Added) -> Network {
       network.add_payoff("Fee {day}", [guess, "Guess {day - 1}"], by_agreement("0", "-1/4"))
     }
 
-    if offers is :early { add_peek(edit network, day) }
+    if offers is :early { add_peek(edit network, day, price: "1/4") }
   }
 
   if offers is :late {
-    for day in 0..days { add_peek(edit network, day) }
+    for day in 0..days { add_peek(edit network, day, price: "1/4") }
   }
 
   network
 }
 
-fn add_peek(edit network: Network, day: Int) {
-  network.add_offer("Peek {day}", "0 on {day + 1}", before: "Guess {day}", price: "1/4")
+fn add_peek(edit network: Network, day: Int, price: Str) {
+  network.add_offer("Peek {day}", "0 on {day + 1}", before: "Guess {day}", price)
 }
 
 // Shops.
