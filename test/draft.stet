@@ -98,3 +98,31 @@ pub fn daily_process(seed: u64, parts: Int, days: Int, offers: Added?) -> Networ
 fn add_tip(edit network: Network, day: Int) {
   network.add_offer("Tip {day}", "Luck {day}", before: "Decision {day}", price: "1/2")
 }
+
+// Each day's decision is a bet on one of up to four parts, and each part follows itself, its
+// neighbor and maybe the decision. The first part is never seen, though it may be on offer, and the
+// others are seen on some days. So the tables tend to grow with the days.
+pub fn partly_seen_process(seed: u64, days: Int) -> Network {
+  var draft = Draft(seed)
+  parts = 1 + draft.rng.below(4)
+  has_offers = parts == 1 or draft.rng.below(2) == 0
+  for part in 0..parts { draft.add_chance("{part} on 0", 2, []) }
+  for day in 0..days {
+    decision = "Decision {day}"
+    draft.add_decision(decision, 2)
+    for part in 0..parts {
+      today = "{part} on {day}"
+      if part > 0 and draft.rng.below(2) == 0 { draft.network.observe(today, before: decision) }
+      var given = Set.of([today, "{(part + 1) % parts} on {day}"])
+      if draft.rng.below(3) == 0 { given.add(decision) }
+      draft.add_chance("{part} on {day + 1}", 2, given.keys())
+    }
+
+    draft.add_payoff([decision, "{draft.rng.below(parts)} on {day + 1}"])
+    if has_offers {
+      draft.network.add_offer("Peek {day}", "0 on {day}", before: decision, price: "1/10")
+    }
+  }
+
+  draft.network
+}
