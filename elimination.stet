@@ -164,14 +164,12 @@ fn Elimination.absorb(edit self, part: Elimination) {
   proof tables_make_a_whole(self, old self, part, weights, payoffs)
 }
 
-// Cheapest-first is tried on a copy, so that a sweep can start again from here.
 fn Elimination.average_in_a_good_order(edit self, chances: [Axis]) {
   proved require are_distinct(chances)
   claim if succeeds { @is_average_of(old self, chances) }
 
-  var trial = copy self
-  match trial.try_cheapest_first(chances) {
-    :finished => self = trial
+  match @try_cheapest_first(chances) {
+    :finished(trial) => self = trial
     :gave_up(sweep) => {
       @average_in_order(sweep)
       proof tree.averaged_in_any_order(sweep, chances, (old self).odds())
@@ -180,23 +178,26 @@ fn Elimination.average_in_a_good_order(edit self, chances: [Axis]) {
   }
 }
 
-// An attempt that gives up stops partway, and has the order of a sweep that would do better.
-type Attempt = finished | gave_up(sweep: List<Axis>)
+// An attempt that gives up leaves only the order of a sweep that would do better.
+type Attempt = finished(Elimination) | gave_up(sweep: List<Axis>)
 
-fn Elimination.try_cheapest_first(edit self, chances: [Axis]) -> Attempt {
+// Works on a copy, so that a sweep can start again from here. The copy is this function's own, so
+// the large tables that made it give up are freed before the sweep builds any.
+fn Elimination.try_cheapest_first(self, chances: [Axis]) -> Attempt {
   proved require are_distinct(chances)
   claim if succeeds {
     match result {
-      :finished => @is_average_of(old self, chances)
+      :finished(after) => after.is_average_of(self, chances)
       :gave_up(sweep) => is_order_of(sweep, chances)
     }
   }
 
   var planner = Planner(chances, @weights, @payoffs, @max_cells)
+  var trial = copy self
   spec var done: List<Axis> = []
   while planner.take_cheapest() is some(chance) {
     // Each variable is either averaged out already, or still with the planner.
-    invariant are_distinct(done) and @is_average_of(old self, done)
+    invariant are_distinct(done) and trial.is_average_of(self, done)
     invariant every axis: Axis {
       if chances.has(axis) {
         planner.is_left(axis) != done.has(axis)
@@ -207,20 +208,20 @@ fn Elimination.try_cheapest_first(edit self, chances: [Axis]) -> Attempt {
 
     if planner.cheaper_sweep() is some(sweep) { return :gave_up(sweep) }
 
-    spec before = self
-    changed = @average_over(chance) catch TooLarge(e) {
+    spec before = trial
+    changed = trial.average_over(chance) catch TooLarge(e) {
       sweep = planner.sweep_that_fits() else fail e
       return :gave_up(sweep)
     }
 
-    proof averages_chain(old self, before, self, done, chance)
+    proof averages_chain(self, before, trial, done, chance)
     spec done = [chance] + done
-    planner.update_costs(changed, @weights, @payoffs)
+    planner.update_costs(changed, trial.weights, trial.payoffs)
   }
 
-  proof tree.averaged_in_any_order(done, chances, (old self).odds())
-  proof tree.averaged_in_any_order(done, chances, (old self).outcomes())
-  :finished
+  proof tree.averaged_in_any_order(done, chances, @odds())
+  proof tree.averaged_in_any_order(done, chances, @outcomes())
+  :finished(trial)
 }
 
 fn Elimination.average_in_order(edit self, order: [Axis]) {
