@@ -192,7 +192,7 @@ Each of these grows exponentially.
 |-|-|-|
 | Many observations of one hidden cause | 17 two-way observations make a policy of 131,072 rows in under a second, and each one more doubles that. | Leave out any whose cause no payoff depends on, since they cost almost as much. |
 | Many offers about one hidden cause | 7 two-way offers take a hundredth of a second, 11 take under a second, and each one more triples that. | Offer only a few. |
-| Seeing a perfect reading in place of a state | 10 days of reading a machine's two-way state take 2 seconds and 440 MB, and make a policy of 6,765 rows where 2 would do. | Observe the state itself. Revising a reading's accuracy up to 100% doesn't do that. |
+| Seeing a perfect reading in place of a state | 10 days of reading a machine's two-way state take 2 seconds and 370 MB, and make a policy of 6,765 rows where 2 would do. | Observe the state itself. Revising a reading's accuracy up to 100% doesn't do that. |
 | Seeing parts as well as their total | Seeing 18 coins and their total takes 3 seconds and 1.2 GB, where the total alone takes milliseconds. | Observe just the total. If it comes from running totals, observing all of those helps too. |
 
 ### Long processes
@@ -250,6 +250,7 @@ The proofs rely on the claims of Stet's `big` and standard library. No rule abov
 
 ## What's only tested
 - It isn't proved that a call returns at all, without a panic, and in reasonable time and memory.
+- test/memory.sh solves 9 fixed networks and 44 random processes, and fails if one's peak memory is more than 5% plus 2 MB over its recorded figure. The figures are for x86-64 Linux. The checks of time allow ten times what's expected, so nothing catches a slowdown of a few percent.
 - Only tests check when you get `:too_large`, though it's proved to be the only failure of `solve`, or of valuing an allowed observation. It isn't proved that `max_cells` covers every table, and you may get it for a network that smaller tables could solve, since the order of elimination is a heuristic.
 - Only tests check that the tree means what it should. The proofs take rolling it back as the definition of "best", so they don't show that no other plan earns more, or that following the policies earns the payoff. Tests follow the policies through every outcome, try every plan in small networks, and compare payoffs, rows and values with a separate model on random networks of up to 18 variables, and payoffs and values with known answers on textbook and large ones.
 - It isn't proved that following the policies buys each offer with the chance that's given. On random networks with up to four offers, tests follow the policies through every outcome, and compare the payoff, the chances and the spend. They also compare the rows and the values with a separate model that plays out each purchase. The budget is checked in the same way on random processes of up to five days, and against known answers on longer ones.
